@@ -1,0 +1,43 @@
+// A short way for tests to write results.
+import time
+import ./logbook { Logbook }
+import ./series { BestOf, Game, Series }
+
+pub fn date(text: Str) -> time.Date { time.Date.parse(text) else panic("that isn't a date") }
+
+// Reads a line such as "Owls Foxes bo3 W@Dune L@Reef:Ann,Al/Bo". W means that the first team won.
+// A game is on Dune, and has no lineups, unless it says otherwise.
+pub fn series_on(day: Int, line: Str) -> Series {
+  words = line.words().list()
+  Series {
+    id: "s{day}",
+    day: date("2026-01-01").plus_days(day - 1) else panic("that's too late"),
+    starts_at: time.TimeOfDay.of(17, 0, 0) else panic("that's a time"),
+    blue: words[0],
+    red: words[1],
+    best_of: BestOf.all.first_where(it => "bo{it.games}" == words[2]) else panic("no such format"),
+    games: words[3..].map(word => read_game(word)),
+  }
+}
+
+fn read_game(word: Str) -> Game {
+  (outcome, lineups) = word.cut(':')
+  (blue, red) = (lineups else "").cut('/')
+  Game {
+    arena: outcome.cut('@').1 else "Dune",
+    winner: if outcome.starts_with("W") { :blue } else { :red },
+    blue_players: names(blue),
+    red_players: names(red else ""),
+  }
+}
+
+fn names(text: Str) -> List<Text> {
+  if text.is_empty() { [] } else { text.split(',').list().map(name => "{name}") }
+}
+
+// A series a day, from 1 January 2026. Their ids are s1, s2 and so on.
+pub fn all_series(lines: [Str]) -> List<Series> {
+  List.filled_by(lines.size, at => series_on(at + 1, lines[at]))
+}
+
+pub fn log_of(lines: [Str]) -> Logbook { Logbook(all_series(lines)) }

@@ -1,0 +1,60 @@
+// Every series that has been logged, in the order that they were played.
+import unicode
+import ./series { Series, Side }
+
+// The series are Frozen so that the many facts which cite one can share it.
+pub type Logbook { pub readonly series: List<Frozen<Series>> }
+  claim every later in 0..@series.size {
+    every earlier in 0..later { @series[earlier].start() <= @series[later].start() }
+  }
+
+// Results may be logged in any order, as when an old season is filled in.
+pub fn Logbook.new(logged: [Series]) -> Logbook {
+  claim is_permutation(result.series, logged.map(one => Frozen.of(one)))
+
+  var series = logged.map(one => Frozen.of(one))
+
+  // The id settles a tie, so that the order never depends on how the browser stored them.
+  series.sort_by(one => (one.start(), one.id[..]))
+  Logbook { series }
+}
+
+pub fn Logbook.game_count(self) -> Int { @series.sum(one => one.games.size) }
+
+pub fn Logbook.teams(self) -> List<Text> { in_order(@series.flat_map(one => [one.blue, one.red])) }
+
+pub fn Logbook.arenas(self) -> List<Text> {
+  in_order(@series.flat_map(one => one.games.map(game => game.arena)))
+}
+
+pub fn Logbook.players(self) -> List<Text> {
+  in_order(@series.flat_map(one => {
+    one.games.flat_map(game => game.blue_players + game.red_players)
+  }))
+}
+
+// How many of a team's latest series are read to tell who plays for it now.
+const roster_series = 10
+
+// Those who have played for the team lately, and for no other team since.
+pub fn Logbook.roster(self, team: Str) -> List<Text> {
+  var roster = List<Text>(), seen = Set<Text>(), series_read = 0
+  for one in reverse @series {
+    if series_read == roster_series { break }
+    if one.blue == team or one.red == team { series_read += 1 }
+    for side in Side.all {
+      for player in one.games.flat_map(game => copy game.players(side)) {
+        if seen.add(player) and one.team(side) == team { roster.push(player) }
+      }
+    }
+  }
+
+  in_order(roster)
+}
+
+// The names without repeats, in alphabetical order.
+fn in_order(names: [Text]) -> List<Text> {
+  var unique = List<Text>()
+  for name in Set.of(names) { unique.push(name) }
+  unique.sorted_by(name => unicode.name_key(name))
+}

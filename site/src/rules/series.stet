@@ -1,0 +1,76 @@
+// A series, and the games that it's made of. No value of these types can be an impossible result.
+import json { Json }
+import time
+
+pub type Side = blue | red
+
+pub fn Side.other(self) -> Side {
+  if self == :blue { :red } else { :blue }
+}
+
+pub table BestOf | games: Int | wins_needed: Int {
+  one            | 1          | 1
+  three          | 3          | 2
+  five           | 5          | 3
+  seven          | 7          | 4
+}
+
+// A lineup may be empty, since old results often come without one.
+pub data Game { arena: Text, winner: Side, blue_players: List<Text>, red_players: List<Text> }
+  where are_apart(@blue_players, @red_players), "a player can't be on both sides"
+
+pub fn are_apart(blue_players: [Text], red_players: [Text]) -> Bool {
+  blue_players.all(player => not red_players.has(player))
+}
+
+pub fn Game.players(self, side: Side) -> [Text] {
+  if side == :blue { @blue_players } else { @red_players }
+}
+
+// A series may be logged while it's still being played. It has no winner until a side has won
+// enough games.
+pub data Series {
+  key id: Text,
+  day: time.Date,
+  starts_at: time.TimeOfDay,
+  blue: Text,
+  red: Text,
+  best_of: BestOf,
+  games: List<Game>,
+} where @blue != @red and can_be_played(@games, @best_of), "isn't a possible series"
+
+pub Series is Json
+
+pub fn wins(games: [Game], side: Side) -> Int { games.count(game => game.winner == side) }
+
+// Whether there's a game, and none was played after the series had been won.
+pub fn can_be_played(games: [Game], best_of: BestOf) -> Bool {
+  if games.is_empty() { return false }
+  earlier = games[..games.size - 1]
+  wins(earlier, :blue) < best_of.wins_needed and wins(earlier, :red) < best_of.wins_needed
+}
+
+pub fn Series.team(self, side: Side) -> Str {
+  if side == :blue { @blue } else { @red }
+}
+
+pub fn Series.is_won_by(self, side: Side) -> Bool { wins(@games, side) >= @best_of.wins_needed }
+
+pub fn Series.is_finished(self) -> Bool { @is_won_by(:blue) or @is_won_by(:red) }
+
+// Whether the game at this position would give the series to whichever side won it.
+pub fn Series.is_decider(self, position: Size) -> Bool { position + 1 == @best_of.games }
+
+// The games won by `side` and then by the other, as in "2–1".
+pub fn Series.score(self, side: Side) -> Text {
+  "{wins(@games, side)}–{wins(@games, side.other())}"
+}
+
+// When the series began, in milliseconds by the researcher's own clock.
+pub fn Series.start(self) -> Int {
+  Int(@day.day_number()) * 86_400_000 + @starts_at.ms_since_midnight()
+}
+
+pub proof fn has_one_winner_at_most(series: Series) {
+  claim not (series.is_won_by(:blue) and series.is_won_by(:red))
+}
