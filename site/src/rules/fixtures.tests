@@ -1,6 +1,7 @@
 // A short way for tests to write results.
 import time
 import ./logbook { Logbook }
+import ./outing { Outing }
 import ./series { BestOf, Game, Series }
 
 pub fn date(text: Str) -> time.Date { time.Date.parse(text) else panic("that isn't a date") }
@@ -41,3 +42,11 @@ pub fn all_series(lines: [Str]) -> List<Series> {
 }
 
 pub fn log_of(lines: [Str]) -> Logbook { Logbook(all_series(lines)) }
+
+// Such as "s3.2 W" for a win in the second game of the third series, or "s3 L" for that series.
+pub fn labels(outings: [Outing]) -> List<Text> {
+  outings.map(outing => {
+    game = if outing.part is :game(position) { ".{position + 1}" } else { "" }
+    "{outing.series.id}{game} {if outing.is_won() { "W" } else { "L" }}"
+  })
+}

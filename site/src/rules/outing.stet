@@ -1,0 +1,105 @@
+// An outing is one thing that a streak can count: a single game, or a whole series, as one of its
+// two sides saw it.
+import ./logbook { Logbook }
+import ./series { Game, Series, Side }
+
+pub type Unit = games | series
+pub type Part = game(position: Size) | whole
+
+pub data Outing { series: Frozen<Series>, side: Side, part: Part }
+  where has_result(@series.value, @part)
+
+// The games of an unfinished series count, but the series itself doesn't yet.
+pub fn has_result(series: Series, part: Part) -> Bool {
+  match part {
+    :game(position) => position < series.games.size
+    :whole => series.is_finished()
+  }
+}
+
+pub fn Outing.unit(self) -> Unit {
+  if @part is :whole { :series } else { :games }
+}
+
+pub fn Outing.team(self) -> Str { @series.team(@side) }
+
+pub fn Outing.opponent(self) -> Str { @series.team(@side.other()) }
+
+pub fn Outing.game(self) -> read Game? {
+  :game(position) = @part else return none
+  @series.games[position]
+}
+
+pub fn Outing.is_won(self) -> Bool {
+  match @part {
+    :game(position) => @series.games[position].winner == @side
+    :whole => @series.is_won_by(@side)
+  }
+}
+
+// Whether `player` was in this game's lineup for `side`. A whole series has no one lineup.
+pub fn Outing.fields(self, player: Str, side: Side) -> Bool {
+  @game() is some(game) and game.players(side).any(name => name == player)
+}
+
+// Names a game, in the same way for both of its sides.
+pub data GameId { series: Text, position: Size }
+
+// The games that this outing is made of.
+pub fn Outing.game_ids(self) -> List<GameId> {
+  match @part {
+    :game(position) => [GameId { series: @series.id, position }]
+    :whole =>
+      List.filled_by(@series.games.size, position => GameId { series: @series.id, position })
+  }
+}
+
+// Every game and every finished series in the log, from each side, and oldest first.
+pub fn all_outings(log: Logbook) -> List<Outing> {
+  claim every outing: Outing { result.has(outing) == log.series.has(outing.series) }
+  claim is_oldest_first(result)
+
+  var outings = List<Outing>()
+  for at, series in log.series {
+    invariant every outing: Outing { outings.has(outing) == log.series[..at].has(outing.series) }
+    invariant every outing in outings {
+      every later in log.series[at..] { outing.series.start() <= later.start() }
+    }
+
+    invariant is_oldest_first(outings)
+
+    outings.append(outings_in(series))
+  }
+
+  outings
+}
+
+pub spec fn is_oldest_first(outings: [Outing]) -> Bool {
+  every later in 0..outings.size {
+    every earlier in 0..later {
+      outings[earlier].series.start() <= outings[later].series.start()
+    }
+  }
+}
+
+fn outings_in(series: Frozen<Series>) -> List<Outing> {
+  claim every outing: Outing { result.has(outing) == (outing.series == series) }
+
+  var outings = List<Outing>()
+  for position in 0..series.games.size {
+    invariant every outing: Outing {
+      outings.has(outing)
+        == (outing.series == series and outing.part is :game(earlier) and earlier < position)
+    }
+
+    outings.push(Outing { series, side: :blue, part: :game(position) })
+    outings.push(Outing { series, side: :red, part: :game(position) })
+  }
+
+  if series.is_finished() {
+    outings.push(Outing { series, side: :blue, part: :whole })
+    outings.push(Outing { series, side: :red, part: :whole })
+  }
+
+  outings
+}

@@ -1,0 +1,63 @@
+// A scope is the question that a fact answers: whose results, counted in what, and under which
+// conditions. The search and the sentence both work from this one value.
+import ./outing { Outing, Unit }
+import ./series { BestOf }
+
+pub const max_conditions = 2
+
+pub type Subject = team(Text) | player(Text)
+
+pub type Condition =
+  | against(team: Text)
+  | facing(player: Text)
+  | alongside(player: Text)
+  | on_arena(Text)
+  | in_opener
+  | in_decider
+  | best_of(BestOf)
+  | after_winning_opener
+  | after_losing_opener
+
+pub data Scope { subject: Subject, unit: Unit, conditions: List<Condition> = [] }
+  where @conditions.size <= max_conditions
+
+pub fn Subject.name(self) -> Str {
+  match self {
+    :team(name) | :player(name) => name
+  }
+}
+
+pub fn Subject.took_part(self, outing: Outing) -> Bool {
+  match self {
+    :team(name) => outing.team() == name
+    :player(name) => outing.fields(name, outing.side)
+  }
+}
+
+pub fn Condition.holds(self, outing: Outing) -> Bool {
+  match self {
+    :against(team) => outing.opponent() == team
+    :facing(player) => outing.fields(player, outing.side.other())
+    :alongside(player) => outing.fields(player, outing.side)
+    :on_arena(arena) => outing.game() is some(game) and game.arena == arena
+    :in_opener => outing.part == :game(0)
+    :in_decider => outing.part is :game(position) and outing.series.is_decider(position)
+    :best_of(format) => outing.series.best_of == format
+    :after_winning_opener => outing.series.games[0].winner == outing.side
+    :after_losing_opener => outing.series.games[0].winner != outing.side
+  }
+}
+
+pub fn Scope.covers(self, outing: Outing) -> Bool {
+  outing.unit() == @unit
+    and @subject.took_part(outing)
+    and @conditions.all(condition => condition.holds(outing))
+}
+
+// The outings that a count under this scope is made from.
+pub fn Scope.history(self, outings: [Outing]) -> List<Outing> {
+  // Games and whole series are never mixed.
+  claim every outing in result { (outing.part is :whole) == (@unit == :series) }
+
+  outings.filter(outing => @covers(outing))
+}
