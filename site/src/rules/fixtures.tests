@@ -1,6 +1,7 @@
 // A short way for tests to write results.
 import time
 import ./logbook { Logbook }
+import ./matchup { Entrant, Matchup }
 import ./outing { Outing }
 import ./series { BestOf, Game, Series }
 
@@ -49,4 +50,14 @@ pub fn labels(outings: [Outing]) -> List<Text> {
     game = if outing.part is :game(position) { ".{position + 1}" } else { "" }
     "{outing.series.id}{game} {if outing.is_won() { "W" } else { "L" }}"
   })
+}
+
+// The Owls meet the Foxes in a best-of-three, with every arena and both rosters in play.
+pub fn owls_and_foxes(log: Logbook) -> Matchup {
+  Matchup {
+    first: Entrant { team: "Owls", players: log.roster("Owls") },
+    second: Entrant { team: "Foxes", players: log.roster("Foxes") },
+    best_of: :three,
+    arenas: log.arenas(),
+  }
 }

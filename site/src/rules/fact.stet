@@ -1,0 +1,44 @@
+// Something worth saying before a match, and what it takes for that to be true.
+import ./outing { GameId, Outing }
+import ./scope { Scope }
+import ./streak { Streak, current_streak }
+
+pub type Finding = streak(Streak)
+
+pub data Fact { scope: Scope, finding: Finding }
+
+// Whether the fact is true of these outings, under its own scope and no other.
+pub spec fn Fact.is_true(self, outings: [Outing]) -> Bool {
+  history = outings.filter(outing => @scope.covers(outing))
+  match @finding {
+    :streak(streak) => streak.is_current_in(history)
+  }
+}
+
+// The results that the fact counts, oldest first.
+pub fn Fact.support(self) -> [Outing] {
+  match @finding {
+    :streak(streak) => streak.outings
+  }
+}
+
+// The games that the fact rests on, oldest first. A count of series rests on all of their games.
+pub fn Fact.games(self) -> List<GameId> { @support().flat_map(outing => outing.game_ids()) }
+
+// Short runs turn up everywhere once there are conditions to choose from, so each condition asks
+// for one more game.
+pub fn shortest_streak(scope: Scope) -> Int {
+  if scope.unit == :series { 3 } else { 3 + scope.conditions.size }
+}
+
+pub fn facts_under(scope: Scope, outings: [Outing]) -> List<Fact> {
+  claim every fact in result { fact.scope == scope and fact.is_true(outings) }
+
+  history = scope.history(outings)
+  var facts = List<Fact>()
+  if current_streak(history) is some(streak) and streak.outings.size >= shortest_streak(scope) {
+    facts.push(Fact { scope, finding: :streak(streak) })
+  }
+
+  facts
+}

@@ -1,0 +1,56 @@
+// The match that's coming up, and the scopes that are worth searching before it.
+import ./outing { Unit }
+import ./scope { Condition, Scope, Subject }
+import ./series { BestOf }
+
+pub data Entrant { team: Text, players: List<Text> = [] }
+
+pub data Matchup { first: Entrant, second: Entrant, best_of: BestOf, arenas: List<Text> }
+
+// The scopes come in the same order whichever team was picked first. Ties are settled by that
+// order, so swapping the teams changes no fact.
+pub fn Matchup.scopes(self) -> List<Scope> {
+  if @first.team <= @second.team {
+    @scopes_for(@first, @second) + @scopes_for(@second, @first)
+  } else {
+    @scopes_for(@second, @first) + @scopes_for(@first, @second)
+  }
+}
+
+fn Matchup.scopes_for(self, us: Entrant, them: Entrant) -> List<Scope> {
+  team = Subject.team(us.team)
+  opponent: List<Condition> = [:against(them.team)]
+  arenas = @arenas.map(arena => Condition.on_arena(arena))
+  rivals = them.players.map(player => Condition.facing(player))
+  format: List<Condition> = [:best_of(@best_of)]
+
+  // A single game has no opener to recover from, and no decider to build up to.
+  is_long = @best_of != :one
+  stages: List<Condition> = if is_long { [:in_opener, :in_decider] } else { [] }
+  starts: List<Condition> = if is_long { [:after_winning_opener, :after_losing_opener] } else { [] }
+
+  shared: List<List<Condition>> = [copy opponent, arenas, stages, rivals]
+  var scopes = combine(team, :games, shared + [copy format])
+  scopes.append(combine(team, :series, [opponent, format, starts]))
+  for player in us.players {
+    partners = us.players.filter(other => other != player).map(other => Condition.alongside(other))
+    scopes.append(combine(:player(player), :games, copy shared + [partners]))
+  }
+
+  scopes
+}
+
+// The scopes with no condition, with one, and with two that are on different topics.
+fn combine(subject: Subject, unit: Unit, topics: [List<Condition>]) -> List<Scope> {
+  var scopes: List<Scope> = [Scope { subject, unit }]
+  for at, topic in topics {
+    for condition in topic {
+      scopes.push(Scope { subject, unit, conditions: [condition] })
+      for second in topics[at + 1..].flat_map(later => later) {
+        scopes.push(Scope { subject, unit, conditions: [condition, second] })
+      }
+    }
+  }
+
+  scopes
+}

@@ -1,0 +1,24 @@
+// Searches the log for all that there is to say before a match.
+import ./fact { Fact, facts_under }
+import ./harms { cannot_be_contradicted, counts_one_unit, true_facts_stand }
+import ./logbook { Logbook }
+import ./matchup { Matchup }
+import ./outing { Outing, all_outings }
+import ./simplest { has_no_twins, simplest }
+
+pub fn search(log: Logbook, matchup: Matchup) -> List<Fact> {
+  claim every fact in result { fact.is_true(all_outings(log)) }
+  claim has_no_twins(result)
+  claim every fact in result { counts_one_unit(fact) }
+  claim every fact in result { cannot_be_contradicted(fact, log) }
+
+  facts = simplest(candidates(all_outings(log), matchup))
+  prove every fact in facts { cannot_be_contradicted(fact, log) } by { true_facts_stand(fact, log) }
+  facts
+}
+
+fn candidates(outings: [Outing], matchup: Matchup) -> List<Fact> {
+  claim every fact in result { fact.is_true(outings) }
+
+  matchup.scopes().flat_map(scope => facts_under(scope, outings))
+}
