@@ -1,9 +1,10 @@
 // Something worth saying before a match, and what it takes for that to be true.
+import ./milestone { Milestone, Tally, near_milestone }
 import ./outing { GameId, Outing }
 import ./scope { Scope }
 import ./streak { Streak, current_streak }
 
-pub type Finding = streak(Streak)
+pub type Finding = streak(Streak) | milestone(Milestone) | first
 
 pub data Fact { scope: Scope, finding: Finding }
 
@@ -12,6 +13,8 @@ pub spec fn Fact.is_true(self, outings: [Outing]) -> Bool {
   history = outings.filter(outing => @scope.covers(outing))
   match @finding {
     :streak(streak) => streak.is_current_in(history)
+    :milestone(milestone) => milestone.is_ahead_in(history)
+    :first => history.is_empty()
   }
 }
 
@@ -19,6 +22,8 @@ pub spec fn Fact.is_true(self, outings: [Outing]) -> Bool {
 pub fn Fact.support(self) -> [Outing] {
   match @finding {
     :streak(streak) => streak.outings
+    :milestone(milestone) => milestone.outings
+    :first => []
   }
 }
 
@@ -31,13 +36,19 @@ pub fn shortest_streak(scope: Scope) -> Int {
   if scope.unit == :series { 3 } else { 3 + scope.conditions.size }
 }
 
-pub fn facts_under(scope: Scope, outings: [Outing]) -> List<Fact> {
+pub fn facts_under(scope: Scope, outings: [Outing], milestone_reach: Int) -> List<Fact> {
   claim every fact in result { fact.scope == scope and fact.is_true(outings) }
 
   history = scope.history(outings)
   var facts = List<Fact>()
   if current_streak(history) is some(streak) and streak.outings.size >= shortest_streak(scope) {
     facts.push(Fact { scope, finding: :streak(streak) })
+  }
+
+  for tally in Tally.all {
+    if near_milestone(history, tally, milestone_reach) is some(milestone) {
+      facts.push(Fact { scope, finding: :milestone(milestone) })
+    }
   }
 
   facts

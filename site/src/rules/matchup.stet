@@ -7,13 +7,24 @@ pub data Entrant { team: Text, players: List<Text> = [] }
 
 pub data Matchup { first: Entrant, second: Entrant, best_of: BestOf, arenas: List<Text> }
 
-// The scopes come in the same order whichever team was picked first. Ties are settled by that
-// order, so swapping the teams changes no fact.
+// The teams in alphabetical order. Ties between facts are settled by that order, so it makes no
+// difference which team was picked first.
+pub fn Matchup.entrants(self) -> (Entrant, Entrant) {
+  if @first.team <= @second.team { (@first, @second) } else { (@second, @first) }
+}
+
 pub fn Matchup.scopes(self) -> List<Scope> {
-  if @first.team <= @second.team {
-    @scopes_for(@first, @second) + @scopes_for(@second, @first)
-  } else {
-    @scopes_for(@second, @first) + @scopes_for(@first, @second)
+  (us, them) = @entrants()
+  @scopes_for(us, them) + @scopes_for(them, us)
+}
+
+// How near a milestone has to be for this match to bring it. Only career totals, and those against
+// one team or on one arena, are worth counting, so the rest have no reach at all.
+pub fn Matchup.milestone_reach(self, scope: Scope) -> Int {
+  match scope.conditions {
+    [] | [:against(_)] => if scope.unit == :games { @best_of.wins_needed } else { 1 }
+    [:on_arena(_)] => 1
+    else => 0
   }
 }
 

@@ -1,5 +1,6 @@
 // Searches the log for all that there is to say before a match.
 import ./fact { Fact, facts_under }
+import ./firsts { first_meetings }
 import ./harms { cannot_be_contradicted, counts_one_unit, true_facts_stand }
 import ./logbook { Logbook }
 import ./matchup { Matchup }
@@ -12,7 +13,8 @@ pub fn search(log: Logbook, matchup: Matchup) -> List<Fact> {
   claim every fact in result { counts_one_unit(fact) }
   claim every fact in result { cannot_be_contradicted(fact, log) }
 
-  facts = simplest(candidates(all_outings(log), matchup))
+  outings = all_outings(log)
+  facts = simplest(candidates(outings, matchup)) + first_meetings(matchup, outings)
   prove every fact in facts { cannot_be_contradicted(fact, log) } by { true_facts_stand(fact, log) }
   facts
 }
@@ -20,5 +22,5 @@ pub fn search(log: Logbook, matchup: Matchup) -> List<Fact> {
 fn candidates(outings: [Outing], matchup: Matchup) -> List<Fact> {
   claim every fact in result { fact.is_true(outings) }
 
-  matchup.scopes().flat_map(scope => facts_under(scope, outings))
+  matchup.scopes().flat_map(scope => facts_under(scope, outings, matchup.milestone_reach(scope)))
 }

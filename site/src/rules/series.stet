@@ -15,7 +15,6 @@ pub table BestOf | games: Int | wins_needed: Int {
   seven          | 7          | 4
 }
 
-// A lineup may be empty, since old results often come without one.
 pub data Game { arena: Text, winner: Side, blue_players: List<Text>, red_players: List<Text> }
   where are_apart(@blue_players, @red_players), "a player can't be on both sides"
 

@@ -3,12 +3,16 @@ import ./fact { Fact }
 import ./outing { GameId }
 
 // The fact with fewer conditions is always the simpler. After that, it's simpler to speak of a team
-// than a player, of games than series, and of the side that won than the side that lost.
+// than a player, of games than series, of a streak than a milestone, and of winners than losers.
 pub fn complexity(fact: Fact) -> Int {
   is_about_player = fact.scope.subject is :player(_)
   is_in_series = fact.scope.unit == :series
-  is_losing = fact.finding is :streak(streak) and not streak.is_winning
-  8 * fact.scope.conditions.size + 4 * Int(is_about_player) + 2 * Int(is_in_series) + Int(is_losing)
+  telling = match fact.finding {
+    :streak(streak) => Int(not streak.is_winning)
+    :milestone(_) | :first => 2
+  }
+
+  12 * fact.scope.conditions.size + 6 * Int(is_about_player) + 3 * Int(is_in_series) + telling
 }
 
 pub proof fn fewer_conditions_are_simpler(a: Fact, b: Fact) {
@@ -17,9 +21,12 @@ pub proof fn fewer_conditions_are_simpler(a: Fact, b: Fact) {
 
 pub spec fn rest_on_same_games(a: Fact, b: Fact) -> Bool { a.games() == b.games() }
 
+// First meetings rest on no games at all, which doesn't make them twins of each other.
 pub spec fn has_no_twins(facts: [Fact]) -> Bool {
   every later in 0..facts.size {
-    every earlier in 0..later { not rest_on_same_games(facts[earlier], facts[later]) }
+    every earlier in 0..later {
+      facts[later].finding is :first or not rest_on_same_games(facts[earlier], facts[later])
+    }
   }
 }
 
