@@ -1,10 +1,11 @@
 // Something worth saying before a match, and what it takes for that to be true.
 import ./milestone { Milestone, Tally, near_milestone }
 import ./outing { GameId, Outing }
+import ./record { Record, record_at_stake }
 import ./scope { Scope }
 import ./streak { Streak, current_streak }
 
-pub type Finding = streak(Streak) | milestone(Milestone) | first
+pub type Finding = streak(Streak, Record?) | milestone(Milestone) | first
 
 pub data Fact { scope: Scope, finding: Finding }
 
@@ -12,7 +13,8 @@ pub data Fact { scope: Scope, finding: Finding }
 pub spec fn Fact.is_true(self, outings: [Outing]) -> Bool {
   history = outings.filter(outing => @scope.covers(outing))
   match @finding {
-    :streak(streak) => streak.is_current_in(history)
+    :streak(streak, record) => streak.is_current_in(history)
+      and if record is some(held) { held.is_unbroken(@scope, streak.is_winning, outings) }
     :milestone(milestone) => milestone.is_ahead_in(history)
     :first => history.is_empty()
   }
@@ -21,7 +23,7 @@ pub spec fn Fact.is_true(self, outings: [Outing]) -> Bool {
 // The results that the fact counts, oldest first.
 pub fn Fact.support(self) -> [Outing] {
   match @finding {
-    :streak(streak) => streak.outings
+    :streak(streak, _) => streak.outings
     :milestone(milestone) => milestone.outings
     :first => []
   }
@@ -42,7 +44,7 @@ pub fn facts_under(scope: Scope, outings: [Outing], milestone_reach: Int) -> Lis
   history = scope.history(outings)
   var facts = List<Fact>()
   if current_streak(history) is some(streak) and streak.outings.size >= shortest_streak(scope) {
-    facts.push(Fact { scope, finding: :streak(streak) })
+    facts.push(Fact { scope, finding: :streak(streak, record_at_stake(scope, streak, outings)) })
   }
 
   for tally in Tally.all {

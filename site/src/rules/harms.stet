@@ -12,7 +12,7 @@ pub spec fn counts_one_unit(fact: Fact) -> Bool {
 // Nobody can find a result in the log, under a streak's own conditions, that went the other way in
 // a later series than the one in which the streak began.
 pub spec fn cannot_be_contradicted(fact: Fact, log: Logbook) -> Bool {
-  :streak(streak) = fact.finding else return true
+  :streak(streak, _) = fact.finding else return true
   every outing: Outing {
     if log.series.has(outing.series) and fact.scope.covers(outing) {
       outing.is_won() == streak.is_winning

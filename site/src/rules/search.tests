@@ -7,7 +7,7 @@ fn all_found(lines: [Str]) -> List<Fact> {
 }
 
 fn streaks(lines: [Str]) -> List<Fact> {
-  all_found(lines).filter(fact => fact.finding is :streak(_))
+  all_found(lines).filter(fact => fact.finding is :streak(_, _))
 }
 
 fn firsts(lines: [Str]) -> List<Scope> {

@@ -8,7 +8,7 @@ pub fn complexity(fact: Fact) -> Int {
   is_about_player = fact.scope.subject is :player(_)
   is_in_series = fact.scope.unit == :series
   telling = match fact.finding {
-    :streak(streak) => Int(not streak.is_winning)
+    :streak(streak, _) => Int(not streak.is_winning)
     :milestone(_) | :first => 2
   }
 
