@@ -1,0 +1,70 @@
+// Puts the most unusual facts first, and sinks those that have been used on air.
+import ./airing { Airing, Story, story_of }
+import ./fact { Fact }
+import ./outing { Outing }
+import ./rarity { Form, Reason, form_in, reasons }
+import ./scope { Scope }
+
+// What a story loses for each time that it was told at an earlier count.
+pub const retelling_cost = 25
+
+pub data Ranked {
+  fact: Fact,
+  story: Story,
+  reasons: List<Reason>,
+  // The airings of the fact as it stands now.
+  uses: List<Airing>,
+  // The airings of the same story when its count was different.
+  earlier_uses: List<Airing>,
+  score: Int,
+}
+
+pub fn Ranked.is_used(self) -> Bool { not @uses.is_empty() }
+
+pub spec fn was_used(fact: Fact, airings: [Airing]) -> Bool {
+  airings.any(airing => airing.used(story_of(fact), fact.games()))
+}
+
+pub fn rank(facts: [Fact], outings: [Outing], airings: [Airing]) -> List<Ranked> {
+  // Ranking neither drops a fact nor adds one.
+  claim is_permutation(result.map(ranked => ranked.fact), facts)
+  claim every ranked in result { ranked.is_used() == was_used(ranked.fact, airings) }
+  claim every lower in 0..result.size {
+    every upper in 0..lower { may_be_above(result[upper], result[lower]) }
+  }
+
+  forms = forms_of(facts, outings)
+  var all = facts.map(fact => rate(fact, forms[overall(fact.scope)], airings))
+  spec unsorted = all
+  all.sort_by(ranked => (ranked.is_used(), -ranked.score))
+  prove unsorted.map(ranked => ranked.fact) == facts
+  proof permutation_map(all, unsorted, ranked => ranked.fact)
+  all
+}
+
+// A used fact is below every unused one. Otherwise the higher score comes first.
+spec fn may_be_above(upper: Ranked, lower: Ranked) -> Bool {
+  if upper.is_used() == lower.is_used() { upper.score >= lower.score } else { lower.is_used() }
+}
+
+fn rate(fact: Fact, form: Form, airings: [Airing]) -> Ranked {
+  story = story_of(fact)
+  games = fact.games()
+  uses = airings.filter(airing => airing.used(story, games))
+  earlier_uses = airings.filter(airing => airing.story == story and airing.games != games)
+  why = reasons(fact, form)
+  score = why.sum(reason => reason.points()) - retelling_cost * earlier_uses.size
+  Ranked { fact, story, reasons: why, uses, earlier_uses, score }
+}
+
+fn overall(scope: Scope) -> Scope { Scope { subject: scope.subject, unit: scope.unit } }
+
+fn forms_of(facts: [Fact], outings: [Outing]) -> Map<Scope, Form> {
+  var forms = Map<Scope, Form>()
+  for fact in facts {
+    scope = overall(fact.scope)
+    if not forms.has(scope) { forms[scope] = form_in(scope.history(outings)) }
+  }
+
+  forms
+}
