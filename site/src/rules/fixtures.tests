@@ -55,8 +55,8 @@ pub fn labels(outings: [Outing]) -> List<Text> {
 // The Owls meet the Foxes in a best-of-three, with every arena and both rosters in play.
 pub fn owls_and_foxes(log: Logbook) -> Matchup {
   Matchup {
-    first: Entrant { team: "Owls", players: log.roster("Owls") },
-    second: Entrant { team: "Foxes", players: log.roster("Foxes") },
+    blue: Entrant { team: "Owls", players: log.roster("Owls") },
+    red: Entrant { team: "Foxes", players: log.roster("Foxes") },
     best_of: :three,
     arenas: log.arenas(),
   }

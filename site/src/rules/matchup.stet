@@ -1,16 +1,20 @@
 // The match that's coming up, and the scopes that are worth searching before it.
 import ./outing { Unit }
 import ./scope { Condition, Scope, Subject }
-import ./series { BestOf }
+import ./series { BestOf, Side }
 
 pub data Entrant { team: Text, players: List<Text> = [] }
 
-pub data Matchup { first: Entrant, second: Entrant, best_of: BestOf, arenas: List<Text> }
+pub data Matchup { blue: Entrant, red: Entrant, best_of: BestOf, arenas: List<Text> }
+
+pub fn Matchup.on(self, side: Side) -> read Entrant {
+  if side == :blue { @blue } else { @red }
+}
 
 // The teams in alphabetical order. Ties between facts are settled by that order, so it makes no
 // difference which team was picked first.
 pub fn Matchup.entrants(self) -> (Entrant, Entrant) {
-  if @first.team <= @second.team { (@first, @second) } else { (@second, @first) }
+  if @blue.team <= @red.team { (@blue, @red) } else { (@red, @blue) }
 }
 
 pub fn Matchup.scopes(self) -> List<Scope> {

@@ -5,7 +5,7 @@ import time
 import ./series { BestOf, Game, Series, Side, wins }
 
 const id_prefix = "sample-"
-const seed = 7
+const seed = 1008
 const splits = 6
 const lineup_size = 3
 

@@ -112,8 +112,8 @@ test "every count in the sample league's final stands up" {
   log = Logbook(league)
   (first, second) = ("Seoul Magpies", "Busan Breakers")
   matchup = Matchup {
-    first: Entrant { team: first, players: log.roster(first) },
-    second: Entrant { team: second, players: log.roster(second) },
+    blue: Entrant { team: first, players: log.roster(first) },
+    red: Entrant { team: second, players: log.roster(second) },
     best_of: :three,
     arenas: log.arenas(),
   }
@@ -162,6 +162,6 @@ test "it makes no difference which team is picked first" (season: List<Fixture>)
   lines = (season + season).map(fixture => written(fixture))
   log = Logbook(all_series(lines.map(line => line[..])))
   matchup = owls_and_foxes(log)
-  swapped = Matchup { ..matchup, first: matchup.second, second: matchup.first }
+  swapped = Matchup { ..matchup, blue: matchup.red, red: matchup.blue }
   expect search(log, swapped) == search(log, matchup)
 }

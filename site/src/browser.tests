@@ -1,0 +1,30 @@
+// Steps that the page tests share.
+import json
+import test_tabs { BrowserTab, css, open_blank_tab, wait }
+import ./rules/fixtures { all_series }
+
+// Opens the page with these results already logged, in place of the sample league.
+pub fn open_with(lines: [Str], address: Str = "/") -> BrowserTab {
+  tab = open_blank_tab()
+  tab.store(:local, "has-visited", "true")
+  tab.visit(address)
+  for series in all_series(lines) {
+    tab.store_file("series/{series.id}", json.encode(series).bytes)
+  }
+
+  tab.reload()
+  wait(1s)
+  tab
+}
+
+pub fn sentences(tab: BrowserTab) -> List<Text> { tab.texts(css(".sentence")) }
+
+// The Owls have won four straight games, and the Foxes have lost four, but not the same four.
+pub const season: List<Str> = [
+  "Foxes Elk bo5 W:Bo/Cy W:Bo/Cy W:Bo/Cy",
+  "Owls Elk bo5 L:Ann/Cy L:Ann/Cy L:Ann/Cy",
+  "Foxes Owls bo3 W:Bo/Ann W:Bo/Ann",
+  "Owls Elk bo3 W@Reef:Ann/Cy W:Ann/Cy",
+  "Foxes Elk bo5 W:Bo/Cy L@Reef:Bo/Cy L:Bo/Cy",
+  "Owls Foxes bo3 W:Ann/Bo W:Ann/Bo",
+]

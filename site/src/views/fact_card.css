@@ -1,0 +1,35 @@
+.fact {
+  display: grid;
+  grid-template-columns: 3.5rem minmax(0, 1fr) auto;
+  gap: 0.75rem 1rem;
+  padding: 1rem 1.25rem 1rem 1rem;
+  border: 1px solid var(--border);
+  border-inline-start: 4px solid var(--kind);
+  border-radius: var(--radius);
+  background: var(--card);
+}
+
+.rarity { display: grid; align-content: start; justify-items: center }
+.rarity b { color: var(--kind); font: 800 1.7rem / 1.1 var(--font-heading) }
+.rarity small, .tags { font-size: 0.68rem; letter-spacing: 0.07em; text-transform: uppercase }
+.rarity small, .unit, .follow-up { color: var(--muted-foreground) }
+
+.body { display: grid; gap: 0.3rem; align-content: start }
+.body > :global(.pips), progress { margin-top: 0.3rem }
+p { margin: 0 }
+
+.tags { display: flex; flex-wrap: wrap; gap: 0.25rem 0.75rem; font-weight: 700 }
+.kind { color: var(--kind) }
+
+.sentence { font-size: var(--sentence-size, 1.15rem); line-height: 1.4; overflow-wrap: anywhere }
+.sentence strong { color: var(--kind) }
+
+mark {
+  padding: 0;
+  background: none;
+  color: inherit;
+  text-decoration: underline 2px color-mix(in srgb, var(--kind) 55%, transparent);
+  text-underline-offset: 0.22em;
+}
+
+progress { max-width: 18rem; accent-color: var(--kind) }
