@@ -45,7 +45,7 @@ fn Matchup.scopes_for(self, us: Entrant, them: Entrant) -> List<Scope> {
   starts: List<Condition> = if is_long { [:after_winning_opener, :after_losing_opener] } else { [] }
 
   shared: List<List<Condition>> = [copy opponent, arenas, stages, rivals]
-  var scopes = combine(team, :games, shared + [copy format])
+  var scopes = combine(team, :games, shared)
   scopes.append(combine(team, :series, [opponent, format, starts]))
   for player in us.players {
     partners = us.players.filter(other => other != player).map(other => Condition.alongside(other))

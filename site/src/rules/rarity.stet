@@ -2,7 +2,7 @@
 // time that those odds double.
 import ./fact { Fact }
 import ./outing { Outing }
-import ./scope { Scope }
+import ./scope { Condition, Scope }
 
 // How a subject has done overall, in one unit.
 pub data Form { played: Size, won: Size }
@@ -17,7 +17,7 @@ pub type Reason =
   | long_wait(games: Size)
   | first_match
   | record(is_league_wide: Bool)
-  | conditions(count: Size)
+  | narrowed(Condition)
   | one_player
 
 pub fn Reason.points(self) -> Int {
@@ -28,8 +28,10 @@ pub fn Reason.points(self) -> Int {
     :first_match => 40
     :record(is_league_wide) => if is_league_wide { 30 } else { 15 }
 
-    // The more places that are searched, the less surprising it is to find something.
-    :conditions(count) => -15 * count
+    // The more places that are searched, the less surprising it is to find something. There's
+    // only one opponent to try, but there are many arenas and players.
+    :narrowed(:against(_)) => -5
+    :narrowed(_) => -20
     :one_player => -15
   }
 }
@@ -55,7 +57,7 @@ pub fn reasons(fact: Fact, form: Form) -> List<Reason> {
     }
   }
 
-  if not fact.scope.conditions.is_empty() { all.push(:conditions(fact.scope.conditions.size)) }
+  for condition in fact.scope.conditions { all.push(:narrowed(condition)) }
   if fact.scope.subject is :player(_) { all.push(:one_player) }
   all
 }

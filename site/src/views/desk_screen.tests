@@ -20,7 +20,7 @@ test "the desk opens on the latest pairing, with its facts in order" {
     "Foxes have never played a deciding game against Owls.",
     "Foxes have never played a game against Owls on Reef.",
   ]
-  expect tab.texts(css(".rarity b")) == ["79", "45", "5", "5"]
+  expect tab.texts(css(".rarity b")) == ["79", "45", "10", "10"]
   expect tab.texts(css(".kind")) == ["Record", "Streak", "First meeting", "First meeting"]
   expect tab.texts(css(".follow-up"))[..2] == [
     "One more would equal the league's longest drought: 5, by Owls.",
