@@ -15,7 +15,9 @@
 .rarity small, .unit, .follow-up { color: var(--muted-foreground) }
 
 .body { display: grid; gap: 0.3rem; align-content: start }
-.body > :global(.pips), progress { margin-top: 0.3rem }
+.support { display: flex; flex-wrap: wrap; align-items: center; gap: 0.25rem 0.5rem }
+.support button { color: var(--muted-foreground) }
+.support button:first-child { margin-inline-start: -0.5rem }
 p { margin: 0 }
 
 .tags { display: flex; flex-wrap: wrap; gap: 0.25rem 0.75rem; font-weight: 700 }
@@ -32,4 +34,4 @@ mark {
   text-underline-offset: 0.22em;
 }
 
-progress { max-width: 18rem; accent-color: var(--kind) }
+progress { width: 11rem; accent-color: var(--kind) }

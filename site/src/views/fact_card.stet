@@ -1,11 +1,15 @@
 // One fact in the ranked list.
+import icons { Icon }
+import ../rules/fact { Fact }
 import ../rules/kind { kind_of }
 import ../rules/ranking { Ranked }
 import ../wording/english
 import ../wording/sentence { Line }
+import ./evidence { Evidence }
 import ./pips { StreakPips }
 
 pub view FactCard(ranked: Ranked) {
+  var is_open = false
   live kind = kind_of(ranked.fact)
   live line = english.line(ranked.fact)
 
@@ -17,17 +21,36 @@ pub view FactCard(ranked: Ranked) {
         <span class="unit">"Counts {ranked.fact.scope.unit.name}"</span>
       </p>
       <Sentence line={@line}/>
-      match ranked.fact.finding {
-        :streak(streak, _) => <StreakPips streak={streak}/>
-        :milestone(milestone) => <progress
-          aria-label="Progress to {milestone.target}"
-          max={milestone.target}
-          value={milestone.outings.size}
-        ></progress>
-        :first => {}
-      }
+      <div class="support">
+        <Picture fact={ranked.fact}/>
+        <button class="ghost small" aria-expanded={@is_open} on.click={@is_open = not @is_open}>
+          {support_label(ranked.fact)}
+          <Icon name={if @is_open { icons.chevron_up } else { icons.chevron_down }}/>
+        </button>
+      </div>
     </div>
+    if @is_open { <Evidence ranked={ranked}/> }
   </li>
+}
+
+fn support_label(fact: Fact) -> Text {
+  if fact.finding is :first {
+    "Why it's here"
+  } else {
+    "See the {fact.support().size} {fact.scope.unit.name}"
+  }
+}
+
+view Picture(fact: Fact) {
+  match fact.finding {
+    :streak(streak, _) => <StreakPips streak={streak}/>
+    :milestone(milestone) => <progress
+      aria-label="Progress to {milestone.target}"
+      max={milestone.target}
+      value={milestone.outings.size}
+    ></progress>
+    :first => {}
+  }
 }
 
 pub view Sentence(line: Line) {
