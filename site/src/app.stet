@@ -2,9 +2,12 @@
 import calls { CallError }
 import icons { Icon }
 import router
+import widgets/toasts
 import widgets/tooltips
+import ./state/on_air
 import ./state/results
 import ./views/desk_screen
+import ./views/on_air_screen
 
 pub view Layout(children: view()) {
   live screen = router.segments().first() else ""
@@ -13,20 +16,26 @@ pub view Layout(children: view()) {
     <header class="dark">
       <a class="brand" href="/"><Icon name={icons.flame}/>"Streaks for the Broadcast"</a>
       <nav>
-        <a href="/" aria-current={if @screen == "" { "page" }}>
-          <Icon name={icons.swords}/>"Match desk"
-        </a>
+        <NavLink to="/" is_current={@screen == ""} icon={icons.swords}>"Match desk"</NavLink>
+        <NavLink to="/on-air" is_current={@screen == "on-air"} icon={icons.radio}>"On air"</NavLink>
       </nav>
     </header>
     <main class="flow">
-      if results.is_loading {
+      if results.is_loading or on_air.is_loading {
         <p class="empty" aria-busy="true">"Opening the log…"</p>
       } else {
         children()
       }
     </main>
+    <toasts.ToastList/>
     <tooltips.Tooltips/>
   </div>
+}
+
+view NavLink(to: Href, is_current: Bool, icon: icons.Drawing, children: view()) {
+  <a href={to} aria-current={if is_current { "page" }}>
+    <Icon name={icon}/>children()
+  </a>
 }
 
 view NotFound(error: CallError) at else in Layout {

@@ -1,7 +1,7 @@
 // Steps that the page tests share.
 import json
 import test_tabs { BrowserTab, css, open_blank_tab, wait }
-import ./rules/fixtures { all_series }
+import ./rules/fixtures { all_series, series_on }
 
 // Opens the page with these results already logged, in place of the sample league.
 pub fn open_with(lines: [Str], address: Str = "/") -> BrowserTab {
@@ -16,6 +16,15 @@ pub fn open_with(lines: [Str], address: Str = "/") -> BrowserTab {
   wait(1s)
   tab
 }
+
+// Logs one more series from another tab, on this day of January 2026.
+pub fn log_elsewhere(tab: BrowserTab, day: Int, line: Str) {
+  tab.store_file("series/s{day}", json.encode(series_on(day, line)).bytes)
+  wait(1s)
+}
+
+pub const drought = "Foxes have lost 4 straight games."
+pub const streak = "Owls have won 4 straight games."
 
 pub fn sentences(tab: BrowserTab) -> List<Text> { tab.texts(css(".sentence")) }
 

@@ -1,7 +1,7 @@
 // What's behind a fact: the results that it counts, and how its score adds up.
 import extra/data_table
 import ../rules/outing { Outing, Unit }
-import ../rules/ranking { Ranked }
+import ../rules/ranking { Ranked, retelling_cost }
 import ../wording/english
 import ../wording/evidence { explain, rows }
 
@@ -55,6 +55,9 @@ view Workings(ranked: Ranked) {
   <ul class="workings">
     for at, reason in ranked.reasons key at {
       <li><b>{signed(reason.points())}</b>" {explain(reason)}"</li>
+    }
+    for airing in ranked.earlier_uses {
+      <li><b>{signed(-retelling_cost)}</b>" It aired before, as “{airing.sentence}”"</li>
     }
   </ul>
 }

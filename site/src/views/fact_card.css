@@ -35,3 +35,16 @@ mark {
 }
 
 progress { width: 11rem; accent-color: var(--kind) }
+
+.actions { display: grid; gap: 0.25rem; align-content: start }
+.actions :global(button) { justify-content: start }
+
+.fact.used { --kind: var(--muted-foreground); background: none }
+.used .support { filter: grayscale(1) }
+.aired { padding-inline: 0.4em; border-radius: 3px; background: var(--muted) }
+
+@media (width < 40rem) {
+  .fact { grid-template-columns: 2.75rem minmax(0, 1fr); gap: 0.5rem; padding: 0.75rem 0.6rem }
+  .actions { display: flex; flex-wrap: wrap; grid-column: 2 }
+  .sentence { font-size: var(--sentence-size, 1.05rem) }
+}

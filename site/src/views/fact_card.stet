@@ -3,6 +3,7 @@ import icons { Icon }
 import ../rules/fact { Fact }
 import ../rules/kind { kind_of }
 import ../rules/ranking { Ranked }
+import ../state/on_air
 import ../wording/english
 import ../wording/sentence { Line }
 import ./evidence { Evidence }
@@ -13,12 +14,17 @@ pub view FactCard(ranked: Ranked) {
   live kind = kind_of(ranked.fact)
   live line = english.line(ranked.fact)
 
-  <li class="fact" data-kind={@kind.name}>
+  <li class="fact" class.used={ranked.is_used()} data-kind={@kind.name}>
     <div class="rarity"><b>{ranked.score}</b><small>"rarity"</small></div>
     <div class="body">
       <p class="tags">
         <span class="kind">{@kind.label}</span>
         <span class="unit">"Counts {ranked.fact.scope.unit.name}"</span>
+        if ranked.is_used() {
+          <span class="aired">"Used on air"</span>
+        } else if not ranked.earlier_uses.is_empty() {
+          <span class="aired">"Updated since it aired"</span>
+        }
       </p>
       <Sentence line={@line}/>
       <div class="support">
@@ -29,8 +35,23 @@ pub view FactCard(ranked: Ranked) {
         </button>
       </div>
     </div>
+    <div class="actions"><UsedButton ranked={ranked} sentence={@line.sentence()}/></div>
     if @is_open { <Evidence ranked={ranked}/> }
   </li>
+}
+
+pub view UsedButton(ranked: Ranked, sentence: Text) {
+  <button
+    class="ghost small"
+    aria-label="Used on air: {sentence}"
+    aria-pressed={ranked.is_used()}
+    on.click={
+      if ranked.is_used() { on_air.forget(ranked.uses) } else { on_air.mark_used(ranked, sentence) }
+    }
+  >
+    <Icon name={if ranked.is_used() { icons.check } else { icons.radio }}/>
+    "Used on air"
+  </button>
 }
 
 fn support_label(fact: Fact) -> Text {

@@ -1,0 +1,56 @@
+import test_tabs { css, wait }
+import ../browser { drought, log_elsewhere, open_with, season, sentences, streak }
+
+with test_tabs
+
+test "a fact that's used on air sinks to the bottom, and stays there after a reload" {
+  tab = open_with(season)
+  tab.click("Used on air: {drought}")
+  wait(1s)
+  tab.reload()
+  wait(1s)
+  expect sentences(tab).size == 4 and sentences(tab)[0] == streak
+  expect tab.texts(css(".fact:last-child.used .sentence")) == [drought]
+
+  tab.click("Used on air: {drought}")
+  expect sentences(tab)[0] == drought and tab.count(css(".used")) == 0
+}
+
+test "Undo takes back a slip" {
+  tab = open_with(season)
+  tab.click("Used on air: {drought}")
+  tab.click("Undo")
+  expect sentences(tab)[0] == drought
+}
+
+test "a double click doesn't mark the fact that moves up" {
+  tab = open_with(season)
+  for _ in 0..2 { tab.click(css(".fact:first-child [aria-label^=Used]")) }
+  expect tab.texts(css(".used .sentence")) == [drought]
+}
+
+test "a streak that has grown comes back, and says that it aired before" {
+  tab = open_with(season)
+  tab.click("Used on air: {streak}")
+  log_elsewhere(tab, 7, "Owls Foxes bo1 W:Ann/Bo")
+  expect tab.count(css(".used")) == 0
+  expect tab.texts(css(".fact:has(.aired) .sentence")) == ["Owls have won 5 straight games."]
+  tab.click(css(".fact:has(.aired) .support button"))
+  expect tab.texts(css(".workings b")) == ["+50", "+30", "−25"]
+  expect tab.texts(css(".fact:has(.aired) .rarity b")) == ["55"]
+}
+
+test "the on-air screen lists what was said, newest first, and can forget it" {
+  tab = open_with(season)
+  for sentence in [drought, streak] {
+    tab.click("Used on air: {sentence}")
+    wait(1m)
+  }
+
+  tab.click("On air")
+  expect tab.texts(css("tbody td:first-child")) == [streak, drought]
+  tab.click("Forget “{drought}”")
+  expect tab.texts(css("tbody td:first-child")) == [streak]
+  tab.click("Match desk")
+  expect tab.texts(css(".used .sentence")) == [streak]
+}
