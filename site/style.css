@@ -45,3 +45,21 @@
   background: none;
   color: var(--muted-foreground);
 }
+
+/* A card in the column beside the facts. */
+.panel {
+  display: grid;
+  grid-template-columns: minmax(0, 1fr);
+  gap: 0.85rem;
+  padding: 1rem;
+  border: 1px solid var(--border);
+  border-radius: var(--radius);
+  background: var(--card);
+}
+
+.panel h2 { margin: 0; font-size: 1rem }
+
+.names { display: grid; grid-template-columns: minmax(0, 1fr); gap: 0.3rem }
+.names > span { font-size: 0.85rem; font-weight: 600 }
+.names[data-side="blue"] > span { color: light-dark(#1743b8, #8fb0ff) }
+.names[data-side="red"] > span { color: var(--lost) }

@@ -5,7 +5,15 @@ import ./logbook { Logbook }
 import ./matchup { Entrant, Matchup }
 import ./series { BestOf, Series, Side }
 
-pub data Setup { blue: Text = "", red: Text = "", best_of: BestOf = :three }
+pub data Setup {
+  blue: Text = "",
+  red: Text = "",
+  best_of: BestOf = :three,
+  // By team, so that a lineup follows its team when the sides are swapped.
+  lineups: Map<Text, List<Text>> = Map(),
+  arenas: List<Text>? = none,
+}
+
 pub Setup is Json
 
 // This is none only for an empty log. A team that's no longer in the log gives way to one from the
@@ -18,12 +26,24 @@ pub fn Setup.matchup(self, log: Logbook) -> Matchup? {
   blue = if teams.has(@blue) { @blue } else { stand_in(latest, :blue, @red) }
   red = if teams.has(@red) and @red != blue { @red } else { stand_in(latest, :red, blue) }
   Matchup {
-    blue: Entrant { team: blue, players: log.roster(blue) },
-    red: Entrant { team: red, players: log.roster(red) },
+    blue: @entrant(blue, red, log),
+    red: @entrant(red, blue, log),
     best_of: @best_of,
-    arenas: log.arenas(),
+    arenas: still_in(log.arenas(), @arenas else log.arenas()),
   }
 }
+
+fn Setup.entrant(self, team: Str, opponent: Str, log: Logbook) -> Entrant {
+  if @lineups.get(team) is some(picked) {
+    return Entrant { team, players: still_in(log.players(), picked) }
+  }
+
+  taken = @lineups.get(opponent) else []
+  Entrant { team, players: log.roster(team).filter(player => not taken.has(player)) }
+}
+
+// The picked names that the log still has, in the log's own order.
+fn still_in(known: [Text], picked: [Text]) -> List<Text> { known.filter(name => picked.has(name)) }
 
 fn stand_in(latest: Series, side: Side, opponent: Str) -> Text {
   latest.team(if latest.team(side) == opponent { side.other() } else { side })
@@ -39,4 +59,18 @@ pub fn Setup.pick(edit self, shown: Matchup, side: Side, team: Str) {
   } else {
     @red = team
   }
+
+  // A lineup is for one match, and would be out of date by the team's next.
+  playing = [copy @blue, copy @red]
+  @lineups.retain((name, _) => playing.has(name))
 }
+
+// A player who's picked for one team leaves the other.
+pub fn Setup.set_lineup(edit self, team: Str, players: [Text]) {
+  for _, edit lineup in @lineups { lineup.retain(player => not players.has(player)) }
+  @lineups[team] = players
+}
+
+pub fn Setup.has_own_picks(self) -> Bool { not @lineups.is_empty() or @arenas is not none }
+
+pub fn Setup.clear_own_picks(edit self) { (@lineups, @arenas) = (Map(), none) }

@@ -1,3 +1,6 @@
-.findings { display: grid; gap: 0.75rem; align-content: start; padding: 0; border: 0 }
-.facts { display: grid; gap: 0.6rem; margin: 0; padding: 0; list-style: none }
-.more { justify-self: center }
+.desk { display: grid; grid-template-columns: minmax(0, 1fr) 19rem; gap: 1.25rem; align-items: start }
+aside { display: grid; grid-template-columns: minmax(0, 1fr); gap: 0.75rem }
+
+@media (width < 60rem) {
+  .desk { grid-template-columns: minmax(0, 1fr) }
+}

@@ -1,5 +1,5 @@
-import test_tabs { css, open_tab, wait }
-import ../browser { open_with, season, sentences }
+import test_tabs { css, open_tab, role, wait }
+import ../browser { drought, open_with, season, sentences, streak }
 
 with test_tabs
 
@@ -47,4 +47,35 @@ test "picking the other side's team swaps the two, and the pick is remembered" {
   wait(1s)
   expect (tab.value("Blue team"), tab.value("Red team")) == ("Foxes", "Elk")
   expect tab.texts(css(".head-to-head dd")) == ["1 : 0", "4 : 2"]
+}
+
+test "the list can be narrowed by kind and by a word" {
+  tab = open_with(season)
+  expect tab.texts(css(".kinds button"))
+    == ["All 4", "Streaks 1", "Droughts 0", "Records 1", "Milestones 0", "Firsts 2"]
+  tab.click("Streaks 1")
+  expect sentences(tab) == [streak]
+  tab.type("Find a fact", "reef")
+  expect tab.is_visible("No facts match.")
+  tab.click("All 1")
+  expect sentences(tab) == ["Foxes have never played a game against Owls on Reef."]
+}
+
+test "only the match's own format and arenas are searched" {
+  tab = open_with(season)
+  tab.click("Bo1")
+  tab.click(css(".chip:nth-of-type(2) .chip-remove"))
+  expect sentences(tab)
+    == [drought, streak, "Foxes have never played a game against Owls in best-of-ones."]
+  tab.click("Reset players and arenas")
+  expect sentences(tab).has("Foxes have never played a game against Owls on Reef.")
+}
+
+test "a player who's picked for the other team is searched as one of theirs" {
+  tab = open_with(season)
+  tab.type("Foxes players", "an")
+  tab.click(role(:option, "Ann"))
+  expect tab.texts(css("[data-side=red] .chip")) == ["Ann ×", "Bo ×"]
+  expect tab.count(css("[data-side=blue] .chip")) == 0
+  expect sentences(tab).has("Ann has never played a game against Owls.")
 }
