@@ -37,6 +37,7 @@
 }
 
 .pip.won { --result: #0b8259 }
+.pip.step { --result: #5b4be0; width: auto; padding-inline: 0.35rem }
 .pip.whole { border-radius: 50% }
 .pip.outside { margin-inline-end: 5px; background: none; color: var(--muted-foreground) }
 

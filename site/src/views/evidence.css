@@ -8,7 +8,8 @@
   font-size: 0.85rem;
 }
 
-.evidence :global(:is(td, th)) { padding: 0.3rem 0.5rem; font-size: 0.82rem }
+.evidence :global(:is(td, th)) { height: auto; padding-block: 0.3rem; font-size: 0.82rem }
+.evidence :global(tr) { --row-background: transparent; height: auto }
 h3 { margin: 0.5rem 0 0; font-size: 0.85rem }
 
 .workings { display: grid; gap: 0.15rem; margin: 0; padding: 0; list-style: none }

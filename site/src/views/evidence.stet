@@ -28,6 +28,7 @@ pub view Evidence(ranked: Ranked) {
 }
 
 view Results(label: Text, unit: Unit, outings: List<Outing>) {
+  var query = data_table.Query { page_size: 10 }
   live is_games = unit == :games
   live columns = [
     data_table.column("number", "#", cell_class: "card-top"),
@@ -38,8 +39,14 @@ view Results(label: Text, unit: Unit, outings: List<Outing>) {
     data_table.column("players", "Players", hidden: not @is_games, cell_class: "wrap"),
   ]
 
-  live table =
-    data_table.table(rows(outings), row => "{row.number}", @columns, default_sort: "-number")
+  live table = data_table.table(
+    rows(outings),
+    row => "{row.number}",
+    @columns,
+    @query,
+    default_sort: "-number",
+    on.query: @query = value,
+  )
 
   <h3>{label}</h3>
   <data_table.Table table={@table} label={label}>

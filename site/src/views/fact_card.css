@@ -34,8 +34,6 @@ mark {
   text-underline-offset: 0.22em;
 }
 
-progress { width: 11rem; accent-color: var(--kind) }
-
 .actions { display: grid; gap: 0.25rem; align-content: start }
 .actions :global(button) { justify-content: start }
 

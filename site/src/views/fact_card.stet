@@ -7,7 +7,7 @@ import ../state/on_air
 import ../wording/english
 import ../wording/sentence { Line }
 import ./evidence { Evidence }
-import ./pips { StreakPips }
+import ./pips { MilestonePips, StreakPips }
 
 pub view FactCard(ranked: Ranked) {
   var is_open = false
@@ -41,16 +41,17 @@ pub view FactCard(ranked: Ranked) {
 }
 
 pub view UsedButton(ranked: Ranked, sentence: Text) {
+  label = if ranked.is_used() { "Mark unused" } else { "Mark used" }
+
   <button
     class="ghost small"
-    aria-label="Used on air: {sentence}"
-    aria-pressed={ranked.is_used()}
+    aria-label="{label}: {sentence}"
     on.click={
       if ranked.is_used() { on_air.forget(ranked.uses) } else { on_air.mark_used(ranked, sentence) }
     }
   >
-    <Icon name={if ranked.is_used() { icons.check } else { icons.radio }}/>
-    "Used on air"
+    <Icon name={if ranked.is_used() { icons.undo_2 } else { icons.radio }}/>
+    {label}
   </button>
 }
 
@@ -65,11 +66,7 @@ fn support_label(fact: Fact) -> Text {
 view Picture(fact: Fact) {
   match fact.finding {
     :streak(streak, _) => <StreakPips streak={streak}/>
-    :milestone(milestone) => <progress
-      aria-label="Progress to {milestone.target}"
-      max={milestone.target}
-      value={milestone.outings.size}
-    ></progress>
+    :milestone(milestone) => <MilestonePips milestone={milestone}/>
     :first => {}
   }
 }

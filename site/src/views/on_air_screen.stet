@@ -31,7 +31,7 @@ view OnAirScreen() at "/on-air" in Layout {
   <DataTable
     table={@table}
     label="Facts used on air"
-    empty="Nothing yet. Press “Used on air” beside a fact once the commentators have said it."
+    empty="Nothing yet. Press “Mark used” beside a fact once the commentators have said it."
   >
     view cell(row, field) {
       match field {

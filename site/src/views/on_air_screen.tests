@@ -5,33 +5,33 @@ with test_tabs
 
 test "a fact that's used on air sinks to the bottom, and stays there after a reload" {
   tab = open_with(season)
-  tab.click("Used on air: {drought}")
+  tab.click("Mark used: {drought}")
   wait(1s)
   tab.reload()
   wait(1s)
   expect sentences(tab).size == 4 and sentences(tab)[0] == streak
   expect tab.texts(css(".fact:last-child.used .sentence")) == [drought]
 
-  tab.click("Used on air: {drought}")
+  tab.click("Mark unused: {drought}")
   expect sentences(tab)[0] == drought and tab.count(css(".used")) == 0
 }
 
 test "Undo takes back a slip" {
   tab = open_with(season)
-  tab.click("Used on air: {drought}")
+  tab.click("Mark used: {drought}")
   tab.click("Undo")
   expect sentences(tab)[0] == drought
 }
 
 test "a double click doesn't mark the fact that moves up" {
   tab = open_with(season)
-  for _ in 0..2 { tab.click(css(".fact:first-child [aria-label^=Used]")) }
+  for _ in 0..2 { tab.click(css(".fact:first-child [aria-label^=Mark]")) }
   expect tab.texts(css(".used .sentence")) == [drought]
 }
 
 test "a streak that has grown comes back, and says that it aired before" {
   tab = open_with(season)
-  tab.click("Used on air: {streak}")
+  tab.click("Mark used: {streak}")
   log_elsewhere(tab, 7, "Owls Foxes bo1 W:Ann/Bo")
   expect tab.count(css(".used")) == 0
   expect tab.texts(css(".fact:has(.aired) .sentence")) == ["Owls have won 5 straight games."]
@@ -43,7 +43,7 @@ test "a streak that has grown comes back, and says that it aired before" {
 test "the on-air screen lists what was said, newest first, and can forget it" {
   tab = open_with(season)
   for sentence in [drought, streak] {
-    tab.click("Used on air: {sentence}")
+    tab.click("Mark used: {sentence}")
     wait(1m)
   }
 

@@ -1,4 +1,5 @@
 // Results drawn as a row of small squares.
+import ../rules/milestone { Milestone }
 import ../rules/outing { Outing }
 import ../rules/streak { Streak }
 import ../wording/english
@@ -27,5 +28,14 @@ pub view StreakPips(streak: Streak) {
     if left_out > 0 { <small>"+{left_out}"</small> }
     for at, outing in streak.outings[left_out..] key at { <Pip outing={outing}/> }
     <span class="pip next" class.whole={streak.outings[0].part is :whole}>"?"</span>
+  </span>
+}
+
+// The last few steps up to a round number.
+pub view MilestonePips(milestone: Milestone) {
+  <span class="pips" aria-hidden="true">
+    for count in milestone.target - 4..=milestone.target {
+      <span class="pip step" class.next={count > milestone.outings.size}>{count}</span>
+    }
   </span>
 }
