@@ -8,6 +8,7 @@ import ./state/on_air
 import ./state/results
 import ./views/desk_screen
 import ./views/on_air_screen
+import ./views/sheet_screen
 
 pub view Layout(children: view()) {
   live screen = router.segments().first() else ""
@@ -17,6 +18,9 @@ pub view Layout(children: view()) {
       <a class="brand" href="/"><Icon name={icons.flame}/>"Streaks for the Broadcast"</a>
       <nav>
         <NavLink to="/" is_current={@screen == ""} icon={icons.swords}>"Match desk"</NavLink>
+        <NavLink to="/sheet" is_current={@screen == "sheet"} icon={icons.scroll_text}>
+          "Cue sheet"
+        </NavLink>
         <NavLink to="/on-air" is_current={@screen == "on-air"} icon={icons.radio}>"On air"</NavLink>
       </nav>
     </header>

@@ -1,6 +1,7 @@
 // The match desk, where the researcher picks two teams and reads what there is to say.
 import ../app { Layout }
 import ../state/desk
+import ./cue_panel { CuePanel }
 import ./fact_list { FactList }
 import ./match_settings { MatchSettings }
 import ./scoreboard { Scoreboard }
@@ -12,7 +13,7 @@ view DeskScreen() at "/" in Layout {
     <Scoreboard matchup={matchup}/>
     <div class="desk">
       <FactList key={(matchup.blue.team, matchup.red.team)}/>
-      <aside><MatchSettings matchup={matchup}/></aside>
+      <aside><CuePanel/><MatchSettings matchup={matchup}/></aside>
     </div>
   }
 }

@@ -35,7 +35,8 @@ mark {
 }
 
 .actions { display: grid; gap: 0.25rem; align-content: start }
-.actions :global(button) { justify-content: start }
+.actions button { justify-content: start; min-width: 7.75rem }
+.cued { background: var(--primary); color: var(--primary-foreground) }
 
 .fact.used { --kind: var(--muted-foreground); background: none }
 .used .support { filter: grayscale(1) }

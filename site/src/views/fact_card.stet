@@ -1,8 +1,10 @@
 // One fact in the ranked list.
 import icons { Icon }
+import ../rules/airing { Story }
 import ../rules/fact { Fact }
 import ../rules/kind { kind_of }
 import ../rules/ranking { Ranked }
+import ../state/cue_sheet
 import ../state/on_air
 import ../wording/english
 import ../wording/sentence { Line }
@@ -35,9 +37,27 @@ pub view FactCard(ranked: Ranked) {
         </button>
       </div>
     </div>
-    <div class="actions"><UsedButton ranked={ranked} sentence={@line.sentence()}/></div>
+    <div class="actions">
+      <CueButton story={ranked.story} sentence={@line.sentence()}/>
+      <UsedButton ranked={ranked} sentence={@line.sentence()}/>
+    </div>
     if @is_open { <Evidence ranked={ranked}/> }
   </li>
+}
+
+view CueButton(story: Story, sentence: Text) {
+  is_cued = cue_sheet.has(story)
+  label = if is_cued { "On the sheet" } else { "Add to sheet" }
+
+  <button
+    class="small"
+    class.cued={is_cued}
+    aria-label="{label}: {sentence}"
+    on.click={cue_sheet.toggle(story)}
+  >
+    <Icon name={if is_cued { icons.check } else { icons.plus }}/>
+    {label}
+  </button>
 }
 
 pub view UsedButton(ranked: Ranked, sentence: Text) {

@@ -5,7 +5,7 @@ import ../rules/streak { Streak }
 import ../wording/english
 
 // A longer streak is drawn by its latest results.
-const most_pips = 20
+const most_pips = 14
 
 pub view Pip(outing: Outing, is_outside: Bool = false) {
   <span

@@ -1,0 +1,22 @@
+// The facts that have been chosen for the commentators, in the order that they'll be read. Only
+// each one's story is kept. Its sentence always comes from the latest search, so a streak that has
+// been broken can't linger on a sheet.
+import json { Json }
+import ./airing { Story }
+import ./matchup { Matchup }
+import ./ranking { Ranked }
+
+// Each pairing has its own sheet, so that a whole evening can be prepared at once.
+pub data CueSheets { by_teams: Map<(Text, Text), List<Story>> = Map() }
+pub CueSheets is Json
+
+pub fn sheet_name(matchup: Matchup) -> (Text, Text) {
+  (first, second) = matchup.entrants()
+  (first.team, second.team)
+}
+
+pub fn still_offered(stories: [Story], offered: [Ranked]) -> List<Ranked> {
+  claim every cue in result { offered.has(cue) and stories.has(cue.story) }
+
+  stories.filter_map(story => copy offered.first_where(ranked => ranked.story == story))
+}

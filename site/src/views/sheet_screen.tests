@@ -1,0 +1,71 @@
+import test_tabs { css, wait }
+import ../browser { drought, log_elsewhere, open_with, season, sentences, streak }
+
+with test_tabs
+
+test "the sheet has the chosen facts in the order they were added, each with its games" {
+  tab = open_with(season)
+  tab.click("Add to sheet: {streak}")
+  tab.click("Add to sheet: {drought}")
+  tab.click("Open the cue sheet")
+  expect sentences(tab) == [streak, drought]
+  expect tab.texts(css(".cue:first-child .results li")) == [
+    "6 Jan 2026 · Won game 2 vs Foxes · Dune",
+    "6 Jan 2026 · Won game 1 vs Foxes · Dune",
+    "4 Jan 2026 · Won game 2 vs Elk · Dune",
+    "4 Jan 2026 · Won game 1 vs Elk · Reef",
+  ]
+}
+
+test "the sheet is copied as plain text" {
+  tab = open_with(["Owls Foxes bo5 W W@Reef W"])
+  tab.click("Add to sheet: Owls have won 3 straight games.")
+  tab.click("Open the cue sheet")
+  tab.click("Copy as text")
+  expect tab.copied() == """
+    Owls vs Foxes
+
+    1. Owls have won 3 straight games. There's no such loss on record.
+       - 1 Jan 2026 · Won game 3 vs Foxes · Dune
+       - 1 Jan 2026 · Won game 2 vs Foxes · Reef
+       - 1 Jan 2026 · Won game 1 vs Foxes · Dune
+
+    """
+}
+
+test "a cue follows its streak as it grows, and comes off the sheet when it's broken" {
+  tab = open_with(season)
+  tab.click("Add to sheet: {streak}")
+  tab.click("Open the cue sheet")
+  log_elsewhere(tab, 7, "Owls Foxes bo1 W")
+  expect sentences(tab) == ["Owls have won 5 straight games."]
+  log_elsewhere(tab, 8, "Owls Foxes bo1 L")
+  expect sentences(tab).is_empty()
+  expect tab.has_text(css(".lapsed"), "1 fact has come off the sheet")
+  tab.click("OK")
+  expect tab.count(css(".lapsed")) == 0
+}
+
+test "the top five leave out what has been used, and cues can be moved and taken off" {
+  tab = open_with(season)
+  tab.click("Mark used: {drought}")
+  wait(1s)
+  tab.click("Start with the top five")
+  cues = tab.texts(css(".cue"))
+  expect cues.size == 3 and cues[0] == streak and not cues.has(drought)
+
+  tab.focus(css(".cue-panel li:first-child > button:first-child"))
+  for key in ["space", "down", "space"] { tab.press(key) }
+  tab.click("Take off: {cues[2]}")
+  expect tab.texts(css(".cue")) == [cues[1], streak]
+}
+
+test "each pairing keeps its own sheet, whichever way round it's picked" {
+  tab = open_with(season)
+  tab.click("Add to sheet: {streak}")
+  tab.type("Red team", "Elk")
+  expect tab.count(css(".cue")) == 0
+  tab.type("Blue team", "Foxes")
+  tab.type("Red team", "Owls")
+  expect tab.texts(css(".cue")) == [streak]
+}
