@@ -1,0 +1,58 @@
+import ./fixtures { date, log_of, series_on }
+
+fn accept(entry: Entry) -> Series {
+  var checker = Checker(log_of(["Owls Foxes bo1 W@Reef:Ann/Bo"]), date("2026-01-05"))
+  checker.accept(entry)
+}
+
+fn typed(line: Str, day: Int = 5) -> Entry { Entry.of(series_on(day, line)) }
+
+fn with_game(game: GameEntry) -> Entry {
+  entry = typed("Owls Foxes bo3 W:Ann/Bo")
+  Entry { ..entry, games: entry.games + [game] }
+}
+
+const good_game = GameEntry {
+  arena: "Reef",
+  winner: :red,
+  blue_players: ["Ann"],
+  red_players: ["Bo"],
+}
+
+test "names take the spelling that the log already has" {
+  entry = Entry { ..typed("x FOXES bo3 W@reef:ANN,ann,Al/bo L:al/Bo"), blue: "\u{3000}owls " }
+  expect accept(entry) == series_on(5, "Owls Foxes bo3 W@Reef:Ann,Al/Bo L:Al/Bo")
+}
+
+test "a series needs a believable date" {
+  entry = typed("Owls Foxes bo1 W:Ann/Bo")
+  expect accept(Entry { ..entry, day: none }) fails :no_date
+  expect accept(Entry { ..entry, starts_at: none }) fails :no_date
+  expect accept(Entry { ..entry, day: date("0026-01-05") }) fails :too_early
+  expect accept(Entry { ..entry, day: date("2026-01-06") }) fails :in_future
+}
+
+test "a series needs two teams that are free to play" {
+  entry = typed("Owls Foxes bo1 W:Ann/Bo")
+  expect accept(Entry { ..entry, red: " " }) fails :no_team
+  expect accept(Entry { ..entry, red: "OWLS" }) fails :same_team
+  expect accept(typed("Elk foxes bo1 W:Cy/Bo", day: 1)) fails :double_booked("Foxes")
+}
+
+test "a series needs games, and none after it was won" {
+  entry = typed("Owls Foxes bo5 W:Ann/Bo W:Ann/Bo L:Ann/Bo")
+  expect accept(Entry { ..entry, games: [] }) fails :no_games
+  expect accept(Entry { ..entry, best_of: :three }) fails :played_on
+}
+
+test "each game needs an arena, a winner and two separate lineups" {
+  expect accept(with_game(good_game)).games.size == 2
+  expect accept(with_game(GameEntry { ..good_game, arena: " " })) fails :no_arena(2)
+  expect accept(with_game(GameEntry { ..good_game, winner: none })) fails :no_winner(2)
+  expect accept(with_game(GameEntry { ..good_game, red_players: [" "] })) fails :no_players(2)
+  expect accept(with_game(GameEntry { ..good_game, red_players: ["ann"] })) fails :on_both_sides(2)
+  expect accept(with_game(GameEntry {
+    ..good_game,
+    red_players: ["a;b"],
+  })) fails :separator_in_name(2)
+}
