@@ -14,6 +14,9 @@
 [data-kind="milestone"] { --kind: light-dark(#5b4be0, #b0a6ff) }
 [data-kind="first"] { --kind: light-dark(#0a6fa8, #62c8ff) }
 
+[data-side="blue"] { --side: light-dark(#1743b8, #8fb0ff) }
+[data-side="red"] { --side: light-dark(#c21f45, #ff7d96) }
+
 .shell > header { background: #0d1020 }
 .brand svg { color: #ffc14d }
 
@@ -62,5 +65,4 @@
 
 .names { display: grid; grid-template-columns: minmax(0, 1fr); gap: 0.3rem }
 .names > span { font-size: 0.85rem; font-weight: 600 }
-.names[data-side="blue"] > span { color: light-dark(#1743b8, #8fb0ff) }
-.names[data-side="red"] > span { color: var(--lost) }
+.names[data-side] > span { color: var(--side) }

@@ -2,12 +2,15 @@
 import calls { CallError }
 import icons { Icon }
 import router
+import widgets/dialog
 import widgets/toasts
 import widgets/tooltips
 import ./state/on_air
 import ./state/results
 import ./views/desk_screen
 import ./views/on_air_screen
+import ./views/results_screen
+import ./views/sample_notice { SampleNotice }
 import ./views/sheet_screen
 
 pub view Layout(children: view()) {
@@ -21,6 +24,9 @@ pub view Layout(children: view()) {
         <NavLink to="/sheet" is_current={@screen == "sheet"} icon={icons.scroll_text}>
           "Cue sheet"
         </NavLink>
+        <NavLink to="/results" is_current={@screen == "results"} icon={icons.list_ordered}>
+          "Results"
+        </NavLink>
         <NavLink to="/on-air" is_current={@screen == "on-air"} icon={icons.radio}>"On air"</NavLink>
       </nav>
     </header>
@@ -28,9 +34,11 @@ pub view Layout(children: view()) {
       if results.is_loading or on_air.is_loading {
         <p class="empty" aria-busy="true">"Opening the log…"</p>
       } else {
+        <SampleNotice/>
         children()
       }
     </main>
+    <dialog.ConfirmDialog/>
     <toasts.ToastList/>
     <tooltips.Tooltips/>
   </div>

@@ -31,3 +31,10 @@ action offer_undo(id: Text) {
 pub fn forget(all: [Airing]) {
   for airing in all { @stored.remove(airing.id) }
 }
+
+// Forgets what was said about any team or player who isn't among these.
+pub fn forget_all_but(names: [Text]) {
+  forget(
+    @airings.filter(airing => not names.any(name => name == airing.story.scope.subject.name()))
+  )
+}

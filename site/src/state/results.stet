@@ -1,9 +1,10 @@
 // The results log, which is kept in the browser. Other files change it only through the functions
 // here.
 import storage
+import widgets/toasts
 import ../rules/logbook { Logbook }
 import ../rules/outing { all_outings }
-import ../rules/sample { sample_league }
+import ../rules/sample { is_sample, sample_league }
 import ../rules/series { Series }
 
 live stored = storage.records<Series>("series")
@@ -15,6 +16,7 @@ pub live outings = all_outings(@log)
 pub live teams = @log.teams()
 pub live arenas = @log.arenas()
 pub live players = @log.players()
+pub live has_sample = @stored.all.any((id, _) => is_sample(id))
 
 task welcome {
   run while not @stored.is_loading
@@ -24,6 +26,32 @@ task welcome {
   @has_visited.set(true)
 }
 
+pub fn find(id: Str) -> Series? { @stored.all.get(id) }
+
 pub fn save(all: [Series]) {
   for series in all { @stored.set(series.id, series) }
+}
+
+pub action delete(series: Series) {
+  skip if running
+
+  @stored.remove(series.id)
+  offer_to_restore(series)
+
+  // The next row moves up at once, into the way of a double click.
+  await sleep(400ms)
+}
+
+action offer_to_restore(series: Series) {
+  overlap if running
+
+  if await toasts.show_with_button("Deleted {series.blue} vs {series.red}.", "Undo") {
+    save([series])
+  }
+}
+
+pub fn remove_sample() {
+  for id in @stored.all.keys() {
+    if is_sample(id) { @stored.remove(id) }
+  }
 }

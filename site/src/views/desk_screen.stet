@@ -4,6 +4,7 @@ import ../state/desk
 import ./cue_panel { CuePanel }
 import ./fact_list { FactList }
 import ./match_settings { MatchSettings }
+import ./sample_notice { EmptyLog }
 import ./scoreboard { Scoreboard }
 
 view DeskScreen() at "/" in Layout {
@@ -15,5 +16,7 @@ view DeskScreen() at "/" in Layout {
       <FactList key={(matchup.blue.team, matchup.red.team)}/>
       <aside><CuePanel/><MatchSettings matchup={matchup}/></aside>
     </div>
+  } else {
+    <EmptyLog/>
   }
 }

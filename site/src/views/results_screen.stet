@@ -1,0 +1,118 @@
+// The results log.
+import fields
+import icons { Icon }
+import time
+import extra/data_table { DataTable }
+import ../app { Layout }
+import ../rules/series { Series, Side }
+import ../state/results
+import ../wording/english
+
+// `start` is only for sorting, and `players` for the search box.
+data Row {
+  id: Text,
+  start: Int,
+  day: time.Date,
+  blue: Text,
+  red: Text,
+  format: Text,
+  arenas: Text,
+  players: Text,
+}
+
+Row is fields.Fields
+
+fn row_for(series: Series) -> Row {
+  Row {
+    id: series.id,
+    start: series.start(),
+    day: series.day,
+    blue: series.blue,
+    red: series.red,
+    format: "Bo{series.best_of.games}",
+    arenas: series.games.map(game => game.arena).join(", "),
+    players: series.games.flat_map(game => game.blue_players + game.red_players).join(", "),
+  }
+}
+
+const columns: List<data_table.Column> = [
+  data_table.column("start", "Date", searchable: false, also_shows: ["day"]),
+  data_table.column("blue", "Blue team"),
+  data_table.column("score", "Score", has_data: false),
+  data_table.column("red", "Red team"),
+  data_table.column("format", "Format", filter: true),
+  data_table.column("arenas", "Games", sortable: false, cell_class: "wrap", also_shows: [
+    "players",
+  ]),
+  data_table.actions_column("Actions", width: 96),
+]
+
+view ResultsScreen() at "/results" in Layout {
+  live rows = results.log.series.map(series => row_for(series.value))
+  live table = data_table.table(@rows, row => row.id, columns, default_sort: "-start")
+
+  <title>"Results · Streaks for the Broadcast"</title>
+  <header>
+    <hgroup>
+      <h1>"Results"</h1>
+      <p>
+        "{@rows.size.with_commas()} series, {results.log.game_count().with_noun("game", "games")}"
+      </p>
+    </hgroup>
+  </header>
+  <DataTable table={@table} label="Results" empty="No results have been logged yet.">
+    view cell(row, field) {
+      if results.find(row.id) is some(series) { <Cell series={series} field={field}/> }
+    }
+  </DataTable>
+}
+
+view Cell(series: Series, field: Text) {
+  match field {
+    "start" => <span class="when">
+      "{english.date(series.day)} " <small>{clock(series)}</small>
+    </span>
+    "blue" => <Team series={series} side={:blue}/>
+    "red" => <Team series={series} side={:red}/>
+    "score" => <span>
+      <b>{series.score(:blue)}</b>
+      if not series.is_finished() { " " <span class="badge warning">"Unfinished"</span> }
+    </span>
+    "format" => "Bo{series.best_of.games}"
+    "arenas" => <span class="games">
+      for at, game in series.games key at {
+        <span
+          class="game"
+          data-side={game.winner.name}
+          data-tip="Won by {series.team(game.winner)}"
+        >
+          {game.arena}
+        </span>
+      }
+    </span>
+    else => <Actions series={series}/>
+  }
+}
+
+view Team(series: Series, side: Side) {
+  <span class.winner={series.is_won_by(side)}>{series.team(side)}</span>
+}
+
+view Actions(series: Series) {
+  name = "{series.blue} vs {series.red}, {english.date(series.day)} {clock(series)}"
+
+  <span class="buttons">
+    <button
+      class="ghost icon small"
+      aria-label="Delete {name}"
+      data-tip="Delete"
+      on.click={results.delete(series)}
+    >
+      <Icon name={icons.trash_2}/>
+    </button>
+  </span>
+}
+
+fn clock(series: Series) -> Text {
+  "{series.starts_at.hour.zero_pad(2)}:{series.starts_at.minute.zero_pad(2)}"
+}

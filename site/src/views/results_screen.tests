@@ -1,0 +1,54 @@
+import test_tabs { css, open_tab, role, wait }
+import ../browser { drought, log_elsewhere, open_with, season, sentences, streak }
+
+with test_tabs
+
+test "the log lists each series, newest first, with its score and its winner" {
+  tab = open_with(season[3..], address: "/results")
+  expect tab.is_visible("3 series, 7 games")
+  expect tab.texts(css("tbody td:first-child"))
+    == ["3 Jan 2026 17:00", "2 Jan 2026 17:00", "1 Jan 2026 17:00"]
+  expect tab.texts(css("tbody td:nth-child(3)")) == ["2–0", "1–2 Unfinished", "2–0"]
+  expect tab.texts(css(".winner")) == ["Owls", "Owls"]
+  expect tab.texts(css(".game[data-side=red]")) == ["Reef", "Dune"]
+}
+
+test "deleting a series changes the facts, and Undo brings it back" {
+  tab = open_with(season, address: "/results")
+  tab.click("Delete Owls vs Elk, 4 Jan 2026 17:00")
+  tab.click("Match desk")
+  expect not sentences(tab).has(streak)
+  tab.click("Undo")
+  expect sentences(tab)[..2] == [drought, streak]
+}
+
+test "a double click deletes one series" {
+  tab = open_with(season, address: "/results")
+  for _ in 0..2 {
+    tab.click(css("tbody tr:first-of-type [aria-label^=Delete]"))
+  }
+
+  expect tab.count(css("tbody .when")) == 5
+}
+
+test "removing the sample league leaves her own results, and it doesn't come back" {
+  tab = open_tab("/")
+  wait(1s)
+  tab.click(css(".fact:first-child [aria-label^=Mark]"))
+  log_elsewhere(tab, 1, "Owls Foxes bo1 W:Ann/Bo")
+  tab.click("Start my own log")
+  tab.click(role(:button, "Remove"))
+  wait(1s)
+  tab.visit("/results")
+  wait(1s)
+  expect tab.is_visible("1 series, 1 game") and not tab.is_visible("Start my own log")
+  tab.click("On air")
+  expect tab.has_text(css("main"), "Nothing yet.")
+}
+
+test "an empty log says what to do, and can load the sample league" {
+  tab = open_with([])
+  expect tab.is_visible("The log is empty")
+  tab.click("Load the sample league")
+  expect tab.value("Blue team") == "Seoul Magpies"
+}

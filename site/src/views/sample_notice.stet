@@ -1,0 +1,40 @@
+// Says that the sample league is made up, and offers a way out of it and back.
+import widgets/dialog
+import ../rules/sample { sample_league }
+import ../state/on_air
+import ../state/results
+
+pub view SampleNotice() {
+  action ask_to_clear() {
+    skip if running
+
+    detail = "Its series go, and so does the record of what was said about them. Any series that you logged yourself will stay."
+    if await dialog.confirm(
+      "Remove the sample league?",
+      detail: detail,
+      accept: "Remove",
+      is_destructive: true,
+    ) {
+      results.remove_sample()
+      on_air.forget_all_but(results.teams + results.players)
+    }
+  }
+
+  if results.has_sample {
+    <p class="sample">
+      "These teams and results are made up, so that you can look around. "
+      <button class="link" on.click={ask_to_clear()}>"Start my own log"</button>
+    </p>
+  }
+}
+
+pub view EmptyLog() {
+  <div class="empty">
+    <h2>"The log is empty"</h2>
+    <p>"Log some results, and then pick two teams here to see what's worth saying about them."</p>
+    <div class="row">
+      <a class="button primary" href="/results">"Go to the results"</a>
+      <button on.click={results.save(sample_league())}>"Load the sample league"</button>
+    </div>
+  </div>
+}
