@@ -5,12 +5,14 @@ import router
 import widgets/dialog
 import widgets/toasts
 import widgets/tooltips
+import ./state/editor
 import ./state/on_air
 import ./state/results
 import ./views/desk_screen
 import ./views/on_air_screen
 import ./views/results_screen
 import ./views/sample_notice { SampleNotice }
+import ./views/series_form { SeriesForm }
 import ./views/sheet_screen
 
 pub view Layout(children: view()) {
@@ -38,6 +40,7 @@ pub view Layout(children: view()) {
         children()
       }
     </main>
+    if editor.opened is some(entry) { <SeriesForm key={entry.id} opened={entry}/> }
     <dialog.ConfirmDialog/>
     <toasts.ToastList/>
     <tooltips.Tooltips/>

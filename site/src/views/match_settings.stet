@@ -3,6 +3,7 @@
 import ../rules/matchup { Matchup }
 import ../rules/series { BestOf, Side }
 import ../state/desk
+import ../state/editor
 import ../state/results
 import ./name_fields { NamesField }
 
@@ -31,6 +32,7 @@ pub view MatchSettings(matchup: Matchup) {
         "Reset players and arenas"
       </button>
     }
+    <button on.click={editor.open_for(matchup)}>"Log this match's result"</button>
   </div>
 }
 

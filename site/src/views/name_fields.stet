@@ -12,11 +12,37 @@ fn suggestions(known: [Text], typed: Str) -> List<Text> {
 
 fn options(names: [Text]) -> List<Option> { names.map(name => Option { value: name, label: name }) }
 
+// A `prefix` goes before the label for screen readers, to tell one game's fields from another's.
+pub view NameField(
+  label: Text,
+  text: Text,
+  known: List<Text>,
+  prefix: Text = "",
+  side: Side? = none,
+  on.input: Text,
+) {
+  <div class="names" data-side={side?.name}>
+    <span>{label}</span>
+    <combobox.Combobox
+      aria-label="{prefix}{label}"
+      text={text}
+      options={suggestions(known, text)}
+      no_options="This name is new to the log."
+      on.input={on.input(value)}
+      on.pick={on.input(value)}
+    >
+      view row(name) { {name} }
+    </combobox.Combobox>
+  </div>
+}
+
 pub view NamesField(
   label: Text,
   chosen: List<Text>,
   known: List<Text>,
+  prefix: Text = "",
   side: Side? = none,
+  allows_new: Bool = false,
   on.change: List<Text>,
 ) {
   var typed = ""
@@ -24,7 +50,8 @@ pub view NamesField(
   <div class="names" data-side={side?.name}>
     <span>{label}</span>
     <combobox.MultiSelect
-      aria-label={label}
+      aria-label="{prefix}{label}"
+      allows_custom={allows_new}
       chosen={options(chosen)}
       options={options(suggestions(known, @typed))}
       on.search={@typed = value}

@@ -5,6 +5,7 @@ import time
 import extra/data_table { DataTable }
 import ../app { Layout }
 import ../rules/series { Series, Side }
+import ../state/editor
 import ../state/results
 import ../wording/english
 
@@ -59,6 +60,11 @@ view ResultsScreen() at "/results" in Layout {
         "{@rows.size.with_commas()} series, {results.log.game_count().with_noun("game", "games")}"
       </p>
     </hgroup>
+    <div class="row">
+      <button class="primary" on.click={editor.open_new()}>
+        <Icon name={icons.plus}/>"Log a series"
+      </button>
+    </div>
   </header>
   <DataTable table={@table} label="Results" empty="No results have been logged yet.">
     view cell(row, field) {
@@ -102,6 +108,14 @@ view Actions(series: Series) {
   name = "{series.blue} vs {series.red}, {english.date(series.day)} {clock(series)}"
 
   <span class="buttons">
+    <button
+      class="ghost icon small"
+      aria-label="Edit {name}"
+      data-tip="Edit"
+      on.click={editor.open_existing(series)}
+    >
+      <Icon name={icons.pencil}/>
+    </button>
     <button
       class="ghost icon small"
       aria-label="Delete {name}"

@@ -1,6 +1,7 @@
 // Says that the sample league is made up, and offers a way out of it and back.
 import widgets/dialog
 import ../rules/sample { sample_league }
+import ../state/editor
 import ../state/on_air
 import ../state/results
 
@@ -33,7 +34,7 @@ pub view EmptyLog() {
     <h2>"The log is empty"</h2>
     <p>"Log some results, and then pick two teams here to see what's worth saying about them."</p>
     <div class="row">
-      <a class="button primary" href="/results">"Go to the results"</a>
+      <button class="primary" on.click={editor.open_new()}>"Log a series"</button>
       <button on.click={results.save(sample_league())}>"Load the sample league"</button>
     </div>
   </div>

@@ -1,0 +1,57 @@
+// The series that's being logged or corrected.
+import locale
+import page
+import time
+import widgets/toasts
+import ../rules/drafting { add_game, in_progress, set_team }
+import ../rules/entry { Checker, Entry, GameEntry }
+import ../rules/logbook { Logbook }
+import ../rules/matchup { Matchup }
+import ../rules/series { Series, Side }
+import ./results
+
+// The entry as it was when the form opened. This is none while the form is closed.
+pub var opened: Entry? = none
+
+pub fn today() -> time.Date { locale.local_date(Clock.now()) else time.date(Clock.now()) }
+
+fn blank() -> Entry {
+  Entry {
+    id: page.uuid(),
+    day: today(),
+    starts_at: time.TimeOfDay.of(17, 0, 0),
+    games: [GameEntry {}],
+  }
+}
+
+pub fn open_new() { @opened = blank() }
+
+pub fn open_for(matchup: Matchup) {
+  if in_progress(results.log, matchup, today()) is some(series) {
+    var resumed = Entry.of(series)
+    add_game(edit resumed)
+    @opened = resumed
+    return
+  }
+
+  var entry = Entry { ..blank(), best_of: matchup.best_of }
+  for side in Side.all {
+    set_team(edit entry, side, matchup.on(side).team, results.log)
+  }
+
+  @opened = entry
+}
+
+pub fn open_existing(series: Series) { @opened = Entry.of(series) }
+
+pub fn close() { @opened = none }
+
+pub fn save(entry: Entry) {
+  // A series can't clash with itself, and may respell a name that no other series has.
+  others = results.log.series.filter(series => series.id != entry.id).map(series => series.value)
+  var checker = Checker(Logbook(others), today())
+  series = checker.accept(entry)
+  results.save([series])
+  close()
+  toasts.show("Saved {series.blue} {series.score(:blue)} {series.red}.", kind: :success)
+}

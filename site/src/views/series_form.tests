@@ -1,0 +1,116 @@
+import test_tabs { BrowserTab, css, role, wait }
+import ../browser { open_with, season, sentences, streak }
+
+with test_tabs
+
+fn play(tab: BrowserTab, number: Int, arena: Str, winner: Str) {
+  if number > 1 { tab.click("Add game {number}") }
+  tab.type("Game {number} Arena", arena)
+  tab.press("tab")
+  tab.click("{winner} won game {number}")
+}
+
+fn add_player(tab: BrowserTab, field: Str, name: Str) {
+  tab.type(field, name)
+  tab.press("enter")
+}
+
+test "a first series is logged from nothing, and is searched at once" {
+  tab = open_with([])
+  tab.click("Log a series")
+  tab.type("Blue side", "서울")
+  tab.type("Red side", "부산")
+  tab.press("tab")
+  tab.click("Bo5")
+  add_player(tab, "Game 1 서울 players", "하늘")
+  add_player(tab, "Game 1 부산 players", "파도")
+  for number in 1..=3 { play(tab, number, "Reef", "부산") }
+  expect tab.texts(css("output")) == ["0–3"] and not tab.is_visible("Add game 4")
+  tab.click("Save")
+  wait(1s)
+  tab.reload()
+  wait(1s)
+  expect sentences(tab)[0] == "부산 have won 3 straight games."
+}
+
+test "the desk's match is logged with its last lineups, and a loss ends the streak" {
+  tab = open_with(season)
+  tab.click("Log this match's result")
+  expect tab.texts(css("dialog .chip")) == ["Ann ×", "Bo ×"]
+  play(tab, 1, "dune", "Foxes")
+  tab.click("Save")
+  expect not sentences(tab).has(streak)
+  expect tab.texts(css(".head-to-head dd")) == ["1 : 1", "2 : 3"]
+  expect tab.texts(css(".names:not([data-side]) .chip")) == ["Dune ×", "Reef ×"]
+}
+
+test "an unfinished series is finished later, and stays one series" {
+  tab = open_with(season, address: "/results")
+  tab.click("Edit Foxes vs Elk, 5 Jan 2026 17:00")
+  play(tab, 4, "Reef", "Elk")
+  tab.click("Save")
+  expect tab.is_visible("6 series, 16 games")
+  expect tab.texts(css("tbody td:nth-child(3)"))[1] == "1–3"
+}
+
+test "a mistake is explained until it's mended, and nothing is saved" {
+  tab = open_with(season, address: "/results")
+  tab.click("Edit Foxes vs Elk, 1 Jan 2026 17:00")
+  tab.click("Bo3")
+  tab.click("Save")
+  expect tab.texts(css("form [role=alert]"))
+    == ["The series was won before its last game. Check the format, or remove a game."]
+  tab.click("Remove game 3")
+  expect tab.count(css("form [role=alert]")) == 0
+  tab.type("Date", "2026-01-02")
+  tab.click("Save")
+  expect tab.texts(css("form [role=alert]")) == ["Elk already have a series at that date and time."]
+  tab.type("Start", "20:00")
+  tab.click("Save")
+  expect tab.is_visible("6 series, 14 games") and tab.is_visible("Saved Foxes 2–0 Elk.")
+}
+
+test "a lineup follows its team, unless it was changed by hand" {
+  tab = open_with(season)
+  tab.click("Log this match's result")
+  add_player(tab, "Game 1 Foxes players", "Bea")
+  tab.type("Blue side", "elk")
+  tab.type("Red side", "Owls")
+  expect tab.texts(css("dialog .chip")) == ["Cy ×", "Bo ×", "Bea ×"]
+}
+
+test "a half-filled form isn't lost to Escape, and an untouched one just closes" {
+  tab = open_with(season, address: "/results")
+  tab.click("Log a series")
+  tab.click("Cancel")
+  expect tab.count(css("form")) == 0
+
+  tab.click("Log a series")
+  tab.click("Red won game 1")
+  tab.press("escape")
+  tab.click("Keep editing")
+  expect tab.texts(css("output")) == ["0–1"]
+  tab.click("Cancel")
+  tab.click(role(:button, "Discard"))
+  expect tab.count(css("form")) == 0 and tab.is_visible("6 series, 15 games")
+}
+
+test "logging the match again carries on with its next game" {
+  tab = open_with(season)
+  for number in 1..=2 {
+    tab.click("Log this match's result")
+    tab.type("Game {number} Arena", "Reef")
+    tab.press("tab")
+    tab.click("Foxes won game {number}")
+    tab.click("Save")
+  }
+
+  expect tab.texts(css(".head-to-head dd")) == ["1 : 2", "2 : 4"]
+}
+
+test "mending a team's name leaves the players who were logged" {
+  tab = open_with(season + ["Owlz Foxes bo1 W:Al/Bo"], address: "/results")
+  tab.click("Edit Owlz vs Foxes, 7 Jan 2026 17:00")
+  tab.type("Blue side", "Owls")
+  expect tab.texts(css("dialog .chip")) == ["Al ×", "Bo ×"]
+}
