@@ -65,6 +65,10 @@ pub fn Series.score(self, side: Side) -> Text {
   "{wins(@games, side)}–{wins(@games, side.other())}"
 }
 
+pub fn Series.clock(self) -> Text {
+  "{@starts_at.hour.zero_pad(2)}:{@starts_at.minute.zero_pad(2)}"
+}
+
 // When the series began, in milliseconds by the researcher's own clock.
 pub fn Series.start(self) -> Int {
   Int(@day.day_number()) * 86_400_000 + @starts_at.ms_since_midnight()

@@ -1,5 +1,5 @@
 import test_tabs { css, open_tab, role, wait }
-import ../browser { drought, open_with, season, sentences, streak }
+import ../page_steps { drought, open_with, season, sentences, streak }
 
 with test_tabs
 

@@ -1,5 +1,5 @@
 import test_tabs { BrowserTab, css }
-import ../browser { open_with, season }
+import ../page_steps { open_with, season }
 
 with test_tabs
 

@@ -1,5 +1,5 @@
 .when { white-space: nowrap }
-.when small { color: var(--muted-foreground) }
+.when small { display: inline; color: var(--muted-foreground) }
 .winner { font-weight: 700 }
 .buttons { display: inline-flex }
 .games { display: inline-flex; flex-wrap: wrap; gap: 0.2rem }

@@ -8,11 +8,12 @@ import ../rules/series { Series, Side }
 import ../state/editor
 import ../state/results
 import ../wording/english
+import ./file_buttons { FileButtons, ImportProblem }
 
-// `start` is only for sorting, and `players` for the search box.
+// `day` and `players` are only for the search box.
 data Row {
   id: Text,
-  start: Int,
+  start: Text,
   day: time.Date,
   blue: Text,
   red: Text,
@@ -26,7 +27,7 @@ Row is fields.Fields
 fn row_for(series: Series) -> Row {
   Row {
     id: series.id,
-    start: series.start(),
+    start: "{series.day} {series.clock()}",
     day: series.day,
     blue: series.blue,
     red: series.red,
@@ -37,7 +38,7 @@ fn row_for(series: Series) -> Row {
 }
 
 const columns: List<data_table.Column> = [
-  data_table.column("start", "Date", searchable: false, also_shows: ["day"]),
+  data_table.column("start", "Date", also_shows: ["day"]),
   data_table.column("blue", "Blue team"),
   data_table.column("score", "Score", has_data: false),
   data_table.column("red", "Red team"),
@@ -49,6 +50,7 @@ const columns: List<data_table.Column> = [
 ]
 
 view ResultsScreen() at "/results" in Layout {
+  var import_problem: Text? = none
   live rows = results.log.series.map(series => row_for(series.value))
   live table = data_table.table(@rows, row => row.id, columns, default_sort: "-start")
 
@@ -61,11 +63,13 @@ view ResultsScreen() at "/results" in Layout {
       </p>
     </hgroup>
     <div class="row">
+      <FileButtons problem={edit @import_problem}/>
       <button class="primary" on.click={editor.open_new()}>
         <Icon name={icons.plus}/>"Log a series"
       </button>
     </div>
   </header>
+  if @import_problem is some(message) { <ImportProblem message={message}/> }
   <DataTable table={@table} label="Results" empty="No results have been logged yet.">
     view cell(row, field) {
       if results.find(row.id) is some(series) { <Cell series={series} field={field}/> }
@@ -76,7 +80,7 @@ view ResultsScreen() at "/results" in Layout {
 view Cell(series: Series, field: Text) {
   match field {
     "start" => <span class="when">
-      "{english.date(series.day)} " <small>{clock(series)}</small>
+      "{english.date(series.day)} " <small>{series.clock()}</small>
     </span>
     "blue" => <Team series={series} side={:blue}/>
     "red" => <Team series={series} side={:red}/>
@@ -105,7 +109,7 @@ view Team(series: Series, side: Side) {
 }
 
 view Actions(series: Series) {
-  name = "{series.blue} vs {series.red}, {english.date(series.day)} {clock(series)}"
+  name = "{series.blue} vs {series.red}, {english.date(series.day)} {series.clock()}"
 
   <span class="buttons">
     <button
@@ -125,8 +129,4 @@ view Actions(series: Series) {
       <Icon name={icons.trash_2}/>
     </button>
   </span>
-}
-
-fn clock(series: Series) -> Text {
-  "{series.starts_at.hour.zero_pad(2)}:{series.starts_at.minute.zero_pad(2)}"
 }

@@ -1,5 +1,5 @@
-import test_tabs { css, open_tab, role, wait }
-import ../browser { drought, log_elsewhere, open_with, season, sentences, streak }
+import test_tabs { BrowserTab, css, open_tab, role, wait }
+import ../page_steps { drought, log_elsewhere, open_with, season, sentences, streak }
 
 with test_tabs
 
@@ -51,4 +51,35 @@ test "an empty log says what to do, and can load the sample league" {
   expect tab.is_visible("The log is empty")
   tab.click("Load the sample league")
   expect tab.value("Blue team") == "Seoul Magpies"
+}
+
+fn import_file(tab: BrowserTab, contents: [u8]) {
+  tab.add_file("old.csv", "text/csv", contents)
+  tab.type(css("input[type=file]"), "old.csv")
+  wait(1s)
+}
+
+test "an exported log is imported on another computer, and only once" {
+  tab = open_with(season, address: "/results")
+  tab.click("Export CSV")
+  other = open_tab("/results", browser: "studio")
+  wait(1s)
+  other.click("Start my own log")
+  other.click(role(:button, "Remove"))
+  import_file(other, tab.downloads()[0].body)
+  expect other.is_visible("Added 6 series.")
+  import_file(other, tab.downloads()[0].body)
+  expect other.is_visible("Added 0 series, and left out 6 already in the log.")
+  other.click("Match desk")
+  expect sentences(other)[..2] == [drought, streak]
+}
+
+test "a file that can't be read adds nothing, and says why" {
+  tab = open_with(season, address: "/results")
+  import_file(tab, [0xbc, 0xad, 0xbf, 0xef])
+  expect tab.has_text(css(".alert"), "That file isn't UTF-8 text.")
+  import_file(tab, "team,score\nOwls,2\n")
+  expect tab.has_text(css(".alert"), "Nothing was imported.")
+    and tab.has_text(css(".alert"), "date")
+  expect tab.is_visible("6 series, 15 games")
 }

@@ -1,5 +1,5 @@
 import test_tabs { BrowserTab, css, role, wait }
-import ../browser { open_with, season, sentences, streak }
+import ../page_steps { open_with, season, sentences, streak }
 
 with test_tabs
 

@@ -1,5 +1,5 @@
 import test_tabs { css, wait }
-import ../browser { drought, log_elsewhere, open_with, season, sentences, streak }
+import ../page_steps { drought, log_elsewhere, open_with, season, sentences, streak }
 
 with test_tabs
 

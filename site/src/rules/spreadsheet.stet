@@ -1,0 +1,146 @@
+// The log as a CSV file with a row for each game, to back it up or to bring in old seasons.
+import csv
+import time
+import ./entry { Checker, Entry, GameEntry, player_separator }
+import ./logbook { Logbook }
+import ./series { BestOf, Series, Side }
+import ./spellings { key_of }
+
+data Row {
+  date: time.Date,
+  time: Text,
+  blue_team: Text,
+  red_team: Text,
+  best_of: Int,
+  game: Int,
+  arena: Text,
+  winner: Text,
+  blue_players: Text,
+  red_players: Text,
+}
+
+Row is csv.Csv
+
+pub fn write(log: Logbook) -> Text {
+  var out = csv.Writer.for_people(',')
+  out.write_row(csv.column_names<Row>())
+  for series in log.series {
+    for at, game in series.games {
+      out.write_row([
+        "{series.day}",
+        series.clock(),
+        series.blue,
+        series.red,
+        "{series.best_of.games}",
+        "{at + 1}",
+        game.arena,
+        series.team(game.winner),
+        game.blue_players.join("{Char(player_separator)} "),
+        game.red_players.join("{Char(player_separator)} "),
+      ])
+    }
+  }
+
+  // Without this mark, Excel garbles Korean names.
+  "\u{feff}{out.take_text()}"
+}
+
+pub data Unreadable { message: Text }
+
+// The series that are new to the log, and the number that it already had.
+pub data Import { added: List<Series>, already_logged: Int }
+
+// A file is taken whole or not at all, since a series that was skipped could hide a loss. The new
+// series' ids begin with `batch`.
+pub fn read(text: Str, log: Logbook, today: time.Date, batch: Str) -> Import {
+  logged = Set.of(log.series.map(series => signature(Entry.of(series.value))))
+  var checker = Checker(log, today), added = List<Series>(), already_logged = 0
+  for at, rows in rows_by_series(text) {
+    entry = entry_from(rows, "{batch}-{at}")
+    if logged.has(signature(entry)) {
+      already_logged += 1
+    } else {
+      added.push(checker.accept(entry) catch problem { fail about(rows[0], problem.message()) })
+    }
+  }
+
+  Import { added, already_logged }
+}
+
+fn rows_by_series(text: Str) -> List<List<Row>> {
+  options = csv.RecordOptions { trim_cells: true, unescape_formulas: true }
+  rows = csv.decode<Row>(text, csv.guess_separator(text), options) catch e {
+    fail Unreadable { message: "{e}" }
+  }
+
+  var groups = Map<(time.Date, Text, Text, Text), List<Row>>()
+  for row in rows {
+    groups.get_or_insert((row.date, row.time, key_of(row.blue_team), key_of(row.red_team)), [])
+      .push(row)
+  }
+
+  groups.values().map(group => group.sorted_by(row => row.game))
+}
+
+fn entry_from(rows: [Row], id: Str) -> Entry {
+  first = rows[0]
+  best_of = BestOf.all.first_where(format => rows.all(row => row.best_of == format.games))
+    else fail about(first, "Its best_of has to be 1, 3, 5 or 7, and the same for every game.")
+
+  var games = List<GameEntry>()
+  for at, row in rows {
+    if row.game != at + 1 {
+      fail about(row, "Its games have to be numbered from 1, with none missing or repeated.")
+    }
+
+    games.push(game_from(row))
+  }
+
+  // A spreadsheet drops the zero from 09:30.
+  starts_at =
+    time.TimeOfDay.parse(if first.time.find(':') == 1 { "0{first.time}" } else { first.time })
+  Entry {
+    id,
+    day: first.date,
+    starts_at,
+    blue: first.blue_team,
+    red: first.red_team,
+    best_of,
+    games,
+  }
+}
+
+fn game_from(row: Row) -> GameEntry {
+  winner: Side = if key_of(row.winner) == key_of(row.blue_team) {
+    :blue
+  } else if key_of(row.winner) == key_of(row.red_team) {
+    :red
+  } else {
+    fail about(row, "The winner of game {row.game} isn't one of its teams.")
+  }
+
+  GameEntry {
+    arena: row.arena,
+    winner,
+    blue_players: names(row.blue_players),
+    red_players: names(row.red_players),
+  }
+}
+
+fn names(cell: Str) -> List<Text> { cell.split(player_separator).list().map(name => "{name}") }
+
+fn about(row: Row, message: Str) -> Unreadable {
+  Unreadable { message: "{row.blue_team} vs {row.red_team} on {row.date}: {message}" }
+}
+
+// The entry without its id or its way of spelling, by which a series is known to be logged already.
+fn signature(entry: Entry) -> Entry {
+  games = entry.games.map(game => GameEntry {
+    arena: key_of(game.arena),
+    winner: game.winner,
+    blue_players: game.blue_players.map(name => key_of(name)).sorted(),
+    red_players: game.red_players.map(name => key_of(name)).sorted(),
+  })
+
+  Entry { ..entry, id: "", blue: key_of(entry.blue), red: key_of(entry.red), games }
+}

@@ -1,0 +1,67 @@
+import ./fixtures { date, log_of, series_on }
+import ./sample { sample_league }
+
+const header = "date,time,blue_team,red_team,best_of,game,arena,winner,blue_players,red_players"
+
+fn read_rows(rows: [Str], log: Logbook) -> Import {
+  read("{header}\n{rows.join("\n")}\n", log, date("2026-06-01"), "file")
+}
+
+fn refusal(rows: [Str]) -> Text {
+  _ = read_rows(rows, log_of(["Owls Foxes bo1 W:Ann/Bo"])) catch e { return e.message }
+  "accepted"
+}
+
+fn without_ids(all: [Series]) -> List<Series> { all.map(series => Series { ..series, id: "" }) }
+
+test "an exported log reads back the same, and adds nothing to itself" {
+  league = sample_league()
+  (log, today) = (Logbook(league), date("2027-01-01"))
+  expect without_ids(read(write(log), log_of([]), today, "file").added) == without_ids(league)
+  expect read(write(log), log, today, "file") == Import { added: [], already_logged: 186 }
+}
+
+test "awkward names survive the trip" {
+  log = log_of([`=SUM(1) "부산" bo1 W@a;b:-x,'y/@z`])
+  expect not write(log).contains(",=")
+  back = read(write(log), log_of([]), date("2026-06-01"), "file").added
+  expect without_ids(back) == without_ids([log.series[0].value])
+}
+
+test "rows may be in any order, and spelled loosely" {
+  rows = [
+    "2026-01-02,9:30,owls,Elk,3,2,dune,ELK,ann; Al,Cy",
+    "2026-01-02,9:30,Owls,Elk,3,1,Reef,Owls,Ann,cy",
+  ]
+  starts_at = time.TimeOfDay.of(9, 30, 0) else panic("that's a time")
+  expect without_ids(read_rows(rows, log_of(["Owls Elk bo1 W:Ann/Cy"])).added)
+    == without_ids([Series { ..series_on(2, "Owls Elk bo3 W@Reef:Ann/Cy L:Ann,Al/Cy"), starts_at }])
+}
+
+test "a series that's wrong is named, with the reason" {
+  start = "Owls vs Foxes on 2026-01-01: "
+  expect refusal(["2026-01-01,20:00,Owls,Foxes,3,1,Dune,Owls,Ann,Bo"]) == "accepted"
+  expect refusal(["2026-01-01,20:00,Owls,Foxes,3,1,Dune,Elk,Ann,Bo"])
+    == "{start}The winner of game 1 isn't one of its teams."
+  expect refusal(["2026-01-01,20:00,Owls,Foxes,3,2,Dune,Owls,Ann,Bo"])
+    == "{start}Its games have to be numbered from 1, with none missing or repeated."
+  expect refusal(["2026-01-01,20:00,Owls,Foxes,2,1,Dune,Owls,Ann,Bo"])
+    == "{start}Its best_of has to be 1, 3, 5 or 7, and the same for every game."
+  expect refusal(["2026-01-01,20:00,Owls,Foxes,3,1,Dune,Owls,,Bo"])
+    == "{start}Game 1 needs the players on both sides."
+  expect refusal(["2026-01-01,soon,Owls,Foxes,3,1,Dune,Owls,Ann,Bo"])
+    == "{start}Give the date and the time that the series began."
+}
+
+test "a file can't overwrite a series, or have a team in two places" {
+  expect refusal(["2026-01-01,17:00,Owls,Foxes,1,1,Dune,Foxes,Ann,Bo"])
+    .ends_with("Owls already have a series at that date and time.")
+  expect refusal([
+    "2026-01-02,17:00,Owls,Foxes,1,1,Dune,Owls,Ann,Bo",
+    "2026-01-02,17:00,Elk,Foxes,1,1,Dune,Elk,Cy,Bo",
+  ]).ends_with("Foxes already have a series at that date and time.")
+}
+
+test "no text makes the reader panic" (text: Text) {
+  _ = read_rows([text], log_of([])) catch _ { return }
+}
