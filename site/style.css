@@ -18,6 +18,7 @@
 [data-side="red"] { --side: light-dark(#c21f45, #ff7d96) }
 
 .shell > header { background: #0d1020 }
+.languages button { font-size: 0.75rem; font-weight: 700; text-transform: uppercase }
 .brand svg { color: #ffc14d }
 
 .pips { display: flex; flex-wrap: wrap; align-items: center; gap: 3px }

@@ -8,12 +8,14 @@ import widgets/tooltips
 import ./state/editor
 import ./state/on_air
 import ./state/results
+import ./state/voice
 import ./views/desk_screen
 import ./views/on_air_screen
 import ./views/results_screen
 import ./views/sample_notice { SampleNotice }
 import ./views/series_form { SeriesForm }
 import ./views/sheet_screen
+import ./wording/language { Language }
 
 pub view Layout(children: view()) {
   live screen = router.segments().first() else ""
@@ -31,6 +33,7 @@ pub view Layout(children: view()) {
         </NavLink>
         <NavLink to="/on-air" is_current={@screen == "on-air"} icon={icons.radio}>"On air"</NavLink>
       </nav>
+      <LanguagePicker/>
     </header>
     <main class="flow">
       if results.is_loading or on_air.is_loading {
@@ -51,6 +54,21 @@ view NavLink(to: Href, is_current: Bool, icon: icons.Drawing, children: view()) 
   <a href={to} aria-current={if is_current { "page" }}>
     <Icon name={icon}/>children()
   </a>
+}
+
+view LanguagePicker() {
+  <div class="segmented languages" role="group" aria-label="Language of the sentences">
+    for language in Language.all {
+      <button
+        aria-label="Sentences in {language.label}"
+        aria-pressed={language == voice.current}
+        data-tip="Sentences in {language.label}"
+        on.click={voice.choose(language)}
+      >
+        {language.code}
+      </button>
+    }
+  </div>
 }
 
 view NotFound(error: CallError) at else in Layout {

@@ -42,6 +42,10 @@ pub fn Outing.fields(self, player: Str, side: Side) -> Bool {
   @game() is some(game) and game.players(side).any(name => name == player)
 }
 
+pub fn Outing.arenas(self) -> List<Text> {
+  if @game() is some(game) { [game.arena] } else { @series.games.map(game => game.arena) }
+}
+
 // Names a game, in the same way for both of its sides.
 pub data GameId { series: Text, position: Size }
 

@@ -3,7 +3,7 @@ import icons { Icon }
 import extra/sortable { Sortable }
 import ../state/cue_sheet
 import ../state/desk
-import ../wording/english
+import ../state/voice
 
 pub view CuePanel() {
   <div class="panel cue-panel">
@@ -16,12 +16,12 @@ pub view CuePanel() {
       <Sortable
         items={cue_sheet.cues}
         id={cue => cue.story}
-        name={cue => english.line(cue.fact).sentence()}
+        name={cue => voice.line(cue.fact).sentence()}
         label="Cue sheet"
         on.move={cue_sheet.move(value)}
       >
         view row(cue) {
-          sentence = english.line(cue.fact).sentence()
+          sentence = voice.line(cue.fact).sentence()
           <span class="cue" class.muted={cue.is_used()}>{sentence}</span>
           <button
             class="ghost icon small"

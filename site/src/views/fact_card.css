@@ -26,6 +26,8 @@ p { margin: 0 }
 .sentence { font-size: var(--sentence-size, 1.15rem); line-height: 1.4; overflow-wrap: anywhere }
 .sentence strong { color: var(--kind) }
 
+:lang(ko) { word-break: keep-all }
+
 mark {
   padding: 0;
   background: none;

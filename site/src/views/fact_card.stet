@@ -6,7 +6,7 @@ import ../rules/kind { kind_of }
 import ../rules/ranking { Ranked }
 import ../state/cue_sheet
 import ../state/on_air
-import ../wording/english
+import ../state/voice
 import ../wording/sentence { Line }
 import ./evidence { Evidence }
 import ./pips { MilestonePips, StreakPips }
@@ -14,7 +14,7 @@ import ./pips { MilestonePips, StreakPips }
 pub view FactCard(ranked: Ranked) {
   var is_open = false
   live kind = kind_of(ranked.fact)
-  live line = english.line(ranked.fact)
+  live line = voice.line(ranked.fact)
 
   <li class="fact" class.used={ranked.is_used()} data-kind={@kind.name}>
     <div class="rarity"><b>{ranked.score}</b><small>"rarity"</small></div>
@@ -92,7 +92,7 @@ view Picture(fact: Fact) {
 }
 
 pub view Sentence(line: Line) {
-  <p class="sentence">
+  <p class="sentence" lang={voice.current.code}>
     for at, phrase in line.phrases key at {
       if at > 0 { " " }
       match phrase.role {
@@ -104,5 +104,5 @@ pub view Sentence(line: Line) {
     }
     "."
   </p>
-  <p class="follow-up">{line.follow_up}</p>
+  <p class="follow-up" lang={voice.current.code}>{line.follow_up}</p>
 }

@@ -2,7 +2,7 @@
 import text_search
 import ../rules/kind { Kind, kind_of }
 import ../state/desk
-import ../wording/english
+import ../state/voice
 import ./fact_card { FactCard }
 
 const page_size = 12
@@ -13,7 +13,7 @@ pub view FactList() {
   var limit = page_size
 
   live matching = desk.facts.filter(ranked => {
-    text_search.contains(english.line(ranked.fact).sentence(), @typed.trim())
+    text_search.contains(voice.line(ranked.fact).sentence(), @typed.trim())
   })
 
   live listed = @matching.filter(ranked => @kind is none or @kind == kind_of(ranked.fact))

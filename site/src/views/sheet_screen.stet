@@ -6,7 +6,7 @@ import ../rules/kind { kind_of }
 import ../rules/ranking { Ranked }
 import ../state/cue_sheet
 import ../state/desk
-import ../wording/english
+import ../state/voice
 import ../wording/script { plain_text, support_lines }
 import ./cue_panel { LapsedNotice, QuickPick }
 import ./fact_card { Sentence, UsedButton }
@@ -17,7 +17,8 @@ view SheetScreen() at "/sheet" in Layout {
   action copy_text() {
     skip if running
 
-    if await Clipboard.write(plain_text(@title, cue_sheet.cues.map(cue => cue.fact))) {
+    text = plain_text(@title, cue_sheet.cues.map(cue => cue.fact), voice.current)
+    if await Clipboard.write(text) {
       toasts.show("Copied the cue sheet.", kind: :success)
     } else {
       toasts.show("This browser wouldn't copy it.", kind: :error)
@@ -49,7 +50,7 @@ view SheetScreen() at "/sheet" in Layout {
 }
 
 view Cue(number: Int, cue: Ranked) {
-  live line = english.line(cue.fact)
+  live line = voice.line(cue.fact)
 
   <li class="cue" class.used={cue.is_used()} data-kind={kind_of(cue.fact).name}>
     <b class="position">{number}</b>
@@ -57,7 +58,7 @@ view Cue(number: Int, cue: Ranked) {
       <Sentence line={@line}/>
       if cue.is_used() { <span class="badge">"Used on air"</span> }
       <ul class="results">
-        for at, support in support_lines(cue.fact) key at { <li>{support}</li> }
+        for at, support in support_lines(cue.fact, voice.current) key at { <li>{support}</li> }
       </ul>
     </div>
     <div class="screen-only"><UsedButton ranked={cue} sentence={@line.sentence()}/></div>

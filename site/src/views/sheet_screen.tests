@@ -69,3 +69,25 @@ test "each pairing keeps its own sheet, whichever way round it's picked" {
   tab.type("Red team", "Owls")
   expect tab.texts(css(".cue")) == [streak]
 }
+
+test "the same sheet can be read in Korean" {
+  tab = open_with(["Owls Foxes bo5 W W@Reef W"])
+  tab.click("Add to sheet: Owls have won 3 straight games.")
+  tab.click("Sentences in Korean")
+  tab.visit("/sheet")
+  wait(1s)
+  expect sentences(tab) == ["Owls, 세트 3연승 중입니다."]
+  expect tab.texts(css(".results li"))[1] == "2026년 1월 1일 · Foxes 상대 2세트 승 · Reef"
+}
+
+test "a milestone cites its latest five results, and counts the rest" {
+  tab = open_with(
+    List.filled(12, "Owls Foxes bo3 W L@Reef W") + List.filled(12, "Owls Elk bo3 L@Reef L")
+  )
+  tab.type("Find a fact", "away")
+  tab.click("Add to sheet: Owls are 1 away from 25 series played.")
+  tab.click("Open the cue sheet")
+  lines = tab.texts(css(".results li"))
+  expect lines.size == 6 and lines[5] == "and 19 earlier"
+  expect lines[0] == "24 Jan 2026 · Lost 0–2 vs Elk · Reef, Dune"
+}

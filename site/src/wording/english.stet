@@ -2,7 +2,7 @@
 import time
 import ../rules/fact { Fact }
 import ../rules/milestone { Milestone }
-import ../rules/outing { Unit }
+import ../rules/outing { Outing, Unit }
 import ../rules/record { Record }
 import ../rules/scope { Condition, Scope }
 import ../rules/streak { Streak }
@@ -105,3 +105,16 @@ const months: List<Text> = [
 ]
 
 pub fn date(day: time.Date) -> Text { "{day.day} {months[day.month - 1]} {day.year}" }
+
+// Such as "Won game 2", or "Lost 1–2" for a series.
+pub fn outcome(outing: Outing) -> Text {
+  went = if outing.is_won() { "Won" } else { "Lost" }
+  match outing.part {
+    :game(position) => "{went} game {position + 1}"
+    :whole => "{went} {outing.series.score(outing.side)}"
+  }
+}
+
+pub fn cite(outing: Outing) -> Text {
+  "{date(outing.series.day)} · {outcome(outing)} vs {outing.opponent()} · {outing.arenas().join(", ")}"
+}

@@ -4,6 +4,7 @@ import time
 import ../rules/outing { Outing }
 import ../rules/rarity { Reason }
 import ../rules/series { Game, Series, Side }
+import ./english
 
 // One supporting game or series. `number` is its place in the count, from 1.
 pub data Row {
@@ -23,16 +24,19 @@ pub fn rows(outings: [Outing]) -> List<Row> {
 
 fn row(number: Int, outing: Outing) -> Row {
   (series, side) = (outing.series, outing.side)
-  went = if outing.is_won() { "Won" } else { "Lost" }
-  (result, detail, players) = match outing.part {
-    :game(position) => {
-      game = series.games[position]
-      ("{went} game {position + 1}", copy game.arena, lineups(game, side))
-    }
-    :whole => ("{went} {series.score(side)}", game_by_game(series.value, side), "")
+  (detail, players) = match outing.game() {
+    some(game) => (copy game.arena, lineups(game, side))
+    none => (game_by_game(series.value, side), "")
   }
 
-  Row { number, day: series.day, opponent: outing.opponent(), result, detail, players }
+  Row {
+    number,
+    day: series.day,
+    opponent: outing.opponent(),
+    result: english.outcome(outing),
+    detail,
+    players,
+  }
 }
 
 fn lineups(game: Game, side: Side) -> Text {

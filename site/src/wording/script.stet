@@ -1,29 +1,25 @@
 // The cue sheet as the commentators read it.
 import ../rules/fact { Fact }
-import ./english
-import ./evidence { rows }
+import ./language { Language }
 
 // A milestone may count hundreds of games, of which the latest are enough to check it by.
 const milestone_rows = 5
 
 // A line for each supporting result, newest first.
-pub fn support_lines(fact: Fact) -> List<Text> {
-  all = rows(fact.support()).reversed()
-  shown = if fact.finding is :milestone(_) { min(all.size, milestone_rows) } else { all.size }
-  var lines = all[..shown].map(row => {
-    "{english.date(row.day)} · {row.result} vs {row.opponent} · {row.detail}"
-  })
-
-  if shown < all.size { lines.push("and {all.size - shown} earlier") }
+pub fn support_lines(fact: Fact, language: Language) -> List<Text> {
+  all = fact.support()
+  left_out = if fact.finding is :milestone(_) { max(0, all.size - milestone_rows) } else { 0 }
+  var lines = all[left_out..].map(outing => language.cite(outing)).reversed()
+  if left_out > 0 { lines.push(language.and_earlier(left_out)) }
   lines
 }
 
-pub fn plain_text(title: Str, facts: [Fact]) -> Text {
+pub fn plain_text(title: Str, facts: [Fact], language: Language) -> Text {
   var text = "{title}\n"
   for at, fact in facts {
-    line = english.line(fact)
+    line = language.line(fact)
     text.add("\n{at + 1}. {line.sentence()} {line.follow_up}\n")
-    for support in support_lines(fact) { text.add("   - {support}\n") }
+    for support in support_lines(fact, language) { text.add("   - {support}\n") }
   }
 
   text
