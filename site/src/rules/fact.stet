@@ -38,15 +38,25 @@ pub fn shortest_streak(scope: Scope) -> Int {
   if scope.unit == :series { 3 } else { 3 + scope.conditions.size }
 }
 
-pub fn facts_under(scope: Scope, outings: [Outing], milestone_reach: Int) -> List<Fact> {
+// `history` is the scope's own, and `outings` are the whole log's.
+pub fn facts_under(
+  scope: Scope,
+  history: [Outing],
+  outings: [Outing],
+  milestone_reach: Int,
+) -> List<Fact> {
+  proved require history == outings.filter(outing => scope.covers(outing))
   claim every fact in result { fact.scope == scope and fact.is_true(outings) }
 
-  history = scope.history(outings)
   var facts = List<Fact>()
   if current_streak(history) is some(streak) and streak.outings.size >= shortest_streak(scope) {
-    facts.push(Fact { scope, finding: :streak(streak, record_at_stake(scope, streak, outings)) })
+    facts.push(Fact {
+      scope,
+      finding: :streak(streak, record_at_stake(scope, streak, history, outings)),
+    })
   }
 
+  if milestone_reach == 0 { return facts }
   for tally in Tally.all {
     if near_milestone(history, tally, milestone_reach) is some(milestone) {
       facts.push(Fact { scope, finding: :milestone(milestone) })

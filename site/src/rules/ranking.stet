@@ -34,7 +34,7 @@ pub fn rank(facts: [Fact], outings: [Outing], airings: [Airing]) -> List<Ranked>
   }
 
   forms = forms_of(facts, outings)
-  var all = facts.map(fact => rate(fact, forms[overall(fact.scope)], airings))
+  var all = facts.map(fact => rate(fact, forms[fact.scope.overall()], airings))
   spec unsorted = all
   all.sort_by(ranked => (ranked.is_used(), -ranked.score))
   prove unsorted.map(ranked => ranked.fact) == facts
@@ -57,12 +57,10 @@ fn rate(fact: Fact, form: Form, airings: [Airing]) -> Ranked {
   Ranked { fact, story, reasons: why, uses, earlier_uses, score }
 }
 
-fn overall(scope: Scope) -> Scope { Scope { subject: scope.subject, unit: scope.unit } }
-
 fn forms_of(facts: [Fact], outings: [Outing]) -> Map<Scope, Form> {
   var forms = Map<Scope, Form>()
   for fact in facts {
-    scope = overall(fact.scope)
+    scope = fact.scope.overall()
     if not forms.has(scope) { forms[scope] = form_in(scope.history(outings)) }
   }
 

@@ -57,11 +57,16 @@ fn longest_run(history: [Outing], end: Size, is_winning: Bool) -> List<Outing> {
 }
 
 // The league's record if that's at stake, and otherwise the subject's own if that is.
-pub fn record_at_stake(scope: Scope, streak: Streak, outings: [Outing]) -> Record? {
+pub fn record_at_stake(
+  scope: Scope,
+  streak: Streak,
+  history: [Outing],
+  outings: [Outing],
+) -> Record? {
+  proved require history == outings.filter(outing => scope.covers(outing))
   claim if result is some(record) { record.is_unbroken(scope, streak.is_winning, outings) }
 
   if streak.outings.size + 1 < shortest_record { return none }
-  history = scope.history(outings)
   own = Record {
     holder: scope.subject,
     is_league_wide: false,

@@ -10,7 +10,8 @@ fn games(team: Str, letters: Str) -> List<Text> {
 fn at_stake(lines: [Text]) -> Record? {
   outings = all_outings(log_of(lines.map(line => line[..])))
   scope = Scope { subject: :team("Owls"), unit: :games }
-  record_at_stake(scope, try current_streak(scope.history(outings)), outings)
+  history = scope.history(outings)
+  record_at_stake(scope, try current_streak(history), history, outings)
 }
 
 fn summary(lines: [Text]) -> (Text, Bool, Int)? {

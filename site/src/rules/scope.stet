@@ -61,3 +61,15 @@ pub fn Scope.history(self, outings: [Outing]) -> List<Outing> {
 
   outings.filter(outing => @covers(outing))
 }
+
+// The same subject and unit, under no conditions.
+pub fn Scope.overall(self) -> Scope { Scope { subject: @subject, unit: @unit } }
+
+// A search can start from the subject's own results, and needn't read the whole log for each scope.
+pub proof fn narrowing_loses_nothing(scope: Scope, outings: [Outing]) {
+  spec overall = outings.filter(outing => scope.overall().covers(outing))
+  claim overall.filter(outing => scope.covers(outing))
+    == outings.filter(outing => scope.covers(outing))
+
+  if outings.size > 0 { narrowing_loses_nothing(scope, outings[..outings.size - 1]) }
+}

@@ -5,6 +5,7 @@ import ./harms { cannot_be_contradicted, counts_one_unit, true_facts_stand }
 import ./logbook { Logbook }
 import ./matchup { Matchup }
 import ./outing { Outing, all_outings }
+import ./scope { narrowing_loses_nothing }
 import ./simplest { has_no_twins, simplest }
 
 pub fn search(log: Logbook, matchup: Matchup) -> List<Fact> {
@@ -22,5 +23,16 @@ pub fn search(log: Logbook, matchup: Matchup) -> List<Fact> {
 fn candidates(outings: [Outing], matchup: Matchup) -> List<Fact> {
   claim every fact in result { fact.is_true(outings) }
 
-  matchup.scopes().flat_map(scope => facts_under(scope, outings, matchup.milestone_reach(scope)))
+  scopes = matchup.scopes()
+  var facts = List<Fact>()
+  for overall in scopes.filter(scope => scope.conditions.is_empty()) {
+    own = overall.history(outings)
+    for scope in scopes {
+      if scope.overall() != overall { continue }
+      proof narrowing_loses_nothing(scope, outings)
+      facts.append(facts_under(scope, scope.history(own), outings, matchup.milestone_reach(scope)))
+    }
+  }
+
+  facts
 }

@@ -11,7 +11,8 @@ fn said(
   unit: Unit,
   conditions: List<Condition> = [],
 ) -> List<Text> {
-  facts = facts_under(Scope { subject, unit, conditions }, all_outings(log_of(lines)), 1)
+  (scope, outings) = (Scope { subject, unit, conditions }, all_outings(log_of(lines)))
+  facts = facts_under(scope, scope.history(outings), outings, 1)
   facts.map(fact => "{line(fact).sentence()} {line(fact).follow_up}")
 }
 
