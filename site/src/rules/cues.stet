@@ -16,7 +16,9 @@ pub fn sheet_name(matchup: Matchup) -> (Text, Text) {
 }
 
 pub fn still_offered(stories: [Story], offered: [Ranked]) -> List<Ranked> {
-  claim every cue in result { stories.has(cue.story) and offered.any(it => it.fact == cue.fact) }
+  claim every cue in result {
+    stories.has(cue.story) and offered.any(it => it.fact == cue.fact)
+  }
 
   stories.filter_map(story => copy offered.first_where(ranked => ranked.story == story))
 }

@@ -1,0 +1,75 @@
+// Runs the fact-checker over the sample league, and over generated ones.
+import ../rules/fixtures { all_series, owls_and_foxes }
+import ../rules/logbook { Logbook }
+import ../rules/matchup { Entrant, Matchup }
+import ../rules/sample { sample_league }
+import ../rules/search { search }
+import ../rules/series { BestOf, Series }
+import ./english
+import ./fact_checker { check_lines }
+
+fn check_all(league: [Series], matchup: Matchup) -> Int {
+  lines = search(Logbook(league), matchup).map(fact => english.line(fact))
+  check_lines(lines, league, matchup)
+  lines.size
+}
+
+test "every line in the sample league's final stands up" {
+  set_time_limit(120s)
+  league = sample_league()
+  log = Logbook(league)
+  (first, second) = ("Seoul Magpies", "Incheon Gulls")
+  matchup = Matchup {
+    blue: Entrant { team: first, players: log.roster(first) },
+    red: Entrant { team: second, players: log.roster(second) },
+    best_of: :three,
+    arenas: log.arenas(),
+  }
+
+  expect check_all(league, matchup) > 20
+}
+
+// There are few teams, arenas and players, so that conditions often overlap.
+type Pairing = owls_foxes | foxes_owls | owls_elk | elk_foxes
+data Round { is_upset: Bool, is_on_reef: Bool, has_sub: Bool, has_transfer: Bool }
+data Fixture { pairing: Pairing, best_of: BestOf, opener: Round, rest: List<Round> }
+
+fn written(fixture: Fixture) -> Text {
+  (teams, blue, red) = match fixture.pairing {
+    :owls_foxes => ("Owls Foxes", "Ann", "Bo")
+    :foxes_owls => ("Foxes Owls", "Bo", "Ann")
+    :owls_elk => ("Owls Elk", "Ann", "Cy")
+    :elk_foxes => ("Elk Foxes", "Cy", "Bo")
+  }
+
+  var line = "{teams} bo{fixture.best_of.games}", won = 0, lost = 0
+  for round in [fixture.opener] + fixture.rest {
+    if max(won, lost) == fixture.best_of.wins_needed { break }
+    if round.is_upset { lost += 1 } else { won += 1 }
+    line.add(if round.is_upset { " L" } else { " W" })
+    line.add(if round.is_on_reef { "@Reef" } else { "@Dune" })
+    line.add(":{blue}{if round.has_sub { "Sub" } else { "" }}")
+    line.add(if round.has_transfer { ",Max/{red}" } else { "/{red},Max" })
+  }
+
+  line
+}
+
+test "every line stands up in any league" (
+  season: List<Fixture>,
+  best_of: BestOf,
+  ending: Fixture,
+) {
+  // The ending is repeated so that most leagues have streaks to check.
+  lines = (season + List.filled(4, ending)).map(fixture => written(fixture))
+  league = all_series(lines.map(line => line[..]))
+  _ = check_all(league, Matchup { ..owls_and_foxes(Logbook(league)), best_of })
+}
+
+test "it makes no difference which team is picked first" (season: List<Fixture>) {
+  lines = (season + season).map(fixture => written(fixture))
+  log = Logbook(all_series(lines.map(line => line[..])))
+  matchup = owls_and_foxes(log)
+  swapped = Matchup { ..matchup, blue: matchup.red, red: matchup.blue }
+  expect search(log, swapped) == search(log, matchup)
+}
