@@ -21,6 +21,10 @@
 .languages button { font-size: 0.75rem; font-weight: 700; text-transform: uppercase }
 .brand svg { color: #ffc14d }
 
+@media print {
+  .shell > header { display: none }
+}
+
 .pips { display: flex; flex-wrap: wrap; align-items: center; gap: 3px }
 
 /* A game is a square and a series is a circle, so that the two are never mistaken. */

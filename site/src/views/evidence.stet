@@ -36,7 +36,7 @@ view Results(label: Text, unit: Unit, outings: List<Outing>) {
     data_table.column("opponent", "Opponent"),
     data_table.column("result", "Result"),
     data_table.column("detail", if @is_games { "Arena" } else { "Games" }, cell_class: "wrap"),
-    data_table.column("players", "Players", hidden: not @is_games, cell_class: "wrap"),
+    data_table.column("players", "Players", hidden: not @is_games, cell_class: "wrap wide-only"),
   ]
 
   live table = data_table.table(

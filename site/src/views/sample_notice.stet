@@ -1,4 +1,5 @@
 // Says that the sample league is made up, and offers a way out of it and back.
+import icons { Icon }
 import widgets/dialog
 import ../rules/sample { sample_league }
 import ../state/editor
@@ -23,7 +24,7 @@ pub view SampleNotice() {
 
   if results.has_sample {
     <p class="sample">
-      "These teams and results are made up, so that you can look around. "
+      "You're looking at a made-up league, so that there's a history to search. "
       <button class="link" on.click={ask_to_clear()}>"Start my own log"</button>
     </p>
   }
@@ -31,8 +32,9 @@ pub view SampleNotice() {
 
 pub view EmptyLog() {
   <div class="empty">
+    <Icon name={icons.swords}/>
     <h2>"The log is empty"</h2>
-    <p>"Log some results, and then pick two teams here to see what's worth saying about them."</p>
+    <p>"Log or import some results. Then pick two teams here to see what's worth saying."</p>
     <div class="row">
       <button class="primary" on.click={editor.open_new()}>"Log a series"</button>
       <button on.click={results.save(sample_league())}>"Load the sample league"</button>
