@@ -12,7 +12,7 @@ import ./state/voice
 import ./views/desk_screen
 import ./views/on_air_screen
 import ./views/results_screen
-import ./views/sample_notice { SampleNotice }
+import ./views/notices { SampleNotice, StorageNotice }
 import ./views/series_form { SeriesForm }
 import ./views/sheet_screen
 import ./wording/language { Language }
@@ -40,6 +40,7 @@ pub view Layout(children: view()) {
         <p class="empty" aria-busy="true">"Opening the log…"</p>
       } else {
         <SampleNotice/>
+        <StorageNotice/>
         children()
       }
     </main>

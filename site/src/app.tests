@@ -1,6 +1,6 @@
 // Tests of the page as a whole.
 import test_tabs { css, open_tab, wait }
-import ./page_steps { open_with, season }
+import ./page_steps { drought, open_with, season, streak }
 
 with test_tabs
 
@@ -20,4 +20,30 @@ test "nothing that's clicked or typed makes the page panic" {
   set_time_limit(120s)
   tab = open_with(season)
   tab.run_random_steps(120)
+}
+
+test "a saved series that can't be read isn't silently left out" {
+  tab = open_with(season)
+  expect tab.count(css(".alert")) == 0
+  tab.store_file("series/s6", "\{}")
+  wait(1s)
+  expect tab.has_text(css(".alert"), "1 saved series couldn't be read.")
+}
+
+test "two tabs that work at once lose nothing of each other's" {
+  desk = open_with(season)
+  booth = open_tab("/")
+  wait(1s)
+  desk.click("Log this match's result")
+  desk.type("Game 1 Arena", "Dune")
+  desk.press("tab")
+  booth.click("Mark used: {drought}")
+  desk.click("Owls won game 1")
+  booth.click("Add to sheet: {streak}")
+  desk.click("Save")
+  wait(1s)
+  for tab in [desk, booth] {
+    expect tab.texts(css(".cue")) == ["Owls have won 5 straight games."]
+    expect tab.texts(css(".fact:has(.aired) .sentence")) == ["Foxes have lost 5 straight games."]
+  }
 }

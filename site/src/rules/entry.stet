@@ -64,13 +64,8 @@ pub fn Problem.message(self) -> Text {
 pub type Checker { today: time.Date, spellings: Spellings, bookings: Set<(Int, Text)> }
 
 pub fn Checker.new(log: Logbook, today: time.Date) -> Checker {
-  bookings = Set.of(log.series.flat_map(series => bookings_of(series.value)))
+  bookings = Set.of(log.series.flat_map(series => series.bookings()))
   Checker { today, spellings: Spellings(log), bookings }
-}
-
-// Two series that a team began at the same moment would have no order, and nor would its streaks.
-fn bookings_of(series: Series) -> List<(Int, Text)> {
-  [(series.start(), series.blue), (series.start(), series.red)]
 }
 
 pub fn Checker.accept(edit self, entry: Entry) -> Series {
@@ -93,7 +88,7 @@ pub fn Checker.accept(edit self, entry: Entry) -> Series {
   if not can_be_played(games, entry.best_of) { fail Problem.played_on }
 
   series = Series { id: entry.id, day, starts_at, blue, red, best_of: entry.best_of, games }
-  bookings = bookings_of(series)
+  bookings = series.bookings()
   if bookings.first_where(it => @bookings.has(it)) is some((_, team)) {
     fail Problem.double_booked(team)
   }

@@ -11,6 +11,8 @@ live stored = storage.records<Series>("series")
 live has_visited = storage.slot("has-visited", false)
 
 pub live is_loading = @stored.is_loading
+pub live is_unavailable = @stored.is_unavailable
+pub live unreadable_count = @stored.unreadable.size
 pub live log = Logbook(@stored.all.values())
 pub live outings = all_outings(@log)
 pub live teams = @log.teams()
@@ -45,7 +47,10 @@ pub action delete(series: Series) {
 action offer_to_restore(series: Series) {
   overlap if running
 
-  if await toasts.show_with_button("Deleted {series.blue} vs {series.red}.", "Undo") {
+  if not await toasts.show_with_button("Deleted {series.blue} vs {series.red}.", "Undo") { return }
+  if @log.series.any(other => other.clashes_with(series)) {
+    toasts.show("Another series has been logged in its place.", kind: :warning)
+  } else {
     save([series])
   }
 }

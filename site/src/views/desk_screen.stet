@@ -4,7 +4,7 @@ import ../state/desk
 import ./cue_panel { CuePanel }
 import ./fact_list { FactList }
 import ./match_settings { MatchSettings }
-import ./sample_notice { EmptyLog }
+import ./notices { EmptyLog }
 import ./scoreboard { Scoreboard }
 
 view DeskScreen() at "/" in Layout {

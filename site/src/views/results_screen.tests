@@ -1,5 +1,7 @@
+import json
 import test_tabs { BrowserTab, css, open_tab, role, wait }
 import ../page_steps { drought, log_elsewhere, open_with, season, sentences, streak }
+import ../rules/fixtures { series_on }
 
 with test_tabs
 
@@ -81,5 +83,16 @@ test "a file that can't be read adds nothing, and says why" {
   import_file(tab, "team,score\nOwls,2\n")
   expect tab.has_text(css(".alert"), "Nothing was imported.")
     and tab.has_text(css(".alert"), "date")
+  expect tab.is_visible("6 series, 15 games")
+}
+
+test "Undo doesn't put back a series that has been logged again" {
+  tab = open_with(season, address: "/results")
+  tab.click("Delete Owls vs Elk, 4 Jan 2026 17:00")
+  again = Series { ..series_on(4, season[3]), id: "again" }
+  tab.store_file("series/again", json.encode(again).bytes)
+  wait(1s)
+  tab.click("Undo")
+  expect tab.is_visible("Another series has been logged in its place.")
   expect tab.is_visible("6 series, 15 games")
 }

@@ -1,10 +1,22 @@
-// Says that the sample league is made up, and offers a way out of it and back.
+// What the researcher has to know about the log before she trusts a fact from it.
 import icons { Icon }
 import widgets/dialog
 import ../rules/sample { sample_league }
 import ../state/editor
 import ../state/on_air
 import ../state/results
+
+pub view StorageNotice() {
+  if results.is_unavailable {
+    <p class="alert danger" role="alert">
+      "This browser won't open its storage, so the log can't be read or kept."
+    </p>
+  } else if results.unreadable_count > 0 {
+    <p class="alert danger" role="alert">
+      "{results.unreadable_count} saved series couldn't be read. Any count here may be missing results."
+    </p>
+  }
+}
 
 pub view SampleNotice() {
   action ask_to_clear() {
