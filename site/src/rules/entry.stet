@@ -34,6 +34,7 @@ pub type Problem =
   | no_team
   | same_team
   | double_booked(team: Text)
+  | changed_elsewhere
   | no_games
   | played_on
   | no_arena(game: Int)
@@ -50,6 +51,7 @@ pub fn Problem.message(self) -> Text {
     :no_team => "Name both teams."
     :same_team => "A team can't play itself."
     :double_booked(team) => "{team} already have a series at that date and time."
+    :changed_elsewhere => "Another tab has changed this series. Cancel, and open it again."
     :no_games => "Add at least one game."
     :played_on => "The series was won before its last game. Check the format, or remove a game."
     :no_arena(game) => "Game {game} needs an arena."

@@ -96,18 +96,21 @@ fn entry_from(rows: [Row], id: Str) -> Entry {
     games.push(game_from(row))
   }
 
-  // A spreadsheet drops the zero from 09:30.
-  starts_at =
-    time.TimeOfDay.parse(if first.time.find(':') == 1 { "0{first.time}" } else { first.time })
   Entry {
     id,
     day: first.date,
-    starts_at,
+    starts_at: read_time(first.time),
     blue: first.blue_team,
     red: first.red_team,
     best_of,
     games,
   }
+}
+
+// A spreadsheet may write 09:30 as 9:30:00. The log keeps only minutes, as its own files do.
+fn read_time(cell: Str) -> time.TimeOfDay? {
+  exact = try time.TimeOfDay.parse(if cell.find(':') == 1 { "0{cell}" } else { cell })
+  time.TimeOfDay.of(exact.hour, exact.minute, 0)
 }
 
 fn game_from(row: Row) -> GameEntry {

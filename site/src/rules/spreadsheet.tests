@@ -30,8 +30,8 @@ test "awkward names survive the trip" {
 
 test "rows may be in any order, and spelled loosely" {
   rows = [
-    "2026-01-02,9:30,owls,Elk,3,2,dune,ELK,ann; Al,Cy",
-    "2026-01-02,9:30,Owls,Elk,3,1,Reef,Owls,Ann,cy",
+    "2026-01-02,9:30:15,owls,Elk,3,2,dune,ELK,ann; Al,Cy",
+    "2026-01-02,9:30:15,Owls,Elk,3,1,Reef,Owls,Ann,cy",
   ]
   starts_at = time.TimeOfDay.of(9, 30, 0) else panic("that's a time")
   expect without_ids(read_rows(rows, log_of(["Owls Elk bo1 W:Ann/Cy"])).added)

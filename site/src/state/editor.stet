@@ -4,7 +4,7 @@ import page
 import time
 import widgets/toasts
 import ../rules/drafting { add_game, in_progress, set_team }
-import ../rules/entry { Checker, Entry, GameEntry }
+import ../rules/entry { Checker, Entry, GameEntry, Problem }
 import ../rules/logbook { Logbook }
 import ../rules/matchup { Matchup }
 import ../rules/series { Series, Side }
@@ -12,6 +12,9 @@ import ./results
 
 // The entry as it was when the form opened. This is none while the form is closed.
 pub var opened: Entry? = none
+
+// The logged series that the form was opened on, if it isn't a new one.
+var original: Series? = none
 
 pub fn today() -> time.Date { locale.local_date(Clock.now()) else time.date(Clock.now()) }
 
@@ -24,14 +27,18 @@ fn blank() -> Entry {
   }
 }
 
-pub fn open_new() { @opened = blank() }
+fn open(entry: Entry) {
+  @opened = entry
+  @original = results.find(entry.id)
+}
+
+pub fn open_new() { open(blank()) }
 
 pub fn open_for(matchup: Matchup) {
   if in_progress(results.log, matchup, today()) is some(series) {
     var resumed = Entry.of(series)
     add_game(edit resumed)
-    @opened = resumed
-    return
+    return open(resumed)
   }
 
   var entry = Entry { ..blank(), best_of: matchup.best_of }
@@ -39,14 +46,16 @@ pub fn open_for(matchup: Matchup) {
     set_team(edit entry, side, matchup.on(side).team, results.log)
   }
 
-  @opened = entry
+  open(entry)
 }
 
-pub fn open_existing(series: Series) { @opened = Entry.of(series) }
+pub fn open_existing(series: Series) { open(Entry.of(series)) }
 
 pub fn close() { @opened = none }
 
 pub fn save(entry: Entry) {
+  if results.find(entry.id) != @original { fail Problem.changed_elsewhere }
+
   // A series can't clash with itself, and may respell a name that no other series has.
   others = results.log.series.filter(series => series.id != entry.id).map(series => series.value)
   var checker = Checker(Logbook(others), today())

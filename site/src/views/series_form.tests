@@ -1,5 +1,5 @@
 import test_tabs { BrowserTab, css, role, wait }
-import ../page_steps { open_with, season, sentences, streak }
+import ../page_steps { log_elsewhere, open_with, season, sentences, streak }
 
 with test_tabs
 
@@ -113,4 +113,14 @@ test "mending a team's name leaves the players who were logged" {
   tab.click("Edit Owlz vs Foxes, 7 Jan 2026 17:00")
   tab.type("Blue side", "Owls")
   expect tab.texts(css("dialog .chip")) == ["Al ×", "Bo ×"]
+}
+
+test "a form that has been open doesn't erase a game that another tab logged" {
+  tab = open_with(season, address: "/results")
+  tab.click("Edit Foxes vs Elk, 5 Jan 2026 17:00")
+  log_elsewhere(tab, 5, "{season[4]} L:Bo/Cy")
+  tab.click("Save")
+  expect tab.has_text(css("form [role=alert]"), "Another tab has changed this series.")
+  tab.click("Cancel")
+  expect tab.is_visible("6 series, 16 games")
 }
