@@ -1,4 +1,5 @@
 import ./fixtures { date, log_of, owls_and_foxes }
+import ./milestone { Milestone }
 import ./outing { all_outings }
 import ./search { search }
 import ../wording/english
@@ -75,4 +76,36 @@ test "using one first meeting leaves the others fresh" {
   firsts = ranked(lines).filter(it => it.fact.finding is :first)
   expect firsts.size == 2
   expect ranked(lines, [aired(firsts[0])]).count(it => it.is_used()) == 1
+}
+
+fn points(fact: Fact, scope: Scope) -> List<Int> {
+  reasons(Fact { ..fact, scope }, Form { played: 60, won: 30 }).map(reason => reason.points())
+}
+
+test "conditions cost points, and so does being one of many players" {
+  fact = owls_streak(level).fact
+  scope = Scope {
+    subject: :player("Ann"),
+    unit: :games,
+    conditions: [:against("Foxes"), :in_opener],
+  }
+
+  expect points(fact, scope) == [40, -5, -20, -15]
+}
+
+test "winning after a lost opener is rarer than winning after a won one" {
+  fact = owls_streak(level).fact
+  expect points(fact, Scope { ..fact.scope, conditions: [:after_losing_opener] }) == [80, -20]
+  expect points(fact, Scope { ..fact.scope, conditions: [:after_winning_opener] }) == [17, -20]
+}
+
+test "milestones and first meetings are scored by how long they took to come" {
+  milestone = Fact {
+    ..owls_streak(level).fact,
+    finding: :milestone(Milestone { tally: :wins, target: 100, outings: [] }),
+  }
+
+  expect points(milestone, milestone.scope) == [66]
+  meeting = Scope { ..milestone.scope, conditions: [:against("Foxes")] }
+  expect points(Fact { ..milestone, finding: :first }, meeting) == [59, 40, -5]
 }

@@ -85,3 +85,9 @@ test "each first is told at its simplest" {
 test "an empty log has only a first meeting" {
   expect all_found([]).map(fact => fact.finding) == [:first]
 }
+
+test "an arena comes up once in a match, so its milestone has to be one away" {
+  lines = List.filled(23, "Owls Elk bo1 L@Reef") + List.filled(5, "Owls Elk bo1 L")
+  expect milestones(lines).is_empty()
+  expect milestones(lines + ["Owls Elk bo1 W@Reef"]) == ["games appearances 24/25"]
+}

@@ -79,3 +79,23 @@ test "a player who's picked for the other team is searched as one of theirs" {
   expect tab.count(css("[data-side=blue] .chip")) == 0
   expect sentences(tab).has("Ann has never played a game against Owls.")
 }
+
+test "a long drought is drawn by its end, and the scoreboard by the last five series" {
+  tab = open_with(["Owls Foxes bo1 L", "Owls Elk bo1 W"] + List.filled(8, "Owls Elk bo3 L L"))
+  tab.type("Red team", "Foxes")
+  tab.type("Find a fact", "16 straight games")
+  expect tab.texts(css(".kind")) == ["Drought"]
+  expect tab.texts(css(".fact .pip")).join("") == "W{"L".repeat(14)}?"
+  expect tab.texts(css(".fact .pips small")) == ["+2"]
+  expect tab.texts(css("[data-side=blue] .pip")).join("") == "LLLLL"
+}
+
+test "a lineup is forgotten once its team leaves the desk" {
+  tab = open_with(season)
+  tab.click(css("[data-side=red] .chip-remove"))
+  tab.type("Blue team", "Elk")
+  expect tab.count(css("[data-side=red] .chip")) == 0
+  tab.type("Red team", "Owls")
+  tab.type("Red team", "Foxes")
+  expect tab.texts(css("[data-side=red] .chip")) == ["Bo ×"]
+}

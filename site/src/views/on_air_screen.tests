@@ -54,3 +54,8 @@ test "the on-air screen lists what was said, newest first, and can forget it" {
   tab.click("Match desk")
   expect tab.texts(css(".used .sentence")) == [streak]
 }
+
+test "the on-air screen says how to fill it" {
+  tab = open_with(season, address: "/on-air")
+  expect tab.has_text(css("main"), "Nothing yet.")
+}

@@ -34,10 +34,15 @@ test "a double click deletes one series" {
 }
 
 test "removing the sample league leaves her own results, and it doesn't come back" {
+  own_fact = "Foxes have never played a game against Owls in best-of-threes."
   tab = open_tab("/")
   wait(1s)
   tab.click(css(".fact:first-child [aria-label^=Mark]"))
   log_elsewhere(tab, 1, "Owls Foxes bo1 W:Ann/Bo")
+  tab.type("Blue team", "Owls")
+  tab.type("Red team", "Foxes")
+  tab.type("Find a fact", "best-of")
+  tab.click("Mark used: {own_fact}")
   tab.click("Start my own log")
   tab.click(role(:button, "Remove"))
   wait(1s)
@@ -45,7 +50,7 @@ test "removing the sample league leaves her own results, and it doesn't come bac
   wait(1s)
   expect tab.is_visible("1 series, 1 game") and not tab.is_visible("Start my own log")
   tab.click("On air")
-  expect tab.has_text(css("main"), "Nothing yet.")
+  expect tab.texts(css("tbody td:first-child")) == [own_fact]
 }
 
 test "an empty log says what to do, and can load the sample league" {

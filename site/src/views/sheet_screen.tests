@@ -1,4 +1,4 @@
-import test_tabs { css, wait }
+import test_tabs { css, open_tab, wait }
 import ../page_steps { drought, log_elsewhere, open_with, season, sentences, streak }
 
 with test_tabs
@@ -90,4 +90,11 @@ test "a milestone cites its latest five results, and counts the rest" {
   lines = tab.texts(css(".results li"))
   expect lines.size == 6 and lines[5] == "and 19 earlier"
   expect lines[0] == "24 Jan 2026 · Lost 0–2 vs Elk · Reef, Dune"
+}
+
+test "the top five are the first five on the desk" {
+  tab = open_tab("/")
+  wait(1s)
+  tab.click("Start with the top five")
+  expect tab.texts(css(".cue")) == sentences(tab)[..5]
 }

@@ -1,0 +1,10 @@
+import ./fixtures { date, log_of, owls_and_foxes }
+
+test "a series is in progress until the day after it began, or until it's won" {
+  log = log_of(["Foxes Owls bo3 W", "Owls Elk bo3 W"])
+  expect in_progress(log, owls_and_foxes(log), date("2026-01-02"))?.id == "s1"
+  expect in_progress(log, owls_and_foxes(log), date("2026-01-03")) is none
+
+  over = log_of(["Foxes Owls bo3 W W"])
+  expect in_progress(over, owls_and_foxes(over), date("2026-01-01")) is none
+}
