@@ -64,16 +64,7 @@ pub fn all_outings(log: Logbook) -> List<Outing> {
   claim is_oldest_first(result)
 
   var outings = List<Outing>()
-  for at, series in log.series {
-    invariant every outing: Outing { outings.has(outing) == log.series[..at].has(outing.series) }
-    invariant every outing in outings {
-      every later in log.series[at..] { outing.series.start() <= later.start() }
-    }
-
-    invariant is_oldest_first(outings)
-
-    outings.append(outings_in(series))
-  }
+  for series in log.series { outings.append(outings_in(series)) }
 
   outings
 }

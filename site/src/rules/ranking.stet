@@ -38,7 +38,6 @@ pub fn rank(facts: [Fact], outings: [Outing], airings: [Airing]) -> List<Ranked>
   spec unsorted = all
   all.sort_by(ranked => (ranked.is_used(), -ranked.score))
   prove unsorted.map(ranked => ranked.fact) == facts
-  proof permutation_map(all, unsorted, ranked => ranked.fact)
   all
 }
 

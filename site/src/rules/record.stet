@@ -41,9 +41,10 @@ fn longest_run(history: [Outing], end: Size, is_winning: Bool) -> List<Outing> {
 
   var best_start = 0, best_end = 0, start = 0
   for at in 0..end {
-    invariant all_went(history, best_start, best_end, is_winning)
     invariant all_went(history, start, at, is_winning)
     invariant start == 0 or history[start - 1].is_won() != is_winning
+
+    // The best run so far is the longest of all that end by here.
     invariant has_none_longer(history, at, is_winning, best_end - best_start)
 
     if history[at].is_won() != is_winning {
