@@ -87,7 +87,11 @@ test "an empty log has only a first meeting" {
 }
 
 test "an arena comes up once in a match, so its milestone has to be one away" {
-  lines = List.filled(23, "Owls Elk bo1 L@Reef") + List.filled(5, "Owls Elk bo1 L")
+  // The one win keeps a drought from resting on the same games, and so taking the milestone's
+  // place.
+  lines = ["Owls Elk bo1 W@Reef"]
+    + List.filled(22, "Owls Elk bo1 L@Reef")
+    + List.filled(5, "Owls Elk bo1 L")
   expect milestones(lines).is_empty()
   expect milestones(lines + ["Owls Elk bo1 W@Reef"]) == ["games appearances 24/25"]
 }
