@@ -21,11 +21,39 @@ pub spec fn cannot_be_contradicted(fact: Fact, log: Logbook) -> Bool {
   }
 }
 
+// A fact about deciding games, or about what happened after game 1, would be just as true if no
+// best-of-one had been logged. That goes for its count, its record and the result before it.
+pub spec fn owes_nothing_to_best_of_ones(fact: Fact, log: Logbook) -> Bool {
+  if looks_past_game_one(fact.scope) { fact.is_true(without_best_of_ones(all_outings(log))) }
+}
+
+spec fn looks_past_game_one(scope: Scope) -> Bool {
+  scope.conditions.any(it => it is :in_decider | :after_winning_opener | :after_losing_opener)
+}
+
+spec fn without_best_of_ones(outings: [Outing]) -> [Outing] {
+  outings.filter(outing => outing.series.best_of != :one)
+}
+
 pub proof fn true_facts_stand(fact: Fact, log: Logbook) {
   require fact.is_true(all_outings(log))
   claim cannot_be_contradicted(fact, log)
+  claim owes_nothing_to_best_of_ones(fact, log)
 
   history_keeps_order(fact.scope, all_outings(log))
+  history_skips_best_of_ones(fact.scope, all_outings(log))
+  if fact.finding is :streak(_, some(record)) {
+    history_skips_best_of_ones(Scope { ..fact.scope, subject: record.holder }, all_outings(log))
+  }
+}
+
+proof fn history_skips_best_of_ones(scope: Scope, outings: [Outing]) {
+  claim if looks_past_game_one(scope) {
+    outings.filter(outing => scope.covers(outing))
+      == without_best_of_ones(outings).filter(outing => scope.covers(outing))
+  }
+
+  if outings.size > 0 { history_skips_best_of_ones(scope, outings[..outings.size - 1]) }
 }
 
 proof fn history_keeps_order(scope: Scope, outings: [Outing]) {

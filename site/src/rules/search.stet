@@ -1,7 +1,7 @@
 // Searches the log for all that there is to say before a match.
 import ./fact { Fact, facts_under }
 import ./firsts { first_meetings }
-import ./harms { cannot_be_contradicted, counts_one_unit, true_facts_stand }
+import ./harms { cannot_be_contradicted, counts_one_unit, owes_nothing_to_best_of_ones, true_facts_stand }
 import ./logbook { Logbook }
 import ./matchup { Matchup }
 import ./outing { Outing, all_outings }
@@ -13,10 +13,14 @@ pub fn search(log: Logbook, matchup: Matchup) -> List<Fact> {
   claim has_no_twins(result)
   claim every fact in result { counts_one_unit(fact) }
   claim every fact in result { cannot_be_contradicted(fact, log) }
+  claim every fact in result { owes_nothing_to_best_of_ones(fact, log) }
 
   outings = all_outings(log)
   facts = simplest(candidates(outings, matchup)) + first_meetings(matchup, outings)
-  prove every fact in facts { cannot_be_contradicted(fact, log) } by { true_facts_stand(fact, log) }
+  prove every fact in facts {
+    cannot_be_contradicted(fact, log) and owes_nothing_to_best_of_ones(fact, log)
+  } by { true_facts_stand(fact, log) }
+
   facts
 }
 

@@ -1,12 +1,14 @@
 // A fact-checker, who is given only the sentences and the raw results. It shares no code with the
 // search, so it finds a sentence that says more or less than was counted, and a streak that was
 // missed.
+import time
 import ../rules/matchup { Entrant, Matchup }
 import ../rules/series { Series, Side }
+import ./english { date }
 import ./sentence { Line }
 
 // One result, with every word that a sentence could truthfully use of it.
-data Row { position: Int, words: List<Text>, is_won: Bool, games: List<Text> }
+data Row { day: time.Date, position: Int, words: List<Text>, is_won: Bool, games: List<Text> }
 
 fn rows(league: [Series]) -> List<Row> {
   league.flat_map(
@@ -22,10 +24,11 @@ fn rows_for(series: Series, side: Side) -> List<Row> {
     var words: List<Text> = ["games", copy us, "against {them}", "on {game.arena}"]
     words.push("in best-of-{series.best_of.name}s")
     if at == 0 { words.push("opening") }
-    if won == needed - 1 and lost == needed - 1 { words.push("deciding") }
+    if at > 0 and won == needed - 1 and lost == needed - 1 { words.push("deciding") }
     for player in game.players(side) { words.append([player, "alongside {player}"]) }
     for player in game.players(side.other()) { words.push("facing {player}") }
     found.push(Row {
+      day: series.day,
       position: at,
       words,
       is_won: game.winner == side,
@@ -36,10 +39,14 @@ fn rows_for(series: Series, side: Side) -> List<Row> {
   }
 
   if max(won, lost) < needed { return found }
-  start = if found[0].is_won { "after winning game 1" } else { "after losing game 1" }
-  words: List<Text> = ["series", us, "against {them}", "best-of-{series.best_of.name}", start]
+  var words: List<Text> = ["series", us, "against {them}", "best-of-{series.best_of.name}"]
+  if found.size > 1 {
+    words.push(if found[0].is_won { "after winning game 1" } else { "after losing game 1" })
+  }
+
   found + [
     Row {
+      day: series.day,
       position: found.size,
       words,
       is_won: won > lost,
@@ -148,6 +155,10 @@ fn check_line(line: Line, words: [Text], all: [Row], teams: [Text]) -> List<Text
   expect run.size == numbers[0] and run[0].is_won == sentence.contains(" won ")
   expect line.follow_up.contains("no such") == others.is_empty()
     or line.follow_up.contains("longest")
+  if line.follow_up.contains("last such") {
+    expect line.follow_up.ends_with(" on {date(about[about.size - run.size - 1].day)}.")
+  }
+
   if line.follow_up.contains("league's") {
     for team in teams.filter(it => it != words[0]) {
       others.append(runs(rows_with([team] + words[1..], all)))
@@ -179,6 +190,12 @@ pub fn check_lines(lines: [Line], league: [Series], matchup: Matchup) {
     expect not told.has(games)
     if not games.is_empty() { told[games] = words.size }
   }
+
+  // Teams that have met, but never in a deciding game, are told so before a match that has one.
+  meetings = rows_with(["games", matchup.blue.team, "against {matchup.red.team}"], all)
+  is_decider_new = not meetings.is_empty() and rows_with(["deciding"], meetings).is_empty()
+  expect lines.any(line => line.sentence().contains("never played a deciding game"))
+    == (is_decider_new and matchup.best_of != :one)
 
   // Every streak that's long enough was told, and with no more conditions than it needs.
   for words in asked {
