@@ -31,6 +31,7 @@ went.
 | Rule | Proved | Only tested |
 |-|-|-|
 | Every stated streak is unbroken under exactly the conditions that its sentence names | A streak is the whole of the latest run under its conditions, and no later series in the log has a result that breaks it. Its sentence has a phrase for each of those conditions, and for no other | What each condition means, the words and numbers in the sentence, and the order of games within a series |
+| No count about deciding games, or about what happened after game 1, is lengthened or broken by a best-of-one | Each such fact that's offered, with its record and the result before it, is just as true of the log without its best-of-ones | That such facts are offered, and that a best-of-one counts everywhere else |
 | Games and whole series are never mixed in one count | The results that a fact counts are all single games, or all finished series | That the sentence names the right one, and the scoreboard's totals |
 | When two facts rest on the same games, only the simpler one is offered | Apart from firsts, no two facts that are offered have the same list of games. One that's left out gives way to one with no more conditions | Drawing up that list, and that the search misses no streak |
 | Facts that were used on air sink | Ranking drops nothing, and puts used facts below all unused ones. Otherwise the higher score comes first | Recognizing a fact as one that was used, and the scores themselves |
@@ -44,8 +45,9 @@ hasn't been read by a native speaker.
 ## Where the brief was silent
 
 - "Never" and "record" mean in this log. An arena is a map. Players count games, and not series.
-- An unfinished series' games count at once, and the series counts when it's won. A best-of-one is
-  a series too, and its game is both an opener and a decider.
+- An unfinished series' games count at once, and the series counts when it's won. A best-of-one
+  counts as a game, an opening game and a series. It never meets "deciding", "after winning game 1"
+  or "after losing game 1".
 - A streak needs three series, or three games and one more for each condition. A record needs a run
   of five. A milestone is 25 or a multiple of 50 that this match could bring.
 - Simpler means fewer conditions. After that it's a team before a player, games before series, a

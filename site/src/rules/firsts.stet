@@ -39,7 +39,7 @@ fn questions(matchup: Matchup) -> List<Question> {
 
   var all: List<Question> = [Question { scope: copy meeting }]
   all.push(Question { scope: meeting_when(:best_of(matchup.best_of)), covered_by: [copy meeting] })
-  if matchup.best_of != :one {
+  if matchup.best_of.is_long() {
     all.push(Question { scope: meeting_when(:in_decider), covered_by: [copy meeting] })
   }
 

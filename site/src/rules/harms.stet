@@ -53,7 +53,9 @@ proof fn history_skips_best_of_ones(scope: Scope, outings: [Outing]) {
       == without_best_of_ones(outings).filter(outing => scope.covers(outing))
   }
 
-  if outings.size > 0 { history_skips_best_of_ones(scope, outings[..outings.size - 1]) }
+  if outings.size > 0 {
+    history_skips_best_of_ones(scope, outings[..outings.size - 1])
+  }
 }
 
 proof fn history_keeps_order(scope: Scope, outings: [Outing]) {

@@ -39,8 +39,7 @@ fn Matchup.scopes_for(self, us: Entrant, them: Entrant) -> List<Scope> {
   rivals = them.players.map(player => Condition.facing(player))
   format: List<Condition> = [:best_of(@best_of)]
 
-  // A single game has no opener to recover from, and no decider to build up to.
-  is_long = @best_of != :one
+  is_long = @best_of.is_long()
   stages: List<Condition> = if is_long { [:in_opener, :in_decider] } else { [] }
   starts: List<Condition> = if is_long { [:after_winning_opener, :after_losing_opener] } else { [] }
 

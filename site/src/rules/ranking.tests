@@ -74,7 +74,7 @@ test "a fact stays used when the same games have to be told another way" {
 test "using one first meeting leaves the others fresh" {
   lines = level + ["Owls Elk bo1 L@Reef"]
   firsts = ranked(lines).filter(it => it.fact.finding is :first)
-  expect firsts.size == 2
+  expect firsts.size == 3
   expect ranked(lines, [aired(firsts[0])]).count(it => it.is_used()) == 1
 }
 

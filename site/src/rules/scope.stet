@@ -43,8 +43,8 @@ pub fn Condition.holds(self, outing: Outing) -> Bool {
     :in_opener => outing.part == :game(0)
     :in_decider => outing.part is :game(position) and outing.series.is_decider(position)
     :best_of(format) => outing.series.best_of == format
-    :after_winning_opener => outing.series.games[0].winner == outing.side
-    :after_losing_opener => outing.series.games[0].winner != outing.side
+    :after_winning_opener => outing.series.took_first_lead(outing.side)
+    :after_losing_opener => outing.series.took_first_lead(outing.side.other())
   }
 }
 

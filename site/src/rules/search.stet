@@ -1,7 +1,9 @@
 // Searches the log for all that there is to say before a match.
 import ./fact { Fact, facts_under }
 import ./firsts { first_meetings }
-import ./harms { cannot_be_contradicted, counts_one_unit, owes_nothing_to_best_of_ones, true_facts_stand }
+import ./harms {
+  cannot_be_contradicted, counts_one_unit, owes_nothing_to_best_of_ones, true_facts_stand,
+}
 import ./logbook { Logbook }
 import ./matchup { Matchup }
 import ./outing { Outing, all_outings }
@@ -19,7 +21,9 @@ pub fn search(log: Logbook, matchup: Matchup) -> List<Fact> {
   facts = simplest(candidates(outings, matchup)) + first_meetings(matchup, outings)
   prove every fact in facts {
     cannot_be_contradicted(fact, log) and owes_nothing_to_best_of_ones(fact, log)
-  } by { true_facts_stand(fact, log) }
+  } by {
+    true_facts_stand(fact, log)
+  }
 
   facts
 }

@@ -15,6 +15,9 @@ pub table BestOf | games: Int | wins_needed: Int {
   seven          | 7          | 4
 }
 
+// A single game has no opener to recover from, and no decider to build up to.
+pub fn BestOf.is_long(self) -> Bool { self != :one }
+
 pub data Game { arena: Text, winner: Side, blue_players: List<Text>, red_players: List<Text> }
   where are_apart(@blue_players, @red_players), "a player can't be on both sides"
 
@@ -57,8 +60,15 @@ pub fn Series.is_won_by(self, side: Side) -> Bool { wins(@games, side) >= @best_
 
 pub fn Series.is_finished(self) -> Bool { @is_won_by(:blue) or @is_won_by(:red) }
 
-// Whether the game at this position would give the series to whichever side won it.
-pub fn Series.is_decider(self, position: Size) -> Bool { position + 1 == @best_of.games }
+// Whether the game at this position would give a long series to whichever side won it.
+pub fn Series.is_decider(self, position: Size) -> Bool {
+  @best_of.is_long() and position + 1 == @best_of.games
+}
+
+// Whether `side` won game 1 with the series still to play for, which it never is in a best-of-one.
+pub fn Series.took_first_lead(self, side: Side) -> Bool {
+  @best_of.is_long() and @games[0].winner == side
+}
 
 // The games won by `side` and then by the other, as in "2–1".
 pub fn Series.score(self, side: Side) -> Text {
