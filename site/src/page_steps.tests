@@ -23,6 +23,12 @@ pub fn log_elsewhere(tab: BrowserTab, day: Int, line: Str) {
   wait(1s)
 }
 
+pub fn import_file(tab: BrowserTab, contents: [u8]) {
+  tab.add_file("old.csv", "text/csv", contents)
+  tab.type(css("input[type=file]"), "old.csv")
+  wait(1s)
+}
+
 pub const drought = "Foxes have lost 4 straight games."
 pub const streak = "Owls have won 4 straight games."
 

@@ -24,6 +24,18 @@ test "names take the spelling that the log already has" {
   expect accept(entry) == series_on(5, "Owls Foxes bo3 W@Reef:Ann,Al/Bo L:Al/Bo")
 }
 
+test "a name that's spaced another way takes the log's spelling" {
+  var checker = Checker(log_of(["Owls Foxes bo1 W@Frost_Gate:Show_Maker/Bo"]), date("2026-01-05"))
+  expect checker.accept(typed("Ow_ls Foxes bo1 W@FrostGate:showmaker/B\u{a0}o"))
+    == series_on(5, "Owls Foxes bo1 W@Frost_Gate:Show_Maker/Bo")
+}
+
+test "spaces don't tell two names apart, but punctuation does" {
+  expect accept(typed("KT_Rolster ktrolster bo1 W:Ann/Bo")) fails :same_team
+  expect accept(typed("Owls Foxes bo1 W:Show_Maker/ShowMaker")) fails :on_both_sides(1)
+  expect accept(typed("Gen.G GenG bo1 W:Ann/Bo")) == series_on(5, "Gen.G GenG bo1 W:Ann/Bo")
+}
+
 test "a series needs a believable date" {
   entry = typed("Owls Foxes bo1 W:Ann/Bo")
   expect accept(Entry { ..entry, day: none }) fails :no_date

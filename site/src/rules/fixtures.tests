@@ -8,9 +8,9 @@ import ./series { BestOf, Game, Series }
 pub fn date(text: Str) -> time.Date { time.Date.parse(text) else panic("that isn't a date") }
 
 // Reads a line such as "Owls Foxes bo3 W@Dune L@Reef:Ann,Al/Bo". W means that the first team won.
-// A game is on Dune, and has no lineups, unless it says otherwise.
+// A game is on Dune, and has no lineups, unless it says otherwise. In a name, _ stands for a space.
 pub fn series_on(day: Int, line: Str) -> Series {
-  words = line.words().list()
+  words = line.words().list().map(word => word.replace("_", " "))
   Series {
     id: "s{day}",
     day: date("2026-01-01").plus_days(day - 1) else panic("that's too late"),

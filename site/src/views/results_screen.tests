@@ -1,6 +1,6 @@
 import json
-import test_tabs { BrowserTab, css, open_tab, role, wait }
-import ../page_steps { drought, log_elsewhere, open_with, season, sentences, streak }
+import test_tabs { css, open_tab, role, wait }
+import ../page_steps { drought, import_file, log_elsewhere, open_with, season, sentences, streak }
 import ../rules/fixtures { series_on }
 
 with test_tabs
@@ -58,12 +58,6 @@ test "an empty log says what to do, and can load the sample league" {
   expect tab.is_visible("The log is empty")
   tab.click("Load the sample league")
   expect tab.value("Blue team") == "Seoul Magpies"
-}
-
-fn import_file(tab: BrowserTab, contents: [u8]) {
-  tab.add_file("old.csv", "text/csv", contents)
-  tab.type(css("input[type=file]"), "old.csv")
-  wait(1s)
 }
 
 test "an exported log is imported on another computer, and only once" {
