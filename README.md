@@ -58,7 +58,9 @@ hasn't been read by a native speaker.
 - A fact scores ten points for each doubling of the odds against it, going by the team's or player's
   usual win rate. Conditions cost points, and a record adds some. It's a guide, and not statistics.
 - A streak that has grown since it aired comes back, 25 points lower for each time that it aired.
-- Names that differ only in case or spacing are one name, so two players can't share a handle.
+- Names that are the same apart from case, once all their spaces are taken out, are one name, so two
+  players can't share a handle. Punctuation tells names apart. The spelling that's shown is the one
+  that the log already has, or else the first one met, with its spaces.
 - Every game needs both lineups, or a player's streak could skip a loss. A series can't be dated in
   the future, and a team can't begin two at the same moment.
 - A file is imported whole or not at all, and never overwrites a series.

@@ -16,7 +16,10 @@ pub fn Names.spell(edit self, typed: Str) -> Text {
 
 pub fn tidy(typed: Str) -> Text { unicode.trim(typed).words().list().join(" ") }
 
-pub fn key_of(typed: Str) -> Text { unicode.name_key(tidy(typed)) }
+pub fn without_spaces(typed: Str) -> Text { unicode.words(typed).join("") }
+
+// Two spellings with the same key are one name.
+pub fn key_of(typed: Str) -> Text { unicode.name_key(without_spaces(typed)) }
 
 pub data Spellings { teams: Names, players: Names, arenas: Names }
 

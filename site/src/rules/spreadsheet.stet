@@ -141,9 +141,14 @@ fn signature(entry: Entry) -> Entry {
   games = entry.games.map(game => GameEntry {
     arena: key_of(game.arena),
     winner: game.winner,
-    blue_players: game.blue_players.map(name => key_of(name)).sorted(),
-    red_players: game.red_players.map(name => key_of(name)).sorted(),
+    blue_players: lineup_keys(game.blue_players),
+    red_players: lineup_keys(game.red_players),
   })
 
   Entry { ..entry, id: "", blue: key_of(entry.blue), red: key_of(entry.red), games }
+}
+
+// A player who's listed under two spellings is logged once.
+fn lineup_keys(players: [Text]) -> List<Text> {
+  Set.of(players.map(name => key_of(name))).into_list().sorted()
 }

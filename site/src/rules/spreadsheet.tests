@@ -38,6 +38,13 @@ test "rows may be in any order, and spelled loosely" {
     == without_ids([Series { ..series_on(2, "Owls Elk bo3 W@Reef:Ann/Cy L:Ann,Al/Cy"), starts_at }])
 }
 
+test "a lineup that has a player under two spellings is known again" {
+  row = "2026-01-01,17:00,Owls,Foxes,1,1,Dune,Owls,Show Maker; ShowMaker,Bo"
+  log = Logbook(read_rows([row], log_of([])).added)
+  expect log.players() == ["Bo", "Show Maker"]
+  expect read_rows([row], log) == Import { added: [], already_logged: 1 }
+}
+
 test "a series that's wrong is named, with the reason" {
   start = "Owls vs Foxes on 2026-01-01: "
   expect refusal(["2026-01-01,20:00,Owls,Foxes,3,1,Dune,Owls,Ann,Bo"]) == "accepted"

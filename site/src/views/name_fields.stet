@@ -2,11 +2,13 @@
 import text_search
 import widgets/combobox { Option }
 import ../rules/series { Side }
+import ../rules/spellings { without_spaces }
 
 const most_suggestions = 50
 
 fn suggestions(known: [Text], typed: Str) -> List<Text> {
-  found = known.filter(name => text_search.contains(name, typed.trim()))
+  sought = without_spaces(typed)
+  found = known.filter(name => text_search.contains(without_spaces(name), sought))
   found[..min(found.size, most_suggestions)]
 }
 
