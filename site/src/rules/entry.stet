@@ -2,7 +2,7 @@
 import time
 import ./logbook { Logbook }
 import ./series { BestOf, Game, Series, Side, are_apart, can_be_played }
-import ./spellings { Names, Spellings }
+import ./spellings { Names, Spellings, key_of }
 
 // An earlier date can only be a slip in the year, which would bury the result at the log's start.
 const first_year = 1970
@@ -66,8 +66,17 @@ pub fn Problem.message(self) -> Text {
 pub type Checker { today: time.Date, spellings: Spellings, bookings: Set<(Int, Text)> }
 
 pub fn Checker.new(log: Logbook, today: time.Date) -> Checker {
-  bookings = Set.of(log.series.flat_map(series => series.bookings()))
+  bookings = Set.of(log.series.flat_map(series => Side.all.map(side => booking(series, side))))
   Checker { today, spellings: Spellings(log), bookings }
+}
+
+// A team can't begin two series at once. They'd have no order, and nor would its streaks.
+fn booking(series: Series, side: Side) -> (Int, Text) {
+  (series.start(), key_of(series.team(side)))
+}
+
+fn Checker.busy_side(self, series: Series) -> Side? {
+  Side.all.first_where(side => @bookings.has(booking(series, side)))
 }
 
 pub fn Checker.accept(edit self, entry: Entry) -> Series {
@@ -90,13 +99,18 @@ pub fn Checker.accept(edit self, entry: Entry) -> Series {
   if not can_be_played(games, entry.best_of) { fail Problem.played_on }
 
   series = Series { id: entry.id, day, starts_at, blue, red, best_of: entry.best_of, games }
-  bookings = series.bookings()
-  if bookings.first_where(it => @bookings.has(it)) is some((_, team)) {
-    fail Problem.double_booked(team)
-  }
-
-  for booking in bookings { @bookings.add(booking) }
+  if @busy_side(series) is some(side) { fail Problem.double_booked(series.team(side)) }
+  for side in Side.all { @bookings.add(booking(series, side)) }
   series
+}
+
+// A deleted series in the spellings that the log has now, or none if another has taken its place.
+pub fn restored(deleted: Series, log: Logbook) -> Series? {
+  var checker = Checker(log, deleted.day)
+  if checker.busy_side(deleted) is not none { return none }
+
+  // One that was saved with the same name on both sides can't be respelled, but mustn't be lost.
+  checker.accept(Entry.of(deleted)) catch _ { deleted }
 }
 
 fn accept_game(game: GameEntry, number: Int, edit spellings: Spellings) -> Game {

@@ -68,3 +68,16 @@ test "each game needs an arena, a winner and two separate lineups" {
     red_players: ["a;b"],
   })) fails :separator_in_name(2)
 }
+
+test "a team is busy under any spelling that it was saved with" {
+  log = log_of(["KT_Rolster Elk bo1 W:Ann/Cy", "KTRolster Elk bo1 W:Ann/Cy"])
+  var checker = Checker(log, date("2026-01-05"))
+  expect checker.accept(
+    typed("ktrolster Foxes bo1 W:Ann/Bo", day: each(1, 2))
+  ) fails :double_booked(_)
+}
+
+test "a deleted series whose sides are now one name is restored as it was" {
+  deleted = series_on(1, "KT_Rolster ktrolster bo1 W:Ann/Bo")
+  expect restored(deleted, log_of([])) == deleted
+}

@@ -84,13 +84,6 @@ pub fn Series.start(self) -> Int {
   Int(@day.day_number()) * 86_400_000 + @starts_at.ms_since_midnight()
 }
 
-// A team can't begin two series at once. They'd have no order, and nor would its streaks.
-pub fn Series.bookings(self) -> List<(Int, Text)> { [(@start(), @blue), (@start(), @red)] }
-
-pub fn Series.clashes_with(self, other: Series) -> Bool {
-  @bookings().any(booking => other.bookings().has(booking))
-}
-
 pub proof fn has_one_winner_at_most(series: Series) {
   claim not (series.is_won_by(:blue) and series.is_won_by(:red))
 }

@@ -2,6 +2,7 @@
 // here.
 import storage
 import widgets/toasts
+import ../rules/entry { restored }
 import ../rules/logbook { Logbook }
 import ../rules/outing { all_outings }
 import ../rules/sample { is_sample, sample_league }
@@ -48,10 +49,9 @@ action offer_to_restore(series: Series) {
   overlap if running
 
   if not await toasts.show_with_button("Deleted {series.blue} vs {series.red}.", "Undo") { return }
-  if @log.series.any(other => other.clashes_with(series)) {
-    toasts.show("Another series has been logged in its place.", kind: :warning)
-  } else {
-    save([series])
+  match restored(series, @log) {
+    some(respelled) => save([respelled])
+    none => toasts.show("Another series has been logged in its place.", kind: :warning)
   }
 }
 
