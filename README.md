@@ -33,6 +33,7 @@ went.
 | Every stated streak is unbroken under exactly the conditions that its sentence names | A streak is the whole of the latest run under its conditions, and no later series in the log has a result that breaks it. Its sentence has a phrase for each of those conditions, and for no other | What each condition means, the words and numbers in the sentence, and the order of games within a series |
 | No count about deciding games, or about what happened after game 1, is lengthened or broken by a best-of-one | Each such fact that's offered, with its record and the result before it, is just as true of the log without its best-of-ones | That such facts are offered, and that a best-of-one counts everywhere else |
 | Games and whole series are never mixed in one count | The results that a fact counts are all single games, or all finished series | That the sentence names the right one, and the scoreboard's totals |
+| However names are spaced or capitalized as they're typed or imported, the counts are the same | Nothing | All of it, partly on generated seasons |
 | When two facts rest on the same games, only the simpler one is offered | Apart from firsts, no two facts that are offered have the same list of games. One that's left out gives way to one with no more conditions | Drawing up that list, and that the search misses no streak |
 | Facts that were used on air sink | Ranking drops nothing, and puts used facts below all unused ones. Otherwise the higher score comes first | Recognizing a fact as one that was used, and the scores themselves |
 | Records, milestones and firsts are true | A record was an unbroken run under the same conditions. A milestone counts just the matching results. A first has no matching game | That the record which is quoted is the longest, and which of these are offered |
@@ -61,6 +62,9 @@ hasn't been read by a native speaker.
 - Names that are the same apart from case, once all their spaces are taken out, are one name, so two
   players can't share a handle. Punctuation tells names apart. The spelling that's shown is the one
   that the log already has, or else the first one met, with its spaces.
+- A log that was saved with two spellings of a name opens with every series, and **shows a warning
+  that names both** on every screen. The two are counted apart until you edit and save each series
+  that has the rarer one. Whatever is saved or imported takes the commoner spelling.
 - Every game needs both lineups, or a player's streak could skip a loss. A series can't be dated in
   the future, and a team can't begin two at the same moment.
 - A file is imported whole or not at all, and never overwrites a series.

@@ -8,9 +8,9 @@ import ./spellings { key_of }
 
 // Who played the team's latest game, or nobody if it's a new team.
 fn last_lineup(log: Logbook, team: Str) -> List<Text> {
-  name = log.teams().first_where(known => key_of(known) == key_of(team)) else return []
-  series = log.series.last_where(it => it.blue == name or it.red == name) else return []
-  series.games[series.games.size - 1].players(if series.blue == name { :blue } else { :red })
+  names = log.teams().filter(known => key_of(known) == key_of(team))
+  series = log.series.last_where(it => names.has(it.blue) or names.has(it.red)) else return []
+  series.games[series.games.size - 1].players(if names.has(series.blue) { :blue } else { :red })
 }
 
 // Each lineup follows the team, unless it has been changed by hand. Those of a series that's

@@ -21,16 +21,21 @@ pub fn Logbook.new(logged: [Series]) -> Logbook {
 
 pub fn Logbook.game_count(self) -> Int { @series.sum(one => one.games.size) }
 
-pub fn Logbook.teams(self) -> List<Text> { in_order(@series.flat_map(one => [one.blue, one.red])) }
+pub fn Logbook.teams(self) -> List<Text> { in_order(@team_mentions()) }
 
-pub fn Logbook.arenas(self) -> List<Text> {
-  in_order(@series.flat_map(one => one.games.map(game => game.arena)))
+pub fn Logbook.arenas(self) -> List<Text> { in_order(@arena_mentions()) }
+
+pub fn Logbook.players(self) -> List<Text> { in_order(@player_mentions()) }
+
+// The mentions have a name once for each time that it's used, oldest first.
+pub fn Logbook.team_mentions(self) -> List<Text> { @series.flat_map(one => [one.blue, one.red]) }
+
+pub fn Logbook.arena_mentions(self) -> List<Text> {
+  @series.flat_map(one => one.games.map(game => game.arena))
 }
 
-pub fn Logbook.players(self) -> List<Text> {
-  in_order(@series.flat_map(one => {
-    one.games.flat_map(game => game.blue_players + game.red_players)
-  }))
+pub fn Logbook.player_mentions(self) -> List<Text> {
+  @series.flat_map(one => one.games.flat_map(game => game.blue_players + game.red_players))
 }
 
 // How many of a team's latest series are read to tell who plays for it now.

@@ -102,3 +102,8 @@ test "spacing and capitals make no difference to any count" (season: List<Fixtur
 
   expect counts(Logbook(logged)) == counts(Logbook(plain))
 }
+
+test "of the spellings that a log has, the commonest is kept, or else the first" {
+  var names = Names(["Gen G", "GenG", "GenG", "D RX", "DRX", "KT", "K T"])
+  expect ["Gen G", "DRX", "K T"].map(typed => names.spell(typed)) == ["GenG", "D RX", "KT"]
+}

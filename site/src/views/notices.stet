@@ -2,6 +2,7 @@
 import icons { Icon }
 import widgets/dialog
 import ../rules/sample { sample_league }
+import ../rules/spellings { split_names }
 import ../state/editor
 import ../state/on_air
 import ../state/results
@@ -16,6 +17,32 @@ pub view StorageNotice() {
       "{results.unreadable_count} saved series couldn't be read. Any count here may be missing results."
     </p>
   }
+}
+
+// Saved series are shown and counted as they were spelled, so a name with two spellings is split.
+pub view SpellingNotice() {
+  live splits = describe_splits("team", results.teams)
+    + describe_splits("player", results.players)
+    + describe_splits("arena", results.arenas)
+
+  if not @splits.is_empty() {
+    <div class="alert warning" role="alert">
+      <div>
+        <p>
+          <b>"Some names are spelled in more than one way. "</b>
+          "Each spelling is counted apart, so the facts about them may be false."
+        </p>
+        <ul>
+          for split in @splits { <li>{split}</li> }
+        </ul>
+        <p>"To join them, go to Results, and edit and save each series that has the rarer spelling."</p>
+      </div>
+    </div>
+  }
+}
+
+fn describe_splits(noun: Str, known: [Text]) -> List<Text> {
+  split_names(known).map(spellings => "The {noun} “{spellings.join("” and “")}”")
 }
 
 pub view SampleNotice() {
