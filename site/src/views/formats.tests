@@ -46,3 +46,35 @@ test "a best-of-one doesn't end a run of deciding games" {
   expect tab.texts(css(".evidence tbody tr"))
     == [4, 3, 2, 1].map(day => "{day} {day} Jan 2026 Elk Won game 3 Reef Ann vs Cy")
 }
+
+// The Owls win and lose in turn against the Elk, and then lose to the Foxes.
+fn best_of_ones(against_elk: Size) -> List<Text> {
+  List.filled_by(against_elk, at => owls_play("Elk", "bo1", if at % 2 == 0 { "W" } else { "L" }))
+    + [owls_play("Foxes", "bo1", "L")]
+}
+
+fn milestones(tab: BrowserTab) -> List<Text> { tab.texts(css("[data-kind=milestone] .sentence")) }
+
+test "a 50th game is offered if it could be game 3" {
+  tab = desk_before("Bo3", best_of_ones(46))
+  expect milestones(tab).has("Owls are 3 away from 50 games played.")
+  expect tab.is_visible("The count stands at 47.")
+  tab.click("Bo1")
+  expect milestones(tab).is_empty()
+}
+
+test "games played reach as far as the last game, and wins as far as the last win" {
+  tab = desk_before("Bo5", best_of_ones(44))
+  expect milestones(tab)
+    == ["Owls are 5 away from 50 games played.", "Owls are 3 away from 25 game wins."]
+  tab.click("Bo3")
+  expect milestones(tab).is_empty()
+}
+
+test "a milestone that's seven away is drawn with all seven steps" {
+  tab = desk_before("Bo7", best_of_ones(42))
+  tab.type("Find a fact", "games played")
+  expect sentences(tab) == ["Owls are 7 away from 50 games played."]
+  expect tab.texts(css(".step:not(.next)")) == ["43"]
+  expect tab.texts(css(".step.next")) == ["44", "45", "46", "47", "48", "49", "50"]
+}
