@@ -1,6 +1,7 @@
 // What must never happen on air, stated from the viewer's side and without the search's own terms.
 import ./fact { Fact }
 import ./logbook { Logbook }
+import ./matchup { Entrant, Matchup }
 import ./outing { Outing, all_outings, is_oldest_first }
 import ./scope { Scope }
 
@@ -33,6 +34,27 @@ spec fn looks_past_game_one(scope: Scope) -> Bool {
 
 spec fn without_best_of_ones(outings: [Outing]) -> [Outing] {
   outings.filter(outing => outing.series.best_of != :one)
+}
+
+// A round number of games played that someone in the match would reach if it went the distance.
+pub spec fn could_be_reached(fact: Fact, matchup: Matchup, outings: [Outing]) -> Bool {
+  :milestone(milestone) = fact.finding else return false
+  milestone.tally == :appearances
+    and (milestone.target == 25 or milestone.target % 50 == 0)
+    and milestone.target <= milestone.outings.size + matchup.best_of.games
+    and fact.is_true(outings)
+    and (counts_games_of(fact.scope, matchup.blue, matchup.red)
+      or counts_games_of(fact.scope, matchup.red, matchup.blue))
+}
+
+// The games of our team or of one of our players, either overall or against them.
+pub spec fn counts_games_of(scope: Scope, us: Entrant, them: Entrant) -> Bool {
+  scope.unit == :games
+    and (scope.conditions.is_empty() or scope.conditions == [:against(them.team)])
+    and match scope.subject {
+      :team(name) => name == us.team
+      :player(name) => us.players.has(name)
+    }
 }
 
 pub proof fn true_facts_stand(fact: Fact, log: Logbook) {

@@ -2,13 +2,13 @@
 import ./fact { Fact, facts_under }
 import ./firsts { first_meetings }
 import ./harms {
-  cannot_be_contradicted, counts_one_unit, owes_nothing_to_best_of_ones, true_facts_stand,
+  cannot_be_contradicted, could_be_reached, counts_one_unit, owes_nothing_to_best_of_ones, true_facts_stand,
 }
 import ./logbook { Logbook }
 import ./matchup { Matchup }
 import ./outing { Outing, all_outings }
 import ./scope { narrowing_loses_nothing }
-import ./simplest { has_no_twins, simplest }
+import ./simplest { complexity, has_no_twins, rest_on_same_games, simplest }
 
 pub fn search(log: Logbook, matchup: Matchup) -> List<Fact> {
   claim every fact in result { fact.is_true(all_outings(log)) }
@@ -16,6 +16,13 @@ pub fn search(log: Logbook, matchup: Matchup) -> List<Fact> {
   claim every fact in result { counts_one_unit(fact) }
   claim every fact in result { cannot_be_contradicted(fact, log) }
   claim every fact in result { owes_nothing_to_best_of_ones(fact, log) }
+
+  // No milestone of games played is missed, unless a fact at least as simple is on the same games.
+  claim every due: Fact {
+    if could_be_reached(due, matchup, all_outings(log)) {
+      any fact in result { rest_on_same_games(fact, due) and complexity(fact) <= complexity(due) }
+    }
+  }
 
   outings = all_outings(log)
   facts = simplest(candidates(outings, matchup)) + first_meetings(matchup, outings)
@@ -30,6 +37,7 @@ pub fn search(log: Logbook, matchup: Matchup) -> List<Fact> {
 
 fn candidates(outings: [Outing], matchup: Matchup) -> List<Fact> {
   claim every fact in result { fact.is_true(outings) }
+  claim every due: Fact { if could_be_reached(due, matchup, outings) { result.has(due) } }
 
   scopes = matchup.scopes()
   var facts = List<Fact>()

@@ -1,9 +1,9 @@
 // A fact-checker, who is given only the sentences and the raw results. It shares no code with the
-// search, so it finds a sentence that says more or less than was counted, and a streak that was
-// missed.
+// search, so it finds a sentence that says more or less than was counted, and a streak or a
+// milestone that was missed.
 import time
 import ../rules/matchup { Entrant, Matchup }
-import ../rules/series { Series, Side }
+import ../rules/series { BestOf, Series, Side }
 import ./english { date }
 import ./sentence { Line }
 
@@ -134,8 +134,15 @@ fn numbers_in(text: Str) -> List<Int> {
   text.replace(".", "").replace(",", "").words().list().filter_map(word => word.to_int())
 }
 
+// How far off a milestone may be. Only totals, overall, against a team or on an arena, have any.
+fn reach(words: [Text], is_wins: Bool, best_of: BestOf) -> Int {
+  if words.size > 3 { return 0 }
+  if words.size == 3 and topic(words[2]) != "against" { return Int(topic(words[2]) == "on") }
+  if words[1] == "series" { 1 } else if is_wins { best_of.games / 2 + 1 } else { best_of.games }
+}
+
 // Returns the games that the line rests on.
-fn check_line(line: Line, words: [Text], all: [Row], teams: [Text]) -> List<Text> {
+fn check_line(line: Line, words: [Text], all: [Row], teams: [Text], best_of: BestOf) -> List<Text> {
   sentence = line.sentence()
   about = rows_with(words, all)
   if sentence.contains(" never ") {
@@ -145,8 +152,9 @@ fn check_line(line: Line, words: [Text], all: [Row], teams: [Text]) -> List<Text
 
   numbers = numbers_in(sentence)
   if sentence.contains(" away from ") {
-    counted = about.filter(row => row.is_won or not sentence.contains(" wins"))
-    expect counted.size + numbers[0] == numbers[1]
+    is_wins = sentence.contains(" wins")
+    counted = about.filter(row => row.is_won or not is_wins)
+    expect counted.size + numbers[0] == numbers[1] and numbers[0] <= reach(words, is_wins, best_of)
     return games_in(counted)
   }
 
@@ -186,7 +194,7 @@ pub fn check_lines(lines: [Line], league: [Series], matchup: Matchup) {
   var told = Map<List<Text>, Int>()
   for line in lines {
     words = words_in(line.sentence(), vocabulary)
-    games = check_line(line, words, all, teams)
+    games = check_line(line, words, all, teams, matchup.best_of)
     expect not told.has(games)
     if not games.is_empty() { told[games] = words.size }
   }
@@ -202,6 +210,18 @@ pub fn check_lines(lines: [Line], league: [Series], matchup: Matchup) {
     run = copy (runs(rows_with(words, all)).last() else continue)
     if run.size >= if words[1] == "series" { 3 } else { words.size + 1 } {
       expect told.get(games_in(run)) is some(size) and size <= words.size
+    }
+  }
+
+  // So was every milestone within reach.
+  for words in asked {
+    for is_wins in [false, true] {
+      counted = rows_with(words, all).filter(row => row.is_won or not is_wins)
+      for count in counted.size + 1..=counted.size + reach(words, is_wins, matchup.best_of) {
+        if count == 25 or count % 50 == 0 {
+          expect told.get(games_in(counted)) is some(size) and size <= words.size
+        }
+      }
     }
   }
 }

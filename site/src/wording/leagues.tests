@@ -66,6 +66,21 @@ test "every line stands up in any league" (
   _ = check_all(league, Matchup { ..owls_and_foxes(Logbook(league)), best_of })
 }
 
+type Length = Int where 8 <= it <= 55
+
+test "every milestone within reach is told, and none beyond it" (
+  rest: List<Fixture>,
+  first: Fixture,
+  length: Length,
+  best_of: BestOf,
+) {
+  // The fixtures come round again until the league is long enough to have milestones.
+  season = [first] + rest
+  lines = List.filled_by(length, at => written(season[at % season.size]))
+  league = all_series(lines.map(line => line[..]))
+  _ = check_all(league, Matchup { ..owls_and_foxes(Logbook(league)), best_of })
+}
+
 test "it makes no difference which team is picked first" (season: List<Fixture>) {
   lines = (season + season).map(fixture => written(fixture))
   log = Logbook(all_series(lines.map(line => line[..])))
