@@ -36,7 +36,8 @@ went.
 | However names are spaced or capitalized as they're typed or imported, the counts are the same | Nothing | All of it, partly on generated seasons |
 | When two facts rest on the same games, only the simpler one is offered | Apart from firsts, no two facts that are offered have the same list of games. One that's left out gives way to one with no more conditions | Drawing up that list, and that the search misses no streak |
 | Facts that were used on air sink | Ranking drops nothing, and puts used facts below all unused ones. Otherwise the higher score comes first | Recognizing a fact as one that was used, and the scores themselves |
-| Records, milestones and firsts are true | A record was an unbroken run under the same conditions. A milestone counts just the matching results. A first has no matching game | That the record which is quoted is the longest, and which of these are offered |
+| Records, milestones and firsts are true | A record was an unbroken run under the same conditions. A milestone counts just the matching results. A first has no matching game | That the record which is quoted is the longest, and which of these are offered, apart from the next row |
+| No milestone of games played is missed | For each team and player on the desk, overall and against the opponent, a round number that the format's games could reach is offered, or else a fact at least as simple on the same games | Who is on the desk, what makes a fact simpler beyond its number of conditions, and that nothing further off is offered |
 
 The claims are in site/src/rules and site/src/wording. The page, its storage and the CSV files are
 only tested. Among the tests is a fact-checker that's given just the English sentences and the raw
@@ -51,6 +52,9 @@ hasn't been read by a native speaker.
   or "after losing game 1".
 - A streak needs three series, or three games and one more for each condition. A record needs a run
   of five. A milestone is 25 or a multiple of 50 that this match could bring.
+- A milestone of games played, overall or against this opponent, may be as far off as the most games
+  that the format allows, and one of game wins as far as the wins that take the match. A milestone
+  of series, or on one arena, has to be one away.
 - Simpler means fewer conditions. After that it's a team before a player, games before series, a
   streak before a milestone, and the winner's side before the loser's. A fact rests on the games
   that it counts, and not on those of a record that it's chasing.

@@ -43,10 +43,15 @@ pub fn facts_under(
   scope: Scope,
   history: [Outing],
   outings: [Outing],
-  milestone_reach: Int,
+  milestone_reach: fn(Tally) -> Int,
 ) -> List<Fact> {
   proved require history == outings.filter(outing => scope.covers(outing))
   claim every fact in result { fact.scope == scope and fact.is_true(outings) }
+  claim every due: Milestone {
+    if due.is_ahead_in(history) and due.is_within(milestone_reach(due.tally)) {
+      result.has(Fact { scope, finding: :milestone(due) })
+    }
+  }
 
   var facts = List<Fact>()
   if current_streak(history) is some(streak) and streak.outings.size >= shortest_streak(scope) {
@@ -56,9 +61,9 @@ pub fn facts_under(
     })
   }
 
-  if milestone_reach == 0 { return facts }
   for tally in Tally.all {
-    if near_milestone(history, tally, milestone_reach) is some(milestone) {
+    reach = milestone_reach(tally)
+    if reach > 0 and near_milestone(history, tally, reach) is some(milestone) {
       facts.push(Fact { scope, finding: :milestone(milestone) })
     }
   }

@@ -2,6 +2,7 @@
 import ./fact { Fact }
 import ./logbook { Logbook }
 import ./matchup { Entrant, Matchup }
+import ./milestone { is_round }
 import ./outing { Outing, all_outings, is_oldest_first }
 import ./scope { Scope }
 
@@ -40,7 +41,7 @@ spec fn without_best_of_ones(outings: [Outing]) -> [Outing] {
 pub spec fn could_be_reached(fact: Fact, matchup: Matchup, outings: [Outing]) -> Bool {
   :milestone(milestone) = fact.finding else return false
   milestone.tally == :appearances
-    and (milestone.target == 25 or milestone.target % 50 == 0)
+    and is_round(milestone.target)
     and milestone.target <= milestone.outings.size + matchup.best_of.games
     and fact.is_true(outings)
     and (counts_games_of(fact.scope, matchup.blue, matchup.red)

@@ -1,4 +1,6 @@
 // The match that's coming up, and the scopes that are worth searching before it.
+import ./harms { counts_games_of }
+import ./milestone { Tally }
 import ./outing { Unit }
 import ./scope { Condition, Scope, Subject }
 import ./series { BestOf, Side }
@@ -18,21 +20,32 @@ pub fn Matchup.entrants(self) -> (Entrant, Entrant) {
 }
 
 pub fn Matchup.scopes(self) -> List<Scope> {
+  claim every scope: Scope {
+    if counts_games_of(scope, @blue, @red) or counts_games_of(scope, @red, @blue) {
+      result.has(scope)
+    }
+  }
+
   (us, them) = @entrants()
   @scopes_for(us, them) + @scopes_for(them, us)
 }
 
 // How near a milestone has to be for this match to bring it. Only career totals, and those against
 // one team or on one arena, are worth counting, so the rest have no reach at all.
-pub fn Matchup.milestone_reach(self, scope: Scope) -> Int {
+pub fn Matchup.milestone_reach(self, scope: Scope, tally: Tally) -> Int {
+  most_games = if tally == :wins { @best_of.wins_needed } else { @best_of.games }
   match scope.conditions {
-    [] | [:against(_)] => if scope.unit == :games { @best_of.wins_needed } else { 1 }
+    [] | [:against(_)] => if scope.unit == :games { most_games } else { 1 }
     [:on_arena(_)] => 1
     else => 0
   }
 }
 
 fn Matchup.scopes_for(self, us: Entrant, them: Entrant) -> List<Scope> {
+  claim every scope: Scope {
+    if counts_games_of(scope, us, them) { result.has(scope) }
+  }
+
   team = Subject.team(us.team)
   opponent: List<Condition> = [:against(them.team)]
   arenas = @arenas.map(arena => Condition.on_arena(arena))
@@ -46,7 +59,14 @@ fn Matchup.scopes_for(self, us: Entrant, them: Entrant) -> List<Scope> {
   shared: List<List<Condition>> = [copy opponent, arenas, stages, rivals]
   var scopes = combine(team, :games, shared)
   scopes.append(combine(team, :series, [opponent, format, starts]))
-  for player in us.players {
+  for at, player in us.players {
+    invariant every scope: Scope {
+      if counts_games_of(scope, us, them)
+          and (if scope.subject is :player(name) { us.players[..at].has(name) }) {
+        scopes.has(scope)
+      }
+    }
+
     partners = us.players.filter(other => other != player).map(other => Condition.alongside(other))
     scopes.append(combine(:player(player), :games, copy shared + [partners]))
   }
@@ -56,6 +76,11 @@ fn Matchup.scopes_for(self, us: Entrant, them: Entrant) -> List<Scope> {
 
 // The scopes with no condition, with one, and with two that are on different topics.
 fn combine(subject: Subject, unit: Unit, topics: [List<Condition>]) -> List<Scope> {
+  claim result.has(Scope { subject, unit })
+  claim every topic in topics {
+    every condition in topic { result.has(Scope { subject, unit, conditions: [condition] }) }
+  }
+
   var scopes: List<Scope> = [Scope { subject, unit }]
   for at, topic in topics {
     for condition in topic {

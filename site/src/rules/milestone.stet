@@ -16,6 +16,13 @@ pub spec fn Milestone.is_ahead_in(self, history: [Outing]) -> Bool {
 }
 
 // The round numbers are 25, and every multiple of 50.
+pub spec fn is_round(number: Int) -> Bool { number == 25 or number % 50 == 0 }
+
+// No two round numbers are nearer than 25, so a shorter reach has only one.
+pub spec fn Milestone.is_within(self, reach: Int) -> Bool {
+  is_round(@target) and @target - @outings.size <= reach < 25
+}
+
 fn next_round_number(count: Size) -> Int {
   if count < 25 { 25 } else { (count / 50 + 1) * 50 }
 }
@@ -24,6 +31,10 @@ fn next_round_number(count: Size) -> Int {
 pub fn near_milestone(history: [Outing], tally: Tally, reach: Int) -> Milestone? {
   claim if result is some(milestone) {
     milestone.is_ahead_in(history) and milestone.to_go() <= reach
+  }
+
+  claim every due: Milestone {
+    if due.tally == tally and due.is_ahead_in(history) and due.is_within(reach) { result == due }
   }
 
   outings: List<Outing> = match tally {

@@ -2,7 +2,8 @@
 import ./fact { Fact, facts_under }
 import ./firsts { first_meetings }
 import ./harms {
-  cannot_be_contradicted, could_be_reached, counts_one_unit, owes_nothing_to_best_of_ones, true_facts_stand,
+  cannot_be_contradicted, could_be_reached, counts_one_unit, owes_nothing_to_best_of_ones,
+  true_facts_stand,
 }
 import ./logbook { Logbook }
 import ./matchup { Matchup }
@@ -20,7 +21,9 @@ pub fn search(log: Logbook, matchup: Matchup) -> List<Fact> {
   // No milestone of games played is missed, unless a fact at least as simple is on the same games.
   claim every due: Fact {
     if could_be_reached(due, matchup, all_outings(log)) {
-      any fact in result { rest_on_same_games(fact, due) and complexity(fact) <= complexity(due) }
+      any fact in result {
+        rest_on_same_games(fact, due) and complexity(fact) <= complexity(due)
+      }
     }
   }
 
@@ -37,16 +40,40 @@ pub fn search(log: Logbook, matchup: Matchup) -> List<Fact> {
 
 fn candidates(outings: [Outing], matchup: Matchup) -> List<Fact> {
   claim every fact in result { fact.is_true(outings) }
-  claim every due: Fact { if could_be_reached(due, matchup, outings) { result.has(due) } }
+  claim every due: Fact {
+    if could_be_reached(due, matchup, outings) { result.has(due) }
+  }
 
   scopes = matchup.scopes()
   var facts = List<Fact>()
-  for overall in scopes.filter(scope => scope.conditions.is_empty()) {
+  overalls = scopes.filter(scope => scope.conditions.is_empty())
+  for done, overall in overalls {
+    invariant every due: Fact {
+      if could_be_reached(due, matchup, outings) and overalls[..done].has(due.scope.overall()) {
+        facts.has(due)
+      }
+    }
+
     own = overall.history(outings)
-    for scope in scopes {
+    for at, scope in scopes {
+      invariant every due: Fact {
+        if could_be_reached(due, matchup, outings)
+            and (overalls[..done].has(due.scope.overall())
+              or (due.scope.overall() == overall and scopes[..at].has(due.scope))) {
+          facts.has(due)
+        }
+      }
+
       if scope.overall() != overall { continue }
       proof narrowing_loses_nothing(scope, outings)
-      facts.append(facts_under(scope, scope.history(own), outings, matchup.milestone_reach(scope)))
+      facts.append(
+        facts_under(
+          scope,
+          scope.history(own),
+          outings,
+          tally => matchup.milestone_reach(scope, tally),
+        )
+      )
     }
   }
 

@@ -35,7 +35,9 @@ pub view SpellingNotice() {
         <ul>
           for split in @splits { <li>{split}</li> }
         </ul>
-        <p>"To join them, go to Results, and edit and save each series that has the rarer spelling."</p>
+        <p>
+          "To join them, go to Results, and edit and save each series that has the rarer spelling."
+        </p>
       </div>
     </div>
   }

@@ -31,10 +31,12 @@ pub view StreakPips(streak: Streak) {
   </span>
 }
 
-// The last few steps up to a round number.
+// The last few steps up to a round number, which go back at least to where the count stands.
 pub view MilestonePips(milestone: Milestone) {
+  first = min(milestone.target - 4, milestone.outings.size)
+
   <span class="pips" aria-hidden="true">
-    for count in milestone.target - 4..=milestone.target {
+    for count in first..=milestone.target {
       <span class="pip step" class.next={count > milestone.outings.size}>{count}</span>
     }
   </span>

@@ -12,7 +12,7 @@ fn said(
   conditions: List<Condition> = [],
 ) -> List<Text> {
   (scope, outings) = (Scope { subject, unit, conditions }, all_outings(log_of(lines)))
-  facts = facts_under(scope, scope.history(outings), outings, 1)
+  facts = facts_under(scope, scope.history(outings), outings, _ => 1)
   facts.map(fact => "{line(fact).sentence()} {line(fact).follow_up}")
 }
 
