@@ -65,9 +65,6 @@ pub proof fn true_facts_stand(fact: Fact, log: Logbook) {
 
   history_keeps_order(fact.scope, all_outings(log))
   history_skips_best_of_ones(fact.scope, all_outings(log))
-  if fact.finding is :streak(_, some(record)) {
-    history_skips_best_of_ones(Scope { ..fact.scope, subject: record.holder }, all_outings(log))
-  }
 }
 
 proof fn history_skips_best_of_ones(scope: Scope, outings: [Outing]) {
