@@ -7,9 +7,12 @@ pub type Logbook { pub readonly series: List<Frozen<Series>> }
   claim every later in 0..@series.size {
     every earlier in 0..later { @series[earlier].start() <= @series[later].start() }
   }
+  // A game is known by its series' id, so no two series share one.
+  claim @series.all_distinct(one => one.id)
 
 // Results may be logged in any order, as when an old season is filled in.
 pub fn Logbook.new(logged: [Series]) -> Logbook {
+  proved require logged.all_distinct(one => one.id)
   claim is_permutation(result.series, logged.map(one => Frozen.of(one)))
 
   var series = logged.map(one => Frozen.of(one))
@@ -17,6 +20,20 @@ pub fn Logbook.new(logged: [Series]) -> Logbook {
   // The id settles a tie, so that the order never depends on how the browser stored them.
   series.sort_by(one => (one.start(), one.id[..]))
   Logbook { series }
+}
+
+// The key that a series is stored under is its id, whatever the record itself says.
+pub fn Logbook.stored(records: Map<Text, Series>) -> Logbook {
+  claim result.series.size == records.size
+  claim every id, one in records { result.series.has(Frozen.of(Series { ..one, id })) }
+
+  Logbook(records.map((id, one) => Series { ..one, id }))
+}
+
+pub fn Logbook.without(self, id: Str) -> Logbook {
+  claim result.series == @series.filter(one => one.id != id)
+
+  Logbook { series: @series.filter(one => one.id != id) }
 }
 
 pub fn Logbook.game_count(self) -> Int { @series.sum(one => one.games.size) }

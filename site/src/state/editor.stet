@@ -5,7 +5,6 @@ import time
 import widgets/toasts
 import ../rules/drafting { add_game, in_progress, set_team }
 import ../rules/entry { Checker, Entry, GameEntry, Problem }
-import ../rules/logbook { Logbook }
 import ../rules/matchup { Matchup }
 import ../rules/series { Series, Side }
 import ./results
@@ -57,8 +56,7 @@ pub fn save(entry: Entry) {
   if results.find(entry.id) != @original { fail Problem.changed_elsewhere }
 
   // A series can't clash with itself, and may respell a name that no other series has.
-  others = results.log.series.filter(series => series.id != entry.id).map(series => series.value)
-  var checker = Checker(Logbook(others), today())
+  var checker = Checker(results.log.without(entry.id), today())
   series = checker.accept(entry)
   results.save([series])
   close()

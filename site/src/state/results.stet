@@ -14,7 +14,7 @@ live has_visited = storage.slot("has-visited", false)
 pub live is_loading = @stored.is_loading
 pub live is_unavailable = @stored.is_unavailable
 pub live unreadable_count = @stored.unreadable.size
-pub live log = Logbook(@stored.all.values())
+pub live log = Logbook.stored(@stored.all)
 pub live outings = all_outings(@log)
 pub live teams = @log.teams()
 pub live arenas = @log.arenas()
@@ -29,7 +29,7 @@ task welcome {
   @has_visited.set(true)
 }
 
-pub fn find(id: Str) -> Series? { @stored.all.get(id) }
+pub fn find(id: Str) -> Series? { Series { ..try @stored.all.get(id), id } }
 
 pub fn save(all: [Series]) {
   for series in all { @stored.set(series.id, series) }

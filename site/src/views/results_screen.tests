@@ -95,3 +95,13 @@ test "Undo doesn't put back a series that has been logged again" {
   expect tab.is_visible("Another series has been logged in its place.")
   expect tab.is_visible("6 series, 15 games")
 }
+
+test "two records that give the same id are two series, and each is deleted by itself" {
+  tab = open_with(["Owls Foxes bo1 W:Ann/Bo"], address: "/results")
+  second = Series { ..series_on(2, "Owls Elk bo1 L:Ann/Cy"), id: "s1" }
+  tab.store_file("series/copied", json.encode(second).bytes)
+  wait(1s)
+  expect tab.texts(css(".winner")) == ["Elk", "Owls"]
+  tab.click("Delete Owls vs Elk, 2 Jan 2026 17:00")
+  expect tab.texts(css(".winner")) == ["Owls"]
+}
