@@ -1,12 +1,14 @@
 // Every series that has been logged, in the order that they were played.
 import unicode
+import ./clashes { Clash, clashes_among, is_by_start, lists_the_clashes }
 import ./series { Series, Side }
 
 // The series are Frozen so that the many facts which cite one can share it.
-pub type Logbook { pub readonly series: List<Frozen<Series>> }
-  claim every later in 0..@series.size {
-    every earlier in 0..later { @series[earlier].start() <= @series[later].start() }
-  }
+pub type Logbook { pub readonly series: List<Frozen<Series>>, pub readonly clashes: List<Clash> }
+  claim is_by_start(@series)
+  // A team or a player begins one series at a time, apart from the clashes, which the page warns
+  // of.
+  claim lists_the_clashes(@clashes, @series)
   // A game is known by its series' id, so no two series share one.
   claim @series.all_distinct(one => one.id)
 
@@ -19,7 +21,7 @@ pub fn Logbook.new(logged: [Series]) -> Logbook {
 
   // The id settles a tie, so that the order never depends on how the browser stored them.
   series.sort_by(one => (one.start(), one.id[..]))
-  Logbook { series }
+  Logbook { clashes: clashes_among(series), series }
 }
 
 // The key that a series is stored under is its id, whatever the record itself says.
@@ -33,7 +35,8 @@ pub fn Logbook.stored(records: Map<Text, Series>) -> Logbook {
 pub fn Logbook.without(self, id: Str) -> Logbook {
   claim result.series == @series.filter(one => one.id != id)
 
-  Logbook { series: @series.filter(one => one.id != id) }
+  series = @series.filter(one => one.id != id)
+  Logbook { clashes: clashes_among(series), series }
 }
 
 pub fn Logbook.game_count(self) -> Int { @series.sum(one => one.games.size) }
@@ -63,7 +66,7 @@ pub fn Logbook.roster(self, team: Str) -> List<Text> {
   var roster = List<Text>(), seen = Set<Text>(), series_read = 0
   for one in reverse @series {
     if series_read == roster_series { break }
-    if one.blue == team or one.red == team { series_read += 1 }
+    if one.has_team(team) { series_read += 1 }
     for side in Side.all {
       for player in one.games.flat_map(game => copy game.players(side)) {
         if seen.add(player) and one.team(side) == team { roster.push(player) }

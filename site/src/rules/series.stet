@@ -56,6 +56,12 @@ pub fn Series.team(self, side: Side) -> Str {
   if side == :blue { @blue } else { @red }
 }
 
+pub fn Series.has_team(self, name: Str) -> Bool { @blue == name or @red == name }
+
+pub fn Series.has_player(self, name: Str) -> Bool {
+  @games.any(game => Side.all.any(side => game.players(side).any(player => player == name)))
+}
+
 pub fn Series.is_won_by(self, side: Side) -> Bool { wins(@games, side) >= @best_of.wins_needed }
 
 pub fn Series.is_finished(self) -> Bool { @is_won_by(:blue) or @is_won_by(:red) }

@@ -1,11 +1,13 @@
 // What the researcher has to know about the log before she trusts a fact from it.
 import icons { Icon }
 import widgets/dialog
+import ../rules/clashes { Clash, name_in_both }
 import ../rules/sample { sample_league }
 import ../rules/spellings { split_names }
 import ../state/editor
 import ../state/on_air
 import ../state/results
+import ../wording/english
 
 pub view StorageNotice() {
   if results.is_unavailable {
@@ -45,6 +47,39 @@ pub view SpellingNotice() {
 
 fn describe_splits(noun: Str, known: [Text]) -> List<Text> {
   split_names(known).map(spellings => "The {noun} “{spellings.join("” and “")}”")
+}
+
+// An old file that has no real times could have hundreds.
+const most_clashes_listed = 5
+
+pub view ClashNotice() {
+  live listed = min(results.log.clashes.size, most_clashes_listed)
+
+  if not results.log.clashes.is_empty() {
+    <div class="alert warning" role="alert">
+      <div>
+        <p>
+          <b>"Some series begin at the same moment, with a team or a player in both. "</b>
+          "Both are counted, in no sure order, so the facts about them may be false."
+        </p>
+        <ul>
+          for at, clash in results.log.clashes[..@listed] key at {
+            <li>{describe_clash(clash)}</li>
+          }
+          if results.log.clashes.size > @listed {
+            <li>"and {results.log.clashes.size - @listed} more"</li>
+          }
+        </ul>
+        <p>"Go to Results, and correct a time or a name, or delete the one that's a repeat."</p>
+      </div>
+    </div>
+  }
+}
+
+fn describe_clash(clash: Clash) -> Text {
+  (first, second) = (clash.first.value, clash.second.value)
+  name = name_in_both(first, second) else panic("a clash has someone in both series")
+  "{name}, {english.date(first.day)} {first.clock()}: {first.blue} vs {first.red}, and {second.blue} vs {second.red}"
 }
 
 pub view SampleNotice() {

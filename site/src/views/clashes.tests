@@ -1,0 +1,63 @@
+// What the page makes of two series that someone begins at the same moment.
+import json
+import test_tabs { BrowserTab, css, open_tab, wait }
+import ../page_steps { import_file, open_with, season }
+import ../rules/fixtures { series_on }
+import ../rules/series { Series }
+
+with test_tabs
+
+fn warnings(tab: BrowserTab) -> List<Text> { tab.texts(css(".alert.warning li")) }
+
+// Saves a series as a tab would that hadn't yet heard of the others.
+fn save_unchecked(tab: BrowserTab, id: Str, day: Int, line: Str) {
+  tab.store_file("series/{id}", json.encode(Series { ..series_on(day, line), id }).bytes)
+  wait(1s)
+}
+
+test "a team that two tabs have double-booked is warned of, until a time is corrected" {
+  tab = open_with(season)
+  expect warnings(tab).is_empty()
+  save_unchecked(tab, "t", 4, "Foxes Owls bo1 W:Bo/Al")
+  expect warnings(tab) == ["Owls, 4 Jan 2026 17:00: Owls vs Elk, and Foxes vs Owls"]
+  tab.click("Results")
+  expect tab.is_visible("7 series, 16 games")
+  tab.click("Edit Foxes vs Owls, 4 Jan 2026 17:00")
+  tab.type("Start", "20:00")
+  tab.click("Save")
+  expect warnings(tab).is_empty()
+}
+
+test "a player who's imported in two series at once is warned of, and other series aren't" {
+  tab = open_with(["Owls Foxes bo3 W:Al/Bo W:Ann/Bo"], address: "/results")
+  header = "date,time,blue_team,red_team,best_of,game,arena,winner,blue_players,red_players"
+  import_file(tab, "{header}\n2026-01-01,17:00,Bats,Cats,1,1,Dune,Bats,Di,Ed\n")
+  expect tab.is_visible("2 series, 3 games") and warnings(tab).is_empty()
+  import_file(tab, "{header}\n2026-01-01,17:00,Elk,Yaks,1,1,Dune,Elk,Cy,ann\n")
+  expect warnings(tab).size == 1 and warnings(tab)[0].starts_with("Ann, 1 Jan 2026 17:00: ")
+}
+
+test "only the first few of many clashes are listed" {
+  tab = open_with(season)
+  for at, line in season { save_unchecked(tab, "t{at}", at + 1, line) }
+  expect warnings(tab).size == 6 and warnings(tab)[5] == "and 1 more"
+}
+
+test "of two tabs that have the same match typed in, the second to save is refused" {
+  desk = open_with(season)
+  booth = open_tab("/")
+  wait(1s)
+  for tab in [desk, booth] {
+    tab.click("Log this match's result")
+    tab.type("Game 1 Arena", "Dune")
+    tab.press("tab")
+    tab.click("Owls won game 1")
+  }
+
+  for tab in [desk, booth] { tab.click("Save") }
+  wait(1s)
+  expect booth.texts(css("form [role=alert]"))
+    == ["Owls already have a series at that date and time."]
+  desk.click("Results")
+  expect desk.is_visible("7 series, 16 games") and warnings(desk).is_empty()
+}
