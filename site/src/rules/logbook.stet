@@ -39,6 +39,10 @@ pub fn Logbook.without(self, id: Str) -> Logbook {
   Logbook { clashes: clashes_among(series), series }
 }
 
+pub spec fn Logbook.place_of(self, id: Text) -> Int {
+  @series.find_where(one => one.id == id) else -1
+}
+
 pub fn Logbook.game_count(self) -> Int { @series.sum(one => one.games.size) }
 
 pub fn Logbook.teams(self) -> List<Text> { in_order(@team_mentions()) }

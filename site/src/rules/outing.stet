@@ -62,9 +62,16 @@ pub fn Outing.game_ids(self) -> List<GameId> {
 pub fn all_outings(log: Logbook) -> List<Outing> {
   claim every outing: Outing { result.has(outing) == log.series.has(outing.series) }
   claim is_oldest_first(result)
+  claim is_in_log_order(result, log)
 
   var outings = List<Outing>()
-  for series in log.series { outings.append(outings_in(series)) }
+  for at, series in log.series {
+    invariant is_in_log_order(outings, log)
+    invariant every outing in outings { log.place_of(outing.series.id) < at }
+
+    prove log.place_of(series.id) == at
+    outings.append(outings_in(series))
+  }
 
   outings
 }
@@ -77,8 +84,27 @@ pub spec fn is_oldest_first(outings: [Outing]) -> Bool {
   }
 }
 
+// Series by series as the log has them, and within a series, step by step.
+pub spec fn is_in_log_order(outings: [Outing], log: Logbook) -> Bool {
+  every later in 0..outings.size {
+    every earlier in 0..later { outings[earlier].precedes(outings[later], log) }
+  }
+}
+
+pub spec fn Outing.precedes(self, other: Outing, log: Logbook) -> Bool {
+  log.place_of(@series.id) < log.place_of(other.series.id)
+    or (@series == other.series and @step() < other.step())
+}
+
+// Each game comes in its turn, once for each side, and then the series as a whole.
+pub spec fn Outing.step(self) -> Int {
+  turn = if @part is :game(position) { position } else { @series.games.size }
+  2 * turn + Int(@side == :red)
+}
+
 fn outings_in(series: Frozen<Series>) -> List<Outing> {
   claim every outing: Outing { result.has(outing) == (outing.series == series) }
+  claim every at, outing in result { outing.step() == at }
 
   var outings = List<Outing>()
   for position in 0..series.games.size {
@@ -86,6 +112,8 @@ fn outings_in(series: Frozen<Series>) -> List<Outing> {
       outings.has(outing)
         == (outing.series == series and outing.part is :game(earlier) and earlier < position)
     }
+
+    invariant outings.size == 2 * position and every at, outing in outings { outing.step() == at }
 
     outings.push(Outing { series, side: :blue, part: :game(position) })
     outings.push(Outing { series, side: :red, part: :game(position) })

@@ -7,6 +7,7 @@ import ./harms {
 }
 import ./logbook { Logbook }
 import ./matchup { Matchup }
+import ./order { counts_in_order, skips_nothing, true_facts_keep_order }
 import ./outing { Outing, all_outings }
 import ./scope { narrowing_loses_nothing }
 import ./simplest { complexity, has_no_twins, rest_on_same_games, simplest }
@@ -16,6 +17,7 @@ pub fn search(log: Logbook, matchup: Matchup) -> List<Fact> {
   claim has_no_twins(result)
   claim every fact in result { counts_one_unit(fact) }
   claim every fact in result { cannot_be_contradicted(fact, log) }
+  claim every fact in result { counts_in_order(fact, log) and skips_nothing(fact, log) }
   claim every fact in result { owes_nothing_to_best_of_ones(fact, log) }
 
   // No milestone of games played is missed, unless a fact at least as simple is on the same games.
@@ -33,6 +35,10 @@ pub fn search(log: Logbook, matchup: Matchup) -> List<Fact> {
     cannot_be_contradicted(fact, log) and owes_nothing_to_best_of_ones(fact, log)
   } by {
     true_facts_stand(fact, log)
+  }
+
+  prove every fact in facts { counts_in_order(fact, log) and skips_nothing(fact, log) } by {
+    true_facts_keep_order(fact, log)
   }
 
   facts
