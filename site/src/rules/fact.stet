@@ -1,6 +1,6 @@
 // Something worth saying before a match, and what it takes for that to be true.
 import ./milestone { Milestone, Tally, near_milestone }
-import ./outing { GameId, Outing }
+import ./outing { GameId, Outing, ids_of }
 import ./record { Record, record_at_stake }
 import ./scope { Scope }
 import ./streak { Streak, current_streak }
@@ -30,7 +30,11 @@ pub fn Fact.support(self) -> [Outing] {
 }
 
 // The games that the fact rests on, oldest first. A count of series rests on all of their games.
-pub fn Fact.games(self) -> List<GameId> { @support().flat_map(outing => outing.game_ids()) }
+pub fn Fact.games(self) -> List<GameId> {
+  claim result == ids_of(@support())
+
+  @support().flat_map(outing => outing.game_ids())
+}
 
 // Short runs turn up everywhere once there are conditions to choose from, so each condition asks
 // for one more game.

@@ -56,9 +56,13 @@ pub spec fn is_part_of_history(outings: [Outing], scope: Scope, log: Logbook) ->
     and every outing in outings { log.series.has(outing.series) and scope.covers(outing) }
 }
 
+pub spec fn draws_on(fact: Fact, log: Logbook) -> Bool {
+  is_part_of_history(fact.support(), fact.scope, log)
+}
+
 pub proof fn support_is_in_order(fact: Fact, log: Logbook) {
   require fact.is_true(all_outings(log))
-  claim is_part_of_history(fact.support(), fact.scope, log)
+  claim draws_on(fact, log)
 
   spec history = all_outings(log).filter(outing => fact.scope.covers(outing))
   filter_keeps_order(all_outings(log), log, outing => fact.scope.covers(outing))

@@ -49,8 +49,28 @@ pub fn Outing.arenas(self) -> List<Text> {
 // Names a game, in the same way for both of its sides.
 pub data GameId { series: Text, position: Size }
 
+pub spec fn Outing.includes(self, id: GameId) -> Bool {
+  id.series == @series.id
+    and id.position < @series.games.size
+    and if @part is :game(position) { id.position == position }
+}
+
+pub spec fn Outing.ids(self) -> [GameId] {
+  claim every id: GameId { result.has(id) == @includes(id) }
+  claim every later in 0..result.size {
+    every earlier in 0..later { result[earlier].position < result[later].position }
+  }
+
+  if @part is :game(position) { return [GameId { series: @series.id, position }] }
+  range_list(0, @series.games.size).map(position => GameId { series: @series.id, position })
+}
+
+pub spec fn ids_of(outings: [Outing]) -> [GameId] { outings.flat_map(outing => outing.ids()) }
+
 // The games that this outing is made of.
 pub fn Outing.game_ids(self) -> List<GameId> {
+  claim result == @ids()
+
   match @part {
     :game(position) => [GameId { series: @series.id, position }]
     :whole =>

@@ -7,14 +7,17 @@ import ./harms {
 }
 import ./logbook { Logbook }
 import ./matchup { Matchup }
-import ./order { counts_in_order, skips_nothing, true_facts_keep_order }
+import ./order {
+  counts_in_order, draws_on, skips_nothing, support_is_in_order, true_facts_keep_order,
+}
 import ./outing { Outing, all_outings }
+import ./same_games { no_twins_means_no_repeats, tells_no_games_twice }
 import ./scope { narrowing_loses_nothing }
 import ./simplest { complexity, has_no_twins, rest_on_same_games, simplest }
 
 pub fn search(log: Logbook, matchup: Matchup) -> List<Fact> {
   claim every fact in result { fact.is_true(all_outings(log)) }
-  claim has_no_twins(result)
+  claim has_no_twins(result) and tells_no_games_twice(result, log)
   claim every fact in result { counts_one_unit(fact) }
   claim every fact in result { cannot_be_contradicted(fact, log) }
   claim every fact in result { counts_in_order(fact, log) and skips_nothing(fact, log) }
@@ -41,6 +44,8 @@ pub fn search(log: Logbook, matchup: Matchup) -> List<Fact> {
     true_facts_keep_order(fact, log)
   }
 
+  prove every fact in facts { draws_on(fact, log) } by { support_is_in_order(fact, log) }
+  proof no_twins_means_no_repeats(facts, log)
   facts
 }
 

@@ -1,6 +1,6 @@
 // When two facts rest on the same games, only the simpler one is offered.
 import ./fact { Fact }
-import ./outing { GameId }
+import ./outing { GameId, ids_of }
 
 // The fact with fewer conditions is always the simpler. After that, it's simpler to speak of a team
 // than a player, of games than series, of a streak than a milestone, and of winners than losers.
@@ -19,7 +19,9 @@ pub proof fn fewer_conditions_are_simpler(a: Fact, b: Fact) {
   claim if a.scope.conditions.size < b.scope.conditions.size { complexity(a) < complexity(b) }
 }
 
-pub spec fn rest_on_same_games(a: Fact, b: Fact) -> Bool { a.games() == b.games() }
+pub spec fn rest_on_same_games(a: Fact, b: Fact) -> Bool {
+  ids_of(a.support()) == ids_of(b.support())
+}
 
 // First meetings rest on no games at all, which doesn't make them twins of each other.
 pub spec fn has_no_twins(facts: [Fact]) -> Bool {
@@ -44,9 +46,13 @@ pub fn simplest(candidates: [Fact]) -> List<Fact> {
 
   var by_games = Map<List<GameId>, Fact>()
   for at, candidate in candidates {
-    invariant every games, kept in by_games { kept.games() == games and candidates.has(kept) }
+    invariant every games, kept in by_games {
+      ids_of(kept.support()) == games and candidates.has(kept)
+    }
+
     invariant every earlier in candidates[..at] {
-      by_games.get(earlier.games()) is some(kept) and complexity(kept) <= complexity(earlier)
+      by_games.get(ids_of(earlier.support())) is some(kept)
+        and complexity(kept) <= complexity(earlier)
     }
 
     games = candidate.games()
