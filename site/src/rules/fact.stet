@@ -2,6 +2,7 @@
 import ./milestone { Milestone, Tally, near_milestone }
 import ./outing { GameId, Outing, ids_of }
 import ./record { Record, record_at_stake }
+import ./record_book { has_the_right_record }
 import ./scope { Scope }
 import ./streak { Streak, current_streak }
 
@@ -51,6 +52,7 @@ pub fn facts_under(
 ) -> List<Fact> {
   proved require history == outings.filter(outing => scope.covers(outing))
   claim every fact in result { fact.scope == scope and fact.is_true(outings) }
+  claim every fact in result { has_the_right_record(fact, outings) }
   claim every due: Milestone {
     if due.is_ahead_in(history) and due.is_within(milestone_reach(due.tally)) {
       result.has(Fact { scope, finding: :milestone(due) })

@@ -11,6 +11,7 @@ import ./order {
   counts_in_order, draws_on, skips_nothing, support_is_in_order, true_facts_keep_order,
 }
 import ./outing { Outing, all_outings }
+import ./record_book { has_the_right_record }
 import ./same_games { no_twins_means_no_repeats, tells_no_games_twice }
 import ./scope { narrowing_loses_nothing }
 import ./simplest { complexity, has_no_twins, rest_on_same_games, simplest }
@@ -21,6 +22,7 @@ pub fn search(log: Logbook, matchup: Matchup) -> List<Fact> {
   claim every fact in result { counts_one_unit(fact) }
   claim every fact in result { cannot_be_contradicted(fact, log) }
   claim every fact in result { counts_in_order(fact, log) and skips_nothing(fact, log) }
+  claim every fact in result { has_the_right_record(fact, all_outings(log)) }
   claim every fact in result { owes_nothing_to_best_of_ones(fact, log) }
 
   // No milestone of games played is missed, unless a fact at least as simple is on the same games.
@@ -50,7 +52,10 @@ pub fn search(log: Logbook, matchup: Matchup) -> List<Fact> {
 }
 
 fn candidates(outings: [Outing], matchup: Matchup) -> List<Fact> {
-  claim every fact in result { fact.is_true(outings) }
+  claim every fact in result {
+    fact.is_true(outings) and has_the_right_record(fact, outings)
+  }
+
   claim every due: Fact {
     if could_be_reached(due, matchup, outings) { result.has(due) }
   }
