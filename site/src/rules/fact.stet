@@ -1,5 +1,5 @@
 // Something worth saying before a match, and what it takes for that to be true.
-import ./milestone { Milestone, Tally, near_milestone }
+import ./milestone { Milestone, Tally, is_round, near_milestone }
 import ./outing { GameId, Outing, ids_of }
 import ./record { Record, record_at_stake }
 import ./record_book { has_the_right_record }
@@ -53,6 +53,21 @@ pub fn facts_under(
   proved require history == outings.filter(outing => scope.covers(outing))
   claim every fact in result { fact.scope == scope and fact.is_true(outings) }
   claim every fact in result { has_the_right_record(fact, outings) }
+  claim every fact in result {
+    match fact.finding {
+      :streak(streak, _) => streak.outings.size >= shortest_streak(scope)
+      :milestone(milestone) =>
+        is_round(milestone.target) and milestone.to_go() <= milestone_reach(milestone.tally)
+      :first => false
+    }
+  }
+
+  claim every due: Streak {
+    if due.is_current_in(history) and due.outings.size >= shortest_streak(scope) {
+      any fact in result { fact.finding is :streak(streak, _) and streak == due }
+    }
+  }
+
   claim every due: Milestone {
     if due.is_ahead_in(history) and due.is_within(milestone_reach(due.tally)) {
       result.has(Fact { scope, finding: :milestone(due) })

@@ -49,7 +49,7 @@ pub spec fn could_be_reached(fact: Fact, matchup: Matchup, outings: [Outing]) ->
 }
 
 // The games of our team or of one of our players, either overall or against them.
-pub spec fn counts_games_of(scope: Scope, us: Entrant, them: Entrant) -> Bool {
+spec fn counts_games_of(scope: Scope, us: Entrant, them: Entrant) -> Bool {
   scope.unit == :games
     and (scope.conditions.is_empty() or scope.conditions == [:against(them.team)])
     and match scope.subject {

@@ -1,5 +1,5 @@
 // The match that's coming up, and the scopes that are worth searching before it.
-import ./harms { counts_games_of }
+import ./agenda { asks, furthest, has_live_conditions, is_raised_by, is_raised_for }
 import ./milestone { Tally }
 import ./outing { Unit }
 import ./scope { Condition, Scope, Subject }
@@ -20,11 +20,7 @@ pub fn Matchup.entrants(self) -> (Entrant, Entrant) {
 }
 
 pub fn Matchup.scopes(self) -> List<Scope> {
-  claim every scope: Scope {
-    if counts_games_of(scope, @blue, @red) or counts_games_of(scope, @red, @blue) {
-      result.has(scope)
-    }
-  }
+  claim every scope: Scope { is_raised_by(scope, self) == asks(result, scope) }
 
   (us, them) = @entrants()
   @scopes_for(us, them) + @scopes_for(them, us)
@@ -33,6 +29,8 @@ pub fn Matchup.scopes(self) -> List<Scope> {
 // How near a milestone has to be for this match to bring it. Only career totals, and those against
 // one team or on one arena, are worth counting, so the rest have no reach at all.
 pub fn Matchup.milestone_reach(self, scope: Scope, tally: Tally) -> Int {
+  claim result == furthest(scope, tally, @best_of)
+
   most_games = if tally == :wins { @best_of.wins_needed } else { @best_of.games }
   match scope.conditions {
     [] | [:against(_)] => if scope.unit == :games { most_games } else { 1 }
@@ -42,53 +40,124 @@ pub fn Matchup.milestone_reach(self, scope: Scope, tally: Tally) -> Int {
 }
 
 fn Matchup.scopes_for(self, us: Entrant, them: Entrant) -> List<Scope> {
-  claim every scope: Scope {
-    if counts_games_of(scope, us, them) { result.has(scope) }
-  }
+  claim every scope: Scope { is_raised_for(scope, us, them, self) == asks(result, scope) }
 
   team = Subject.team(us.team)
-  opponent: List<Condition> = [:against(them.team)]
-  arenas = @arenas.map(arena => Condition.on_arena(arena))
-  rivals = them.players.map(player => Condition.facing(player))
-  format: List<Condition> = [:best_of(@best_of)]
-
-  is_long = @best_of.is_long()
-  stages: List<Condition> = if is_long { [:in_opener, :in_decider] } else { [] }
-  starts: List<Condition> = if is_long { [:after_winning_opener, :after_losing_opener] } else { [] }
-
-  shared: List<List<Condition>> = [copy opponent, arenas, stages, rivals]
-  var scopes = combine(team, :games, shared)
-  scopes.append(combine(team, :series, [opponent, format, starts]))
+  var scopes = @game_scopes(team, us, them) + @series_scopes(us, them)
   for at, player in us.players {
     invariant every scope: Scope {
-      if counts_games_of(scope, us, them)
-          and (if scope.subject is :player(name) { us.players[..at].has(name) }) {
-        scopes.has(scope)
-      }
+      asks(scopes, scope)
+        == (is_raised_for(scope, us, them, self)
+          and if scope.subject is :player(name) { us.players[..at].has(name) })
     }
 
-    partners = us.players.filter(other => other != player).map(other => Condition.alongside(other))
-    scopes.append(combine(:player(player), :games, copy shared + [partners]))
+    scopes.append(@game_scopes(:player(player), us, them))
   }
 
   scopes
 }
 
+fn Matchup.game_scopes(self, subject: Subject, us: Entrant, them: Entrant) -> List<Scope> {
+  claim every scope: Scope {
+    asks(result, scope)
+      == (scope.subject == subject
+        and scope.unit == :games
+        and has_live_conditions(scope, us, them, self))
+  }
+
+  opponent: List<Condition> = [:against(them.team)]
+  arenas = @arenas.map(arena => Condition.on_arena(arena))
+  stages: List<Condition> = if @best_of.is_long() { [:in_opener, :in_decider] } else { [] }
+  rivals = them.players.map(player => Condition.facing(player))
+  partners: List<Condition> = if subject is :player(player) {
+    us.players.filter(other => other != player).map(other => Condition.alongside(other))
+  } else {
+    []
+  }
+
+  combine(subject, :games, [opponent, arenas, stages, rivals, partners])
+}
+
+fn Matchup.series_scopes(self, us: Entrant, them: Entrant) -> List<Scope> {
+  claim every scope: Scope {
+    asks(result, scope)
+      == (scope.subject == :team(us.team)
+        and scope.unit == :series
+        and has_live_conditions(scope, us, them, self))
+  }
+
+  opponent: List<Condition> = [:against(them.team)]
+  format: List<Condition> = [:best_of(@best_of)]
+  starts: List<Condition> = if @best_of.is_long() {
+    [:after_winning_opener, :after_losing_opener]
+  } else {
+    []
+  }
+
+  combine(:team(us.team), :series, [opponent, format, starts])
+}
+
+// No condition, or one from the first `count` topics, which one from a later topic may follow.
+spec fn is_picked_from(conditions: [Condition], topics: [List<Condition>], count: Int) -> Bool {
+  conditions.is_empty()
+    or any at in 0..min(count, topics.size) { is_led_by(conditions, topics[at], topics[at + 1..]) }
+}
+
+spec fn is_led_by(conditions: [Condition], firsts: [Condition], later: [List<Condition>]) -> Bool {
+  conditions.size > 0
+    and firsts.has(conditions[0])
+    and (conditions.size == 1 or any topic in later { topic.has(conditions[1]) })
+}
+
 // The scopes with no condition, with one, and with two that are on different topics.
 fn combine(subject: Subject, unit: Unit, topics: [List<Condition>]) -> List<Scope> {
-  claim result.has(Scope { subject, unit })
-  claim every topic in topics {
-    every condition in topic { result.has(Scope { subject, unit, conditions: [condition] }) }
+  claim every scope: Scope {
+    result.has(scope)
+      == (scope.subject == subject
+        and scope.unit == unit
+        and is_picked_from(scope.conditions, topics, topics.size))
   }
 
   var scopes: List<Scope> = [Scope { subject, unit }]
   for at, topic in topics {
-    for condition in topic {
-      scopes.push(Scope { subject, unit, conditions: [condition] })
-      for second in topics[at + 1..].flat_map(later => later) {
-        scopes.push(Scope { subject, unit, conditions: [condition, second] })
-      }
+    invariant every scope: Scope {
+      scopes.has(scope)
+        == (scope.subject == subject
+          and scope.unit == unit
+          and is_picked_from(scope.conditions, topics, at))
     }
+
+    scopes.append(led_by(subject, unit, topic, topics[at + 1..]))
+  }
+
+  scopes
+}
+
+fn led_by(
+  subject: Subject,
+  unit: Unit,
+  firsts: [Condition],
+  later: [List<Condition>],
+) -> List<Scope> {
+  claim every scope: Scope {
+    result.has(scope)
+      == (scope.subject == subject
+        and scope.unit == unit
+        and is_led_by(scope.conditions, firsts, later))
+  }
+
+  var scopes = List<Scope>()
+  seconds = later.flat_map(topic => topic)
+  for at, first in firsts {
+    invariant every scope: Scope {
+      scopes.has(scope)
+        == (scope.subject == subject
+          and scope.unit == unit
+          and is_led_by(scope.conditions, firsts[..at], later))
+    }
+
+    scopes.push(Scope { subject, unit, conditions: [first] })
+    scopes.append(seconds.map(second => Scope { subject, unit, conditions: [first, second] }))
   }
 
   scopes

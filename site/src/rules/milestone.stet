@@ -30,7 +30,7 @@ fn next_round_number(count: Size) -> Int {
 // The milestone of this kind that's at most `reach` away, if there is one.
 pub fn near_milestone(history: [Outing], tally: Tally, reach: Int) -> Milestone? {
   claim if result is some(milestone) {
-    milestone.is_ahead_in(history) and milestone.to_go() <= reach
+    milestone.is_ahead_in(history) and is_round(milestone.target) and milestone.to_go() <= reach
   }
 
   claim every due: Milestone {

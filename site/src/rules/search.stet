@@ -1,4 +1,5 @@
 // Searches the log for all that there is to say before a match.
+import ./agenda { is_notable, is_raised_by, is_told, is_worth_telling, turned }
 import ./fact { Fact, facts_under }
 import ./firsts { first_meetings }
 import ./harms {
@@ -12,8 +13,8 @@ import ./order {
 }
 import ./outing { Outing, all_outings }
 import ./record_book { has_the_right_record }
-import ./same_games { no_twins_means_no_repeats, tells_no_games_twice }
-import ./scope { narrowing_loses_nothing }
+import ./same_games { ids_tell_the_same_games, no_twins_means_no_repeats, tells_no_games_twice }
+import ./scope { Scope, narrowing_loses_nothing }
 import ./simplest { complexity, has_no_twins, rest_on_same_games, simplest }
 
 pub fn search(log: Logbook, matchup: Matchup) -> List<Fact> {
@@ -25,13 +26,18 @@ pub fn search(log: Logbook, matchup: Matchup) -> List<Fact> {
   claim every fact in result { has_the_right_record(fact, all_outings(log)) }
   claim every fact in result { owes_nothing_to_best_of_ones(fact, log) }
 
+  // It tells each streak and milestone that's worth telling, and no other.
+  claim every due: Fact {
+    if due.is_true(all_outings(log)) and is_worth_telling(due, matchup) {
+      is_told(due, result, log)
+    }
+  }
+
+  claim every fact in result { fact.finding is :first or is_worth_telling(fact, matchup) }
+
   // No milestone of games played is missed, unless a fact at least as simple is on the same games.
   claim every due: Fact {
-    if could_be_reached(due, matchup, all_outings(log)) {
-      any fact in result {
-        rest_on_same_games(fact, due) and complexity(fact) <= complexity(due)
-      }
-    }
+    if could_be_reached(due, matchup, all_outings(log)) { is_told(due, result, log) }
   }
 
   outings = all_outings(log)
@@ -48,50 +54,115 @@ pub fn search(log: Logbook, matchup: Matchup) -> List<Fact> {
 
   prove every fact in facts { draws_on(fact, log) } by { support_is_in_order(fact, log) }
   proof no_twins_means_no_repeats(facts, log)
+  prove every due: Fact {
+    if due.is_true(outings) and is_worth_telling(due, matchup) { is_told(due, facts, log) }
+  } by {
+    support_is_in_order(due, log)
+    prove any fact in facts { stands_in_for(fact, due) }
+    stand_in_tells_it(due, facts, log)
+  }
+
+  prove every due: Fact {
+    if could_be_reached(due, matchup, outings) { is_worth_telling(due, matchup) }
+  }
+
   facts
 }
 
-fn candidates(outings: [Outing], matchup: Matchup) -> List<Fact> {
-  claim every fact in result {
-    fact.is_true(outings) and has_the_right_record(fact, outings)
-  }
+spec fn stands_in_for(fact: Fact, due: Fact) -> Bool {
+  fact.finding is not :first
+    and rest_on_same_games(fact, due)
+    and complexity(fact) <= complexity(due)
+}
 
+proof fn stand_in_tells_it(due: Fact, facts: [Fact], log: Logbook) {
+  require draws_on(due, log) and every fact in facts { draws_on(fact, log) }
+  require any fact in facts { stands_in_for(fact, due) }
+  claim is_told(due, facts, log)
+
+  if facts.first_where(fact => stands_in_for(fact, due)) is some(fact) {
+    ids_tell_the_same_games(fact, due, log)
+  }
+}
+
+// The fact counts the same results as the one that's due, and is just as simple.
+spec fn says_as_much(fact: Fact, due: Fact) -> Bool {
+  fact.support() == due.support() and complexity(fact) == complexity(due)
+}
+
+spec fn answers(facts: [Fact], scope: Scope, outings: [Outing], matchup: Matchup) -> Bool {
+  every due: Fact {
+    if (due.scope == scope or turned(due.scope) == scope)
+        and due.is_true(outings)
+        and is_notable(due, matchup.best_of) {
+      any fact in facts { says_as_much(fact, due) }
+    }
+  }
+}
+
+spec fn is_sound(fact: Fact, outings: [Outing], matchup: Matchup) -> Bool {
+  opaque
+
+  fact.is_true(outings) and has_the_right_record(fact, outings) and is_worth_telling(fact, matchup)
+}
+
+fn candidates(outings: [Outing], matchup: Matchup) -> List<Fact> {
+  claim every fact in result { is_sound(fact, outings, matchup) }
   claim every due: Fact {
-    if could_be_reached(due, matchup, outings) { result.has(due) }
+    if due.is_true(outings) and is_worth_telling(due, matchup) {
+      any fact in result { says_as_much(fact, due) }
+    }
   }
 
   scopes = matchup.scopes()
+  prove every scope in scopes { is_raised_by(scope, matchup) and scopes.has(scope.overall()) } by {
+    prove is_raised_by(scope, matchup)
+    prove is_raised_by(scope.overall(), matchup)
+  }
+
   var facts = List<Fact>()
   overalls = scopes.filter(scope => scope.conditions.is_empty())
   for done, overall in overalls {
-    invariant every due: Fact {
-      if could_be_reached(due, matchup, outings) and overalls[..done].has(due.scope.overall()) {
-        facts.has(due)
-      }
+    invariant every scope in scopes {
+      if overalls[..done].has(scope.overall()) { answers(facts, scope, outings, matchup) }
     }
 
     own = overall.history(outings)
     for at, scope in scopes {
-      invariant every due: Fact {
-        if could_be_reached(due, matchup, outings)
-            and (overalls[..done].has(due.scope.overall())
-              or (due.scope.overall() == overall and scopes[..at].has(due.scope))) {
-          facts.has(due)
-        }
+      invariant every other in scopes {
+        if overalls[..done].has(other.overall()) { answers(facts, other, outings, matchup) }
+      }
+
+      invariant every other in scopes[..at] {
+        if other.overall() == overall { answers(facts, other, outings, matchup) }
       }
 
       if scope.overall() != overall { continue }
       proof narrowing_loses_nothing(scope, outings)
-      facts.append(
-        facts_under(
-          scope,
-          scope.history(own),
-          outings,
-          tally => matchup.milestone_reach(scope, tally),
-        )
-      )
+      facts.append(notable_under(scope, scope.history(own), outings, matchup))
     }
   }
 
+  prove every scope in scopes { answers(facts, scope, outings, matchup) }
   facts
+}
+
+fn notable_under(
+  scope: Scope,
+  history: [Outing],
+  outings: [Outing],
+  matchup: Matchup,
+) -> List<Fact> {
+  proved require history == outings.filter(outing => scope.covers(outing))
+  proved require is_raised_by(scope, matchup)
+  claim every fact in result { is_sound(fact, outings, matchup) }
+  claim answers(result, scope, outings, matchup)
+
+  prove every other: Scope {
+    if turned(other) == scope { outings.filter(outing => other.covers(outing)) == history }
+  } by {
+    filter_same(outings, outing => other.covers(outing), outing => scope.covers(outing))
+  }
+
+  facts_under(scope, history, outings, tally => matchup.milestone_reach(scope, tally))
 }
