@@ -2,7 +2,7 @@
 import json { Json }
 import ./fact { Fact }
 import ./milestone { Tally }
-import ./outing { GameId }
+import ./outing { GameId, ids_of }
 import ./scope { Scope }
 
 // A story is a fact apart from its count, so it stays the same while a streak grows. A streak that
@@ -23,7 +23,42 @@ pub fn story_of(fact: Fact) -> Story {
 pub data Airing { key id: Text, at: Moment, sentence: Text, story: Story, games: List<GameId> }
 pub Airing is Json
 
-// Whether this very fact was used. It makes no difference if it was worded another way then.
-pub fn Airing.used(self, story: Story, games: [GameId]) -> Bool {
-  @games == games and (@story == story or not games.is_empty())
+pub fn Airing.new(id: Str, at: Moment, sentence: Str, fact: Fact) -> Airing {
+  claim result.is_record_of(fact)
+
+  Airing { id, at, sentence, story: story_of(fact), games: fact.games() }
+}
+
+pub spec fn Airing.is_record_of(self, fact: Fact) -> Bool {
+  @story.scope == fact.scope and @games == ids_of(fact.support())
+}
+
+// Whether this very fact was used. It makes no difference if it was worded another way then, or if
+// a corrected date has since put its games in another order.
+pub fn Airing.used(self, scope: Scope, games: [GameId]) -> Bool {
+  claim result == @was_about(scope, games)
+
+  if @games.size != games.size { return false }
+  if games.is_empty() {
+    return @story.scope == scope or are_one_meeting(@story.scope, scope)
+  }
+
+  @games == games or (@games.all(id => games.has(id)) and games.all(id => @games.has(id)))
+}
+
+pub spec fn Airing.was_about(self, scope: Scope, games: [GameId]) -> Bool {
+  @games.size == games.size
+    and (every id: GameId { @games.has(id) == games.has(id) })
+    and if games.is_empty() {
+      @story.scope == scope or are_one_meeting(@story.scope, scope)
+    }
+}
+
+// Which of two players is named first goes by their teams, and so may change with a transfer.
+fn are_one_meeting(a: Scope, b: Scope) -> Bool {
+  a.unit == b.unit
+    and a.conditions is [:facing(rival)]
+    and b.conditions is [:facing(player)]
+    and a.subject == :player(player)
+    and b.subject == :player(rival)
 }

@@ -1,7 +1,7 @@
 // Puts the most unusual facts first, and sinks those that have been used on air.
 import ./airing { Airing, Story, story_of }
 import ./fact { Fact }
-import ./outing { Outing }
+import ./outing { Outing, ids_of }
 import ./rarity { Form, Reason, form_in, reasons }
 import ./scope { Scope }
 
@@ -22,13 +22,21 @@ pub data Ranked {
 pub fn Ranked.is_used(self) -> Bool { not @uses.is_empty() }
 
 pub spec fn was_used(fact: Fact, airings: [Airing]) -> Bool {
-  airings.any(airing => airing.used(story_of(fact), fact.games()))
+  airings.any(airing => airing.was_about(fact.scope, ids_of(fact.support())))
 }
 
 pub fn rank(facts: [Fact], outings: [Outing], airings: [Airing]) -> List<Ranked> {
   // Ranking neither drops a fact nor adds one.
   claim is_permutation(result.map(ranked => ranked.fact), facts)
   claim every ranked in result { ranked.is_used() == was_used(ranked.fact, airings) }
+
+  // "Mark unused" forgets these airings, which have to be all of the fact's own, and no other's.
+  claim every ranked in result {
+    ranked.uses == airings.filter(
+      airing => airing.was_about(ranked.fact.scope, ids_of(ranked.fact.support()))
+    )
+  }
+
   claim every lower in 0..result.size {
     every upper in 0..lower { may_be_above(result[upper], result[lower]) }
   }
@@ -47,10 +55,15 @@ spec fn may_be_above(upper: Ranked, lower: Ranked) -> Bool {
 }
 
 fn rate(fact: Fact, form: Form, airings: [Airing]) -> Ranked {
+  claim result.fact == fact
+  claim result.uses
+    == airings.filter(airing => airing.was_about(fact.scope, ids_of(fact.support())))
+
   story = story_of(fact)
   games = fact.games()
-  uses = airings.filter(airing => airing.used(story, games))
-  earlier_uses = airings.filter(airing => airing.story == story and airing.games != games)
+  uses = airings.filter(airing => airing.used(fact.scope, games))
+  earlier_uses =
+    airings.filter(airing => airing.story == story and not airing.used(fact.scope, games))
   why = reasons(fact, form)
   score = why.sum(reason => reason.points()) - retelling_cost * earlier_uses.size
   Ranked { fact, story, reasons: why, uses, earlier_uses, score }

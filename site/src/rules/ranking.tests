@@ -1,7 +1,10 @@
-import ./fixtures { date, log_of, owls_and_foxes }
+import time
+import ./fixtures { all_series, date, log_of, owls_and_foxes }
+import ./logbook { Logbook }
 import ./milestone { Milestone }
 import ./outing { all_outings }
 import ./search { search }
+import ./series { Series }
 import ../wording/english
 
 fn ranked(lines: [Str], airings: [Airing] = []) -> List<Ranked> {
@@ -16,8 +19,7 @@ fn scores(lines: [Str], airings: [Airing] = []) -> List<Text> {
 }
 
 fn aired(ranked: Ranked) -> Airing {
-  at = date("2026-06-01").start_of_day()
-  Airing { id: "a", at, sentence: "", story: ranked.story, games: ranked.fact.games() }
+  Airing("a", date("2026-06-01").start_of_day(), "", ranked.fact)
 }
 
 // Each team has won as many games as it has lost, so a run of n is one in 2 to the n.
@@ -108,4 +110,24 @@ test "milestones and first meetings are scored by how long they took to come" {
   expect points(milestone, milestone.scope) == [66]
   meeting = Scope { ..milestone.scope, conditions: [:against("Foxes")] }
   expect points(Fact { ..milestone, finding: :first }, meeting) == [59, 40, -5]
+}
+
+test "a fact stays used when a corrected date reorders its games" {
+  lines = ["Owls Elk bo1 L"] + List.filled(3, "Owls Elk bo1 W")
+  league = all_series(lines)
+  log = Logbook(league[..3] + [Series { ..league[3], day: date("2026-01-02"), starts_at: noon() }])
+  after = rank(search(log, owls_and_foxes(log)), all_outings(log), [aired(owls_streak(lines))])
+  expect after.filter(it => it.is_used()).map(it => english.line(it.fact).sentence())
+    == ["Owls have won 3 straight games."]
+}
+
+fn noon() -> time.TimeOfDay { time.TimeOfDay.of(12, 0, 0) else panic("that's a time") }
+
+test "two players' first meeting stays used when a transfer turns it round" {
+  lines: List<Str> = ["Owls Foxes bo3 W:Ann/Bea L:Al/Bo W:Al/Bea"]
+  said = ranked(lines).filter(it => english.line(it.fact).sentence().ends_with("facing Ann."))
+  expect said.map(it => it.fact.scope.subject) == [:player("Bo")]
+  after = ranked(lines + ["Owls Foxes bo3 W:Bo/Bea L:Al/Ann"], [aired(said[0])])
+  expect after.filter(it => it.is_used()).map(it => english.line(it.fact).sentence())
+    == ["Ann has never played a game facing Bo."]
 }

@@ -80,7 +80,7 @@ spec fn id_precedes(a: GameId, b: GameId, log: Logbook) -> Bool {
     or (a.series == b.series and a.position < b.position)
 }
 
-proof fn lists_its_games(fact: Fact, log: Logbook) {
+pub proof fn lists_its_games(fact: Fact, log: Logbook) {
   require draws_on(fact, log)
   claim ids_of(fact.support()).strictly_sorted((x, y) => id_precedes(x, y, log))
   claim every id in ids_of(fact.support()) {
@@ -98,7 +98,7 @@ proof fn lists_its_games(fact: Fact, log: Logbook) {
   ids_are_named(fact.support())
 }
 
-proof fn ids_are_named(outings: [Outing]) {
+pub proof fn ids_are_named(outings: [Outing]) {
   claim every id: GameId {
     ids_of(outings).has(id) == any outing in outings { outing.includes(id) }
   }

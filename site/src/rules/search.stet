@@ -13,6 +13,7 @@ import ./order {
 }
 import ./outing { Outing, all_outings }
 import ./record_book { has_the_right_record }
+import ./repeats { is_drawn_from }
 import ./same_games { ids_tell_the_same_games, no_twins_means_no_repeats, tells_no_games_twice }
 import ./scope { Scope, narrowing_loses_nothing }
 import ./simplest { complexity, has_no_twins, rest_on_same_games, simplest }
@@ -21,6 +22,7 @@ pub fn search(log: Logbook, matchup: Matchup) -> List<Fact> {
   claim every fact in result { fact.is_true(all_outings(log)) }
   claim has_no_twins(result) and tells_no_games_twice(result, log)
   claim every fact in result { counts_one_unit(fact) }
+  claim every fact in result { is_drawn_from(fact, log) }
   claim every fact in result { cannot_be_contradicted(fact, log) }
   claim every fact in result { counts_in_order(fact, log) and skips_nothing(fact, log) }
   claim every fact in result { has_the_right_record(fact, all_outings(log)) }

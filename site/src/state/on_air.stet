@@ -14,8 +14,7 @@ pub action mark_used(ranked: Ranked, sentence: Text) {
   skip if running
 
   id = page.uuid()
-  games = ranked.fact.games()
-  @stored.set(id, Airing { id, at: Clock.now(), sentence, story: ranked.story, games })
+  @stored.set(id, Airing(id, Clock.now(), sentence, ranked.fact))
   offer_undo(id)
 
   // The fact sinks at once, so the second half of a double click would land on the next one.
