@@ -1,7 +1,7 @@
 // Every series that has been logged, in the order that they were played.
 import unicode
 import ./clashes { Clash, clashes_among, is_by_start, lists_the_clashes }
-import ./series { Series, Side }
+import ./series { NameKind, Series, Side }
 
 // The series are Frozen so that the many facts which cite one can share it.
 pub type Logbook { pub readonly series: List<Frozen<Series>>, pub readonly clashes: List<Clash> }
@@ -45,21 +45,32 @@ pub spec fn Logbook.place_of(self, id: Text) -> Int {
 
 pub fn Logbook.game_count(self) -> Int { @series.sum(one => one.games.size) }
 
-pub fn Logbook.teams(self) -> List<Text> { in_order(@team_mentions()) }
-
-pub fn Logbook.arenas(self) -> List<Text> { in_order(@arena_mentions()) }
-
-pub fn Logbook.players(self) -> List<Text> { in_order(@player_mentions()) }
-
-// The mentions have a name once for each time that it's used, oldest first.
-pub fn Logbook.team_mentions(self) -> List<Text> { @series.flat_map(one => [one.blue, one.red]) }
-
-pub fn Logbook.arena_mentions(self) -> List<Text> {
-  @series.flat_map(one => one.games.map(game => game.arena))
+pub spec fn Logbook.mentions(self, kind: NameKind, name: Text) -> Bool {
+  any one in @series { one.mentions(kind, name) }
 }
 
-pub fn Logbook.player_mentions(self) -> List<Text> {
-  @series.flat_map(one => one.games.flat_map(game => game.blue_players + game.red_players))
+pub fn Logbook.teams(self) -> List<Text> { @names(:team) }
+
+pub fn Logbook.arenas(self) -> List<Text> { @names(:arena) }
+
+pub fn Logbook.players(self) -> List<Text> { @names(:player) }
+
+fn Logbook.names(self, kind: NameKind) -> List<Text> {
+  claim every name: Text { result.has(name) == @mentions(kind, name) }
+
+  in_order(@all_mentions(kind))
+}
+
+// A name once for each time that it's used, oldest first.
+pub fn Logbook.all_mentions(self, kind: NameKind) -> List<Text> {
+  claim every name: Text { result.has(name) == @mentions(kind, name) }
+
+  match kind {
+    :team => @series.flat_map(one => [one.blue, one.red])
+    :player =>
+      @series.flat_map(one => one.games.flat_map(game => game.blue_players + game.red_players))
+    :arena => @series.flat_map(one => one.games.map(game => game.arena))
+  }
 }
 
 // How many of a team's latest series are read to tell who plays for it now.
@@ -83,6 +94,8 @@ pub fn Logbook.roster(self, team: Str) -> List<Text> {
 
 // The names without repeats, in alphabetical order.
 fn in_order(names: [Text]) -> List<Text> {
+  claim every name: Text { result.has(name) == names.has(name) }
+
   var unique = List<Text>()
   for name in Set.of(names) { unique.push(name) }
   unique.sorted_by(name => unicode.name_key(name))

@@ -62,6 +62,25 @@ pub fn Series.has_player(self, name: Str) -> Bool {
   @games.any(game => Side.all.any(side => game.players(side).any(player => player == name)))
 }
 
+pub type NameKind = team | player | arena
+
+// The series has a name of this kind that's spelled just so.
+pub spec fn Series.mentions(self, kind: NameKind, name: Text) -> Bool {
+  if kind == :team {
+    @has_team(name)
+  } else {
+    any game in @games { game.mentions(kind, name) }
+  }
+}
+
+pub spec fn Game.mentions(self, kind: NameKind, name: Text) -> Bool {
+  match kind {
+    :team => false
+    :player => @blue_players.has(name) or @red_players.has(name)
+    :arena => @arena == name
+  }
+}
+
 pub fn Series.is_won_by(self, side: Side) -> Bool { wins(@games, side) >= @best_of.wins_needed }
 
 pub fn Series.is_finished(self) -> Bool { @is_won_by(:blue) or @is_won_by(:red) }

@@ -107,3 +107,10 @@ test "of the spellings that a log has, the commonest is kept, or else the first"
   var names = Names(["Gen G", "GenG", "GenG", "D RX", "DRX", "KT", "K T"])
   expect ["Gen G", "DRX", "K T"].map(typed => names.spell(typed)) == ["GenG", "D RX", "KT"]
 }
+
+// The claims take a name as it is once it's tidied.
+test "tidying a name leaves it the same name" (style: Style, text: Text) {
+  var typist = Typist { styles: [style] }
+  typed = "{style.gap.text}{text}{typist.write("émile 한화")}\u{feff}"
+  expect key_of(tidy(typed)) == key_of(typed) and key_of(tidy(text)) == key_of(text)
+}
