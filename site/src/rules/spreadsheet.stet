@@ -1,7 +1,8 @@
 // The log as a CSV file with a row for each game, to back it up or to bring in old seasons.
 import csv
 import time
-import ./entry { Checker, Entry, GameEntry, player_separator }
+import ./admission { may_join }
+import ./entry { Checker, Entry, GameEntry, player_separator, vouches_for_one_more }
 import ./logbook { Logbook }
 import ./series { BestOf, Series, Side }
 import ./spellings { key_of }
@@ -53,14 +54,21 @@ pub data Import { added: List<Series>, already_logged: Int }
 // A file is taken whole or not at all, since a series that was skipped could hide a loss. The new
 // series' ids begin with `batch`.
 pub fn read(text: Str, log: Logbook, today: time.Date, batch: Str) -> Import {
+  claim if succeeds { may_join(result.added, log) }
+
   logged = Set.of(log.series.map(series => signature(Entry.of(series.value))))
   var checker = Checker(log, today), added = List<Series>(), already_logged = 0
   for at, rows in rows_by_series(text) {
+    invariant checker.vouches_for(added, log)
+
     entry = entry_from(rows, "{batch}-{at}")
     if logged.has(signature(entry)) {
       already_logged += 1
     } else {
-      added.push(checker.accept(entry) catch problem { fail about(rows[0], problem.message()) })
+      spec before = checker
+      series = checker.accept(entry) catch problem { fail about(rows[0], problem.message()) }
+      proof vouches_for_one_more(before, checker, series, added, log)
+      added.push(series)
     }
   }
 
