@@ -250,11 +250,16 @@ pub fn checked(entry: Entry, log: Logbook, today: time.Date) -> Series {
 
 // A deleted series in the spellings that the log has now, or none if another has taken its place.
 pub fn restored(deleted: Series, log: Logbook) -> Series? {
-  var checker = Checker(log, deleted.day)
-  if checker.busy_side(deleted) is not none { return none }
+  claim if result is some(series) {
+    (every logged in log.series { can_stand_beside(series, logged.value) })
+      and (may_join([series], log) or series == deleted)
+  }
+
+  checker = Checker(log, deleted.day)
+  if checker.busy_side(deleted) is not none or checker.ids.has(deleted.id) { return none }
 
   // One that was saved with the same name on both sides can't be respelled, but mustn't be lost.
-  checker.accept(Entry.of(deleted)) catch _ { deleted }
+  checked(Entry.of(deleted), log, deleted.day) catch _ { deleted }
 }
 
 spec fn is_game_spelled_by(game: Game, spellings: Spellings) -> Bool {

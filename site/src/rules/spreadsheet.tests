@@ -1,5 +1,6 @@
 import ./fixtures { date, log_of, series_on }
 import ./sample { sample_league }
+import ./spellings { split_names }
 
 const header = "date,time,blue_team,red_team,best_of,game,arena,winner,blue_players,red_players"
 
@@ -19,6 +20,19 @@ test "an exported log reads back the same, and adds nothing to itself" {
   (log, today) = (Logbook(league), date("2027-01-01"))
   expect without_ids(read(write(log), log_of([]), today, "file").added) == without_ids(league)
   expect read(write(log), log, today, "file") == Import { added: [], already_logged: 186 }
+}
+
+test "the sample league, which is saved unchecked, has no clash and no split name" {
+  log = Logbook(sample_league())
+  expect log.clashes.is_empty()
+  expect split_names(log.teams() + log.players() + log.arenas()).is_empty()
+}
+
+test "an import can't take the id of a series that's in the log" {
+  log = Logbook(read_rows(["2026-01-01,17:00,Owls,Foxes,1,1,Dune,Owls,Ann,Bo"], log_of([])).added)
+  expect read_rows(["2026-01-02,17:00,Owls,Foxes,1,1,Dune,Owls,Ann,Bo"], log) fails Unreadable {
+    message: "Owls vs Foxes on 2026-01-02: The log already has this series.",
+  }
 }
 
 test "awkward names survive the trip" {

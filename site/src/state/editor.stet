@@ -4,7 +4,7 @@ import page
 import time
 import widgets/toasts
 import ../rules/drafting { add_game, in_progress, set_team }
-import ../rules/entry { Checker, Entry, GameEntry, Problem }
+import ../rules/entry { Entry, GameEntry, Problem, checked }
 import ../rules/matchup { Matchup }
 import ../rules/series { Series, Side }
 import ./results
@@ -56,9 +56,8 @@ pub fn save(entry: Entry) {
   if results.find(entry.id) != @original { fail Problem.changed_elsewhere }
 
   // A series can't clash with itself, and may respell a name that no other series has.
-  var checker = Checker(results.log.without(entry.id), today())
-  series = checker.accept(entry)
-  results.save([series])
+  series = checked(entry, results.log.without(entry.id), today())
+  results.save(series)
   close()
   toasts.show("Saved {series.blue} {series.score(:blue)} {series.red}.", kind: :success)
 }

@@ -2,6 +2,7 @@
 // here.
 import storage
 import widgets/toasts
+import ../rules/admission { may_join }
 import ../rules/entry { restored }
 import ../rules/logbook { Logbook }
 import ../rules/outing { all_outings }
@@ -25,13 +26,32 @@ task welcome {
   run while not @stored.is_loading
 
   if @has_visited.value { return }
-  if @stored.all.is_empty() { save(sample_league()) }
+  load_sample()
   @has_visited.set(true)
 }
 
 pub fn find(id: Str) -> Series? { Series { ..try @stored.all.get(id), id } }
 
-pub fn save(all: [Series]) {
+pub fn add(all: [Series]) {
+  proved require may_join(all, @log)
+
+  store(all)
+}
+
+// Saves a series in place of any that has its id.
+pub fn save(series: Series) {
+  proved require may_join([series], @log.without(series.id))
+
+  store([series])
+}
+
+// The sample has its own spellings and dates, so it only ever goes into an empty log.
+pub fn load_sample() {
+  if @stored.all.is_empty() { store(sample_league()) }
+}
+
+// This checks nothing, so other files save only through the functions above.
+fn store(all: [Series]) {
   for series in all { @stored.set(series.id, series) }
 }
 
@@ -50,7 +70,7 @@ action offer_to_restore(series: Series) {
 
   if not await toasts.show_with_button("Deleted {series.blue} vs {series.red}.", "Undo") { return }
   match restored(series, @log) {
-    some(respelled) => save([respelled])
+    some(respelled) => store([respelled])
     none => toasts.show("Another series has been logged in its place.", kind: :warning)
   }
 }

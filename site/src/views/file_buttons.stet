@@ -23,7 +23,7 @@ pub view FileButtons(edit problem: Text?) {
       return
     }
 
-    results.save(found.added)
+    results.add(found.added)
     repeats = if found.already_logged > 0 {
       ", and left out {found.already_logged} already in the log"
     } else {

@@ -2,7 +2,6 @@
 import icons { Icon }
 import widgets/dialog
 import ../rules/clashes { Clash, name_in_both }
-import ../rules/sample { sample_league }
 import ../rules/spellings { split_names }
 import ../state/editor
 import ../state/on_air
@@ -113,7 +112,7 @@ pub view EmptyLog() {
     <p>"Log or import some results. Then pick two teams here to see what's worth saying."</p>
     <div class="row">
       <button class="primary" on.click={editor.open_new()}>"Log a series"</button>
-      <button on.click={results.save(sample_league())}>"Load the sample league"</button>
+      <button on.click={results.load_sample()}>"Load the sample league"</button>
     </div>
   </div>
 }

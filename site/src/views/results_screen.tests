@@ -105,3 +105,14 @@ test "two records that give the same id are two series, and each is deleted by i
   tab.click("Delete Owls vs Elk, 2 Jan 2026 17:00")
   expect tab.texts(css(".winner")) == ["Owls"]
 }
+
+test "Undo doesn't overwrite a series that has come back with another date" {
+  tab = open_with(season, address: "/results")
+  tab.click("Delete Owls vs Elk, 4 Jan 2026 17:00")
+  moved = Series { ..series_on(9, season[3]), id: "s4" }
+  tab.store_file("series/s4", json.encode(moved).bytes)
+  wait(1s)
+  tab.click("Undo")
+  expect tab.is_visible("Another series has been logged in its place.")
+  expect tab.texts(css("tbody td:first-child"))[0] == "9 Jan 2026 17:00"
+}
