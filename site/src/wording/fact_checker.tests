@@ -1,14 +1,16 @@
 // A fact-checker, who is given only the sentences and the raw results. It shares no code with the
-// search, so it finds a sentence that says more or less than was counted, and a streak or a
-// milestone that was missed.
+// search, so it finds a sentence that says more or less than was counted, and a streak, a
+// record, a milestone or a first that was missed.
 import time
 import ../rules/matchup { Entrant, Matchup }
 import ../rules/series { BestOf, Series, Side }
 import ./english { date }
-import ./sentence { Line }
+
+// All that a commentator is given about one fact.
+pub data Cue { sentence: Text, follow_up: Text, support: List<Text> }
 
 // One result, with every word that a sentence could truthfully use of it.
-data Row { day: time.Date, position: Int, words: List<Text>, is_won: Bool, games: List<Text> }
+data Row { day: time.Date, position: Int, words: List<Text>, is_won: Bool, games: List<Text>, citation: Text }
 
 fn rows(league: [Series]) -> List<Row> {
   league.flat_map(
@@ -33,6 +35,7 @@ fn rows_for(series: Series, side: Side) -> List<Row> {
       words,
       is_won: game.winner == side,
       games: ["{series.id}.{at}"],
+      citation: citation(series.day, game.winner == side, "game {at + 1} vs {them} · {game.arena}"),
     })
 
     if game.winner == side { won += 1 } else { lost += 1 }
@@ -44,6 +47,7 @@ fn rows_for(series: Series, side: Side) -> List<Row> {
     words.push(if found[0].is_won { "after winning game 1" } else { "after losing game 1" })
   }
 
+  arenas = series.games.map(game => game.arena).join(", ")
   found + [
     Row {
       day: series.day,
@@ -51,8 +55,13 @@ fn rows_for(series: Series, side: Side) -> List<Row> {
       words,
       is_won: won > lost,
       games: found.flat_map(row => row.games),
+      citation: citation(series.day, won > lost, "{won}–{lost} vs {them} · {arenas}"),
     },
   ]
+}
+
+fn citation(day: time.Date, is_won: Bool, rest: Str) -> Text {
+  "{date(day)} · {if is_won { "Won" } else { "Lost" }} {rest}"
 }
 
 fn rows_with(words: [Text], all: [Row]) -> List<Row> {
@@ -141,69 +150,116 @@ fn reach(words: [Text], is_wins: Bool, best_of: BestOf) -> Int {
   if words[1] == "series" { 1 } else if is_wins { best_of.games / 2 + 1 } else { best_of.games }
 }
 
-// Returns the games that the line rests on.
-fn check_line(line: Line, words: [Text], all: [Row], teams: [Text], best_of: BestOf) -> List<Text> {
-  sentence = line.sentence()
+fn newest_first(counted: [Row]) -> List<Text> { counted.map(row => row.citation).reversed() }
+
+// Returns the games that the cue rests on.
+fn check_cue(cue: Cue, words: [Text], all: [Row], teams: [Text], best_of: BestOf) -> List<Text> {
   about = rows_with(words, all)
-  if sentence.contains(" never ") {
-    expect about.is_empty()
+  if cue.sentence.contains(" never ") {
+    expect about.is_empty() and cue.support.is_empty()
+    expect cue.follow_up == "It would be the first on record."
     return []
   }
 
-  numbers = numbers_in(sentence)
-  if sentence.contains(" away from ") {
-    is_wins = sentence.contains(" wins")
+  numbers = numbers_in(cue.sentence)
+  if cue.sentence.contains(" away from ") {
+    is_wins = cue.sentence.contains(" wins")
     counted = about.filter(row => row.is_won or not is_wins)
     expect counted.size + numbers[0] == numbers[1] and numbers[0] <= reach(words, is_wins, best_of)
+    expect cue.follow_up == "The count stands at {counted.size}."
+    expect cue.support == newest_first(counted[counted.size - 5..]) + ["and {counted.size - 5} earlier"]
     return games_in(counted)
   }
 
-  var others = runs(about)
-  run = others.pop() else panic("a streak was stated about nothing")
-  expect run.size == numbers[0] and run[0].is_won == sentence.contains(" won ")
-  expect line.follow_up.contains("no such") == others.is_empty()
-    or line.follow_up.contains("longest")
-  if line.follow_up.contains("last such") {
-    expect line.follow_up.ends_with(" on {date(about[about.size - run.size - 1].day)}.")
-  }
-
-  if line.follow_up.contains("league's") {
-    for team in teams.filter(it => it != words[0]) {
-      others.append(runs(rows_with([team] + words[1..], all)))
-    }
-  }
-
-  if line.follow_up.contains("longest") {
-    longest =
-      others.filter(other => other[0].is_won == run[0].is_won).map(other => other.size).max()
-    expect longest == numbers_in(line.follow_up)[0]
-  }
-
+  run = runs(about).last() else panic("a streak was stated about nothing")
+  expect run.size == numbers[0] and run[0].is_won == cue.sentence.contains(" won ")
+  expect cue.support == newest_first(run)
+  expect follow_ups(run, about[..about.size - run.size], words, all, teams).has(cue.follow_up)
   games_in(run)
 }
 
-pub fn check_lines(lines: [Line], league: [Series], matchup: Matchup) {
+// What has to follow a streak: the league's record if that's at stake, or else their own, or else
+// how it began. There's a choice only if several teams share the league's record.
+fn follow_ups(run: [Row], earlier: [Row], words: [Text], all: [Row], teams: [Text]) -> List<Text> {
+  is_won = run[0].is_won
+  (noun, other_result) = if is_won { ("streak", "loss") } else { ("drought", "win") }
+  own = longest(earlier, is_won)
+  if words.size == 2 and teams.has(words[0]) {
+    bests = teams.map(team => (team, if team == words[0] { own } else { longest(rows_with([team, words[1]], all), is_won) }))
+    best = bests.map(it => it.1).max() else 0
+    if chase(run.size, best, "the league's") is some(lead) {
+      return bests.filter(it => it.1 == best).map(it => "{lead} {noun}: {best}, by {it.0}.")
+    }
+  }
+
+  if chase(run.size, own, "their") is some(lead) { return ["{lead} such {noun}: {own}."] }
+  last = earlier.last() else return ["There's no such {other_result} on record."]
+  ["The last such {other_result} was on {date(last.day)}."]
+}
+
+fn longest(about: [Row], is_won: Bool) -> Int {
+  runs(about).filter(run => run[0].is_won == is_won).map(run => Int(run.size)).max() else 0
+}
+
+fn chase(length: Int, record: Int, whose: Str) -> Text? {
+  if record < 5 or length < record - 1 { return none }
+  if length > record { return "That has passed {whose} previous longest" }
+  "One more would {if length == record { "pass" } else { "equal" }} {whose} longest"
+}
+
+// Each first that's due, as words in alphabetical order. Either side of a meeting may come first in
+// its sentence, so a meeting names both alike.
+fn firsts_due(matchup: Matchup, all: [Row]) -> List<List<Text>> {
+  (blue, red) = (matchup.blue, matchup.red)
+  meeting: List<Text> = [blue.team, "games", "against {red.team}"]
+  var due = List<List<Text>>(), extras: List<Text> = ["in best-of-{matchup.best_of.name}s"]
+  if matchup.best_of != :one { extras.push("deciding") }
+  for arena in matchup.arenas {
+    before = due.size
+    for team in [blue.team, red.team] { _ = add_if_new([team, "games", "on {arena}"], all, edit due) }
+    if due.size == before { extras.push("on {arena}") }
+  }
+
+  if add_if_new(meeting, all, edit due) { return due }
+  for extra in extras { _ = add_if_new(meeting + [extra], all, edit due) }
+  ours = blue.players.filter(name => not add_if_new([name, "games", "against {red.team}"], all, edit due))
+  theirs = red.players.filter(name => not add_if_new([name, "games", "against {blue.team}"], all, edit due))
+  for player in ours {
+    for rival in theirs { _ = add_if_new([player, "games", "facing {rival}"], all, edit due) }
+  }
+
+  due
+}
+
+fn add_if_new(words: [Text], all: [Row], edit due: List<List<Text>>) -> Bool {
+  is_new = rows_with(words, all).is_empty()
+  if is_new { due.push(from_either_side(words)) }
+  is_new
+}
+
+fn from_either_side(words: [Text]) -> List<Text> {
+  words.map(word => "{word.strip_prefix("against ") else word.strip_prefix("facing ") else word}").sorted()
+}
+
+pub fn check_cues(cues: [Cue], league: [Series], matchup: Matchup) {
   all = rows(league)
-  teams = league.flat_map(series => [series.blue, series.red])
+  teams = Set.of(league.flat_map(series => [series.blue, series.red])).into_list()
   asked =
     questions(matchup.blue, matchup.red, matchup) + questions(matchup.red, matchup.blue, matchup)
   var vocabulary = Set.of(asked.flat_map(words => words))
   vocabulary.add("in best-of-{matchup.best_of.name}s")
 
   // How many words it took to name each set of games. No set may be told twice.
-  var told = Map<List<Text>, Int>()
-  for line in lines {
-    words = words_in(line.sentence(), vocabulary)
-    games = check_line(line, words, all, teams, matchup.best_of)
+  var told = Map<List<Text>, Int>(), firsts = List<List<Text>>()
+  for cue in cues {
+    words = words_in(cue.sentence, vocabulary)
+    games = check_cue(cue, words, all, teams, matchup.best_of)
     expect not told.has(games)
-    if not games.is_empty() { told[games] = words.size }
+    if games.is_empty() { firsts.push(from_either_side(words)) } else { told[games] = words.size }
   }
 
-  // Teams that have met, but never in a deciding game, are told so before a match that has one.
-  meetings = rows_with(["games", matchup.blue.team, "against {matchup.red.team}"], all)
-  is_decider_new = not meetings.is_empty() and rows_with(["deciding"], meetings).is_empty()
-  expect lines.any(line => line.sentence().contains("never played a deciding game"))
-    == (is_decider_new and matchup.best_of != :one)
+  // Every first was told once, unless a simpler one covers it, and no other was.
+  expect firsts.sorted() == firsts_due(matchup, all).sorted()
 
   // Every streak that's long enough was told, and with no more conditions than it needs.
   for words in asked {

@@ -1,17 +1,28 @@
 // Runs the fact-checker over the sample league, and over generated ones.
+import ../rules/fact { Fact }
 import ../rules/fixtures { all_series, owls_and_foxes }
 import ../rules/logbook { Logbook }
 import ../rules/matchup { Entrant, Matchup }
 import ../rules/sample { sample_league }
 import ../rules/search { search }
 import ../rules/series { BestOf, Series }
-import ./english
-import ./fact_checker { check_lines }
+import ./fact_checker { Cue, check_cues }
+import ./language { Language }
+import ./script { support_lines }
+
+fn cue(fact: Fact, language: Language) -> Cue {
+  line = language.line(fact)
+  Cue {
+    sentence: line.sentence(),
+    follow_up: line.follow_up,
+    support: support_lines(fact, language),
+  }
+}
 
 fn check_all(league: [Series], matchup: Matchup) -> Int {
-  lines = search(Logbook(league), matchup).map(fact => english.line(fact))
-  check_lines(lines, league, matchup)
-  lines.size
+  facts = search(Logbook(league), matchup)
+  check_cues(facts.map(fact => cue(fact, :english)), league, matchup)
+  facts.size
 }
 
 test "every line in the sample league's final stands up" {
@@ -79,6 +90,26 @@ test "every milestone within reach is told, and none beyond it" (
   lines = List.filled_by(length, at => written(season[at % season.size]))
   league = all_series(lines.map(line => line[..]))
   _ = check_all(league, Matchup { ..owls_and_foxes(Logbook(league)), best_of })
+}
+
+type Repeats = Int where 1 <= it <= 8
+type Spells = List<(Fixture, Repeats)> where it.size <= 8
+
+test "every record at stake is told, and is the longest" (spells: Spells, best_of: BestOf) {
+  // Each fixture is played several times running, so that runs are about as long as a record.
+  lines = spells.flat_map(((fixture, repeats)) => List.filled(repeats, written(fixture)))
+  league = all_series(lines.map(line => line[..]))
+  _ = check_all(league, Matchup { ..owls_and_foxes(Logbook(league)), best_of })
+}
+
+test "every first is told in a young league" (season: List<Fixture>, best_of: BestOf) {
+  lines = season[..min(season.size, 5)].map(fixture => written(fixture))
+  _ = check_all(all_series(lines.map(line => line[..])), Matchup {
+    blue: Entrant { team: "Owls", players: ["Ann", "AnnSub", "Max"] },
+    red: Entrant { team: "Foxes", players: ["Bo", "BoSub", "Cy"] },
+    best_of,
+    arenas: ["Dune", "Reef"],
+  })
 }
 
 test "it makes no difference which team is picked first" (season: List<Fixture>) {
