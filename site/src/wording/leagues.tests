@@ -1,4 +1,4 @@
-// Runs the fact-checker over the sample league, and over generated ones.
+// Runs the fact-checker over the sample league, and over generated ones, in both languages.
 import ../rules/fact { Fact }
 import ../rules/fixtures { all_series, owls_and_foxes }
 import ../rules/logbook { Logbook }
@@ -7,6 +7,7 @@ import ../rules/sample { sample_league }
 import ../rules/search { search }
 import ../rules/series { BestOf, Series }
 import ./fact_checker { Cue, check_cues }
+import ./interpreter { Cast, interpret }
 import ./language { Language }
 import ./script { support_lines }
 
@@ -19,9 +20,20 @@ fn cue(fact: Fact, language: Language) -> Cue {
   }
 }
 
+fn cast_of(league: [Series], matchup: Matchup) -> Cast {
+  log = Logbook(league)
+  Cast {
+    teams: log.teams() + [matchup.blue.team, matchup.red.team],
+    players: log.players() + matchup.blue.players + matchup.red.players,
+    arenas: log.arenas() + matchup.arenas,
+  }
+}
+
 fn check_all(league: [Series], matchup: Matchup) -> Int {
   facts = search(Logbook(league), matchup)
   check_cues(facts.map(fact => cue(fact, :english)), league, matchup)
+  cast = cast_of(league, matchup)
+  check_cues(facts.map(fact => interpret(cue(fact, :korean), cast)), league, matchup)
   facts.size
 }
 
