@@ -112,3 +112,18 @@ pub fn Series.start(self) -> Int {
 pub proof fn has_one_winner_at_most(series: Series) {
   claim not (series.is_won_by(:blue) and series.is_won_by(:red))
 }
+
+// A deciding game is what a viewer takes it for: not the first, and either side wins the series by
+// it.
+pub proof fn deciders_are_match_point_for_both(series: Series, position: Size) {
+  require position < series.games.size
+
+  spec before = series.games[..position]
+  claim series.is_decider(position)
+    == (position > 0 and every side: Side { wins(before, side) + 1 == series.best_of.wins_needed })
+
+  prove wins(before, :blue) + wins(before, :red) == position
+  prove every side: Side {
+    wins(before, side) <= wins(series.games[..series.games.size - 1], side)
+  }
+}

@@ -10,7 +10,14 @@ import ./english { date }
 pub data Cue { sentence: Text, follow_up: Text, support: List<Text> }
 
 // One result, with every word that a sentence could truthfully use of it.
-data Row { day: time.Date, position: Int, words: List<Text>, is_won: Bool, games: List<Text>, citation: Text }
+data Row {
+  day: time.Date,
+  position: Int,
+  words: List<Text>,
+  is_won: Bool,
+  games: List<Text>,
+  citation: Text,
+}
 
 fn rows(league: [Series]) -> List<Row> {
   league.flat_map(
@@ -167,7 +174,8 @@ fn check_cue(cue: Cue, words: [Text], all: [Row], teams: [Text], best_of: BestOf
     counted = about.filter(row => row.is_won or not is_wins)
     expect counted.size + numbers[0] == numbers[1] and numbers[0] <= reach(words, is_wins, best_of)
     expect cue.follow_up == "The count stands at {counted.size}."
-    expect cue.support == newest_first(counted[counted.size - 5..]) + ["and {counted.size - 5} earlier"]
+    expect cue.support
+      == newest_first(counted[counted.size - 5..]) + ["and {counted.size - 5} earlier"]
     return games_in(counted)
   }
 
@@ -185,7 +193,12 @@ fn follow_ups(run: [Row], earlier: [Row], words: [Text], all: [Row], teams: [Tex
   (noun, other_result) = if is_won { ("streak", "loss") } else { ("drought", "win") }
   own = longest(earlier, is_won)
   if words.size == 2 and teams.has(words[0]) {
-    bests = teams.map(team => (team, if team == words[0] { own } else { longest(rows_with([team, words[1]], all), is_won) }))
+    bests = teams.map(
+      team => (
+        team,
+        if team == words[0] { own } else { longest(rows_with([team, words[1]], all), is_won) },
+      )
+    )
     best = bests.map(it => it.1).max() else 0
     if chase(run.size, best, "the league's") is some(lead) {
       return bests.filter(it => it.1 == best).map(it => "{lead} {noun}: {best}, by {it.0}.")
@@ -216,16 +229,25 @@ fn firsts_due(matchup: Matchup, all: [Row]) -> List<List<Text>> {
   if matchup.best_of != :one { extras.push("deciding") }
   for arena in matchup.arenas {
     before = due.size
-    for team in [blue.team, red.team] { _ = add_if_new([team, "games", "on {arena}"], all, edit due) }
+    for team in [blue.team, red.team] {
+      _ = add_if_new([team, "games", "on {arena}"], all, edit due)
+    }
+
     if due.size == before { extras.push("on {arena}") }
   }
 
   if add_if_new(meeting, all, edit due) { return due }
   for extra in extras { _ = add_if_new(meeting + [extra], all, edit due) }
-  ours = blue.players.filter(name => not add_if_new([name, "games", "against {red.team}"], all, edit due))
-  theirs = red.players.filter(name => not add_if_new([name, "games", "against {blue.team}"], all, edit due))
+  ours = blue.players.filter(
+    name => not add_if_new([name, "games", "against {red.team}"], all, edit due)
+  )
+  theirs = red.players.filter(
+    name => not add_if_new([name, "games", "against {blue.team}"], all, edit due)
+  )
   for player in ours {
-    for rival in theirs { _ = add_if_new([player, "games", "facing {rival}"], all, edit due) }
+    for rival in theirs {
+      _ = add_if_new([player, "games", "facing {rival}"], all, edit due)
+    }
   }
 
   due
@@ -238,7 +260,9 @@ fn add_if_new(words: [Text], all: [Row], edit due: List<List<Text>>) -> Bool {
 }
 
 fn from_either_side(words: [Text]) -> List<Text> {
-  words.map(word => "{word.strip_prefix("against ") else word.strip_prefix("facing ") else word}").sorted()
+  words
+    .map(word => "{word.strip_prefix("against ") else word.strip_prefix("facing ") else word}")
+    .sorted()
 }
 
 pub fn check_cues(cues: [Cue], league: [Series], matchup: Matchup) {

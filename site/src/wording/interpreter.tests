@@ -24,18 +24,54 @@ const follow_ups: Phrasebook = [
   ("같은 조건에서 마지막 승리는 _년 _월 _일입니다.", "The last such win was on #3 month#2 #1."),
   ("같은 조건에서 패배 기록은 없습니다.", "There's no such loss on record."),
   ("같은 조건에서 승리 기록은 없습니다.", "There's no such win on record."),
-  ("한 번 더 이기면 리그 최다 기록(_, _연승)과 타이입니다.", "One more would equal the league's longest streak: #2, by #1."),
-  ("한 번 더 지면 리그 최다 기록(_, _연패)과 타이입니다.", "One more would equal the league's longest drought: #2, by #1."),
-  ("한 번 더 이기면 리그 최다 기록(_, _연승)을 넘어섭니다.", "One more would pass the league's longest streak: #2, by #1."),
-  ("한 번 더 지면 리그 최다 기록(_, _연패)을 넘어섭니다.", "One more would pass the league's longest drought: #2, by #1."),
-  ("종전 리그 최다 기록(_, _연승)을 이미 넘어섰습니다.", "That has passed the league's previous longest streak: #2, by #1."),
-  ("종전 리그 최다 기록(_, _연패)을 이미 넘어섰습니다.", "That has passed the league's previous longest drought: #2, by #1."),
-  ("한 번 더 이기면 같은 조건 자체 최다 기록(_연승)과 타이입니다.", "One more would equal their longest such streak: #1."),
-  ("한 번 더 지면 같은 조건 자체 최다 기록(_연패)과 타이입니다.", "One more would equal their longest such drought: #1."),
-  ("한 번 더 이기면 같은 조건 자체 최다 기록(_연승)을 넘어섭니다.", "One more would pass their longest such streak: #1."),
-  ("한 번 더 지면 같은 조건 자체 최다 기록(_연패)을 넘어섭니다.", "One more would pass their longest such drought: #1."),
-  ("종전 같은 조건 자체 최다 기록(_연승)을 이미 넘어섰습니다.", "That has passed their previous longest such streak: #1."),
-  ("종전 같은 조건 자체 최다 기록(_연패)을 이미 넘어섰습니다.", "That has passed their previous longest such drought: #1."),
+  (
+    "한 번 더 이기면 리그 최다 기록(_, _연승)과 타이입니다.",
+    "One more would equal the league's longest streak: #2, by #1.",
+  ),
+  (
+    "한 번 더 지면 리그 최다 기록(_, _연패)과 타이입니다.",
+    "One more would equal the league's longest drought: #2, by #1.",
+  ),
+  (
+    "한 번 더 이기면 리그 최다 기록(_, _연승)을 넘어섭니다.",
+    "One more would pass the league's longest streak: #2, by #1.",
+  ),
+  (
+    "한 번 더 지면 리그 최다 기록(_, _연패)을 넘어섭니다.",
+    "One more would pass the league's longest drought: #2, by #1.",
+  ),
+  (
+    "종전 리그 최다 기록(_, _연승)을 이미 넘어섰습니다.",
+    "That has passed the league's previous longest streak: #2, by #1.",
+  ),
+  (
+    "종전 리그 최다 기록(_, _연패)을 이미 넘어섰습니다.",
+    "That has passed the league's previous longest drought: #2, by #1.",
+  ),
+  (
+    "한 번 더 이기면 같은 조건 자체 최다 기록(_연승)과 타이입니다.",
+    "One more would equal their longest such streak: #1.",
+  ),
+  (
+    "한 번 더 지면 같은 조건 자체 최다 기록(_연패)과 타이입니다.",
+    "One more would equal their longest such drought: #1.",
+  ),
+  (
+    "한 번 더 이기면 같은 조건 자체 최다 기록(_연승)을 넘어섭니다.",
+    "One more would pass their longest such streak: #1.",
+  ),
+  (
+    "한 번 더 지면 같은 조건 자체 최다 기록(_연패)을 넘어섭니다.",
+    "One more would pass their longest such drought: #1.",
+  ),
+  (
+    "종전 같은 조건 자체 최다 기록(_연승)을 이미 넘어섰습니다.",
+    "That has passed their previous longest such streak: #1.",
+  ),
+  (
+    "종전 같은 조건 자체 최다 기록(_연패)을 이미 넘어섰습니다.",
+    "That has passed their previous longest such drought: #1.",
+  ),
   ("성사되면 기록상 처음입니다.", "It would be the first on record."),
 ]
 
@@ -56,14 +92,18 @@ pub fn interpret(korean: Cue, cast: Cast) -> Cue {
   standings = if sentence.contains(" wins") { standings_in_wins } else { standings_in_appearances }
   Cue {
     sentence,
-    follow_up: translate(korean.follow_up, if sentence.contains(" away ") { standings } else { follow_ups }),
+    follow_up: translate(
+      korean.follow_up,
+      if sentence.contains(" away ") { standings } else { follow_ups },
+    ),
     support: korean.support.map(line => translate(line, citations)),
   }
 }
 
 // A sentence is its subject, then its conditions, and then its count.
 fn interpret_sentence(korean: Str, cast: Cast) -> Text {
-  subjects = cast.teams.map(team => ("{team}, ", copy team)) + cast.players.map(player => ("{player} 선수, ", copy player))
+  subjects = cast.teams.map(team => ("{team}, ", copy team))
+    + cast.players.map(player => ("{player} 선수, ", copy player))
   var rest: Text = korean, named = ""
   subject = take_word(edit rest, subjects) else panic("this has no subject: {korean}")
   conditions = conditions_for(cast, korean.contains(" 매치 "))
@@ -79,7 +119,10 @@ fn conditions_for(cast: Cast, is_in_series: Bool) -> List<(Text, Text)> {
     ("1세트를 내준 ", "after losing game 1"),
   ]
 
-  formats: Phrasebook = [("단판 ", "one"), ("3전 2선승제 ", "three"), ("5전 3선승제 ", "five"), ("7전 4선승제 ", "seven")]
+  formats: Phrasebook = [
+    ("단판 ", "one"), ("3전 2선승제 ", "three"), ("5전 3선승제 ", "five"),
+    ("7전 4선승제 ", "seven"),
+  ]
   for (korean, games) in formats {
     all.push((korean, if is_in_series { "best-of-{games}" } else { "in best-of-{games}s" }))
   }
