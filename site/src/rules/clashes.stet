@@ -54,8 +54,6 @@ pub fn clashes_among(series: [Frozen<Series>]) -> List<Clash> {
 
   var clashes = List<Clash>()
   for later, second in series {
-    invariant lists_the_clashes(clashes, series[..later])
-
     for earlier in reverse 0..later {
       invariant lists_the_clashes(clashes, series[..later])
       invariant every at in earlier..later {

@@ -294,7 +294,6 @@ fn accept_lineup(typed: [Text], number: Int, edit names: Names) -> List<Text> {
   var lineup = List<Text>()
   for at, name in typed {
     invariant names.keeps(old names) and has_just(lineup, typed[..at])
-    invariant every player in lineup { names.given(player) == player }
 
     player = names.spell(name)
     if player.has(player_separator) { fail Problem.separator_in_name(number) }

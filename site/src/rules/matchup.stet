@@ -148,14 +148,7 @@ fn led_by(
 
   var scopes = List<Scope>()
   seconds = later.flat_map(topic => topic)
-  for at, first in firsts {
-    invariant every scope: Scope {
-      scopes.has(scope)
-        == (scope.subject == subject
-          and scope.unit == unit
-          and is_led_by(scope.conditions, firsts[..at], later))
-    }
-
+  for first in firsts {
     scopes.push(Scope { subject, unit, conditions: [first] })
     scopes.append(seconds.map(second => Scope { subject, unit, conditions: [first, second] }))
   }

@@ -41,9 +41,8 @@ pub proof fn true_facts_keep_order(fact: Fact, log: Logbook) {
   claim counts_in_order(fact, log)
   claim skips_nothing(fact, log)
 
+  // A streak is the end of its history, so whatever it leaves out comes before it there.
   support_is_in_order(fact, log)
-  filter_keeps_order(all_outings(log), log, outing => fact.scope.covers(outing))
-  one_history_was_played_in_order(fact.scope, fact.support(), log)
   one_history_was_played_in_order(
     fact.scope,
     all_outings(log).filter(outing => fact.scope.covers(outing)),
@@ -65,7 +64,6 @@ pub proof fn support_is_in_order(fact: Fact, log: Logbook) {
   claim draws_on(fact, log)
 
   spec history = all_outings(log).filter(outing => fact.scope.covers(outing))
-  filter_keeps_order(all_outings(log), log, outing => fact.scope.covers(outing))
   filter_keeps_order(history, log, outing => outing.is_won())
 }
 

@@ -133,8 +133,6 @@ fn outings_in(series: Frozen<Series>) -> List<Outing> {
         == (outing.series == series and outing.part is :game(earlier) and earlier < position)
     }
 
-    invariant outings.size == 2 * position and every at, outing in outings { outing.step() == at }
-
     outings.push(Outing { series, side: :blue, part: :game(position) })
     outings.push(Outing { series, side: :red, part: :game(position) })
   }

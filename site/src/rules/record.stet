@@ -79,7 +79,6 @@ pub fn record_at_stake(
   }
 
   proof longest_settles_it(own, scope, streak, outings, 4)
-  proof longest_settles_it(own, scope, streak, outings, streak.outings.size + 1)
   if scope.subject is :team(_) and scope.conditions.is_empty() {
     league = league_record(scope, streak, own, outings)
     proof longest_settles_it(league, scope, streak, outings, 4)

@@ -110,17 +110,10 @@ pub proof fn longest_settles_it(
       streak.is_winning,
       length,
     )
-    prove not stayed_within(length, record.holder, scope, streak, outings)
   }
 }
 
 proof fn run_goes_past(run: [Outing], history: [Outing], is_winning: Bool, length: Int) {
   require is_run_in(run, history, is_winning) and 0 <= length < run.size
   claim not has_none_longer(history, history.size, is_winning, length)
-
-  prove every start in 0..=history.size - run.size {
-    if history[start..start + run.size] == run {
-      all_went(history, start, start + run.size, is_winning)
-    }
-  }
 }

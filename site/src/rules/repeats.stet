@@ -6,7 +6,7 @@ import ./logbook { Logbook }
 import ./order { draws_on }
 import ./outing { GameId, ids_of }
 import ./ranking { was_used }
-import ./same_games { ids_are_named, lists_its_games }
+import ./same_games { lists_its_games }
 import ./scope { Scope }
 
 // It's the same first meeting, or it counts the same games.
@@ -65,6 +65,4 @@ proof fn has_each_game_once(fact: Fact, log: Logbook) {
   claim every id: GameId { ids.has(id) == counts(fact, id) }
 
   lists_its_games(fact, log)
-  ids_are_named(fact.support())
-  if fact.support().first() is some(outing) { prove outing.ids().size > 0 }
 }

@@ -50,29 +50,10 @@ pub proof fn ids_tell_the_same_games(a: Fact, b: Fact, log: Logbook) {
   lists_its_games(a, log)
   lists_its_games(b, log)
   if share_all_games(a, b, log) {
-    prove every id in ids_of(a.support()) { ids_of(b.support()).has(id) } by {
-      has_shared_game(a, b, id, log)
-    }
-
-    prove every id in ids_of(b.support()) { ids_of(a.support()).has(id) } by {
-      has_shared_game(b, a, id, log)
-    }
-
+    prove every id in ids_of(a.support()) { ids_of(b.support()).has(id) }
+    prove every id in ids_of(b.support()) { ids_of(a.support()).has(id) }
     same_members_sorted(ids_of(a.support()), ids_of(b.support()), (x, y) => id_precedes(x, y, log))
   }
-}
-
-proof fn has_shared_game(a: Fact, b: Fact, id: GameId, log: Logbook) {
-  require draws_on(a, log) and draws_on(b, log)
-  require share_all_games(a, b, log) and ids_of(a.support()).has(id)
-  claim ids_of(b.support()).has(id)
-
-  lists_its_games(a, log)
-  lists_its_games(b, log)
-  spec series = log.series[log.place_of(id.series)]
-  prove id == GameId { series: series.id, position: id.position }
-  prove rests_on(a, series, id.position)
-  prove rests_on(b, series, id.position)
 }
 
 spec fn id_precedes(a: GameId, b: GameId, log: Logbook) -> Bool {
@@ -98,7 +79,7 @@ pub proof fn lists_its_games(fact: Fact, log: Logbook) {
   ids_are_named(fact.support())
 }
 
-pub proof fn ids_are_named(outings: [Outing]) {
+proof fn ids_are_named(outings: [Outing]) {
   claim every id: GameId {
     ids_of(outings).has(id) == any outing in outings { outing.includes(id) }
   }

@@ -56,16 +56,14 @@ pub fn search(log: Logbook, matchup: Matchup) -> List<Fact> {
 
   prove every fact in facts { draws_on(fact, log) } by { support_is_in_order(fact, log) }
   proof no_twins_means_no_repeats(facts, log)
+
+  // A candidate says as much as each fact that's due, and it or a simpler twin was kept.
   prove every due: Fact {
     if due.is_true(outings) and is_worth_telling(due, matchup) { is_told(due, facts, log) }
   } by {
     support_is_in_order(due, log)
     prove any fact in facts { stands_in_for(fact, due) }
     stand_in_tells_it(due, facts, log)
-  }
-
-  prove every due: Fact {
-    if could_be_reached(due, matchup, outings) { is_worth_telling(due, matchup) }
   }
 
   facts
@@ -117,18 +115,11 @@ fn candidates(outings: [Outing], matchup: Matchup) -> List<Fact> {
   }
 
   scopes = matchup.scopes()
-  prove every scope in scopes { is_raised_by(scope, matchup) and scopes.has(scope.overall()) } by {
-    prove is_raised_by(scope, matchup)
-    prove is_raised_by(scope.overall(), matchup)
-  }
+  prove every scope in scopes { is_raised_by(scope, matchup) and scopes.has(scope.overall()) }
 
   var facts = List<Fact>()
   overalls = scopes.filter(scope => scope.conditions.is_empty())
   for done, overall in overalls {
-    invariant every scope in scopes {
-      if overalls[..done].has(scope.overall()) { answers(facts, scope, outings, matchup) }
-    }
-
     own = overall.history(outings)
     for at, scope in scopes {
       invariant every other in scopes {

@@ -121,9 +121,4 @@ pub proof fn deciders_are_match_point_for_both(series: Series, position: Size) {
   spec before = series.games[..position]
   claim series.is_decider(position)
     == (position > 0 and every side: Side { wins(before, side) + 1 == series.best_of.wins_needed })
-
-  prove wins(before, :blue) + wins(before, :red) == position
-  prove every side: Side {
-    wins(before, side) <= wins(series.games[..series.games.size - 1], side)
-  }
 }
