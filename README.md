@@ -26,22 +26,39 @@ or the made-up teams will count toward the league's records.
 
 A fact is about a team or a player, counts either games or series, and has up to two conditions: the
 opponent, an arena, a rival player, a teammate, opening or deciding games, the format, or how game 1
-went.
+went. No two are on one topic, such as two teammates. rules/agenda.stet says just which are searched.
 
 | Rule | Proved | Only tested |
 |-|-|-|
-| Every stated streak is unbroken under exactly the conditions that its sentence names | A streak is the whole of the latest run under its conditions, and no later series in the log has a result that breaks it. Its sentence has a phrase for each of those conditions, and for no other | What each condition means, the words and numbers in the sentence, and the order of games within a series |
-| No count about deciding games, or about what happened after game 1, is lengthened or broken by a best-of-one | Each such fact that's offered, with its record and the result before it, is just as true of the log without its best-of-ones | That such facts are offered, and that a best-of-one counts everywhere else |
+| Every stated streak is unbroken under exactly the conditions that its sentence names | A streak's results all went one way, and are counted once each in the order of play, within a series too. Any other result under its conditions was played before them all, and the last of those went the other way. Its sentence has a phrase for each of those conditions, and for no other. A deciding game is one that either side would win the series by | What the other conditions mean, reading off who won, and the words and numbers in the sentence and its supporting lines |
+| The log has one order | It has every saved series that can be read, by date and time, each with its own id. It lists just the pairs of series that a team or a player begins at the same moment. The row above promises no order between the two series of such a pair | That the page warns of those pairs |
+| No count about deciding games, or about what happened after game 1, is lengthened or broken by a best-of-one | Each such fact that's offered, with the run that's its record and the result before it, is just as true of the log without its best-of-ones | That a best-of-one counts everywhere else |
 | Games and whole series are never mixed in one count | The results that a fact counts are all single games, or all finished series | That the sentence names the right one, and the scoreboard's totals |
-| However names are spaced or capitalized as they're typed or imported, the counts are the same | Nothing | All of it, partly on generated seasons |
-| When two facts rest on the same games, only the simpler one is offered | Apart from firsts, no two facts that are offered have the same list of games. One that's left out gives way to one with no more conditions | Drawing up that list, and that the search misses no streak |
-| Facts that were used on air sink | Ranking drops nothing, and puts used facts below all unused ones. Otherwise the higher score comes first | Recognizing a fact as one that was used, and the scores themselves |
-| Records, milestones and firsts are true | A record was an unbroken run under the same conditions. A milestone counts just the matching results. A first has no matching game | That the record which is quoted is the longest, and which of these are offered, apart from the next row |
-| No milestone of games played is missed | For each team and player on the desk, overall and against the opponent, a round number that the format's games could reach is offered, or else a fact at least as simple on the same games | Who is on the desk, what makes a fact simpler beyond its number of conditions, and that nothing further off is offered |
+| When two facts rest on the same games, only the simpler one is offered | Apart from firsts, no two facts that are offered count the same games of the log, whether singly or as whole series. One that's left out gives way to one on the same games with no more conditions | What makes a fact simpler beyond its number of conditions |
+| No streak or milestone is missed | For the teams, players, arenas and format on the desk, each streak that's long enough and each milestone that's near enough is offered, or else a fact at least as simple on the same games. No other streak or milestone is offered | Who and what is on the desk |
+| Records, milestones and firsts are true | A streak that's offered has a record just when one is at stake, and the league's if that is. The record is another unbroken run under the same conditions, and apart from the streak none was longer. A milestone counts just the matching results. A first has no matching game | Which firsts are offered |
+| Facts that were used on air sink | A fact is taken as used just when one that aired counted the same games, or was the same first, however the log has changed since. Ranking drops nothing, and puts used facts below all unused ones. Otherwise the higher score comes first | That the button saves the airing, the scores, and the cost of a streak that has grown |
+| A name has one spelling, so its spacing and capitals change no count | What the form or an import saves spells each name in one way, which is one of the log's if the log has that name. So a log that has one spelling for each name keeps that. In a log that has two, the check behind the warning finds both | Which spellings are one name, that the commoner is chosen, the warning itself, and that the counts come out the same |
+| Saving harms nothing that's logged | What the form or an import saves overwrites no other series, and has no team begin two at once. The form's series is what was typed, apart from spelling | That a good series is accepted, and reading a file's cells |
 
-The claims are in site/src/rules and site/src/wording. The page, its storage and the CSV files are
-only tested. Among the tests is a fact-checker that's given just the English sentences and the raw
-results of generated leagues, and works out each count again. The Korean is tested by examples, and
+The last two rows are proved against the log that the tab has as it saves, and they stop in three
+places:
+
+- Two tabs that save at the same instant can split a name or double-book a team. The page then warns.
+- Undo is proved to overwrite nothing and to double-book no team. It puts a series back as it was if
+  that can't be respelled, and it's only tested that it respells the others.
+- The sample league is saved unchecked, and only into an empty log. A test checks it.
+
+The claims are in site/src/rules and site/src/wording, and on the two functions that save in
+site/src/state/results.stet. Those two rely on Stet's experimental model of a page. A claim says
+nothing of a call that panics or runs out of memory. It's checked at run time that a saved series is
+a possible result, and one that isn't is left out with a warning. The rest of the page, its storage
+and the CSV files are only tested.
+
+Among the tests is a fact-checker that's given just the sentences, their supporting lines and the raw
+results of generated leagues. It works out each count again, and looks for a streak, a record, a
+milestone or a first that was missed. The Korean goes through it too, by way of a phrasebook that
+shares no code with the wording. That checks its numbers, direction, unit and conditions, but it
 hasn't been read by a native speaker.
 
 ## Where the brief was silent
@@ -51,17 +68,21 @@ hasn't been read by a native speaker.
   counts as a game, an opening game and a series. It never meets "deciding", "after winning game 1"
   or "after losing game 1".
 - A streak needs three series, or three games and one more for each condition. A record needs a run
-  of five. A milestone is 25 or a multiple of 50 that this match could bring.
+  of five, and is at stake from one short of it. The league's is only for a team's streak that has no
+  conditions. A milestone is 25 or a multiple of 50 that this match could bring.
 - A milestone of games played, overall or against this opponent, may be as far off as the most games
   that the format allows, and one of game wins as far as the wins that take the match. A milestone
   of series, or on one arena, has to be one away.
 - Simpler means fewer conditions. After that it's a team before a player, games before series, a
   streak before a milestone, and the winner's side before the loser's. A fact rests on the games
-  that it counts, and not on those of a record that it's chasing.
+  that it counts, and not on those of a record that it's chasing. So when a fact gives way to a
+  simpler one, its record goes with it.
 - First meetings rest on no games, so several may be offered. One is left out if a simpler one
   covers it, as "never met" covers "never met on this arena".
 - A fact scores ten points for each doubling of the odds against it, going by the team's or player's
   usual win rate. Conditions cost points, and a record adds some. It's a guide, and not statistics.
+- A fact stays used if it's worded another way, if a corrected date reorders its games, or if a
+  transfer turns two players' first meeting round.
 - A streak that has grown since it aired comes back, 25 points lower for each time that it aired.
 - Names that are the same apart from case, once all their spaces are taken out, are one name, so two
   players can't share a handle. Punctuation tells names apart. The spelling that's shown is the one
@@ -71,6 +92,9 @@ hasn't been read by a native speaker.
   that has the rarer one. Whatever is saved or imported takes the commoner spelling.
 - Every game needs both lineups, or a player's streak could skip a loss. A series can't be dated in
   the future, and a team can't begin two at the same moment.
+- If a log has two series at the same moment with a team or a player in both, **every screen warns of
+  it**, and both are counted until you correct one. A player in two at once is warned of and not
+  refused, so that an old backup can still be imported.
 - A file is imported whole or not at all, and never overwrites a series.
 
 With 10,000 games among ten five-a-side teams, picking a team took about half a second.
@@ -78,7 +102,8 @@ With 10,000 games among ten five-a-side teams, picking a team took about half a 
 ## The code
 
 In site/src, rules/ has the log and the search, and wording/ turns facts into sentences. Neither
-knows about the page. state/ keeps things in the browser, and views/ draws them.
+knows about the page. state/ keeps things in the browser, and views/ draws them. In rules/, agenda,
+harms, order, same_games, record_book, repeats and admission never run. They state what's proved.
 
 It uses Stet's look, data tables, sortable list, combobox, dialogs, toasts, tooltips, icons and file
 button. It leaves the tabs widget, since each screen has its own address and the kinds of fact are a
