@@ -36,16 +36,26 @@ pub spec fn is_by_start(series: [Frozen<Series>]) -> Bool {
 }
 
 pub spec fn lists_the_clashes(clashes: [Clash], series: [Frozen<Series>]) -> Bool {
-  (every clash in clashes {
-    clash.first.id != clash.second.id and do_clash(clash.first.value, clash.second.value)
-  })
-    and every later in 0..series.size {
-      every earlier in 0..later {
-        if do_clash(series[earlier].value, series[later].value) {
-          clashes.has(Clash { first: series[earlier], second: series[later] })
-        }
+  are_real(clashes, series) and misses_none(clashes, series)
+}
+
+spec fn are_real(clashes: [Clash], series: [Frozen<Series>]) -> Bool {
+  every clash in clashes {
+    series.has(clash.first)
+      and series.has(clash.second)
+      and clash.first.id != clash.second.id
+      and do_clash(clash.first.value, clash.second.value)
+  }
+}
+
+spec fn misses_none(clashes: [Clash], series: [Frozen<Series>]) -> Bool {
+  every later in 0..series.size {
+    every earlier in 0..later {
+      if do_clash(series[earlier].value, series[later].value) {
+        clashes.has(Clash { first: series[earlier], second: series[later] })
       }
     }
+  }
 }
 
 pub fn clashes_among(series: [Frozen<Series>]) -> List<Clash> {
@@ -55,7 +65,7 @@ pub fn clashes_among(series: [Frozen<Series>]) -> List<Clash> {
   var clashes = List<Clash>()
   for later, second in series {
     for earlier in reverse 0..later {
-      invariant lists_the_clashes(clashes, series[..later])
+      invariant are_real(clashes, series) and misses_none(clashes, series[..later])
       invariant every at in earlier..later {
         if do_clash(series[at].value, second.value) {
           clashes.has(Clash { first: series[at], second })
