@@ -80,3 +80,17 @@ test "Undo doesn't double-book a team that has been spaced another way" {
   tab.click("Undo")
   expect tab.is_visible("Another series has been logged in its place.")
 }
+
+test "a loss that's pasted in with an invisible character in each name still ends the streak" {
+  tab = open_with(hanwha[..2], address: "/results")
+  pasted = "한화생명\u{200b} Foxes bo1 L@\u{200e}Reef:Ann\u{3164}/Bo"
+  import_file(tab, spreadsheet.write(log_of(hanwha[..2] + [pasted])))
+  tab.click("Match desk")
+  expect teams(tab) == ["Elk", "Foxes", "한화생명"] and warnings(tab).is_empty()
+  expect not sentences(tab).any(it => it.contains("won 4 straight"))
+}
+
+test "a log that was saved with an invisible character in a name warns of it, and shows where" {
+  tab = open_with([hanwha[0], "한화\u{200b}생명 Elk bo1 L@Reef:Ann/Cy"])
+  expect warnings(tab) == ["The team “한화생명” and “한화□생명”"]
+}
