@@ -17,6 +17,11 @@ table Gap     | text: Str {
   tab         | "\t"
   no_break    | "\u{a0}"
   ideographic | "\u{3000}"
+  zero_width  | "\u{200b}"
+  direction   | "\u{200e}"
+  soft_hyphen | "\u{ad}"
+  filler      | "\u{3164}"
+  backspace   | "\u{8}"
 }
 
 data Fixture { pairing: Pairing, is_upset: Bool, is_imported: Bool, styles: List<Style> }
@@ -113,4 +118,16 @@ test "tidying a name leaves it the same name" (style: Style, text: Text) {
   var typist = Typist { styles: [style] }
   typed = "{style.gap.text}{text}{typist.write("émile 한화")}\u{feff}"
   expect key_of(tidy(typed)) == key_of(typed) and key_of(tidy(text)) == key_of(text)
+}
+
+test "no character that doesn't print makes a second name, or is a name by itself" {
+  for code in 0..0x10000 {
+    unseen = Char.of(u32(code)) else continue
+    if unicode.is_printable(unseen) or unicode.category(unseen) is :private_use | :unassigned {
+      continue
+    }
+
+    var names = Names(["한화생명"])
+    expect names.spell("한화{unseen}생명") == "한화생명" and names.spell("{unseen}").is_empty()
+  }
 }
