@@ -84,12 +84,13 @@ hasn't been read by a native speaker.
 - A fact stays used if it's worded another way, if a corrected date reorders its games, or if a
   transfer turns two players' first meeting round.
 - A streak that has grown since it aired comes back, 25 points lower for each time that it aired.
-- Names that are the same apart from case, once all their spaces are taken out, are one name, so two
-  players can't share a handle. Punctuation tells names apart. The spelling that's shown is the one
-  that the log already has, or else the first one met, with its spaces.
+- Names that are the same apart from case, once all their spaces and invisible characters are taken
+  out, are one name, so two players can't share a handle. Punctuation tells names apart. The spelling
+  that's shown is the one that the log already has, or else the first one met, with its spaces.
 - A log that was saved with two spellings of a name opens with every series, and **shows a warning
   that names both** on every screen. The two are counted apart until you edit and save each series
-  that has the rarer one. Whatever is saved or imported takes the commoner spelling.
+  that has the rarer one. Whatever is saved or imported takes the commoner spelling. The warning
+  shows an invisible character as □.
 - Every game needs both lineups, or a player's streak could skip a loss. A series can't be dated in
   the future, and a team can't begin two at the same moment.
 - If a log has two series at the same moment with a team or a player in both, **every screen warns of

@@ -48,9 +48,21 @@ pub fn Names.spell(edit self, typed: Str) -> Text {
   @by_key.get_or_insert(key_of(spelling), spelling)
 }
 
-pub fn tidy(typed: Str) -> Text { unicode.trim(typed).words().list().join(" ") }
+pub fn tidy(typed: Str) -> Text {
+  unicode.trim(replace_invisible(typed, "")).words().list().join(" ")
+}
 
-pub fn without_spaces(typed: Str) -> Text { unicode.words(typed).join("") }
+pub fn without_spaces(typed: Str) -> Text { unicode.words(replace_invisible(typed, "")).join("") }
+
+// A pasted name may bring a zero-width space or a direction mark, which nobody can see to remove.
+pub fn replace_invisible(typed: Str, mark: Str) -> Text {
+  unicode.split_where(typed, letter => is_invisible(letter)).join(mark)
+}
+
+fn is_invisible(letter: Char) -> Bool {
+  unicode.is_default_ignorable(letter)
+    or (unicode.category(letter) is :control | :format and not letter.is_space())
+}
 
 // Two spellings with the same key are one name.
 pub fn key_of(typed: Str) -> Text { unicode.name_key(without_spaces(typed)) }

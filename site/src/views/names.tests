@@ -92,5 +92,5 @@ test "a loss that's pasted in with an invisible character in each name still end
 
 test "a log that was saved with an invisible character in a name warns of it, and shows where" {
   tab = open_with([hanwha[0], "한화\u{200b}생명 Elk bo1 L@Reef:Ann/Cy"])
-  expect warnings(tab) == ["The team “한화생명” and “한화□생명”"]
+  expect warnings(tab) == ["The team “한화□생명” and “한화생명”"]
 }

@@ -2,7 +2,7 @@
 import icons { Icon }
 import widgets/dialog
 import ../rules/clashes { Clash, name_in_both }
-import ../rules/spellings { split_names }
+import ../rules/spellings { replace_invisible, split_names }
 import ../state/editor
 import ../state/on_air
 import ../state/results
@@ -45,7 +45,9 @@ pub view SpellingNotice() {
 }
 
 fn describe_splits(noun: Str, known: [Text]) -> List<Text> {
-  split_names(known).map(spellings => "The {noun} “{spellings.join("” and “")}”")
+  split_names(known).map(spellings => {
+    "The {noun} “{replace_invisible(spellings.join("” and “"), "□")}”"
+  })
 }
 
 // An old file that has no real times could have hundreds.
