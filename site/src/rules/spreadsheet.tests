@@ -59,6 +59,12 @@ test "a lineup that has a player under two spellings is known again" {
   expect read_rows([row], log) == Import { added: [], already_logged: 1 }
 }
 
+test "a lineup that ends in a semicolon is known again" {
+  row = "2026-01-01,17:00,Owls,Foxes,1,1,Dune,Owls,Ann;,Bo"
+  log = Logbook(read_rows([row], log_of([])).added)
+  expect read_rows([row], log) == Import { added: [], already_logged: 1 }
+}
+
 test "a series that's wrong is named, with the reason" {
   start = "Owls vs Foxes on 2026-01-01: "
   expect refusal(["2026-01-01,20:00,Owls,Foxes,3,1,Dune,Owls,Ann,Bo"]) == "accepted"

@@ -94,3 +94,12 @@ test "a log that was saved with an invisible character in a name warns of it, an
   tab = open_with([hanwha[0], "한화\u{200b}생명 Elk bo1 L@Reef:Ann/Cy"])
   expect warnings(tab) == ["The team “한화□생명” and “한화생명”"]
 }
+
+test "a file that has commas between its players counts the loss for each of them" {
+  tab = open_with(hanwha[..2], address: "/results")
+  header = "date,time,blue_team,red_team,best_of,game,arena,winner,blue_players,red_players"
+  import_file(tab, "{header}\n2026-01-03,17:00,한화생명,Elk,1,1,Reef,Elk,\"Ann, Al\",Cy\n")
+  tab.click("Match desk")
+  expect not sentences(tab).has("Ann has won 4 straight games.")
+  expect tab.texts(css("[data-side=blue] .chip")) == ["Al ×", "Ann ×"]
+}
