@@ -1,3 +1,4 @@
+import ./entry { checked }
 import ./fixtures { date, log_of, series_on }
 import ./sample { sample_league }
 import ./spellings { split_names }
@@ -63,6 +64,51 @@ test "a lineup that ends in a semicolon is known again" {
   row = "2026-01-01,17:00,Owls,Foxes,1,1,Dune,Owls,Ann;,Bo"
   log = Logbook(read_rows([row], log_of([])).added)
   expect read_rows([row], log) == Import { added: [], already_logged: 1 }
+}
+
+table Parting | text: Str {
+  semicolon   | ";"
+  comma       | ", "
+  line_break  | "\n"
+  windows     | "\r\n"
+  blank       | "; ;"
+}
+
+test "a cell lists the same players however they're parted" (
+  partings: List<Parting>,
+  last: Parting?,
+) {
+  players = List.filled_by(partings.size + 1, at => "Player {at}")
+  var cell = copy players[0]
+  for at, parting in partings { cell.add("{parting.text}{players[at + 1]}") }
+  row = "2026-01-01,17:00,Owls,Foxes,1,1,Dune,Owls,\"{cell}{last?.text else ""}\",Bo"
+  added = read_rows([row], log_of([])).added
+  expect added[0].games[0].blue_players == players
+  expect read_rows([row], Logbook(added)) == Import { added: [], already_logged: 1 }
+}
+
+type Key = Int where 0 <= it < 12
+
+fn awkward_name(keys: [Key]) -> Text { keys.map(at => "a1 ,;\n\t\"'=-@"[at..at + 1]).join("") }
+
+test "whatever the form saves comes back the same from a backup" (
+  team: List<Key>,
+  arena: List<Key>,
+  players: List<List<Key>>,
+) {
+  game = GameEntry {
+    arena: "{awkward_name(arena)}x",
+    winner: :blue,
+    blue_players: players.map(keys => awkward_name(keys)) + ["Ann"],
+    red_players: ["Bo"],
+  }
+
+  plain = Entry.of(series_on(1, "Owls Foxes bo1 W"))
+  (entry, today) =
+    (Entry { ..plain, blue: "{awkward_name(team)}x", games: [game] }, date("2026-06-01"))
+  series = checked(entry, log_of([]), today) catch :separator_in_name(_) { return }
+  back = read(write(Logbook([series])), log_of([]), today, "file").added
+  expect without_ids(back) == without_ids([series])
 }
 
 test "a series that's wrong is named, with the reason" {
