@@ -96,7 +96,8 @@ hasn't been read by a native speaker.
 - If a log has two series at the same moment with a team or a player in both, **every screen warns of
   it**, and both are counted until you correct one. A player in two at once is warned of and not
   refused, so that an old backup can still be imported.
-- A file is imported whole or not at all, and never overwrites a series.
+- A file is imported whole or not at all, and never overwrites a series. Semicolons, commas or line
+  breaks part the players in a cell, so a player's name can't have one.
 
 With 10,000 games among ten five-a-side teams, picking a team took about half a second.
 

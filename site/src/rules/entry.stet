@@ -8,8 +8,8 @@ import ./spellings { Names, Spellings, key_of, tidy }
 // An earlier date can only be a slip in the year, which would bury the result at the log's start.
 const first_year = 1970
 
-// This parts the players in an exported file, so it can't be in a player's name.
-pub const player_separator = ';'
+// These part the players in a file, as they do in the form, so they can't be in a player's name.
+pub fn is_player_separator(letter: Char) -> Bool { letter is ';' | ',' | '\n' }
 
 pub data GameEntry {
   arena: Text = "",
@@ -61,7 +61,8 @@ pub fn Problem.message(self) -> Text {
     :no_winner(game) => "Game {game} needs a winner."
     :no_players(game) => "Game {game} needs the players on both sides."
     :on_both_sides(game) => "Game {game} has a player on both sides."
-    :separator_in_name(game) => "Game {game} has a player with a semicolon in their name."
+    :separator_in_name(game) =>
+      "Game {game} has a player with a comma or a semicolon in their name."
   }
 }
 
@@ -296,7 +297,10 @@ fn accept_lineup(typed: [Text], number: Int, edit names: Names) -> List<Text> {
     invariant names.keeps(old names) and has_just(lineup, typed[..at])
 
     player = names.spell(name)
-    if player.has(player_separator) { fail Problem.separator_in_name(number) }
+    if player.chars.any(letter => is_player_separator(letter)) {
+      fail Problem.separator_in_name(number)
+    }
+
     if not player.is_empty() and not lineup.has(player) { lineup.push(player) }
   }
 

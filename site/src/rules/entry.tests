@@ -65,7 +65,7 @@ test "each game needs an arena, a winner and two separate lineups" {
   expect accept(with_game(GameEntry { ..good_game, red_players: ["ann"] })) fails :on_both_sides(2)
   expect accept(with_game(GameEntry {
     ..good_game,
-    red_players: ["a;b"],
+    red_players: [each("a;b", "a,b")],
   })) fails :separator_in_name(2)
 }
 

@@ -1,8 +1,9 @@
 // The log as a CSV file with a row for each game, to back it up or to bring in old seasons.
 import csv
 import time
+import unicode
 import ./admission { may_join }
-import ./entry { Checker, Entry, GameEntry, player_separator, vouches_for_one_more }
+import ./entry { Checker, Entry, GameEntry, is_player_separator, vouches_for_one_more }
 import ./logbook { Logbook }
 import ./series { BestOf, Series, Side }
 import ./spellings { key_of }
@@ -36,8 +37,8 @@ pub fn write(log: Logbook) -> Text {
         "{at + 1}",
         game.arena,
         series.team(game.winner),
-        game.blue_players.join("{Char(player_separator)} "),
-        game.red_players.join("{Char(player_separator)} "),
+        game.blue_players.join("; "),
+        game.red_players.join("; "),
       ])
     }
   }
@@ -77,9 +78,10 @@ pub fn read(text: Str, log: Logbook, today: time.Date, batch: Str) -> Import {
 
 fn rows_by_series(text: Str) -> List<List<Row>> {
   options = csv.RecordOptions { trim_cells: true, unescape_formulas: true }
-  rows = csv.decode<Row>(text, csv.guess_separator(text), options) catch e {
-    fail Unreadable { message: "{e}" }
-  }
+
+  // The lineups have separators of their own, which can mislead a guess from the rows.
+  separator = csv.guess_separator(text.trim().cut('\n').0)
+  rows = csv.decode<Row>(text, separator, options) catch e { fail Unreadable { message: "{e}" } }
 
   var groups = Map<(time.Date, Text, Text, Text), List<Row>>()
   for row in rows {
@@ -138,7 +140,9 @@ fn game_from(row: Row) -> GameEntry {
   }
 }
 
-fn names(cell: Str) -> List<Text> { cell.split(player_separator).list().map(name => "{name}") }
+fn names(cell: Str) -> List<Text> {
+  unicode.split_where(cell, letter => is_player_separator(letter)).map(name => "{name}")
+}
 
 fn about(row: Row, message: Str) -> Unreadable {
   Unreadable { message: "{row.blue_team} vs {row.red_team} on {row.date}: {message}" }
@@ -156,7 +160,9 @@ fn signature(entry: Entry) -> Entry {
   Entry { ..entry, id: "", blue: key_of(entry.blue), red: key_of(entry.red), games }
 }
 
-// A player who's listed under two spellings is logged once.
+// A player who's listed under two spellings is logged once, and a blank isn't logged. An older log
+// may have several players as one name, which its own backup has to match.
 fn lineup_keys(players: [Text]) -> List<Text> {
-  Set.of(players.map(name => key_of(name))).into_list().sorted()
+  keys = names(players.join(";")).map(name => key_of(name))
+  Set.of(keys.filter(it => not it.is_empty())).into_list().sorted()
 }

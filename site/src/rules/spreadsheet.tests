@@ -66,6 +66,22 @@ test "a lineup that ends in a semicolon is known again" {
   expect read_rows([row], log) == Import { added: [], already_logged: 1 }
 }
 
+test "a log that has two players as one name adds nothing to itself" {
+  var series = series_on(1, "Owls Foxes bo1 W:Ann/Bo")
+  series.games[0].blue_players = ["Ann, Al"]
+  log = Logbook([series])
+  expect read(write(log), log, date("2026-06-01"), "file")
+    == Import { added: [], already_logged: 1 }
+}
+
+test "a file's own separator is the one in its header, whatever parts its lineups" {
+  separator = each(",", ";", "\t")
+  start = "{each("", "\u{feff}", "\r\n")}{header}\r\n2026-01-01,17:00,Owls,Foxes,1,1,Dune,Owls,"
+  file = "{start.replace(",", separator)}\"A; ;B\r\nC; ;D\r\nE; ;F, G\"{separator}Bo\r\n"
+  expect without_ids(read(file, log_of([]), date("2026-06-01"), "file").added)
+    == without_ids([series_on(1, "Owls Foxes bo1 W:A,B,C,D,E,F,G/Bo")])
+}
+
 table Parting | text: Str {
   semicolon   | ";"
   comma       | ", "
