@@ -124,3 +124,22 @@ test "a form that has been open doesn't erase a game that another tab logged" {
   tab.click("Cancel")
   expect tab.is_visible("6 series, 16 games")
 }
+
+test "the browser asks before a half-filled form is lost to a reload, and at no other time" {
+  tab = open_with(season)
+  tab.click("Log this match's result")
+  tab.reload()
+  wait(1s)
+  tab.click("Log this match's result")
+  play(tab, 1, "Dune", "Owls")
+  tab.click("Save")
+  wait(1s)
+  tab.reload()
+  wait(1s)
+  expect tab.browser_messages().is_empty()
+
+  tab.click("Log this match's result")
+  tab.click("Owls won game 2")
+  tab.reload()
+  expect tab.browser_messages() == ["Leave site?"]
+}
