@@ -1,5 +1,6 @@
 // The form for logging a series, or correcting one.
 import icons { Icon }
+import router
 import widgets/dialog
 import ../rules/drafting { add_game, needs_another_game, set_team, wins_so_far }
 import ../rules/entry { Entry, GameEntry }
@@ -18,6 +19,12 @@ pub view SeriesForm(opened: Entry) {
     restart on @entry
 
     @problem = none
+  }
+
+  task guard_typing {
+    run while @entry != opened
+
+    await router.ask_before_leaving("The series that you're entering hasn't been saved. Leave?")
   }
 
   action leave() {
