@@ -61,3 +61,12 @@ test "of two tabs that have the same match typed in, the second to save is refus
   desk.click("Results")
   expect desk.is_visible("7 series, 16 games") and warnings(desk).is_empty()
 }
+
+test "deleting the wrong one of two series that clash can be undone" {
+  tab = open_with(season, address: "/results")
+  save_unchecked(tab, "t", 4, "Foxes Owls bo1 W:Bo/Al")
+  tab.click("Delete Owls vs Elk, 4 Jan 2026 17:00")
+  tab.click("Undo")
+  expect tab.is_visible("7 series, 16 games")
+  expect warnings(tab) == ["Owls, 4 Jan 2026 17:00: Owls vs Elk, and Foxes vs Owls"]
+}
