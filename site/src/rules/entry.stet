@@ -250,7 +250,14 @@ pub fn checked(entry: Entry, log: Logbook, today: time.Date) -> Series {
 }
 
 // A deleted series in the spellings that the log has now, or none if another has taken its place.
-pub fn restored(deleted: Series, log: Logbook) -> Series? {
+// `log_then` is the log that it was deleted from.
+pub fn restored(deleted: Series, log_then: Logbook, log: Logbook) -> Series? {
+  claim (result is none) == any logged in log.series {
+    logged.id == deleted.id
+      or not (log_then.series.has(logged) or can_stand_beside(deleted, logged.value))
+  }
+
+  claim if result is some(series) { series == deleted or is_as_typed(series, Entry.of(deleted)) }
   claim if result is some(series) {
     (every logged in log.series { can_stand_beside(series, logged.value) })
       and (may_join([series], log) or series == deleted)

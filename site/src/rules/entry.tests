@@ -79,5 +79,5 @@ test "a team is busy under any spelling that it was saved with" {
 
 test "a deleted series whose sides are now one name is restored as it was" {
   deleted = series_on(1, "KT_Rolster ktrolster bo1 W:Ann/Bo")
-  expect restored(deleted, log_of([])) == deleted
+  expect restored(deleted, Logbook([deleted]), log_of([])) == deleted
 }

@@ -58,18 +58,18 @@ fn store(all: [Series]) {
 pub action delete(series: Series) {
   skip if running
 
+  offer_to_restore(series, @log)
   @stored.remove(series.id)
-  offer_to_restore(series)
 
   // The next row moves up at once, into the way of a double click.
   await sleep(400ms)
 }
 
-action offer_to_restore(series: Series) {
+action offer_to_restore(series: Series, log_then: Logbook) {
   overlap if running
 
   if not await toasts.show_with_button("Deleted {series.blue} vs {series.red}.", "Undo") { return }
-  match restored(series, @log) {
+  match restored(series, log_then, @log) {
     some(respelled) => store([respelled])
     none => toasts.show("Another series has been logged in its place.", kind: :warning)
   }
