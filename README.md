@@ -45,8 +45,9 @@ The last two rows are proved against the log that the tab has as it saves, and t
 places:
 
 - Two tabs that save at the same instant can split a name or double-book a team. The page then warns.
-- Undo is proved to overwrite nothing and to double-book no team. It puts a series back as it was if
-  that can't be respelled, and it's only tested that it respells the others.
+- Undo is proved to be refused just when it would overwrite a series, or double-book a team with one
+  that has been saved since the deletion. A series that the form wouldn't accept, such as one that was
+  already in a clash, is put back as it was. It's only tested that the others are respelled.
 - The sample league is saved unchecked, and only into an empty log. A test checks it.
 
 The claims are in site/src/rules and site/src/wording, and on the two functions that save in

@@ -167,6 +167,11 @@ fn book(series: Series, edit bookings: Set<(Int, Text)>) {
   bookings.add(booking(series, :red))
 }
 
+fn share_a_booking(a: Series, b: Series) -> Bool {
+  a.start() == b.start()
+    and Side.all.any(ours => Side.all.any(theirs => booking(a, ours) == booking(b, theirs)))
+}
+
 fn Checker.busy_side(self, series: Series) -> Side? {
   Side.all.first_where(side => @bookings.has(booking(series, side)))
 }
@@ -257,16 +262,18 @@ pub fn restored(deleted: Series, log_then: Logbook, log: Logbook) -> Series? {
       or not (log_then.series.has(logged) or can_stand_beside(deleted, logged.value))
   }
 
-  claim if result is some(series) { series == deleted or is_as_typed(series, Entry.of(deleted)) }
   claim if result is some(series) {
-    (every logged in log.series { can_stand_beside(series, logged.value) })
-      and (may_join([series], log) or series == deleted)
+    series == deleted or (is_as_typed(series, Entry.of(deleted)) and may_join([series], log))
   }
 
-  checker = Checker(log, deleted.day)
-  if checker.busy_side(deleted) is not none or checker.ids.has(deleted.id) { return none }
+  is_displaced = log.series.any(logged => {
+    logged.id == deleted.id
+      or (share_a_booking(deleted, logged.value) and not log_then.series.has(logged))
+  })
 
-  // One that was saved with the same name on both sides can't be respelled, but mustn't be lost.
+  if is_displaced { return none }
+
+  // One that was in a clash, or has the same name on both sides, can't pass, but mustn't be lost.
   checked(Entry.of(deleted), log, deleted.day) catch _ { deleted }
 }
 
