@@ -1,5 +1,5 @@
 import json
-import test_tabs { css, open_tab, role, wait }
+import test_tabs { BrowserTab, css, open_tab, role, wait }
 import ../page_steps { drought, import_file, log_elsewhere, open_with, season, sentences, streak }
 import ../rules/fixtures { series_on }
 
@@ -51,6 +51,46 @@ test "removing the sample league leaves her own results, and it doesn't come bac
   expect tab.is_visible("1 series, 1 game") and not tab.is_visible("Start my own log")
   tab.click("On air")
   expect tab.texts(css("tbody td:first-child")) == [own_fact]
+}
+
+fn remove_sample(tab: BrowserTab) {
+  tab.click("Start my own log")
+  tab.click(role(:button, "Remove"))
+  wait(1s)
+}
+
+test "the sample league is still known as made up when it comes back from a backup" {
+  tab = open_tab("/results")
+  wait(1s)
+  log_elsewhere(tab, 1, "Owls Foxes bo1 W:Ann/Bo")
+  tab.click("Export CSV")
+  remove_sample(tab)
+  import_file(tab, tab.downloads()[0].body)
+  expect tab.is_visible("Added 186 series, and left out 1 already in the log.")
+  remove_sample(tab)
+  expect tab.is_visible("1 series, 1 game")
+}
+
+test "a sample series that she has typed her own teams over isn't removed with the rest" {
+  tab = open_tab("/results")
+  wait(1s)
+  tab.click("Edit Seoul Magpies vs Incheon Gulls, 19 Dec 2026 17:00")
+  tab.type("Blue side", "Owls")
+  tab.type("Red side", "Foxes")
+  tab.press("tab")
+  tab.click("Save")
+  remove_sample(tab)
+  expect tab.texts(css(".winner")) == ["Owls"]
+}
+
+test "removing the sample league keeps what was said about a team whose name she has mended" {
+  tab = open_tab("/")
+  wait(1s)
+  log_elsewhere(tab, 400, "Owlz Foxes bo5 W:Ann/Bo W:Ann/Bo W:Ann/Bo")
+  tab.click("Mark used: Owlz have won 3 straight games.")
+  log_elsewhere(tab, 400, "Owls Foxes bo5 W:Ann/Bo W:Ann/Bo W:Ann/Bo")
+  remove_sample(tab)
+  expect tab.texts(css(".used .sentence")) == ["Owls have won 3 straight games."]
 }
 
 test "an empty log says what to do, and can load the sample league" {
