@@ -39,7 +39,7 @@ fn founding_clubs() -> List<Club> {
   ]
 }
 
-pub fn is_sample(series_id: Str) -> Bool { series_id.starts_with(id_prefix) }
+pub fn is_sample(series: Series) -> Bool { series.id.starts_with(id_prefix) }
 
 pub fn sample_league() -> List<Series> {
   var rng = random.new(seed), clubs = founding_clubs(), all = List<Series>()
@@ -126,6 +126,6 @@ fn Club.lineup(self, edit rng: random.Rng) -> List<Text> {
 test "the sample league is two years of finished series" {
   league = sample_league()
   expect league.size == 186
-  expect league.all(series => series.is_finished() and is_sample(series.id))
+  expect league.all(series => series.is_finished() and is_sample(series))
   expect league.all(series => series.day.year is 2025 | 2026)
 }

@@ -20,7 +20,7 @@ pub live outings = all_outings(@log)
 pub live teams = @log.teams()
 pub live arenas = @log.arenas()
 pub live players = @log.players()
-pub live has_sample = @stored.all.any((id, _) => is_sample(id))
+pub live has_sample = @log.series.any(series => is_sample(series.value))
 
 task welcome {
   run while not @stored.is_loading
@@ -76,7 +76,5 @@ action offer_to_restore(series: Series, log_then: Logbook) {
 }
 
 pub fn remove_sample() {
-  for id in @stored.all.keys() {
-    if is_sample(id) { @stored.remove(id) }
-  }
+  for series in @log.series.filter(it => is_sample(it.value)) { @stored.remove(series.id) }
 }
