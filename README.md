@@ -12,7 +12,8 @@ server. It's written in Stet, whose pages are experimental, and has been tried o
 ## Using it
 
 A first visit opens on a made-up league. Press **Start my own log** before you enter real results,
-or the made-up teams will count toward the league's records.
+or the made-up teams will count toward the league's records. That also clears them if a backup has
+brought them back, and it keeps any series that has a team of your own.
 
 - **Match desk.** Pick two teams, and check the format, players and arenas. The facts come most
   unusual first. Open one to see its games and how it was scored. **Mark used** sinks it.

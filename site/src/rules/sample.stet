@@ -39,7 +39,18 @@ fn founding_clubs() -> List<Club> {
   ]
 }
 
-pub fn is_sample(series: Series) -> Bool { series.id.starts_with(id_prefix) }
+const club_names: List<Text> = founding_clubs().map(it => it.name)
+const sample_slots: List<(Int, Text, Text)> = sample_league().map(series => slot_of(series))
+
+fn slot_of(series: Series) -> (Int, Text, Text) { (series.start(), series.blue, series.red) }
+
+// A series with a team of her own is hers, whatever it began as. A backup keeps no ids, so one that
+// has been through a file is known by its teams and its time.
+pub fn is_sample(series: Series) -> Bool {
+  club_names.has(series.blue)
+    and club_names.has(series.red)
+    and (series.id.starts_with(id_prefix) or sample_slots.has(slot_of(series)))
+}
 
 pub fn sample_league() -> List<Series> {
   var rng = random.new(seed), clubs = founding_clubs(), all = List<Series>()

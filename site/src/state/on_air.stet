@@ -31,9 +31,7 @@ pub fn forget(all: [Airing]) {
   for airing in all { @stored.remove(airing.id) }
 }
 
-// Forgets what was said about any team or player who isn't among these.
-pub fn forget_all_but(names: [Text]) {
-  forget(
-    @airings.filter(airing => not names.any(name => name == airing.story.scope.subject.name()))
-  )
+// Forgets what was said about these teams and players.
+pub fn forget_about(names: [Text]) {
+  forget(@airings.filter(airing => names.any(name => name == airing.story.scope.subject.name())))
 }

@@ -94,8 +94,10 @@ pub view SampleNotice() {
       accept: "Remove",
       is_destructive: true,
     ) {
+      known = results.teams + results.players
       results.remove_sample()
-      on_air.forget_all_but(results.teams + results.players)
+      left = results.teams + results.players
+      on_air.forget_about(known.filter(name => not left.has(name)))
     }
   }
 
