@@ -59,3 +59,15 @@ test "the on-air screen says how to fill it" {
   tab = open_with(season, address: "/on-air")
   expect tab.has_text(css("main"), "Nothing yet.")
 }
+
+test "a streak that an older result lengthens keeps its cue, and still says that it aired" {
+  tab = open_with(["Owls Elk bo1 L:Ann/Cy"])
+  log_elsewhere(tab, 3, "Owls Foxes bo5 W:Ann/Bo W:Ann/Bo W:Ann/Bo")
+  tab.click("Add to sheet: Owls have won 3 straight games.")
+  tab.click("Mark used: Owls have won 3 straight games.")
+  log_elsewhere(tab, 2, "Owls Elk bo1 W:Ann/Cy")
+  expect tab.texts(css(".fact:not(.used):has(.aired) .sentence")) == [streak]
+  expect tab.texts(css(".cue")) == [streak] and tab.count(css(".lapsed")) == 0
+  tab.click("On the sheet: {streak}")
+  expect tab.count(css(".cue")) == 0 and tab.count(css(".lapsed")) == 0
+}
