@@ -20,5 +20,11 @@ pub fn still_offered(stories: [Story], offered: [Ranked]) -> List<Ranked> {
     stories.has(cue.story) and offered.any(it => it.fact == cue.fact)
   }
 
+  claim every ranked in offered {
+    if stories.has(ranked.story) {
+      any cue in result { cue.story == ranked.story }
+    }
+  }
+
   stories.filter_map(story => copy offered.first_where(ranked => ranked.story == story))
 }
