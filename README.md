@@ -85,7 +85,8 @@ hasn't been read by a native speaker.
   usual win rate. Conditions cost points, and a record adds some. It's a guide, and not statistics.
 - A fact stays used if it's worded another way, if a corrected date reorders its games, or if a
   transfer turns two players' first meeting round.
-- A streak that has grown since it aired comes back, 25 points lower for each time that it aired.
+- A streak that has grown since it aired, by a new result or by an older one that's filled in, comes
+  back 25 points lower for each time that it aired under the same conditions. It keeps its cue too.
 - Names that are the same apart from case, once all their spaces and invisible characters are taken
   out, are one name, so two players can't share a handle. Punctuation tells names apart. The spelling
   that's shown is the one that the log already has, or else the first one met, with its spaces.

@@ -20,6 +20,17 @@ pub fn story_of(fact: Fact) -> Story {
   Story { scope: fact.scope, angle }
 }
 
+// Whether the fact is this story as it stands now. A result that's filled in or redated can put
+// another game ahead of the one that a streak began with.
+pub fn Story.goes_on_in(self, fact: Fact) -> Bool {
+  if @scope != fact.scope { return false }
+  if @angle is :streak(some(since)) {
+    fact.finding is :streak(_, _) and fact.games().has(since)
+  } else {
+    self == story_of(fact)
+  }
+}
+
 pub data Airing { key id: Text, at: Moment, sentence: Text, story: Story, games: List<GameId> }
 pub Airing is Json
 

@@ -15,6 +15,13 @@ pub fn sheet_name(matchup: Matchup) -> (Text, Text) {
   (first.team, second.team)
 }
 
+// The stories as the latest search has them, each once. One that has lapsed stays as it was.
+pub fn up_to_date(stories: [Story], offered: [Ranked]) -> List<Story> {
+  Set.of(
+    stories.map(story => offered.first_where(it => story.goes_on_in(it.fact))?.story else story)
+  ).into_list()
+}
+
 pub fn still_offered(stories: [Story], offered: [Ranked]) -> List<Ranked> {
   claim every cue in result {
     stories.has(cue.story) and offered.any(it => it.fact == cue.fact)

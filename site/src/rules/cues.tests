@@ -32,7 +32,7 @@ test "a streak keeps its cue and its airings for as long as it counts the same g
   for said in streaks(before, []) {
     games = said.fact.games()
     offered = streaks(after, [Airing("a", date("2027-01-01").start_of_day(), "", said.fact)])
-    cued = still_offered([said.story], offered).map(cue => cue.story)
+    cued = still_offered(up_to_date([said.story], offered), offered).map(cue => cue.story)
     for now in offered {
       shared = now.fact.games().count(id => games.has(id))
       signs = (now.uses.size + now.earlier_uses.size, cued.has(now.story))

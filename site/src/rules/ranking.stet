@@ -59,14 +59,13 @@ fn rate(fact: Fact, form: Form, airings: [Airing]) -> Ranked {
   claim result.uses
     == airings.filter(airing => airing.was_about(fact.scope, ids_of(fact.support())))
 
-  story = story_of(fact)
   games = fact.games()
   uses = airings.filter(airing => airing.used(fact.scope, games))
   earlier_uses =
-    airings.filter(airing => airing.story == story and not airing.used(fact.scope, games))
+    airings.filter(airing => airing.story.goes_on_in(fact) and not airing.used(fact.scope, games))
   why = reasons(fact, form)
   score = why.sum(reason => reason.points()) - retelling_cost * earlier_uses.size
-  Ranked { fact, story, reasons: why, uses, earlier_uses, score }
+  Ranked { fact, story: story_of(fact), reasons: why, uses, earlier_uses, score }
 }
 
 fn forms_of(facts: [Fact], outings: [Outing]) -> Map<Scope, Form> {

@@ -2,7 +2,7 @@
 import storage
 import extra/sortable { Move }
 import ../rules/airing { Story }
-import ../rules/cues { CueSheets, sheet_name, still_offered }
+import ../rules/cues { CueSheets, sheet_name, still_offered, up_to_date }
 import ./desk
 
 const quick_pick_size = 5
@@ -11,7 +11,7 @@ live sheets = storage.slot("cue-sheets", CueSheets {})
 live name = desk.matchup.map(matchup => sheet_name(matchup))
 
 live stories: List<Story> = if @name is some(name) {
-  @sheets.value.by_teams.get(name) else []
+  up_to_date(@sheets.value.by_teams.get(name) else [], desk.facts)
 } else {
   []
 }
