@@ -1,4 +1,4 @@
-import test_tabs { css, open_tab, wait }
+import test_tabs { BrowserTab, css, open_tab, wait }
 import ../page_steps { drought, log_elsewhere, open_with, season, sentences, streak }
 
 with test_tabs
@@ -97,4 +97,21 @@ test "the top five are the first five on the desk" {
   wait(1s)
   tab.click("Start with the top five")
   expect tab.texts(css(".cue")) == sentences(tab)[..5]
+}
+
+// Adds a cue as another tab would while this one was frozen, and so didn't hear of it.
+fn cue_unheard(tab: BrowserTab, sentence: Str) {
+  before = tab.stored(:local, "cue-sheets")
+  tab.click("Add to sheet: {sentence}")
+  after = tab.stored(:local, "cue-sheets")
+  tab.store(:local, "cue-sheets", before)
+  wait(1s)
+  tab.store(:local, "cue-sheets", after, is_heard: false)
+}
+
+test "a tab that has been asleep doesn't erase the cues that another has added" {
+  tab = open_with(season)
+  cue_unheard(tab, streak)
+  tab.click("Add to sheet: {drought}")
+  expect tab.texts(css(".cue")) == [streak, drought]
 }
