@@ -115,3 +115,47 @@ test "a tab that has been asleep doesn't erase the cues that another has added" 
   tab.click("Add to sheet: {drought}")
   expect tab.texts(css(".cue")) == [streak, drought]
 }
+
+type SheetChange = add | add_again | take_off | move | drop_lapsed | top_five
+
+test "every change to the sheet is made to the one that's saved" {
+  change = each(SheetChange.add, :add_again, :take_off, :move, :drop_lapsed, :top_five)
+  decider = "Foxes have never played a deciding game against Owls."
+  reef = "Foxes have never played a game against Owls on Reef."
+  tab = open_with(season)
+  if change != :top_five {
+    for sentence in [drought, reef] { tab.click("Add to sheet: {sentence}") }
+  }
+
+  if change == :drop_lapsed { tab.click(css(".chip:nth-of-type(2) .chip-remove")) }
+  cue_unheard(tab, decider)
+  expected = match change {
+    :add => {
+      tab.click("Add to sheet: {streak}")
+      [drought, reef, decider, streak].join(" ")
+    }
+    :add_again => {
+      tab.click("Add to sheet: {decider}")
+      [drought, reef, decider].join(" ")
+    }
+    :take_off => {
+      tab.click("Take off: {drought}")
+      [reef, decider].join(" ")
+    }
+    :move => {
+      tab.focus(css(".cue-panel li:first-child > button:first-child"))
+      for key in ["space", "down", "space"] { tab.press(key) }
+      [reef, drought, decider].join(" ")
+    }
+    :drop_lapsed => {
+      tab.click("OK")
+      [drought, decider].join(" ")
+    }
+    :top_five => {
+      tab.click("Start with the top five")
+      [decider, drought, streak, reef].join(" ")
+    }
+  }
+
+  expect tab.texts(css(".cue")).join(" ") == expected and tab.count(css(".lapsed")) == 0
+}
