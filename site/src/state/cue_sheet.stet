@@ -23,30 +23,36 @@ pub live lapsed_count = @stories.size - @cues.size
 
 pub fn has(story: Story) -> Bool { @stories.has(story) }
 
-fn keep(stories: [Story]) {
+// Every change starts from the saved sheet, since a tab that was frozen has missed other tabs' cues.
+fn rework(changed: fn([Story]) -> List<Story>) {
   teams = copy (@name else return)
+  @sheets.read_again()
+  kept = changed(@stories)
   @sheets.change(it => {
-    if stories.is_empty() {
+    if kept.is_empty() {
       _ = it.by_teams.swap_remove(teams)
     } else {
-      it.by_teams[teams] = stories
+      it.by_teams[teams] = kept
     }
   })
 }
 
-pub fn toggle(story: Story) {
-  keep(if has(story) { @stories.filter(other => other != story) } else { @stories + [story] })
-}
+pub fn add(added: [Story]) { rework(saved => saved + added.filter(story => not saved.has(story))) }
+
+pub fn take_off(story: Story) { rework(saved => saved.filter(other => other != story)) }
 
 pub fn move(change: Move<Story>) {
-  var moved = copy @stories
-  change.apply(edit moved, story => story)
-  keep(moved)
+  rework(saved => {
+    var moved: List<Story> = saved
+    change.apply(edit moved, story => story)
+    moved
+  })
 }
 
 pub fn start_with_the_best() {
   fresh = desk.facts.filter(ranked => not ranked.is_used()).map(ranked => ranked.story)
-  keep(fresh[..min(fresh.size, quick_pick_size)])
+  drop_lapsed()
+  add(fresh[..min(fresh.size, quick_pick_size)])
 }
 
-pub fn drop_lapsed() { keep(@cues.map(cue => cue.story)) }
+pub fn drop_lapsed() { rework(saved => still_offered(saved, desk.facts).map(cue => cue.story)) }

@@ -26,7 +26,7 @@ pub view CuePanel() {
           <button
             class="ghost icon small"
             aria-label="Take off: {sentence}"
-            on.click={cue_sheet.toggle(cue.story)}
+            on.click={cue_sheet.take_off(cue.story)}
           >
             <Icon name={icons.x}/>
           </button>

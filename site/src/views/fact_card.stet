@@ -53,7 +53,7 @@ view CueButton(story: Story, sentence: Text) {
     class="small"
     class.cued={is_cued}
     aria-label="{label}: {sentence}"
-    on.click={cue_sheet.toggle(story)}
+    on.click={if is_cued { cue_sheet.take_off(story) } else { cue_sheet.add([story]) }}
   >
     <Icon name={if is_cued { icons.check } else { icons.plus }}/>
     {label}

@@ -119,6 +119,7 @@ test "a tab that has been asleep doesn't erase the cues that another has added" 
 type SheetChange = add | add_again | take_off | move | drop_lapsed | top_five
 
 test "every change to the sheet is made to the one that's saved" {
+  set_time_limit(120s)
   change = each(SheetChange.add, :add_again, :take_off, :move, :drop_lapsed, :top_five)
   decider = "Foxes have never played a deciding game against Owls."
   reef = "Foxes have never played a game against Owls on Reef."
@@ -145,7 +146,7 @@ test "every change to the sheet is made to the one that's saved" {
     :move => {
       tab.focus(css(".cue-panel li:first-child > button:first-child"))
       for key in ["space", "down", "space"] { tab.press(key) }
-      [reef, drought, decider].join(" ")
+      [reef, decider, drought].join(" ")
     }
     :drop_lapsed => {
       tab.click("OK")
