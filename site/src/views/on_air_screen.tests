@@ -71,3 +71,12 @@ test "a streak that an older result lengthens keeps its cue, and still says that
   tab.click("On the sheet: {streak}")
   expect tab.count(css(".cue")) == 0 and tab.count(css(".lapsed")) == 0
 }
+
+test "a double click on the cue sheet leaves the fact marked as used" {
+  tab = open_with(season)
+  tab.click("Add to sheet: {streak}")
+  tab.click("Open the cue sheet")
+  tab.double_click(css("[aria-label^=Mark]"))
+  wait(1s)
+  expect tab.texts(css(".used .sentence")) == [streak]
+}
