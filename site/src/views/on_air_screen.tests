@@ -80,3 +80,18 @@ test "a double click on the cue sheet leaves the fact marked as used" {
   wait(1s)
   expect tab.texts(css(".used .sentence")) == [streak]
 }
+
+test "a double click on a button that turns into its opposite does what one click does" {
+  set_time_limit(120s)
+  (address, turn_on, turn_off) =
+    each(("/sheet", "Mark used", "Mark unused"), ("/", "On the sheet", "Add to sheet"))
+  tab = open_with(season)
+  tab.click("Add to sheet: {streak}")
+  tab.visit(address)
+  wait(1s)
+  for (pressed, shown) in [(turn_on, turn_off), (turn_off, turn_on)] {
+    tab.double_click("{pressed}: {streak}")
+    wait(1s)
+    expect tab.is_visible("{shown}: {streak}")
+  }
+}
