@@ -23,21 +23,20 @@ pub live lapsed_count = @stories.size - @cues.size
 
 pub fn has(story: Story) -> Bool { @stories.has(story) }
 
-// Every change starts from the saved sheet, since a tab that was frozen has missed other tabs' cues.
+// Every change starts from the saved sheet, since a tab that was frozen has missed other tabs'
+// cues.
 fn rework(changed: fn([Story]) -> List<Story>) {
   teams = copy (@name else return)
   @sheets.read_again()
   kept = changed(@stories)
   @sheets.change(it => {
-    if kept.is_empty() {
-      _ = it.by_teams.swap_remove(teams)
-    } else {
-      it.by_teams[teams] = kept
-    }
+    if kept.is_empty() { _ = it.by_teams.swap_remove(teams) } else { it.by_teams[teams] = kept }
   })
 }
 
-pub fn add(added: [Story]) { rework(saved => saved + added.filter(story => not saved.has(story))) }
+pub fn add(added: [Story]) {
+  rework(saved => saved + added.filter(story => not saved.has(story)))
+}
 
 pub fn take_off(story: Story) { rework(saved => saved.filter(other => other != story)) }
 
@@ -55,4 +54,6 @@ pub fn start_with_the_best() {
   add(fresh[..min(fresh.size, quick_pick_size)])
 }
 
-pub fn drop_lapsed() { rework(saved => still_offered(saved, desk.facts).map(cue => cue.story)) }
+pub fn drop_lapsed() {
+  rework(saved => still_offered(saved, desk.facts).map(cue => cue.story))
+}

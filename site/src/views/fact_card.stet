@@ -53,7 +53,10 @@ view CueButton(story: Story, sentence: Text) {
     class="small"
     class.cued={is_cued}
     aria-label="{label}: {sentence}"
-    on.click={if is_cued { cue_sheet.take_off(story) } else { cue_sheet.add([story]) }}
+    on.click={
+      if is_second_click(event) { return }
+      if is_cued { cue_sheet.take_off(story) } else { cue_sheet.add([story]) }
+    }
   >
     <Icon name={if is_cued { icons.check } else { icons.plus }}/>
     {label}
@@ -67,6 +70,7 @@ pub view UsedButton(ranked: Ranked, sentence: Text) {
     class="ghost small"
     aria-label="{label}: {sentence}"
     on.click={
+      if is_second_click(event) { return }
       if ranked.is_used() { on_air.forget(ranked.uses) } else { on_air.mark_used(ranked, sentence) }
     }
   >
@@ -74,6 +78,9 @@ pub view UsedButton(ranked: Ranked, sentence: Text) {
     {label}
   </button>
 }
+
+// These buttons turn into their opposites, so the rest of a double click would undo its first half.
+fn is_second_click(click: PointerEvent) -> Bool { click.click_count > 1 }
 
 fn support_label(fact: Fact) -> Text {
   if fact.finding is :first {
