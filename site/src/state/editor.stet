@@ -57,6 +57,9 @@ pub fn save(entry: Entry) {
 
   // A series can't clash with itself, and may respell a name that no other series has.
   series = checked(entry, results.log.without(entry.id), today())
+
+  // So the log that it was checked against is the one that it joins.
+  prove series.id == entry.id
   results.save(series)
   close()
   toasts.show("Saved {series.blue} {series.score(:blue)} {series.red}.", kind: :success)
