@@ -9,6 +9,29 @@ server. It's written in Stet, whose pages are experimental, and has been tried o
     stet prove          # proves the claims
     stet release        # writes the site to site/dist; serve index.html for any unknown path
 
+## Questions for the owner
+
+The brief doesn't settle these. Each says what the page does today, and then the alternative.
+
+1. **Should a record or a milestone be told when its fact gives way?** If Owls have won five straight,
+   all against Foxes, the desk offers that, and not that Foxes' five losses equal the league's longest
+   drought. The fact that's kept could mention it.
+2. **Should a doubtful log hold facts back?** With a clash or a split name, facts are still offered,
+   under a warning. It's printed with the cue sheet, but **Copy as text** leaves it out. Those facts
+   could be withheld, or the copy could carry the warning.
+3. **Should a backup with a double-booked team import?** It's refused whole, naming the series, until
+   the file is edited. It could come in under the warning, as a player in two series at once does.
+4. **Can a series be suspended, and finished after one of its teams has played another?** Its games
+   all count at its start, so a loss in the late ones wouldn't end a streak from the series between.
+   Games would need times of their own.
+5. **Should a correction make a used fact fresh?** If a series' winner is turned round, the opposite
+   streak shows as used, since it's on the same games. An airing could keep who won.
+6. **Should there be a way to rename?** A name that's in two series can't have its capitals or spaces
+   corrected, since each takes the other's spelling. A team, player or arena with no result yet can't
+   be picked on the desk, so its debut isn't offered.
+7. **Should a backup have the on-air list and the cue sheets?** It has only the results, so after a
+   restore every fact is fresh. An airing that can't be read is left out with no warning.
+
 ## Using it
 
 A first visit opens on a made-up league. Press **Start my own log** before you enter real results,
@@ -38,7 +61,8 @@ went. No two are on one topic, such as two teammates. rules/agenda.stet says jus
 | When two facts rest on the same games, only the simpler one is offered | Apart from firsts, no two facts that are offered count the same games of the log, whether singly or as whole series. One that's left out gives way to one on the same games with no more conditions | What makes a fact simpler beyond its number of conditions |
 | No streak or milestone is missed | For the teams, players, arenas and format on the desk, each streak that's long enough and each milestone that's near enough is offered, or else a fact at least as simple on the same games. No other streak or milestone is offered | Who and what is on the desk |
 | Records, milestones and firsts are true | A streak that's offered has a record just when one is at stake, and the league's if that is. The record is another unbroken run under the same conditions, and apart from the streak none was longer. A milestone counts just the matching results. A first has no matching game | Which firsts are offered |
-| Facts that were used on air sink | A fact is taken as used just when one that aired counted the same games, or was the same first, however the log has changed since. Ranking drops nothing, and puts used facts below all unused ones. Otherwise the higher score comes first | That the button saves the airing, the scores, and the cost of a streak that has grown |
+| Facts that were used on air sink | A fact is taken as used just when one that aired counted the same games, or was the same first, whatever has been logged or redated since. A first goes by its names as they're spelled, so it's fresh if one is corrected, and so is a fact on a series that's deleted and logged anew. Ranking drops nothing, and puts used facts below all unused ones. Otherwise the higher score comes first | That the button saves the airing, the scores, and the cost of a streak that has grown |
+| The cue sheet has only what's still true | Each cue is a fact that's offered now, and no chosen story that's offered is left off | That a cue follows its streak through a correction, and that tabs keep each other's cues |
 | A name has one spelling, so its spacing and capitals change no count | What the form or an import saves spells each name in one way, which is one of the log's if the log has that name. So a log that has one spelling for each name keeps that. In a log that has two, the check behind the warning finds both | Which spellings are one name, that the commoner is chosen, the warning itself, and that the counts come out the same |
 | Saving harms nothing that's logged | What the form or an import saves overwrites no other series, and has no team begin two at once. The form's series is what was typed, apart from spelling | That a good series is accepted, and reading a file's cells |
 
@@ -102,7 +126,8 @@ hasn't been read by a native speaker.
 - A file is imported whole or not at all, and never overwrites a series. Semicolons, commas or line
   breaks part the players in a cell, so a player's name can't have one.
 
-With 10,000 games among ten five-a-side teams, picking a team took about half a second.
+With 10,000 games among ten five-a-side teams with a substitute each, importing took about four
+seconds in Chromium, and picking a team about one and a half.
 
 ## The code
 
