@@ -2,6 +2,7 @@
 import json
 import test_tabs { BrowserTab, css, open_blank_tab, wait }
 import ./rules/fixtures { all_series, series_on }
+import ./rules/series { Series }
 
 // Opens the page with these results already logged, in place of the sample league.
 pub fn open_with(lines: [Str], address: Str = "/") -> BrowserTab {
@@ -20,6 +21,12 @@ pub fn open_with(lines: [Str], address: Str = "/") -> BrowserTab {
 // Logs one more series from another tab, on this day of January 2026.
 pub fn log_elsewhere(tab: BrowserTab, day: Int, line: Str) {
   tab.store_file("series/s{day}", json.encode(series_on(day, line)).bytes)
+  wait(1s)
+}
+
+// Saves a series as a tab would that hadn't yet heard of the others.
+pub fn save_unchecked(tab: BrowserTab, id: Str, day: Int, line: Str) {
+  tab.store_file("series/{id}", json.encode(Series { ..series_on(day, line), id }).bytes)
   wait(1s)
 }
 

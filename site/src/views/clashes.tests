@@ -1,19 +1,10 @@
 // What the page makes of two series that someone begins at the same moment.
-import json
 import test_tabs { BrowserTab, css, open_tab, wait }
-import ../page_steps { import_file, open_with, season }
-import ../rules/fixtures { series_on }
-import ../rules/series { Series }
+import ../page_steps { import_file, open_with, save_unchecked, season }
 
 with test_tabs
 
 fn warnings(tab: BrowserTab) -> List<Text> { tab.texts(css(".alert.warning li")) }
-
-// Saves a series as a tab would that hadn't yet heard of the others.
-fn save_unchecked(tab: BrowserTab, id: Str, day: Int, line: Str) {
-  tab.store_file("series/{id}", json.encode(Series { ..series_on(day, line), id }).bytes)
-  wait(1s)
-}
 
 test "a team that two tabs have double-booked is warned of, until a time is corrected" {
   tab = open_with(season)

@@ -1,0 +1,87 @@
+// Each warning has to reach whoever relies on the facts: on screen, on paper and in the copy.
+import test_tabs { BrowserTab, css, wait }
+import ../page_steps { import_file, open_with }
+
+with test_tabs
+
+const sweep = "Owls Foxes bo5 W:Ann/Bo W:Ann/Bo W:Ann/Bo"
+
+fn copy_sheet(tab: BrowserTab) -> Text {
+  tab.click(css("nav a", text: "Cue sheet"))
+  tab.click("Copy as text")
+  tab.copied() else panic("nothing was copied")
+}
+
+// The lines of the copy that are between its title and its first fact.
+fn copied_warnings(tab: BrowserTab) -> List<Text> {
+  (above, some(_)) = copy_sheet(tab).cut_text("\n1. ") else panic("the copy has no fact")
+  above.lines()[1..].filter(line => not line.is_blank()).map(line => "{line.trim()}")
+}
+
+test "the copy warns of a name that's spelled in two ways, in the sheet's language" {
+  tab = open_with([
+    "Owls Elk bo3 W:Ann/Cy W:Ann/Cy",
+    "owls Elk bo1 L:Ann/Cy",
+    "Owls Foxes bo3 W:Ann/Bo W:Ann/Bo",
+  ])
+
+  tab.click("Bo5")
+  tab.click("Add to sheet: Owls have won 4 straight games.")
+  expect copied_warnings(tab) == [
+    "Warning: these facts may be false. Some names are spelled in more than one way.",
+    "- The team “Owls” and “owls”",
+  ]
+
+  tab.click("Sentences in Korean")
+  expect copied_warnings(tab) == [
+    "주의: 아래 내용은 사실과 다를 수 있습니다. 표기가 둘 이상인 이름이 있습니다.",
+    "- 팀 “Owls”, “owls”",
+  ]
+}
+
+test "the copy warns of a clash, until it's corrected" {
+  tab = open_with([sweep])
+  tab.type("Blue team", "Owls")
+  tab.click("Bo5")
+  tab.click("Add to sheet: Owls have won 3 straight games.")
+  tab.click("Results")
+  header = "date,time,blue_team,red_team,best_of,game,arena,winner,blue_players,red_players"
+  import_file(tab, "{header}\n2026-01-01,17:00,Elk,Yaks,1,1,Dune,Elk,Cy,Ann\n")
+  expect copied_warnings(tab) == [
+    "Warning: these facts may be false. Some series begin at the same moment, with a team or a player in both.",
+    "- Ann, 1 Jan 2026 17:00: Elk vs Yaks, and Owls vs Foxes",
+  ]
+
+  tab.click("Sentences in Korean")
+  expect copied_warnings(tab) == [
+    "주의: 아래 내용은 사실과 다를 수 있습니다. 같은 시각에 시작한 매치에 같은 팀이나 선수가 기록되어 있습니다.",
+    "- Ann, 2026년 1월 1일 17:00: Elk vs Yaks 및 Owls vs Foxes",
+  ]
+
+  tab.click("Sentences in English")
+  tab.click("Results")
+  tab.click("Edit Elk vs Yaks, 1 Jan 2026 17:00")
+  tab.type("Start", "20:00")
+  tab.click("Save")
+  expect copy_sheet(tab) == """
+    Owls vs Foxes
+
+    1. Owls have won 3 straight games. There's no such loss on record.
+       - 1 Jan 2026 · Won game 3 vs Foxes · Dune
+       - 1 Jan 2026 · Won game 2 vs Foxes · Dune
+       - 1 Jan 2026 · Won game 1 vs Foxes · Dune
+
+    """
+}
+
+test "the copy warns of a series that can't be read" {
+  tab = open_with([sweep])
+  tab.click("Add to sheet: Owls have won 3 straight games.")
+  tab.store_file("series/damaged", "\{}")
+  wait(1s)
+  expect copied_warnings(tab)
+    == ["Warning: these facts may be false. 1 saved series couldn't be read."]
+  tab.click("Sentences in Korean")
+  expect copied_warnings(tab)
+    == ["주의: 아래 내용은 사실과 다를 수 있습니다. 저장된 매치 1건을 읽지 못했습니다."]
+}
