@@ -1,6 +1,6 @@
 // Each warning has to reach whoever relies on the facts: on screen, on paper and in the copy.
 import test_tabs { BrowserTab, css, wait }
-import ../page_steps { import_file, open_with }
+import ../page_steps { import_file, log_elsewhere, open_with, save_unchecked }
 
 with test_tabs
 
@@ -84,4 +84,57 @@ test "the copy warns of a series that can't be read" {
   tab.click("Sentences in Korean")
   expect copied_warnings(tab)
     == ["주의: 아래 내용은 사실과 다를 수 있습니다. 저장된 매치 1건을 읽지 못했습니다."]
+}
+
+type Fault = split_team | split_player | split_arena | team_clash | player_clash | unreadable
+type Faults = List<Fault> where it.size <= 12
+
+// Each fault has its own day and its own names, and leaves the Owls' streak standing.
+fn add_fault(tab: BrowserTab, day: Int, fault: Fault) {
+  other = match fault {
+    :split_team => "e_lk{day} Bats{day} bo1 W:Ed{day}/Flo{day}"
+    :split_player => "Bats{day} Cats{day} bo1 W:C\u{200b}y{day}/Flo{day}"
+    :split_arena => "Bats{day} Cats{day} bo1 W@REEF{day}:Ed{day}/Flo{day}"
+    :team_clash => "Bats{day} Elk{day} bo1 W:Ed{day}/Flo{day}"
+    :player_clash => "Bats{day} Cats{day} bo1 W:Ed{day}/Di{day}"
+    :unreadable => return tab.store_file("series/damaged{day}", "\{}")
+  }
+
+  log_elsewhere(tab, day, "Elk{day} Yaks{day} bo1 W@Reef{day}:Cy{day}/Di{day}")
+  save_unchecked(tab, "t{day}", day, other)
+}
+
+// It goes by whatever the screen warns of, so it will also hold a new kind of warning to this.
+test "whatever is wrong with the log, the copy warns of all that the screen does" (faults: Faults) {
+  set_time_limit(120s)
+  tab = open_with([], address: "/sheet")
+  log_elsewhere(tab, 20, sweep)
+  tab.click("Start with the top five")
+  sound = copy_sheet(tab)
+  for at, fault in faults { add_fault(tab, at + 1, fault) }
+  wait(1s)
+  alerts = tab.texts(css("main > [role=alert]"))
+  details = tab.texts(css("main > [role=alert] li"))
+  expect alerts.is_empty() == faults.is_empty()
+
+  var expected = List<Text>()
+  for alert in alerts {
+    expected.push("Warning: these facts may be false. {alert.cut('.').0}.")
+    expected.append(details.filter(it => alert.contains(it)).map(it => "- {it}"))
+  }
+
+  expect copied_warnings(tab) == expected
+  expect copy_sheet(tab).ends_with(sound.cut('\n').1 else panic("the copy has a title"))
+}
+
+test "the printout warns of all that the screen does" {
+  tab = open_with([], address: "/sheet")
+  log_elsewhere(tab, 20, sweep)
+  tab.click("Start with the top five")
+  for at, fault in Fault.all { add_fault(tab, at + 1, fault) }
+  wait(1s)
+  alerts = tab.texts(css("main > [role=alert]"))
+  expect alerts.size == 3
+  tab.set_printing(true)
+  expect tab.texts(css("main > [role=alert]")) == alerts and not tab.is_visible("Copy as text")
 }
