@@ -12,7 +12,7 @@ import ./state/voice
 import ./views/desk_screen
 import ./views/on_air_screen
 import ./views/results_screen
-import ./views/notices { ClashNotice, SampleNotice, SpellingNotice, StorageNotice }
+import ./views/notices { DoubtNotices, SampleNotice, StorageNotice }
 import ./views/series_form { SeriesForm }
 import ./views/sheet_screen
 import ./wording/language { Language }
@@ -41,8 +41,7 @@ pub view Layout(children: view()) {
       } else {
         <SampleNotice/>
         <StorageNotice/>
-        <SpellingNotice/>
-        <ClashNotice/>
+        <DoubtNotices/>
         children()
       }
     </main>

@@ -3,6 +3,7 @@
 import storage
 import widgets/toasts
 import ../rules/admission { may_join }
+import ../rules/doubts { all_doubts, splits_among }
 import ../rules/entry { restored }
 import ../rules/logbook { Logbook }
 import ../rules/outing { all_outings }
@@ -14,13 +15,17 @@ live has_visited = storage.slot("has-visited", false)
 
 pub live is_loading = @stored.is_loading
 pub live is_unavailable = @stored.is_unavailable
-pub live unreadable_count = @stored.unreadable.size
 pub live log = Logbook.stored(@stored.all)
 pub live outings = all_outings(@log)
 pub live teams = @log.teams()
 pub live arenas = @log.arenas()
 pub live players = @log.players()
 pub live has_sample = @log.series.any(series => is_sample(series.value))
+
+live splits =
+  splits_among(:team, @teams) + splits_among(:player, @players) + splits_among(:arena, @arenas)
+
+pub live doubts = all_doubts(@stored.unreadable.size, @splits, @log.clashes)
 
 task welcome {
   run while not @stored.is_loading

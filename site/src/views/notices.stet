@@ -1,86 +1,50 @@
 // What the researcher has to know about the log before she trusts a fact from it.
 import icons { Icon }
 import widgets/dialog
-import ../rules/clashes { Clash, name_in_both }
-import ../rules/spellings { replace_invisible, split_names }
+import ../rules/doubts { Doubt }
 import ../state/editor
 import ../state/on_air
 import ../state/results
-import ../wording/english
+import ../wording/warning
 
 pub view StorageNotice() {
   if results.is_unavailable {
     <p class="alert danger" role="alert">
       "This browser won't open its storage, so the log can't be read or kept."
     </p>
-  } else if results.unreadable_count > 0 {
-    <p class="alert danger" role="alert">
-      "{results.unreadable_count} saved series couldn't be read. Any count here may be missing results."
-    </p>
   }
 }
 
-// Saved series are shown and counted as they were spelled, so a name with two spellings is split.
-pub view SpellingNotice() {
-  live splits = describe_splits("team", results.teams)
-    + describe_splits("player", results.players)
-    + describe_splits("arena", results.arenas)
+pub view DoubtNotices() {
+  for at, doubt in results.doubts key at {
+    match doubt {
+      :unreadable(_) => <p class="alert danger" role="alert">
+        "{warning.problem(doubt, :english)} Any count here may be missing results."
+      </p>
+      :splits(_) => <ListedDoubt
+        doubt={doubt}
+        effect="Each spelling is counted apart, so the facts about them may be false."
+        advice="To join them, go to Results, and edit and save each series that has the rarer spelling."
+      />
+      :clashes(_) => <ListedDoubt
+        doubt={doubt}
+        effect="Both are counted, in no sure order, so the facts about them may be false."
+        advice="Go to Results, and correct a time or a name, or delete the one that's a repeat."
+      />
+    }
+  }
+}
 
-  if not @splits.is_empty() {
-    <div class="alert warning" role="alert">
-      <div>
-        <p>
-          <b>"Some names are spelled in more than one way. "</b>
-          "Each spelling is counted apart, so the facts about them may be false."
-        </p>
-        <ul>
-          for split in @splits { <li>{split}</li> }
-        </ul>
-        <p>
-          "To join them, go to Results, and edit and save each series that has the rarer spelling."
-        </p>
-      </div>
+view ListedDoubt(doubt: Doubt, effect: Str, advice: Str) {
+  <div class="alert warning" role="alert">
+    <div>
+      <p><b>"{warning.problem(doubt, :english)} "</b>{effect}</p>
+      <ul>
+        for at, detail in warning.details(doubt, :english) key at { <li>{detail}</li> }
+      </ul>
+      <p>{advice}</p>
     </div>
-  }
-}
-
-fn describe_splits(noun: Str, known: [Text]) -> List<Text> {
-  split_names(known).map(spellings => {
-    "The {noun} “{replace_invisible(spellings.join("” and “"), "□")}”"
-  })
-}
-
-// An old file that has no real times could have hundreds.
-const most_clashes_listed = 5
-
-pub view ClashNotice() {
-  live listed = min(results.log.clashes.size, most_clashes_listed)
-
-  if not results.log.clashes.is_empty() {
-    <div class="alert warning" role="alert">
-      <div>
-        <p>
-          <b>"Some series begin at the same moment, with a team or a player in both. "</b>
-          "Both are counted, in no sure order, so the facts about them may be false."
-        </p>
-        <ul>
-          for at, clash in results.log.clashes[..@listed] key at {
-            <li>{describe_clash(clash)}</li>
-          }
-          if results.log.clashes.size > @listed {
-            <li>"and {results.log.clashes.size - @listed} more"</li>
-          }
-        </ul>
-        <p>"Go to Results, and correct a time or a name, or delete the one that's a repeat."</p>
-      </div>
-    </div>
-  }
-}
-
-fn describe_clash(clash: Clash) -> Text {
-  (first, second) = (clash.first.value, clash.second.value)
-  name = name_in_both(first, second) else panic("a clash has someone in both series")
-  "{name}, {english.date(first.day)} {first.clock()}: {first.blue} vs {first.red}, and {second.blue} vs {second.red}"
+  </div>
 }
 
 pub view SampleNotice() {

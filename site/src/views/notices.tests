@@ -41,6 +41,9 @@ test "the copy warns of a name that's spelled in two ways, in the sheet's langua
 
 test "the copy warns of a clash, until it's corrected" {
   tab = open_with([sweep])
+
+  // Teams that she has picked stay on the desk when another series becomes the latest.
+  tab.type("Blue team", "Foxes")
   tab.type("Blue team", "Owls")
   tab.click("Bo5")
   tab.click("Add to sheet: Owls have won 3 straight games.")
@@ -125,6 +128,20 @@ test "whatever is wrong with the log, the copy warns of all that the screen does
 
   expect copied_warnings(tab) == expected
   expect copy_sheet(tab).ends_with(sound.cut('\n').1 else panic("the copy has a title"))
+}
+
+test "the copy lists as many clashes as the screen does, and each kind of name in Korean" {
+  tab = open_with([], address: "/sheet")
+  log_elsewhere(tab, 20, sweep)
+  tab.click("Start with the top five")
+  for at, fault in [Fault.split_player, :split_arena] + List.filled(7, Fault.team_clash) {
+    add_fault(tab, at + 1, fault)
+  }
+
+  tab.click("Sentences in Korean")
+  lines = copied_warnings(tab)
+  expect lines[1..3] == ["- 선수 “Cy1”, “C□y1”", "- 맵 “Reef2”, “REEF2”"]
+  expect lines.size == 10 and lines[9] == "- 외 2건"
 }
 
 test "the printout warns of all that the screen does" {

@@ -6,6 +6,7 @@ import ../rules/kind { kind_of }
 import ../rules/ranking { Ranked }
 import ../state/cue_sheet
 import ../state/desk
+import ../state/results
 import ../state/voice
 import ../wording/script { plain_text, support_lines }
 import ./cue_panel { LapsedNotice, QuickPick }
@@ -17,7 +18,7 @@ view SheetScreen() at "/sheet" in Layout {
   action copy_text() {
     skip if running
 
-    text = plain_text(@title, cue_sheet.cues.map(cue => cue.fact), voice.current)
+    text = plain_text(@title, results.doubts, cue_sheet.cues.map(cue => cue.fact), voice.current)
     if await Clipboard.write(text) {
       toasts.show("Copied the cue sheet.", kind: :success)
     } else {

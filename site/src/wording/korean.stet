@@ -5,6 +5,7 @@ import ../rules/fact { Fact }
 import ../rules/outing { Outing, Unit }
 import ../rules/record { Record }
 import ../rules/scope { Condition, Subject }
+import ../rules/series { NameKind }
 import ../rules/streak { Streak }
 import ./sentence { Line, Phrase, condition_phrases, names_exactly }
 
@@ -23,6 +24,12 @@ pub fn line(fact: Fact) -> Line {
 
 fn name(subject: Subject) -> Text {
   if subject is :player(player) { "{player} 선수" } else { subject.name() }
+}
+
+pub table name_kind(kind: NameKind) -> Str {
+  :team => "팀"
+  :player => "선수"
+  :arena => "맵"
 }
 
 fn noun(unit: Unit) -> Str {
@@ -97,7 +104,7 @@ fn about_record(streak: Streak, record: Record) -> Text {
   "종전 {mark}을 이미 넘어섰습니다."
 }
 
-fn date(day: time.Date) -> Text { "{day.year}년 {day.month}월 {day.day}일" }
+pub fn date(day: time.Date) -> Text { "{day.year}년 {day.month}월 {day.day}일" }
 
 pub fn cite(outing: Outing) -> Text {
   went = if outing.is_won() { "승" } else { "패" }

@@ -27,3 +27,7 @@ pub fn Language.cite(self, outing: Outing) -> Text {
 pub fn Language.and_earlier(self, count: Int) -> Text {
   if self == :english { "and {count} earlier" } else { "외 {count}건" }
 }
+
+pub fn Language.and_more(self, count: Int) -> Text {
+  if self == :english { "and {count} more" } else { "외 {count}건" }
+}

@@ -1,6 +1,8 @@
 // The cue sheet as the commentators read it.
+import ../rules/doubts { Doubt }
 import ../rules/fact { Fact }
 import ./language { Language }
+import ./warning
 
 // A milestone may count hundreds of games, of which the latest are enough to check it by.
 const milestone_rows = 5
@@ -14,8 +16,13 @@ pub fn support_lines(fact: Fact, language: Language) -> List<Text> {
   lines
 }
 
-pub fn plain_text(title: Str, facts: [Fact], language: Language) -> Text {
+pub fn plain_text(title: Str, doubts: [Doubt], facts: [Fact], language: Language) -> Text {
   var text = "{title}\n"
+  for doubt in doubts {
+    text.add("\n{warning.caution(language)} {warning.problem(doubt, language)}\n")
+    for detail in warning.details(doubt, language) { text.add("   - {detail}\n") }
+  }
+
   for at, fact in facts {
     line = language.line(fact)
     text.add("\n{at + 1}. {line.sentence()} {line.follow_up}\n")

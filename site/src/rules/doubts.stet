@@ -1,0 +1,22 @@
+// What's wrong with the log, such that a fact from it may be false. The screen and the copied cue
+// sheet both warn from one list of these.
+import ./clashes { Clash }
+import ./series { NameKind }
+import ./spellings { split_names }
+
+pub type Doubt = unreadable(count: Int) | splits(List<Split>) | clashes(List<Clash>)
+
+// Saved series are shown and counted as they were spelled, so a name with two spellings is split.
+pub data Split { kind: NameKind, spellings: List<Text> }
+
+pub fn splits_among(kind: NameKind, known: [Text]) -> List<Split> {
+  split_names(known).map(spellings => Split { kind, spellings })
+}
+
+pub fn all_doubts(unreadable_count: Int, splits: [Split], clashes: [Clash]) -> List<Doubt> {
+  var doubts = List<Doubt>()
+  if unreadable_count > 0 { doubts.push(:unreadable(unreadable_count)) }
+  if not splits.is_empty() { doubts.push(:splits(splits)) }
+  if not clashes.is_empty() { doubts.push(:clashes(clashes)) }
+  doubts
+}
