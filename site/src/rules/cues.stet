@@ -2,7 +2,8 @@
 // each one's story is kept. Its sentence always comes from the latest search, so a streak that has
 // been broken can't linger on a sheet.
 import json { Json }
-import ./airing { Story }
+import ./airing { Story, story_of }
+import ./fact { Fact }
 import ./matchup { Matchup }
 import ./ranking { Ranked }
 
@@ -34,4 +35,12 @@ pub fn still_offered(stories: [Story], offered: [Ranked]) -> List<Ranked> {
   }
 
   stories.filter_map(story => copy offered.first_where(ranked => ranked.story == story))
+}
+
+// A cue for a winning streak never becomes a drought, nor the reverse.
+pub proof fn cues_never_turn_round(chosen: Fact, offered: [Ranked]) {
+  require every ranked in offered { ranked.story == story_of(ranked.fact) }
+  claim every cue in still_offered(up_to_date([story_of(chosen)], offered), offered) {
+    cue.fact.scope == chosen.scope and cue.fact.is_winning() == chosen.is_winning()
+  }
 }

@@ -21,6 +21,11 @@ pub spec fn Fact.is_true(self, outings: [Outing]) -> Bool {
   }
 }
 
+// Which way the fact's streak went, if it's a streak.
+pub fn Fact.is_winning(self) -> Bool? {
+  if @finding is :streak(streak, _) { streak.is_winning } else { none }
+}
+
 // The results that the fact counts, oldest first.
 pub fn Fact.support(self) -> [Outing] {
   match @finding {

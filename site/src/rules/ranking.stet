@@ -28,6 +28,7 @@ pub spec fn was_used(fact: Fact, airings: [Airing]) -> Bool {
 pub fn rank(facts: [Fact], outings: [Outing], airings: [Airing]) -> List<Ranked> {
   // Ranking neither drops a fact nor adds one.
   claim is_permutation(result.map(ranked => ranked.fact), facts)
+  claim every ranked in result { ranked.story == story_of(ranked.fact) }
   claim every ranked in result { ranked.is_used() == was_used(ranked.fact, airings) }
 
   // "Mark unused" forgets these airings, which have to be all of the fact's own, and no other's.
@@ -55,7 +56,7 @@ spec fn may_be_above(upper: Ranked, lower: Ranked) -> Bool {
 }
 
 fn rate(fact: Fact, form: Form, airings: [Airing]) -> Ranked {
-  claim result.fact == fact
+  claim result.fact == fact and result.story == story_of(fact)
   claim result.uses
     == airings.filter(airing => airing.was_about(fact.scope, ids_of(fact.support())))
 

@@ -4,7 +4,7 @@ import ./airing { Airing }
 import ./fact { Fact }
 import ./logbook { Logbook }
 import ./order { draws_on }
-import ./outing { GameId, ids_of }
+import ./outing { GameId, all_outings, ids_of }
 import ./ranking { was_used }
 import ./same_games { lists_its_games }
 import ./scope { Scope }
@@ -55,6 +55,26 @@ pub proof fn repeats_are_recognized(
     pigeonhole(ids_of(fact.support()), id => id, airing.games)
     pigeonhole(airing.games, id => id, ids_of(fact.support()))
   }
+}
+
+// No streak sinks because its opposite was used, and one that's still true of the same games stays
+// used.
+pub proof fn only_what_was_said_sinks(
+  fact: Fact,
+  log: Logbook,
+  aired: Fact,
+  log_then: Logbook,
+  airing: Airing,
+) {
+  require is_drawn_from(fact, log) and fact.is_true(all_outings(log))
+  require is_drawn_from(aired, log_then) and airing.is_record_of(aired)
+  require fact.scope.overall() == aired.scope.overall()
+  claim if fact.finding is :streak(now, _) and aired.finding is :streak(then, _) {
+    was_used(fact, [airing])
+      == (now.is_winning == then.is_winning and is_repeat(fact, aired))
+  }
+
+  repeats_are_recognized(fact, log, aired, log_then, airing, [airing])
 }
 
 proof fn has_each_game_once(fact: Fact, log: Logbook) {
