@@ -6,8 +6,9 @@ import ./outing { GameId, ids_of }
 import ./scope { Scope }
 
 // A story is a fact apart from its count, so it stays the same while a streak grows. A streak that
-// ends and begins again is a new story.
-pub data Story { scope: Scope, angle: Angle }
+// ends and begins again is a new story, and so is one that a correction turns round. Only a streak
+// has `is_winning`, and one that an early version saved doesn't.
+pub data Story { scope: Scope, angle: Angle, is_winning: Bool? = none }
 pub type Angle = streak(since: GameId?) | milestone(Tally, target: Int) | first
 
 pub fn story_of(fact: Fact) -> Story {
@@ -17,7 +18,7 @@ pub fn story_of(fact: Fact) -> Story {
     :first => :first
   }
 
-  Story { scope: fact.scope, angle }
+  Story { scope: fact.scope, angle, is_winning: fact.is_winning() }
 }
 
 // Whether the fact is this story as it stands now. A result that's filled in or redated can put
@@ -25,7 +26,9 @@ pub fn story_of(fact: Fact) -> Story {
 pub fn Story.goes_on_in(self, fact: Fact) -> Bool {
   if @scope != fact.scope { return false }
   if @angle is :streak(some(since)) {
-    fact.finding is :streak(_, _) and fact.games().has(since)
+    fact.finding is :streak(streak, _)
+      and (@is_winning is none or @is_winning == streak.is_winning)
+      and fact.games().has(since)
   } else {
     self == story_of(fact)
   }
@@ -41,7 +44,9 @@ pub fn Airing.new(id: Str, at: Moment, sentence: Str, fact: Fact) -> Airing {
 }
 
 pub spec fn Airing.is_record_of(self, fact: Fact) -> Bool {
-  @story.scope == fact.scope and @games == ids_of(fact.support())
+  @story.scope == fact.scope
+    and @story.is_winning == fact.is_winning()
+    and @games == ids_of(fact.support())
 }
 
 // Whether this very fact was used. It makes no difference if it was worded another way then, or if

@@ -1,4 +1,3 @@
-import ./airing { Airing }
 import ./cues { still_offered, up_to_date }
 import ./fact { Fact }
 import ./fixtures { date, owls_and_foxes, series_on }

@@ -1,5 +1,6 @@
 // Puts the most unusual facts first, and sinks those that have been used on air.
 import ./airing { Airing, Story, story_of }
+import ./contradiction { standing, stands }
 import ./fact { Fact }
 import ./outing { Outing, ids_of }
 import ./rarity { Form, Reason, form_in, reasons }
@@ -21,21 +22,28 @@ pub data Ranked {
 
 pub fn Ranked.is_used(self) -> Bool { not @uses.is_empty() }
 
-pub spec fn was_used(fact: Fact, airings: [Airing]) -> Bool {
-  airings.any(airing => airing.was_about(fact.scope, ids_of(fact.support())))
+pub spec fn was_used(fact: Fact, outings: [Outing], airings: [Airing]) -> Bool {
+  airings
+    .filter(airing => stands(airing, outings))
+    .any(airing => airing.was_about(fact.scope, ids_of(fact.support())))
 }
 
 pub fn rank(facts: [Fact], outings: [Outing], airings: [Airing]) -> List<Ranked> {
   // Ranking neither drops a fact nor adds one.
   claim is_permutation(result.map(ranked => ranked.fact), facts)
   claim every ranked in result { ranked.story == story_of(ranked.fact) }
-  claim every ranked in result { ranked.is_used() == was_used(ranked.fact, airings) }
+  claim every ranked in result { ranked.is_used() == was_used(ranked.fact, outings, airings) }
 
   // "Mark unused" forgets these airings, which have to be all of the fact's own, and no other's.
   claim every ranked in result {
-    ranked.uses == airings.filter(
-      airing => airing.was_about(ranked.fact.scope, ids_of(ranked.fact.support()))
-    )
+    ranked.uses == airings
+      .filter(airing => stands(airing, outings))
+      .filter(airing => airing.was_about(ranked.fact.scope, ids_of(ranked.fact.support())))
+  }
+
+  // Nor does a contradicted airing mark a fact as updated, which is what costs it points.
+  claim every ranked in result {
+    every airing in ranked.earlier_uses { stands(airing, outings) }
   }
 
   claim every lower in 0..result.size {
@@ -43,7 +51,8 @@ pub fn rank(facts: [Fact], outings: [Outing], airings: [Airing]) -> List<Ranked>
   }
 
   forms = forms_of(facts, outings)
-  var all = facts.map(fact => rate(fact, forms[fact.scope.overall()], airings))
+  heard = standing(airings, outings)
+  var all = facts.map(fact => rate(fact, forms[fact.scope.overall()], heard))
   spec unsorted = all
   all.sort_by(ranked => (ranked.is_used(), -ranked.score))
   prove unsorted.map(ranked => ranked.fact) == facts
@@ -59,6 +68,7 @@ fn rate(fact: Fact, form: Form, airings: [Airing]) -> Ranked {
   claim result.fact == fact and result.story == story_of(fact)
   claim result.uses
     == airings.filter(airing => airing.was_about(fact.scope, ids_of(fact.support())))
+  claim every airing in result.earlier_uses { airings.has(airing) }
 
   games = fact.games()
   uses = airings.filter(airing => airing.used(fact.scope, games))

@@ -1,13 +1,14 @@
 // When a viewer would hear a fact as a repeat. The ranking takes just those facts to be used,
-// however the log has changed since the airing.
+// unless a correction has since overturned what was said.
 import ./airing { Airing }
+import ./contradiction { stands }
 import ./fact { Fact }
 import ./logbook { Logbook }
 import ./order { draws_on }
-import ./outing { GameId, all_outings, ids_of }
+import ./outing { GameId, Outing, all_outings, ids_of }
 import ./ranking { was_used }
 import ./same_games { lists_its_games }
-import ./scope { Scope }
+import ./scope { Scope, Subject }
 
 // It's the same first meeting, or it counts the same games.
 spec fn is_repeat(fact: Fact, aired: Fact) -> Bool {
@@ -31,6 +32,22 @@ spec fn counts(fact: Fact, id: GameId) -> Bool {
   any outing in fact.support() { outing.includes(id) }
 }
 
+// It was a streak, and whoever it named now has the opposite result in a game or a series that it
+// counted.
+spec fn is_overturned(aired: Fact, outings: [Outing]) -> Bool {
+  aired.finding is :streak(streak, _) and any counted in streak.outings {
+    any now in outings {
+      is_same_contest(now, counted)
+        and aired.scope.subject.has_result(now)
+        and now.is_won() != streak.is_winning
+    }
+  }
+}
+
+spec fn is_same_contest(a: Outing, b: Outing) -> Bool {
+  a.series.id == b.series.id and a.part == b.part
+}
+
 // The search claims this of every fact that it offers.
 pub spec fn is_drawn_from(fact: Fact, log: Logbook) -> Bool {
   draws_on(fact, log) and fact.support().is_empty() == (fact.finding is :first)
@@ -47,14 +64,30 @@ pub proof fn repeats_are_recognized(
   require is_drawn_from(fact, log) and is_drawn_from(aired, log_then)
   require airing.is_record_of(aired) and airings.has(airing)
   claim airing.was_about(fact.scope, ids_of(fact.support())) == is_repeat(fact, aired)
-  claim if is_repeat(fact, aired) { was_used(fact, airings) }
+  claim if is_repeat(fact, aired) and not is_overturned(aired, all_outings(log)) {
+    was_used(fact, all_outings(log), airings)
+  }
 
   has_each_game_once(fact, log)
   has_each_game_once(aired, log_then)
+  stands_until_overturned(aired, log_then, airing, all_outings(log))
   if every id: GameId { counts(fact, id) == counts(aired, id) } {
     pigeonhole(ids_of(fact.support()), id => id, airing.games)
     pigeonhole(airing.games, id => id, ids_of(fact.support()))
   }
+}
+
+pub proof fn stands_until_overturned(
+  aired: Fact,
+  log_then: Logbook,
+  airing: Airing,
+  outings: [Outing],
+) {
+  require is_drawn_from(aired, log_then) and airing.is_record_of(aired)
+  claim stands(airing, outings) == not is_overturned(aired, outings)
+
+  has_each_game_once(aired, log_then)
+  prove every counted in aired.support() { airing.games.has(counted.ids()[0]) }
 }
 
 // No streak sinks because its opposite was used, and one that's still true of the same games stays
@@ -70,11 +103,52 @@ pub proof fn only_what_was_said_sinks(
   require is_drawn_from(aired, log_then) and airing.is_record_of(aired)
   require fact.scope.overall() == aired.scope.overall()
   claim if fact.finding is :streak(now, _) and aired.finding is :streak(then, _) {
-    was_used(fact, [airing])
+    was_used(fact, all_outings(log), [airing])
       == (now.is_winning == then.is_winning and is_repeat(fact, aired))
   }
 
   repeats_are_recognized(fact, log, aired, log_then, airing, [airing])
+  stands_until_overturned(aired, log_then, airing, all_outings(log))
+  if is_repeat(fact, aired) { overturned_just_if_opposite(fact, log, aired, log_then) }
+}
+
+proof fn overturned_just_if_opposite(fact: Fact, log: Logbook, aired: Fact, log_then: Logbook) {
+  require is_drawn_from(fact, log) and fact.is_true(all_outings(log))
+  require is_drawn_from(aired, log_then) and is_repeat(fact, aired)
+  require fact.scope.overall() == aired.scope.overall()
+  claim if fact.finding is :streak(now, _) and aired.finding is :streak(then, _) {
+    is_overturned(aired, all_outings(log)) == (now.is_winning != then.is_winning)
+  }
+
+  :streak(now, _) = fact.finding else return
+  :streak(then, _) = aired.finding else return
+  prove every counted in then.outings {
+    any outing in now.outings { is_same_contest(outing, counted) }
+  } by {
+    prove counted.includes(counted.ids()[0])
+    prove counts(aired, counted.ids()[0])
+    prove counts(fact, counted.ids()[0])
+  }
+
+  prove every outing in now.outings {
+    every other in all_outings(log) {
+      if is_same_contest(other, outing) and fact.scope.subject.has_result(other) { other == outing }
+    }
+  } by {
+    has_one_result(fact.scope.subject, outing, other, log)
+  }
+
+  prove any outing in now.outings { is_same_contest(outing, then.outings[0]) }
+}
+
+// Nobody is on both sides of a game or a series.
+proof fn has_one_result(subject: Subject, outing: Outing, other: Outing, log: Logbook) {
+  require log.series.has(outing.series) and log.series.has(other.series)
+  require subject.took_part(outing)
+  claim if is_same_contest(other, outing) and subject.has_result(other) { other == outing }
+
+  prove log.series[log.place_of(outing.series.id)] == outing.series
+  prove log.series[log.place_of(other.series.id)] == other.series
 }
 
 proof fn has_each_game_once(fact: Fact, log: Logbook) {

@@ -2,6 +2,7 @@
 // conditions. The search and the sentence both work from this one value.
 import ./outing { Outing, Unit }
 import ./series { BestOf }
+import ./spellings { key_of }
 
 pub const max_conditions = 2
 
@@ -31,6 +32,18 @@ pub fn Subject.took_part(self, outing: Outing) -> Bool {
   match self {
     :team(name) => outing.team() == name
     :player(name) => outing.fields(name, outing.side)
+  }
+}
+
+// Whether this is the subject's result, though a correction may have respelled the name. An old log
+// can have one spelling on each side, so the exact one comes first.
+pub fn Subject.has_result(self, outing: Outing) -> Bool {
+  if @took_part(outing) { return true }
+  if @took_part(Outing { ..outing, side: outing.side.other() }) { return false }
+  match self {
+    :team(name) => key_of(outing.team()) == key_of(name)
+    :player(name) => outing.game() is some(game)
+      and game.players(outing.side).any(player => key_of(player) == key_of(name))
   }
 }
 

@@ -79,3 +79,31 @@ test "a streak is contradicted even if saving the correction respells its team" 
   log_elsewhere(tab, 1, "OWLS Foxes bo5 L:Ann/Bo L:Ann/Bo L:Ann/Bo")
   expect sentences(tab)[0] == "Foxes have won 3 straight games." and used(tab).is_empty()
 }
+
+test "a streak can be marked used though its two sides are spellings of one name" {
+  tab = open_with(["Owls owls bo5 W:Ann/Bo W:Ann/Bo W:Ann/Bo"])
+  mark_used(tab, said)
+  expect used(tab) == [said]
+}
+
+test "an airing and a cue that were saved without their direction still count" {
+  game = `{"series":"s1","position":0}`
+  story = `{"scope":{"subject":{"team":"Owls"},"unit":"games","conditions":[]},"angle":{"streak":`
+    + "{game}}}"
+  games = ["0", "1", "2"].map(position => game.replace("0", position)).join(",")
+  tab = open_desk([sweep])
+  tab.store(:local, "cue-sheets", `{"by_teams":[[["Foxes","Owls"],[` + story + "]]]}")
+  tab.store_file(
+    "airings/a",
+    `{"id":"a","at":"2026-01-02T08:00:00Z","sentence":"","story":`
+      + story
+      + `,"games":[`
+      + games
+      + "]}",
+  )
+
+  tab.reload()
+  wait(1s)
+  expect used(tab) == [said] and tab.texts(css(".cue")) == [said]
+  expect tab.count(css(".alert")) == 0
+}

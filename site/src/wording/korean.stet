@@ -27,9 +27,9 @@ fn name(subject: Subject) -> Text {
 }
 
 pub table name_kind(kind: NameKind) -> Str {
-  :team => "팀"
+  :team   => "팀"
   :player => "선수"
-  :arena => "맵"
+  :arena  => "맵"
 }
 
 fn noun(unit: Unit) -> Str {
