@@ -1,5 +1,6 @@
 // A short way for tests to write results.
 import time
+import unicode
 import ./logbook { Logbook }
 import ./matchup { Entrant, Matchup }
 import ./outing { Outing }
@@ -60,4 +61,33 @@ pub fn owls_and_foxes(log: Logbook) -> Matchup {
     best_of: :three,
     arenas: log.arenas(),
   }
+}
+
+// A `gap` goes before each letter whose bit is set in `gaps`, and `capitals` works likewise.
+pub data Style { gap: Gap, gaps: u16, capitals: u16 }
+
+pub table Gap     | text: Str {
+  plain       | " "
+  double      | "  "
+  tab         | "\t"
+  no_break    | "\u{a0}"
+  ideographic | "\u{3000}"
+  zero_width  | "\u{200b}"
+  direction   | "\u{200e}"
+  soft_hyphen | "\u{ad}"
+  filler      | "\u{3164}"
+  backspace   | "\u{8}"
+}
+
+pub fn Style.write(self, name: Str) -> Text {
+  var text = "", bit = 0
+  for letter in name.chars {
+    if (@gaps >> bit) & 1 == 1 { text.add(@gap.text) }
+    text.push_char(
+      if (@capitals >> bit) & 1 == 1 { unicode.upper_char(letter) } else { letter }
+    )
+    bit += 1
+  }
+
+  text
 }

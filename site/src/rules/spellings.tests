@@ -1,28 +1,12 @@
 // However names are spaced or capitalized, and however they come in, the counts are the same.
 import ./entry { Checker, Entry, GameEntry }
-import ./fixtures { date, series_on }
+import ./fixtures { Style, date, series_on }
 import ./search { search }
 import ./series { Series }
 import ./setup { Setup }
 import ./spreadsheet
 
 type Pairing = kt_hanwha | hanwha_kt | kt_gen | gen_gen
-
-// A `gap` goes before each letter whose bit is set in `gaps`, and `capitals` works likewise.
-data Style { gap: Gap, gaps: u16, capitals: u16 }
-
-table Gap     | text: Str {
-  plain       | " "
-  double      | "  "
-  tab         | "\t"
-  no_break    | "\u{a0}"
-  ideographic | "\u{3000}"
-  zero_width  | "\u{200b}"
-  direction   | "\u{200e}"
-  soft_hyphen | "\u{ad}"
-  filler      | "\u{3164}"
-  backspace   | "\u{8}"
-}
 
 data Fixture { pairing: Pairing, is_upset: Bool, is_imported: Bool, styles: List<Style> }
 
@@ -44,17 +28,8 @@ data Typist { styles: List<Style>, written: Int = 0 }
 fn Typist.write(edit self, name: Str) -> Text {
   if @styles.is_empty() { return name }
   style = @styles[@written % @styles.size]
-  var text = "", bit = 0
-  for letter in name.chars {
-    if (style.gaps >> bit) & 1 == 1 { text.add(style.gap.text) }
-    text.push_char(
-      if (style.capitals >> bit) & 1 == 1 { unicode.upper_char(letter) } else { letter }
-    )
-    bit += 1
-  }
-
   @written += 1
-  text
+  style.write(name)
 }
 
 fn Typist.entry(edit self, series: Series) -> Entry {

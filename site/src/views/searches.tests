@@ -1,6 +1,10 @@
 // Every search finds a name however it's spaced, in the log or as typed.
+import json
 import test_tabs { BrowserTab, css, wait }
+import unicode
 import ../page_steps { open_with, sentences }
+import ../rules/fixtures { Style, all_series }
+import ../rules/series { NameKind }
 
 with test_tabs
 
@@ -34,4 +38,41 @@ test "Results finds a team that's typed without its space" {
   tab = open_with(["한화_생명 Foxes bo1 W:Ann/Bo", "Owls Foxes bo1 W:Al/Bo"])
   expect rows_found(tab, "Results", "한화생명") == 1
   expect tab.texts(css(".winner")) == ["한화 생명"]
+}
+
+// The desk has facts that name each of these, and others that don't.
+const league: List<Str> = [
+  "Bats Cats bo1 W:Di/Ed",
+  "Owls Elk bo1 W@Reef:Ann/Cy",
+  "Foxes Owls bo1 W:Bo/Al",
+]
+
+table stand_in(kind: NameKind) -> Str {
+  :team   => "Owls"
+  :player => "Ann"
+  :arena  => "Reef"
+}
+
+test "every search finds a name however it was logged and however it's typed" (
+  kind: NameKind,
+  as_logged: Style,
+  as_typed: Style,
+  is_decomposed: Bool,
+) {
+  set_time_limit(120s)
+  name = "émile한화"
+  logged = as_logged.write(name)
+  typed = if is_decomposed { unicode.nfd(as_typed.write(name)) } else { as_typed.write(name) }
+  tab = open_with([])
+  for series in all_series(league) {
+    saved = json.encode(series).replace(json.quote(stand_in(kind)), json.quote(logged))
+    tab.store_file("series/{series.id}", saved.bytes)
+  }
+
+  wait(1s)
+  about_it = sentences(tab).filter(sentence => sentence.contains("화"))
+  expect not about_it.is_empty() and facts_found(tab, typed) == about_it
+  tab.click(css(".fact:first-child [aria-label^=Mark]"))
+  expect rows_found(tab, "Results", typed) == if kind == :team { 2 } else { 1 }
+  expect rows_found(tab, "On air", typed) == 1
 }
