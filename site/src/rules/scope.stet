@@ -75,6 +75,18 @@ pub fn Scope.history(self, outings: [Outing]) -> List<Outing> {
   outings.filter(outing => @covers(outing))
 }
 
+// The teams, players and arenas that a sentence under this scope names.
+pub fn Scope.names(self) -> List<Text> {
+  var names: List<Text> = [@subject.name()]
+  for condition in @conditions {
+    if condition is :against(name) | :facing(name) | :alongside(name) | :on_arena(name) {
+      names.push(name)
+    }
+  }
+
+  names
+}
+
 // The same subject and unit, under no conditions.
 pub fn Scope.overall(self) -> Scope { Scope { subject: @subject, unit: @unit } }
 

@@ -1,6 +1,6 @@
 // The ranked facts, and the ways to narrow them.
-import text_search
 import ../rules/kind { Kind, kind_of }
+import ../rules/lookup { finds_sentence }
 import ../state/desk
 import ../state/voice
 import ./fact_card { FactCard }
@@ -13,7 +13,7 @@ pub view FactList() {
   var limit = page_size
 
   live matching = desk.facts.filter(ranked => {
-    text_search.contains(voice.line(ranked.fact).sentence(), @typed.trim())
+    finds_sentence(@typed, voice.line(ranked.fact).sentence(), ranked.fact.scope.names())
   })
 
   live listed = @matching.filter(ranked => @kind is none or @kind == kind_of(ranked.fact))

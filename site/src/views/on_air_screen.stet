@@ -4,20 +4,38 @@ import icons { Icon }
 import locale
 import extra/data_table { DataTable }
 import ../app { Layout }
+import ../rules/lookup { Aliases }
 import ../state/on_air
 
-data Row { id: Text, at: Moment, sentence: Text }
+// `aliases` is only for the search box.
+data Row { id: Text, at: Moment, sentence: Text, aliases: Text }
 Row is fields.Fields
 
 view OnAirScreen() at "/on-air" in Layout {
-  live rows = on_air.airings.map(it => Row { id: it.id, at: it.at, sentence: it.sentence })
+  var query = data_table.Query {}
+  live names = Set.of(on_air.airings.flat_map(it => it.story.scope.names())).into_list()
+  live aliases = Aliases(@query.search_words(), @names)
+  live rows = on_air.airings.map(it => Row {
+    id: it.id,
+    at: it.at,
+    sentence: it.sentence,
+    aliases: @aliases.of(it.story.scope.names()),
+  })
+
   live columns = [
-    data_table.column("sentence", "What was said", cell_class: "wrap"),
+    data_table.column("sentence", "What was said", cell_class: "wrap", also_shows: ["aliases"]),
     data_table.column("at", "When"),
     data_table.actions_column("Forget"),
   ]
 
-  live table = data_table.table(@rows, row => row.id, @columns, default_sort: "-at")
+  live table = data_table.table(
+    @rows,
+    row => row.id,
+    @columns,
+    @query,
+    default_sort: "-at",
+    on.query: @query = value,
+  )
 
   <title>"On air · Streaks for the Broadcast"</title>
   <header>

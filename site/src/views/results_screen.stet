@@ -4,13 +4,14 @@ import icons { Icon }
 import time
 import extra/data_table { DataTable }
 import ../app { Layout }
+import ../rules/lookup { Aliases }
 import ../rules/series { Series, Side }
 import ../state/editor
 import ../state/results
 import ../wording/english
 import ./file_buttons { FileButtons, ImportProblem }
 
-// `day` and `players` are only for the search box.
+// `day`, `players` and `aliases` are only for the search box.
 data Row {
   id: Text,
   start: Text,
@@ -20,11 +21,14 @@ data Row {
   format: Text,
   arenas: Text,
   players: Text,
+  aliases: Text,
 }
 
 Row is fields.Fields
 
-fn row_for(series: Series) -> Row {
+fn row_for(series: Series, aliases: Aliases) -> Row {
+  arenas = series.games.map(game => game.arena)
+  players = series.games.flat_map(game => game.blue_players + game.red_players)
   Row {
     id: series.id,
     start: "{series.day} {series.clock()}",
@@ -32,13 +36,14 @@ fn row_for(series: Series) -> Row {
     blue: series.blue,
     red: series.red,
     format: "Bo{series.best_of.games}",
-    arenas: series.games.map(game => game.arena).join(", "),
-    players: series.games.flat_map(game => game.blue_players + game.red_players).join(", "),
+    arenas: arenas.join(", "),
+    players: players.join(", "),
+    aliases: aliases.of([series.blue, series.red] + arenas + players),
   }
 }
 
 const columns: List<data_table.Column> = [
-  data_table.column("start", "Date", also_shows: ["day"]),
+  data_table.column("start", "Date", also_shows: ["day", "aliases"]),
   data_table.column("blue", "Blue team"),
   data_table.column("score", "Score", has_data: false),
   data_table.column("red", "Red team"),
@@ -51,8 +56,17 @@ const columns: List<data_table.Column> = [
 
 view ResultsScreen() at "/results" in Layout {
   var import_problem: Text? = none
-  live rows = results.log.series.map(series => row_for(series.value))
-  live table = data_table.table(@rows, row => row.id, columns, default_sort: "-start")
+  var query = data_table.Query {}
+  live aliases = Aliases(@query.search_words(), results.teams + results.players + results.arenas)
+  live rows = results.log.series.map(series => row_for(series.value, @aliases))
+  live table = data_table.table(
+    @rows,
+    row => row.id,
+    columns,
+    @query,
+    default_sort: "-start",
+    on.query: @query = value,
+  )
 
   <title>"Results · Streaks for the Broadcast"</title>
   <header>

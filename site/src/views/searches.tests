@@ -76,3 +76,14 @@ test "every search finds a name however it was logged and however it's typed" (
   expect rows_found(tab, "Results", typed) == if kind == :team { 2 } else { 1 }
   expect rows_found(tab, "On air", typed) == 1
 }
+
+test "Results still finds rows by several words, in any order and from any column" {
+  tab = open_with(["한화_생명 Foxes bo1 W@Reef:Ann/Bo", "한화_생명 Elk bo3 W:Ann/Cy"])
+  for typed in ["foxes 한화생명", "reef 한화", "2026-01-02", "bo3 ann"] {
+    expect rows_found(tab, "Results", typed) == 1
+  }
+
+  expect rows_found(tab, "Results", "한화생명 Yaks") == 0
+  tab.click("Reset")
+  expect tab.value("Search") == "" and tab.count(css("tbody .when")) == 2
+}
