@@ -89,6 +89,25 @@ test "the copy warns of a series that can't be read" {
     == ["주의: 아래 내용은 사실과 다를 수 있습니다. 저장된 매치 1건을 읽지 못했습니다."]
 }
 
+const screens: List<Str> = ["Match desk", "Cue sheet", "Results", "On air"]
+
+test "every screen warns of an airing that can't be read, and the copy doesn't" {
+  tab = open_with([sweep])
+  tab.click("Add to sheet: Owls have won 3 straight games.")
+  for key in ["series/damaged", "airings/damaged"] { tab.store_file(key, "\{}") }
+  wait(1s)
+  for screen in screens {
+    tab.click(css("nav a", text: screen))
+    expect tab.texts(css("main > [role=alert]")) == [
+      "1 saved series couldn't be read. Any count here may be missing results.",
+      "1 saved airing couldn't be read. A fact that was used on air may show as fresh.",
+    ]
+  }
+
+  expect copied_warnings(tab)
+    == ["Warning: these facts may be false. 1 saved series couldn't be read."]
+}
+
 type Fault = split_team | split_player | split_arena | team_clash | player_clash | unreadable
 type Faults = List<Fault> where it.size <= 12
 
