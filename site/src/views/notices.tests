@@ -1,6 +1,10 @@
 // Each warning has to reach whoever relies on the facts: on screen, on paper and in the copy.
+import json
 import test_tabs { BrowserTab, css, wait }
 import ../page_steps { import_file, log_elsewhere, open_with, save_unchecked }
+import ../rules/airing { Airing }
+import ../rules/fixtures { date, log_of, owls_and_foxes }
+import ../rules/search { search }
 
 with test_tabs
 
@@ -173,4 +177,31 @@ test "the printout warns of all that the screen does" {
   expect alerts.size == 3
   tab.set_printing(true)
   expect tab.texts(css("main > [role=alert]")) == alerts and not tab.is_visible("Copy as text")
+}
+
+type Damage = intact | cut_short(u8) | not_text | from_a_later_version
+type Damages = List<Damage> where it.size <= 6
+
+test "every saved airing is either listed or counted in the warning" (damages: Damages) {
+  set_time_limit(120s)
+  log = log_of([sweep])
+  fact = search(log, owls_and_foxes(log))[0]
+  tab = open_with([sweep], address: "/on-air")
+  for at, damage in damages {
+    saved = json.encode(Airing("a{at}", date("2026-01-02").start_of_day(), "Said.", fact))
+    contents: List<u8> = match damage {
+      :intact => saved.bytes
+      :cut_short(size) => saved.bytes[..Int(size) % saved.size]
+      :not_text => [0xff, 0xfe]
+      :from_a_later_version => saved.replace("streak", "rivalry").bytes
+    }
+
+    tab.store_file("airings/a{at}", contents)
+  }
+
+  wait(1s)
+  intact = damages.count(damage => damage == :intact)
+  expect tab.count(css("tbody [aria-label^=Forget]")) == intact
+  counts = tab.texts(css("main > [role=alert]")).map(alert => alert.cut(' ').0.to_int())
+  expect counts == if intact == damages.size { [] } else { [some(damages.size - intact)] }
 }
