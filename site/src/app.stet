@@ -12,7 +12,7 @@ import ./state/voice
 import ./views/desk_screen
 import ./views/on_air_screen
 import ./views/results_screen
-import ./views/notices { DoubtNotices, SampleNotice, StorageNotice }
+import ./views/notices { AiringNotice, DoubtNotices, SampleNotice, StorageNotice }
 import ./views/series_form { SeriesForm }
 import ./views/sheet_screen
 import ./wording/language { Language }
@@ -42,6 +42,7 @@ pub view Layout(children: view()) {
         <SampleNotice/>
         <StorageNotice/>
         <DoubtNotices/>
+        <AiringNotice/>
         children()
       }
     </main>

@@ -8,6 +8,7 @@ import ../rules/ranking { Ranked }
 live stored = storage.records<Airing>("airings")
 
 pub live is_loading = @stored.is_loading
+pub live unreadable_count = @stored.unreadable.size
 pub live airings = @stored.all.values()
 
 pub action mark_used(ranked: Ranked, sentence: Text) {

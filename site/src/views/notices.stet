@@ -47,6 +47,15 @@ view ListedDoubt(doubt: Doubt, effect: Str, advice: Str) {
   </div>
 }
 
+// This makes no fact false, so it isn't one of the doubts that a copied cue sheet carries.
+pub view AiringNotice() {
+  if on_air.unreadable_count > 0 {
+    <p class="alert warning" role="alert">
+      "{on_air.unreadable_count.with_noun("saved airing", "saved airings")} couldn't be read. A fact that was used on air may show as fresh."
+    </p>
+  }
+}
+
 pub view SampleNotice() {
   action ask_to_clear() {
     skip if running
