@@ -83,6 +83,9 @@ view ResultsScreen() at "/results" in Layout {
       </button>
     </div>
   </header>
+  <p class="muted">
+    "The export holds only results. Importing it won't bring back airings or cue sheets."
+  </p>
   if @import_problem is some(message) { <ImportProblem message={message}/> }
   <DataTable table={@table} label="Results" empty="No results have been logged yet.">
     view cell(row, field) {
