@@ -9,28 +9,17 @@ server. It's written in Stet, whose pages are experimental, and has been tried o
     stet prove          # proves the claims
     stet release        # writes the site to site/dist; serve index.html for any unknown path
 
-## Questions for the owner
+## Rules and limits that the owner has settled
 
-The brief doesn't settle these. Each says what the page does today, and then the alternative.
-
-1. **Should a record or a milestone be told when its fact gives way?** If Owls have won five straight,
-   all against Foxes, the desk offers that, and not that Foxes' five losses equal the league's longest
-   drought. The fact that's kept could mention it.
-2. **Should a doubtful log hold facts back?** With a clash or a split name, facts are still offered,
-   under a warning. It's printed with the cue sheet, but **Copy as text** leaves it out. Those facts
-   could be withheld, or the copy could carry the warning.
-3. **Should a backup with a double-booked team import?** It's refused whole, naming the series, until
-   the file is edited. It could come in under the warning, as a player in two series at once does.
-4. **Can a series be suspended, and finished after one of its teams has played another?** Its games
-   all count at its start, so a loss in the late ones wouldn't end a streak from the series between.
-   Games would need times of their own.
-5. **Should a correction make a used fact fresh?** If a series' winner is turned round, the opposite
-   streak shows as used, since it's on the same games. An airing could keep who won.
-6. **Should there be a way to rename?** A name that's in two series can't have its capitals or spaces
-   corrected, since each takes the other's spelling. A team, player or arena with no result yet can't
-   be picked on the desk, so its debut isn't offered.
-7. **Should a backup have the on-air list and the cue sheets?** It has only the results, so after a
-   restore every fact is fresh. An airing that can't be read is left out with no warning.
+- When a fact gives way to a simpler one, its record or milestone goes with it, as the brief says.
+- A file that double-books a team is refused whole. A player in two series at once is only warned of,
+  and clashing series both count.
+- A suspended series counts at its start.
+- Undo may bring back a second spelling, under the warning.
+- The export holds only results, so a restore doesn't bring back airings or cue sheets. The Results
+  screen says so.
+- There's no renaming, and a name that has no result can't be picked. Cues and desk picks aren't
+  carried over to another spelling.
 
 ## Using it
 
@@ -45,6 +34,30 @@ brought them back, and it keeps any series that has a team of your own.
 - **Results.** Log a series, all at once or a game at a time, and correct or delete one. The log is
   kept only in this browser, so export it as CSV to back it up. Import takes the same columns.
 - **On air.** What has been said, and when.
+
+The search on each screen finds a team, a player or an arena whatever its spaces, capitals or
+invisible characters, in the log or as typed.
+
+### Warnings
+
+Every screen warns of split names, clashes and series that can't be read, since facts may then be
+false. Facts are still offered. A printed cue sheet has those warnings, and so does a copied one:
+under its title and in its language, with the same names, series or count, and no advice.
+
+Every screen also says how many airings can't be read, since a used fact may then show as fresh. That
+makes no fact false, so it isn't in the copy.
+
+### Correcting a winner
+
+A streak that aired is *contradicted* while the team or player that it named, however that's now
+spelled, has the opposite result in any game that it counted, or in any series if it counted series.
+That airing then marks no fact as used or updated, and costs no points. It stays on the On air
+screen, and counts again if the correction is reversed. Milestones and firsts are never contradicted,
+and nor is a streak whose team or player has been taken out of those games.
+
+A cue for a winning streak never becomes a drought, nor the reverse. It comes off with the usual
+notice. An airing or a cue that was saved before the page kept a streak's direction can't tell the two
+apart.
 
 ## The rules that it keeps
 
@@ -61,8 +74,10 @@ went. No two are on one topic, such as two teammates. rules/agenda.stet says jus
 | When two facts rest on the same games, only the simpler one is offered | Apart from firsts, no two facts that are offered count the same games of the log, whether singly or as whole series. One that's left out gives way to one on the same games with no more conditions | What makes a fact simpler beyond its number of conditions |
 | No streak or milestone is missed | For the teams, players, arenas and format on the desk, each streak that's long enough and each milestone that's near enough is offered, or else a fact at least as simple on the same games. No other streak or milestone is offered | Who and what is on the desk |
 | Records, milestones and firsts are true | A streak that's offered has a record just when one is at stake, and the league's if that is. The record is another unbroken run under the same conditions, and apart from the streak none was longer. A milestone counts just the matching results. A first has no matching game | Which firsts are offered |
-| Facts that were used on air sink | A fact is taken as used just when one that aired counted the same games, or was the same first, whatever has been logged or redated since. A first goes by its names as they're spelled, so it's fresh if one is corrected, and so is a fact on a series that's deleted and logged anew. Ranking drops nothing, and puts used facts below all unused ones. Otherwise the higher score comes first | That the button saves the airing, the scores, and the cost of a streak that has grown |
-| The cue sheet has only what's still true | Each cue is a fact that's offered now, and no chosen story that's offered is left off | That a cue follows its streak through a correction, and that tabs keep each other's cues |
+| Facts that were used on air sink | A fact is taken as used just when one that aired, and isn't contradicted, counted the same games or was the same first, whatever has been logged or redated since. A first goes by its names as they're spelled, so it's fresh if one is corrected, and so is a fact on a series that's deleted and logged anew. Ranking drops nothing, and puts used facts below all unused ones. Otherwise the higher score comes first | That the button saves the airing, the scores, and the cost of a streak that has grown |
+| No fact sinks because its opposite was used, and one that's still true stays used | An airing is set aside just while it's contradicted, and then marks no fact as used or updated. A team's or a player's streak is marked used by one of theirs that aired, in the same unit, just when that was on the same games and went the same way | Knowing a name that has been respelled, and that a contradicted airing costs no points |
+| The cue sheet has only what's still true, and nothing because its opposite was chosen | Each cue is a fact that's offered now, and no chosen story that's offered is left off. A cue keeps its team or player, its conditions and its direction | That a cue follows its streak through a correction, and that tabs keep each other's cues |
+| A cue sheet that's copied or printed carries every warning that its facts may be false | Only that clashes and split names are found, as other rows say | That the copy and the printout have what the screen does, for any mix of faults |
 | A name has one spelling, so its spacing and capitals change no count | What the form or an import saves spells each name in one way, which is one of the log's if the log has that name. So a log that has one spelling for each name keeps that. In a log that has two, the check behind the warning finds both | Which spellings are one name, that the commoner is chosen, the warning itself, and that the counts come out the same |
 | Saving harms nothing that's logged | What the form or an import saves overwrites no other series, and has no team begin two at once. The form's series is what was typed, apart from spelling | That a good series is accepted, and reading a file's cells |
 
@@ -78,14 +93,14 @@ places:
 The claims are in site/src/rules and site/src/wording, and on the two functions that save in
 site/src/state/results.stet. Those two rely on Stet's experimental model of a page. A claim says
 nothing of a call that panics or runs out of memory. It's checked at run time that a saved series is
-a possible result, and one that isn't is left out with a warning. The rest of the page, its storage
-and the CSV files are only tested.
+a possible result, and one that isn't is left out with a warning. The rest of the page, its storage,
+its search boxes and the CSV files are only tested.
 
 Among the tests is a fact-checker that's given just the sentences, their supporting lines and the raw
 results of generated leagues. It works out each count again, and looks for a streak, a record, a
 milestone or a first that was missed. The Korean goes through it too, by way of a phrasebook that
 shares no code with the wording. That checks its numbers, direction, unit and conditions, but it
-hasn't been read by a native speaker.
+hasn't been read by a native speaker, and nor have the Korean warnings.
 
 ## Where the brief was silent
 
@@ -101,8 +116,7 @@ hasn't been read by a native speaker.
   of series, or on one arena, has to be one away.
 - Simpler means fewer conditions. After that it's a team before a player, games before series, a
   streak before a milestone, and the winner's side before the loser's. A fact rests on the games
-  that it counts, and not on those of a record that it's chasing. So when a fact gives way to a
-  simpler one, its record goes with it.
+  that it counts, and not on those of a record that it's chasing.
 - First meetings rest on no games, so several may be offered. One is left out if a simpler one
   covers it, as "never met" covers "never met on this arena".
 - A fact scores ten points for each doubling of the odds against it, going by the team's or player's
@@ -121,8 +135,7 @@ hasn't been read by a native speaker.
 - Every game needs both lineups, or a player's streak could skip a loss. A series can't be dated in
   the future, and a team can't begin two at the same moment.
 - If a log has two series at the same moment with a team or a player in both, **every screen warns of
-  it**, and both are counted until you correct one. A player in two at once is warned of and not
-  refused, so that an old backup can still be imported.
+  it**, and both are counted until you correct one.
 - A file is imported whole or not at all, and never overwrites a series. Semicolons, commas or line
   breaks part the players in a cell, so a player's name can't have one.
 
