@@ -146,9 +146,6 @@ proof fn has_one_result(subject: Subject, outing: Outing, other: Outing, log: Lo
   require log.series.has(outing.series) and log.series.has(other.series)
   require subject.took_part(outing)
   claim if is_same_contest(other, outing) and subject.has_result(other) { other == outing }
-
-  prove log.series[log.place_of(outing.series.id)] == outing.series
-  prove log.series[log.place_of(other.series.id)] == other.series
 }
 
 proof fn has_each_game_once(fact: Fact, log: Logbook) {
