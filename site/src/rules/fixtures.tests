@@ -66,7 +66,7 @@ pub fn owls_and_foxes(log: Logbook) -> Matchup {
 // A `gap` goes before each letter whose bit is set in `gaps`, and `capitals` works likewise.
 pub data Style { gap: Gap, gaps: u16, capitals: u16 }
 
-pub table Gap     | text: Str {
+pub table Gap | text: Str {
   plain       | " "
   double      | "  "
   tab         | "\t"
@@ -83,9 +83,7 @@ pub fn Style.write(self, name: Str) -> Text {
   var text = "", bit = 0
   for letter in name.chars {
     if (@gaps >> bit) & 1 == 1 { text.add(@gap.text) }
-    text.push_char(
-      if (@capitals >> bit) & 1 == 1 { unicode.upper_char(letter) } else { letter }
-    )
+    text.push_char(if (@capitals >> bit) & 1 == 1 { unicode.upper_char(letter) } else { letter })
     bit += 1
   }
 
