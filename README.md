@@ -16,16 +16,22 @@ server. It's written in Stet, whose pages are experimental, and has been tried o
   and clashing series both count.
 - A suspended series counts at its start.
 - Undo may bring back a second spelling, under the warning.
-- The export holds only results, so a restore doesn't bring back airings or cue sheets. The Results
-  screen says so.
-- There's no renaming, and a name that has no result can't be picked. Cues and desk picks aren't
-  carried over to another spelling.
+- The export holds only results, so a restore doesn't bring back airings, cue sheets or former names.
+  The Results screen says so.
+- A name that has no result can't be picked. Cues and desk picks follow a rename, but aren't carried
+  over to a spelling that's changed by editing a series.
+- If one edit turns the winner round and also replaces the team or player that a streak named, its
+  airing isn't contradicted, so the new streak on those games shows as used. Nor is a streak of series
+  contradicted by a series that's corrected to unfinished.
+- A series or an airing that can't be read can't be cleared from the page, so its warning stays. Cue
+  sheets or desk picks that can't be read open empty, with no warning.
 
 ## Using it
 
 A first visit opens on a made-up league. Press **Start my own log** before you enter real results,
 or the made-up teams will count toward the league's records. That also clears them if a backup has
-brought them back, and it keeps any series that has a team of your own.
+brought them back, or if they've been renamed, and their former names go with them. It keeps any
+series that has a team of your own.
 
 - **Match desk.** Pick two teams, and check the format, players and arenas. The facts come most
   unusual first. Open one to see its games and how it was scored. **Mark used** sinks it.
@@ -33,16 +39,17 @@ brought them back, and it keeps any series that has a team of your own.
   **EN / KO** switches the sentences between English and Korean.
 - **Results.** Log a series, all at once or a game at a time, and correct or delete one. The log is
   kept only in this browser, so export it as CSV to back it up. Import takes the same columns.
+  **Rename** renames or merges a team, a player or an arena.
 - **On air.** What has been said, and when.
 
 The search on each screen finds a team, a player or an arena whatever its spaces, capitals or
-invisible characters, in the log or as typed.
+invisible characters, in the log or as typed. It finds one by its former names too.
 
 ### Warnings
 
-Every screen warns of split names, clashes and series that can't be read, since facts may then be
-false. Facts are still offered. A printed cue sheet has those warnings, and so does a copied one:
-under its title and in its language, with the same names, series or count, and no advice.
+Every screen warns of the made-up league, split names, clashes and series that can't be read, since
+facts may then be false. Facts are still offered. A printed cue sheet has those warnings, and so does
+a copied one: under its title and in its language, with the same names, series or count, and no advice.
 
 Every screen also says how many airings can't be read, since a used fact may then show as fresh. That
 makes no fact false, so it isn't in the copy.
@@ -58,6 +65,28 @@ and nor is a streak whose team or player has been taken out of those games.
 A cue for a winning streak never becomes a drought, nor the reverse. It comes off with the usual
 notice. An airing or a cue that was saved before the page kept a streak's direction can't tell the two
 apart.
+
+### Renaming and merging
+
+Pick a name and type its new one, by the form's rules for names. The page says how many series have
+it. All its spellings are renamed together, and names of other kinds are untouched. If another of that
+kind has the new name, you're asked to confirm a merge, and the other's spelling is kept.
+
+- It happens whole or not at all, and the counts are then those of a log that always had that name.
+  It never loses a game, changes its winner or makes a clash.
+- It's refused, with the reason and a series, if it would join two teams that have met, two players
+  who were in one game or on opposing teams in one series, or two teams or players that began
+  different series at the same moment.
+- Airings, desk picks and every pairing's cue sheet follow. A rename that joins no histories changes
+  no count, makes no used fact fresh and loses no cue, though a fact may be reworded and rescored
+  where the alphabet settles a tie. On air keeps each sentence as it was said.
+- After a merge, both names' airings and cues apply. If two sheets are now for one pairing, the kept
+  name's cues come first, and none appears twice.
+- Results lists the former names. One means the current name in the form and in an import, and the
+  page says so. Undoing a deletion brings the series back under current names.
+- A name may go back to its own former name, but can't take another's until that's forgotten.
+  Forgetting one changes no result, airing or cue.
+- **Undo** puts everything back, unless the results, airings, cues, picks or former names have changed.
 
 ## The rules that it keeps
 
