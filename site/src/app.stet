@@ -12,7 +12,7 @@ import ./state/voice
 import ./views/desk_screen
 import ./views/on_air_screen
 import ./views/results_screen
-import ./views/notices { AiringNotice, DoubtNotices, SampleNotice, StorageNotice }
+import ./views/notices { AiringNotice, DoubtNotices, StorageNotice }
 import ./views/series_form { SeriesForm }
 import ./views/sheet_screen
 import ./wording/language { Language }
@@ -39,9 +39,8 @@ pub view Layout(children: view()) {
       if results.is_loading or on_air.is_loading {
         <p class="empty" aria-busy="true">"Opening the log…"</p>
       } else {
-        <SampleNotice/>
-        <StorageNotice/>
         <DoubtNotices/>
+        <StorageNotice/>
         <AiringNotice/>
         children()
       }

@@ -4,7 +4,7 @@ import ./clashes { Clash }
 import ./series { NameKind }
 import ./spellings { split_names }
 
-pub type Doubt = unreadable(count: Int) | splits(List<Split>) | clashes(List<Clash>)
+pub type Doubt = made_up | unreadable(count: Int) | splits(List<Split>) | clashes(List<Clash>)
 
 // Saved series are shown and counted as they were spelled, so a name with two spellings is split.
 pub data Split { kind: NameKind, spellings: List<Text> }
@@ -13,8 +13,14 @@ pub fn splits_among(kind: NameKind, known: [Text]) -> List<Split> {
   split_names(known).map(spellings => Split { kind, spellings })
 }
 
-pub fn all_doubts(unreadable_count: Int, splits: [Split], clashes: [Clash]) -> List<Doubt> {
+pub fn all_doubts(
+  has_sample: Bool,
+  unreadable_count: Int,
+  splits: [Split],
+  clashes: [Clash],
+) -> List<Doubt> {
   var doubts = List<Doubt>()
+  if has_sample { doubts.push(:made_up) }
   if unreadable_count > 0 { doubts.push(:unreadable(unreadable_count)) }
   if not splits.is_empty() { doubts.push(:splits(splits)) }
   if not clashes.is_empty() { doubts.push(:clashes(clashes)) }

@@ -20,12 +20,12 @@ pub live outings = all_outings(@log)
 pub live teams = @log.teams()
 pub live arenas = @log.arenas()
 pub live players = @log.players()
-pub live has_sample = @log.series.any(series => is_sample(series.value))
+live has_sample = @log.series.any(series => is_sample(series.value))
 
 live splits =
   splits_among(:team, @teams) + splits_among(:player, @players) + splits_among(:arena, @arenas)
 
-pub live doubts = all_doubts(@stored.unreadable.size, @splits, @log.clashes)
+pub live doubts = all_doubts(@has_sample, @stored.unreadable.size, @splits, @log.clashes)
 
 task welcome {
   run while not @stored.is_loading

@@ -18,6 +18,7 @@ pub view StorageNotice() {
 pub view DoubtNotices() {
   for at, doubt in results.doubts key at {
     match doubt {
+      :made_up => <SampleNotice/>
       :unreadable(_) => <p class="alert danger" role="alert">
         "{warning.problem(doubt, :english)} Any count here may be missing results."
       </p>
@@ -56,7 +57,7 @@ pub view AiringNotice() {
   }
 }
 
-pub view SampleNotice() {
+view SampleNotice() {
   action ask_to_clear() {
     skip if running
 
@@ -74,12 +75,10 @@ pub view SampleNotice() {
     }
   }
 
-  if results.has_sample {
-    <p class="sample">
-      "You're looking at a made-up league, so that there's a history to search. "
-      <button class="link" on.click={ask_to_clear()}>"Start my own log"</button>
-    </p>
-  }
+  <p class="sample">
+    "You're looking at a made-up league, so that there's a history to search. "
+    <button class="link" on.click={ask_to_clear()}>"Start my own log"</button>
+  </p>
 }
 
 pub view EmptyLog() {

@@ -1,6 +1,6 @@
 // Each warning has to reach whoever relies on the facts: on screen, on paper and in the copy.
 import json
-import test_tabs { BrowserTab, css, wait }
+import test_tabs { BrowserTab, css, open_tab, wait }
 import ../page_steps { import_file, log_elsewhere, open_with, save_unchecked }
 import ../rules/airing { Airing }
 import ../rules/fixtures { date, log_of, owls_and_foxes }
@@ -91,6 +91,16 @@ test "the copy warns of a series that can't be read" {
   tab.click("Sentences in Korean")
   expect copied_warnings(tab)
     == ["주의: 아래 내용은 사실과 다를 수 있습니다. 저장된 매치 1건을 읽지 못했습니다."]
+}
+
+test "the copy says that the sample league is made up, in the sheet's language" {
+  tab = open_tab("/")
+  wait(1s)
+  tab.click("Start with the top five")
+  expect copied_warnings(tab) == ["Warning: these facts may be false. This is a made-up league."]
+  tab.click("Sentences in Korean")
+  expect copied_warnings(tab)
+    == ["주의: 아래 내용은 사실과 다를 수 있습니다. 실제가 아닌 가상의 리그입니다."]
 }
 
 const screens: List<Str> = ["Match desk", "Cue sheet", "Results", "On air"]

@@ -16,6 +16,8 @@ pub table caution(language: Language) -> Str {
 
 pub fn problem(doubt: Doubt, language: Language) -> Text {
   match (doubt, language) {
+    (:made_up, :english) => "This is a made-up league."
+    (:made_up, :korean) => "실제가 아닌 가상의 리그입니다."
     (:unreadable(count), :english) => "{count} saved series couldn't be read."
     (:unreadable(count), :korean) => "저장된 매치 {count}건을 읽지 못했습니다."
     (:splits(_), :english) => "Some names are spelled in more than one way."
@@ -29,7 +31,7 @@ pub fn problem(doubt: Doubt, language: Language) -> Text {
 // A line for each name, or pair of series, that's in doubt.
 pub fn details(doubt: Doubt, language: Language) -> List<Text> {
   match doubt {
-    :unreadable(_) => []
+    :made_up | :unreadable(_) => []
     :splits(splits) => splits.map(split => describe_split(split, language))
     :clashes(clashes) => {
       listed = clashes[..min(clashes.size, most_clashes_listed)]
