@@ -55,7 +55,7 @@ pub fn Logbook.arenas(self) -> List<Text> { @names(:arena) }
 
 pub fn Logbook.players(self) -> List<Text> { @names(:player) }
 
-fn Logbook.names(self, kind: NameKind) -> List<Text> {
+pub fn Logbook.names(self, kind: NameKind) -> List<Text> {
   claim every name: Text { result.has(name) == @mentions(kind, name) }
 
   in_order(@all_mentions(kind))
@@ -65,12 +65,7 @@ fn Logbook.names(self, kind: NameKind) -> List<Text> {
 pub fn Logbook.all_mentions(self, kind: NameKind) -> List<Text> {
   claim every name: Text { result.has(name) == @mentions(kind, name) }
 
-  match kind {
-    :team => @series.flat_map(one => [one.blue, one.red])
-    :player =>
-      @series.flat_map(one => one.games.flat_map(game => game.blue_players + game.red_players))
-    :arena => @series.flat_map(one => one.games.map(game => game.arena))
-  }
+  @series.flat_map(one => one.names(kind))
 }
 
 // How many of a team's latest series are read to tell who plays for it now.

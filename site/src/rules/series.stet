@@ -73,6 +73,27 @@ pub spec fn Series.mentions(self, kind: NameKind, name: Text) -> Bool {
   }
 }
 
+pub fn Series.has_name(self, kind: NameKind, name: Text) -> Bool {
+  claim result == @mentions(kind, name)
+
+  match kind {
+    :team => @has_team(name)
+    :player => @has_player(name)
+    :arena => @games.any(game => game.arena == name)
+  }
+}
+
+// A name once for each time that it's used.
+pub fn Series.names(self, kind: NameKind) -> List<Text> {
+  claim every name: Text { result.has(name) == @mentions(kind, name) }
+
+  match kind {
+    :team => [@blue, @red]
+    :player => @games.flat_map(game => game.blue_players + game.red_players)
+    :arena => @games.map(game => game.arena)
+  }
+}
+
 pub spec fn Game.mentions(self, kind: NameKind, name: Text) -> Bool {
   match kind {
     :team => false

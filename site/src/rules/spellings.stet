@@ -67,6 +67,12 @@ fn is_invisible(letter: Char) -> Bool {
 // Two spellings with the same key are one name.
 pub fn key_of(typed: Str) -> Text { unicode.name_key(without_spaces(typed)) }
 
+// Those of `known` that are this name, however they're spelled.
+pub fn spellings_of(name: Str, known: [Text]) -> List<Text> {
+  sought = key_of(name)
+  known.filter(spelling => key_of(spelling) == sought)
+}
+
 // The spellings of each name that has more than one among these.
 pub fn split_names(spellings: [Text]) -> List<List<Text>> {
   claim every a in spellings {

@@ -1,0 +1,50 @@
+// A rename as it's typed, and the checks that it has to pass.
+import ./entry { is_player_separator }
+import ./logbook { Logbook }
+import ./rename { Obstacle, Rename }
+import ./series { NameKind }
+import ./spellings { Names, spellings_of, tidy }
+
+pub data Request { kind: NameKind, picked: Text, typed: Text }
+
+pub type Refusal =
+  | not_in_log(NameKind)
+  | no_name
+  | separator_in_name
+  | unchanged
+  | blocked(Rename, Obstacle)
+
+pub data Proposal { rename: Rename, is_merge: Bool }
+
+// How many series have this name, in any spelling. `known` is the log's names of that kind.
+pub fn series_with(kind: NameKind, name: Text, known: [Text], log: Logbook) -> Int {
+  spellings = spellings_of(name, known)
+  log.series.count(series => spellings.any(spelling => series.has_name(kind, spelling)))
+}
+
+pub fn propose(request: Request, log: Logbook, id: Text, number: Int) -> Proposal {
+  (kind, typed) = (request.kind, tidy(request.typed))
+  known = log.names(kind)
+  own = spellings_of(request.picked, known)
+  if own.is_empty() or tidy(request.picked).is_empty() { fail Refusal.not_in_log(kind) }
+  if typed.is_empty() { fail Refusal.no_name }
+  if kind == :player and typed.chars.any(letter => is_player_separator(letter)) {
+    fail Refusal.separator_in_name
+  }
+
+  if own == [typed] { fail Refusal.unchanged }
+  others = spellings_of(typed, known).filter(spelling => not own.has(spelling))
+  is_merge = not others.is_empty()
+  var usual = Names(log.all_mentions(kind))
+  rename = Rename {
+    id,
+    number,
+    kind,
+    from: usual.spell(request.picked),
+    to: if is_merge { usual.spell(typed) } else { typed },
+    spellings: own + others,
+  }
+
+  if rename.obstacle_among(log.series) is some(obstacle) { fail Refusal.blocked(rename, obstacle) }
+  Proposal { rename, is_merge }
+}

@@ -1,0 +1,89 @@
+// A new name for a team, a player or an arena, and what it makes of a series.
+import json { Json }
+import ./series { Game, NameKind, Series, Side }
+
+// `from` is the name that was picked, and all of `spellings` become `to`. For a merge, those
+// include the spellings of the name that's kept.
+pub data Rename {
+  key id: Text,
+  number: Int,
+  kind: NameKind,
+  from: Text,
+  to: Text,
+  spellings: List<Text>,
+}
+
+pub Rename is Json
+
+pub fn Rename.takes(self, kind: NameKind, name: Text) -> Bool {
+  kind == @kind and @spellings.has(name)
+}
+
+fn Rename.name_for(self, kind: NameKind, name: Text) -> Text {
+  if @takes(kind, name) { @to } else { name }
+}
+
+// Why two names can't have been one team's, or one player's.
+pub type Obstacle = met(Series) | in_one_game(Series) | opposed(Series) | at_once(Series, Series)
+
+// Whether it takes a name from each of these, and not just the same one from both.
+fn Rename.joins(self, ours: [Text], theirs: [Text]) -> Bool {
+  @spellings.any(a => ours.has(a) and @spellings.any(b => b != a and theirs.has(b)))
+}
+
+pub fn Rename.obstacle_in(self, series: Series) -> Obstacle? {
+  if @kind == :team and @joins([series.blue], [series.red]) { return :met(series) }
+  if @kind != :player { return none }
+  for game in series.games {
+    players = game.blue_players + game.red_players
+    if @joins(players, players) { return :in_one_game(series) }
+  }
+
+  if @joins(lineups(series, :blue), lineups(series, :red)) { :opposed(series) } else { none }
+}
+
+fn lineups(series: Series, side: Side) -> List<Text> {
+  series.games.flat_map(game => copy game.players(side))
+}
+
+pub fn Rename.touches(self, series: Series) -> Bool {
+  @spellings.any(spelling => series.has_name(@kind, spelling))
+}
+
+// `all` is in the order of play.
+pub fn Rename.obstacle_among(self, all: [Frozen<Series>]) -> Obstacle? {
+  touched = all.filter(series => @touches(series.value))
+  for series in touched {
+    if @obstacle_in(series.value) is some(obstacle) { return obstacle }
+  }
+
+  if @kind == :arena { return none }
+  for later, second in touched {
+    for earlier in reverse 0..later {
+      first = touched[earlier]
+      if first.start() < second.start() { break }
+      if @joins(first.names(@kind), second.names(@kind)) {
+        return :at_once(first.value, second.value)
+      }
+    }
+  }
+
+  none
+}
+
+// A series that it has no business with stays as it is. So does one that would have refused it,
+// which can only have been saved by a tab that hadn't heard, or brought back by Undo.
+pub fn Rename.applied_to(self, series: Series) -> Series {
+  if not @touches(series) or @obstacle_in(series) is not none { return series }
+  Series {
+    ..series,
+    blue: @name_for(:team, series.blue),
+    red: @name_for(:team, series.red),
+    games: series.games.map(game => Game {
+      ..game,
+      arena: @name_for(:arena, game.arena),
+      blue_players: game.blue_players.map(player => @name_for(:player, player)),
+      red_players: game.red_players.map(player => @name_for(:player, player)),
+    }),
+  }
+}
