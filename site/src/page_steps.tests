@@ -2,7 +2,7 @@
 import json
 import test_tabs { BrowserTab, css, open_blank_tab, wait }
 import ./rules/fixtures { all_series, series_on }
-import ./rules/series { Series }
+import ./rules/series { NameKind, Series }
 
 // Opens the page with these results already logged, in place of the sample league.
 pub fn open_with(lines: [Str], address: Str = "/") -> BrowserTab {
@@ -34,6 +34,34 @@ pub fn import_file(tab: BrowserTab, contents: [u8]) {
   tab.add_file("old.csv", "text/csv", contents)
   tab.type(css("input[type=file]"), "old.csv")
   wait(1s)
+}
+
+pub fn go_to(tab: BrowserTab, screen: Str) { tab.click(css("nav a", text: screen)) }
+
+pub fn fill_in_rename(tab: BrowserTab, kind: NameKind, picked: Str, typed: Str) {
+  go_to(tab, "Results")
+  tab.click(css("header button", text: "Rename or merge"))
+  tab.click(css("form .segmented button:nth-child({Int(kind) + 1})"))
+  tab.type("Current name", picked)
+  tab.press("tab")
+  tab.type("New name", typed)
+}
+
+pub fn rename(tab: BrowserTab, kind: NameKind, picked: Str, typed: Str) {
+  fill_in_rename(tab, kind, picked, typed)
+  tab.click("Rename")
+  wait(500ms)
+}
+
+pub fn merge(tab: BrowserTab, kind: NameKind, picked: Str, typed: Str) {
+  rename(tab, kind, picked, typed)
+  tab.click("Merge")
+  wait(500ms)
+}
+
+// Each series' blue team and red team on the Results screen, newest first.
+pub fn teams_listed(tab: BrowserTab) -> List<Text> {
+  tab.texts(css("[aria-label=Results] tbody :is(td:nth-child(2), td:nth-child(4))"))
 }
 
 pub const drought = "Foxes have lost 4 straight games."

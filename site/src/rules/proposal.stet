@@ -13,6 +13,7 @@ pub type Refusal =
   | separator_in_name
   | unchanged
   | blocked(Rename, Obstacle)
+  | not_saved
 
 pub data Proposal { rename: Rename, is_merge: Bool }
 

@@ -39,6 +39,8 @@ pub data Series {
   red: Text,
   best_of: BestOf,
   games: List<Game>,
+  // The number of the latest rename when it was saved.
+  renames_seen: Int = 0,
 } where @blue != @red and can_be_played(@games, @best_of), "isn't a possible series"
 
 pub Series is Json

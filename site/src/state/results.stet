@@ -8,14 +8,17 @@ import ../rules/entry { restored }
 import ../rules/logbook { Logbook }
 import ../rules/outing { all_outings }
 import ../rules/sample { is_sample, sample_league }
-import ../rules/series { Series }
+import ../rules/series { NameKind, Series }
+import ./names
 
 live stored = storage.records<Series>("series")
 live has_visited = storage.slot("has-visited", false)
 
-pub live is_loading = @stored.is_loading
+live current = names.renames.results_now(@stored.all)
+
+pub live is_loading = @stored.is_loading or names.is_loading
 pub live is_unavailable = @stored.is_unavailable
-pub live log = Logbook.stored(@stored.all)
+pub live log = Logbook.stored(@current)
 pub live outings = all_outings(@log)
 pub live teams = @log.teams()
 pub live arenas = @log.arenas()
@@ -28,14 +31,22 @@ live splits =
 pub live doubts = all_doubts(@has_sample, @stored.unreadable.size, @splits, @log.clashes)
 
 task welcome {
-  run while not @stored.is_loading
+  run while not @is_loading
 
   if @has_visited.value { return }
   load_sample()
   @has_visited.set(true)
 }
 
-pub fn find(id: Str) -> Series? { Series { ..try @stored.all.get(id), id } }
+pub fn find(id: Str) -> Series? { Series { ..try @current.get(id), id } }
+
+pub fn names_of(kind: NameKind) -> List<Text> {
+  match kind {
+    :team => @teams
+    :player => @players
+    :arena => @arenas
+  }
+}
 
 pub fn add(all: [Series]) {
   proved require may_join(all, @log)
@@ -57,7 +68,10 @@ pub fn load_sample() {
 
 // This checks nothing, so other files save only through the functions above.
 fn store(all: [Series]) {
-  for series in all { @stored.set(series.id, series) }
+  renames_seen = names.renames.latest()
+  for series in all {
+    @stored.set(series.id, Series { ..copy series, renames_seen })
+  }
 }
 
 pub action delete(series: Series) {

@@ -21,6 +21,7 @@ pub view NameField(
   known: List<Text>,
   prefix: Text = "",
   side: Side? = none,
+  unknown: Text = "This name is new to the log.",
   on.input: Text,
 ) {
   <div class="names" data-side={side?.name}>
@@ -29,7 +30,7 @@ pub view NameField(
       aria-label="{prefix}{label}"
       text={text}
       options={suggestions(known, text)}
-      no_options="This name is new to the log."
+      no_options={unknown}
       on.input={on.input(value)}
       on.pick={on.input(value)}
     >

@@ -10,6 +10,7 @@ import ../state/editor
 import ../state/results
 import ../wording/english
 import ./file_buttons { FileButtons, ImportProblem }
+import ./rename_form { RenameForm }
 
 // `day`, `players` and `aliases` are only for the search box.
 data Row {
@@ -56,6 +57,7 @@ const columns: List<data_table.Column> = [
 
 view ResultsScreen() at "/results" in Layout {
   var import_problem: Text? = none
+  var is_renaming = false
   var query = data_table.Query {}
   live aliases = Aliases(@query.search_words(), results.teams + results.players + results.arenas)
   live rows = results.log.series.map(series => row_for(series.value, @aliases))
@@ -78,6 +80,9 @@ view ResultsScreen() at "/results" in Layout {
     </hgroup>
     <div class="row">
       <FileButtons problem={edit @import_problem}/>
+      <button disabled={@rows.is_empty()} on.click={@is_renaming = true}>
+        <Icon name={icons.text_cursor_input}/>"Rename or merge"
+      </button>
       <button class="primary" on.click={editor.open_new()}>
         <Icon name={icons.plus}/>"Log a series"
       </button>
@@ -92,6 +97,7 @@ view ResultsScreen() at "/results" in Layout {
       if results.find(row.id) is some(series) { <Cell series={series} field={field}/> }
     }
   </DataTable>
+  if @is_renaming { <RenameForm on.close={@is_renaming = false}/> }
 }
 
 view Cell(series: Series, field: Text) {

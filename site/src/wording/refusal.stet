@@ -11,6 +11,7 @@ pub fn reason(refusal: Refusal) -> Text {
     :separator_in_name => "A player's name can't have a comma or a semicolon in it."
     :unchanged => "That's already its name."
     :blocked(rename, obstacle) => "This would join two {rename.kind.name}s {describe(obstacle)}."
+    :not_saved => "This browser couldn't save it, so nothing was renamed."
   }
 }
 

@@ -1,0 +1,34 @@
+// Every rename so far. A browser can't save the results, the airings and the cue sheets in one
+// step, so a rename rewrites none of them, and is a single record that's either saved or not.
+// Whatever else is saved notes the latest rename that it had seen, and is read through those that
+// came after.
+import ./rename { Rename }
+import ./series { Series }
+
+// The oldest comes first.
+pub type Renames { pub readonly all: List<Rename> }
+
+pub fn Renames.new(saved: [Rename]) -> Renames {
+  Renames { all: saved.sorted_by(rename => (rename.number, rename.id[..])) }
+}
+
+pub fn Renames.latest(self) -> Int { @all.last()?.number else 0 }
+
+// Going by the clock means that the number of one that was undone isn't used again.
+pub fn Renames.next_number(self, now: Moment) -> Int { max(@latest() + 1, now.ms()) }
+
+pub fn Renames.since(self, seen: Int) -> [Rename] {
+  @all[@all.partition_point(rename => rename.number <= seen)..]
+}
+
+pub fn Renames.series_now(self, take saved: Series) -> Series {
+  var series = saved
+  for rename in @since(saved.renames_seen) { series = rename.applied_to(series) }
+  series
+}
+
+pub fn Renames.results_now(self, saved: Map<Text, Series>) -> Map<Text, Series> {
+  var results = saved
+  for _, edit series in results { series = @series_now(series) }
+  results
+}

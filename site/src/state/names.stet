@@ -1,0 +1,30 @@
+// The renames, which are kept in the browser.
+import storage
+import ../rules/rename { Rename }
+import ../rules/renames { Renames }
+
+live stored = storage.records<Rename>("renames")
+
+pub live is_loading = @stored.is_loading
+pub live renames = Renames(@stored.all.values())
+
+// A rename that couldn't be saved is taken back, or whatever was saved next would have its new name
+// and the rest wouldn't.
+pub fn add(rename: Rename) -> Bool {
+  @stored.set(rename.id, rename)
+  if await is_saved() { return true }
+  @stored.remove(rename.id)
+  false
+}
+
+fn is_saved() -> Bool {
+  // An earlier failure goes on showing until a save succeeds, so this one is then given a second.
+  var turns_of_grace = if @stored.has_failed { 50 } else { 0 }
+  while not @stored.is_saved {
+    if @stored.has_failed and turns_of_grace <= 0 { return false }
+    turns_of_grace -= 1
+    await sleep(20ms)
+  }
+
+  true
+}
