@@ -38,6 +38,33 @@ pub fn import_file(tab: BrowserTab, contents: [u8]) {
 
 pub fn go_to(tab: BrowserTab, screen: Str) { tab.click(css("nav a", text: screen)) }
 
+// Changing the blue team twice makes both of them her own picks, whatever the desk began with.
+pub fn pick(tab: BrowserTab, blue: Str, red: Str) {
+  go_to(tab, "Match desk")
+  for team in [red, blue] { tab.type("Blue team", team) }
+  tab.type("Red team", red)
+}
+
+// The desk has these results, and these teams in a best-of-five.
+pub fn open_match(lines: [Str], blue: Str, red: Str) -> BrowserTab {
+  tab = open_with(lines)
+  pick(tab, blue, red)
+  tab.click("Bo5")
+  tab
+}
+
+pub fn cue_and_use(tab: BrowserTab, sentence: Str) {
+  tab.click("Add to sheet: {sentence}")
+  tab.click("Mark used: {sentence}")
+
+  // The offer to undo that has gone by then.
+  wait(11s)
+}
+
+pub fn cues(tab: BrowserTab) -> List<Text> { tab.texts(css(".cue")) }
+
+pub fn used(tab: BrowserTab) -> List<Text> { tab.texts(css(".used .sentence")) }
+
 pub fn fill_in_rename(tab: BrowserTab, kind: NameKind, picked: Str, typed: Str) {
   go_to(tab, "Results")
   tab.click(css("header button", text: "Rename or merge"))

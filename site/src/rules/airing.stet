@@ -3,7 +3,8 @@ import json { Json }
 import ./fact { Fact }
 import ./milestone { Tally }
 import ./outing { GameId, ids_of }
-import ./scope { Scope }
+import ./rename { Rename }
+import ./scope { Condition, Scope }
 
 // A story is a fact apart from its count, so it stays the same while a streak grows. A streak that
 // ends and begins again is a new story, and so is one that a correction turns round. Only a streak
@@ -34,7 +35,41 @@ pub fn Story.goes_on_in(self, fact: Fact) -> Bool {
   }
 }
 
-pub data Airing { key id: Text, at: Moment, sentence: Text, story: Story, games: List<GameId> }
+// Two teams' first meeting is told from the side that comes first in the alphabet.
+pub fn Story.renamed(self, rename: Rename) -> Story {
+  var scope = @scope.renamed(rename)
+  if @angle is :first
+      and (scope.subject, scope.conditions.first()) is (:team(us), some(:against(them)))
+      and them < us {
+    scope = Scope {
+      ..scope,
+      subject: :team(them),
+      conditions: [Condition.against(us)] + scope.conditions[1..],
+    }
+  }
+
+  Story { ..self, scope }
+}
+
+// Two players' first meeting as it's told from the other's side. Any other story stays as it is.
+pub fn Story.turned_round(self) -> Story {
+  (:first, :player(player), [:facing(rival)]) =
+    (@angle, @scope.subject, @scope.conditions) else return self
+  Story {
+    ..self,
+    scope: Scope { ..@scope, subject: :player(rival), conditions: [:facing(player)] },
+  }
+}
+
+pub data Airing {
+  key id: Text,
+  at: Moment,
+  sentence: Text,
+  story: Story,
+  games: List<GameId>,
+  renames_seen: Int = 0,
+}
+
 pub Airing is Json
 
 pub fn Airing.new(id: Str, at: Moment, sentence: Str, fact: Fact) -> Airing {

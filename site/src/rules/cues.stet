@@ -6,14 +6,45 @@ import ./airing { Story, story_of }
 import ./fact { Fact }
 import ./matchup { Matchup }
 import ./ranking { Ranked }
+import ./rename { Rename }
+import ./series { NameKind }
 
 // Each pairing has its own sheet, so that a whole evening can be prepared at once.
-pub data CueSheets { by_teams: Map<(Text, Text), List<Story>> = Map() }
+pub data CueSheets { by_teams: Map<(Text, Text), List<Story>> = Map(), renames_seen: Int = 0 }
 pub CueSheets is Json
 
 pub fn sheet_name(matchup: Matchup) -> (Text, Text) {
   (first, second) = matchup.entrants()
   (first.team, second.team)
+}
+
+pub fn CueSheets.names_of(self, kind: NameKind) -> List<Text> {
+  var names = List<Text>()
+  for (first, second), stories in @by_teams {
+    if kind == :team { names.extend([first, second]) }
+    names.append(stories.flat_map(story => story.scope.names_of(kind)))
+  }
+
+  names
+}
+
+// If two sheets are now for one pairing, the kept name's cues come first. A team that has been
+// merged with its opponent has no such match to prepare for.
+pub fn CueSheets.renamed(self, rename: Rename) -> CueSheets {
+  var by_teams = Map<(Text, Text), List<Story>>()
+  for teams in @by_teams.keys().sorted_by(it => it.0 != rename.to and it.1 != rename.to) {
+    (first, second) = (rename.follow(:team, teams.0), rename.follow(:team, teams.1))
+    if first == second { continue }
+    is_turned = second < first
+    edit sheet =
+      by_teams.get_or_insert(if is_turned { (second, first) } else { (first, second) }, [])
+    for saved in @by_teams[teams] {
+      story = (if is_turned { saved.turned_round() } else { saved }).renamed(rename)
+      if not sheet.has(story) { sheet.push(story) }
+    }
+  }
+
+  CueSheets { by_teams, renames_seen: rename.number }
 }
 
 // The stories as the latest search has them, each once. One that has lapsed stays as it was.

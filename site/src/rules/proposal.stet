@@ -23,7 +23,15 @@ pub fn series_with(kind: NameKind, name: Text, known: [Text], log: Logbook) -> I
   log.series.count(series => spellings.any(spelling => series.has_name(kind, spelling)))
 }
 
-pub fn propose(request: Request, log: Logbook, id: Text, number: Int) -> Proposal {
+// `prepared` is the names of that kind in her airings, cues and picks. They may be spelled as the
+// log no longer does.
+pub fn propose(
+  request: Request,
+  log: Logbook,
+  prepared: [Text],
+  id: Text,
+  number: Int,
+) -> Proposal {
   (kind, typed) = (request.kind, tidy(request.typed))
   known = log.names(kind)
   own = spellings_of(request.picked, known)
@@ -36,6 +44,9 @@ pub fn propose(request: Request, log: Logbook, id: Text, number: Int) -> Proposa
   if own == [typed] { fail Refusal.unchanged }
   others = spellings_of(typed, known).filter(spelling => not own.has(spelling))
   is_merge = not others.is_empty()
+  unlogged = Set.of(prepared).into_list().filter(name => not known.has(name))
+  old_ones = spellings_of(request.picked, unlogged)
+  new_ones = spellings_of(typed, unlogged).filter(spelling => not old_ones.has(spelling))
   var usual = Names(log.all_mentions(kind))
   rename = Rename {
     id,
@@ -43,7 +54,8 @@ pub fn propose(request: Request, log: Logbook, id: Text, number: Int) -> Proposa
     kind,
     from: usual.spell(request.picked),
     to: if is_merge { usual.spell(typed) } else { typed },
-    spellings: own + others,
+    spellings: own + others + old_ones + if is_merge { new_ones } else { [] },
+    displaced: if is_merge { [] } else { new_ones },
   }
 
   if rename.obstacle_among(log.series) is some(obstacle) { fail Refusal.blocked(rename, obstacle) }

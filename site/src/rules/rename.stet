@@ -11,6 +11,8 @@ pub data Rename {
   from: Text,
   to: Text,
   spellings: List<Text>,
+  // Spellings of the new name that no result had, but an airing, a cue or a pick still did.
+  displaced: List<Text> = [],
 }
 
 pub Rename is Json
@@ -21,6 +23,12 @@ pub fn Rename.takes(self, kind: NameKind, name: Text) -> Bool {
 
 fn Rename.name_for(self, kind: NameKind, name: Text) -> Text {
   if @takes(kind, name) { @to } else { name }
+}
+
+// The same, for an airing, a cue or a pick. One that's left over from an earlier bearer of the new
+// name gets the old name in exchange, so that it isn't taken to be about this one.
+pub fn Rename.follow(self, kind: NameKind, name: Text) -> Text {
+  if kind == @kind and @displaced.has(name) { @from } else { @name_for(kind, name) }
 }
 
 // Why two names can't have been one team's, or one player's.

@@ -2,8 +2,11 @@
 // step, so a rename rewrites none of them, and is a single record that's either saved or not.
 // Whatever else is saved notes the latest rename that it had seen, and is read through those that
 // came after.
+import ./airing { Airing }
+import ./cues { CueSheets }
 import ./rename { Rename }
 import ./series { Series }
+import ./setup { Setup }
 
 // The oldest comes first.
 pub type Renames { pub readonly all: List<Rename> }
@@ -31,4 +34,23 @@ pub fn Renames.results_now(self, saved: Map<Text, Series>) -> Map<Text, Series> 
   var results = saved
   for _, edit series in results { series = @series_now(series) }
   results
+}
+
+// Its sentence stays as it was said.
+pub fn Renames.airing_now(self, take saved: Airing) -> Airing {
+  var airing = saved
+  for rename in @since(airing.renames_seen) { airing.story = airing.story.renamed(rename) }
+  airing
+}
+
+pub fn Renames.sheets_now(self, take saved: CueSheets) -> CueSheets {
+  var sheets = saved
+  for rename in @since(saved.renames_seen) { sheets = sheets.renamed(rename) }
+  sheets
+}
+
+pub fn Renames.setup_now(self, take saved: Setup) -> Setup {
+  var setup = saved
+  for rename in @since(saved.renames_seen) { setup = setup.renamed(rename) }
+  setup
 }

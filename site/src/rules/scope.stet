@@ -1,7 +1,8 @@
 // A scope is the question that a fact answers: whose results, counted in what, and under which
 // conditions. The search and the sentence both work from this one value.
 import ./outing { Outing, Unit }
-import ./series { BestOf }
+import ./rename { Rename }
+import ./series { BestOf, NameKind }
 import ./spellings { key_of }
 
 pub const max_conditions = 2
@@ -85,6 +86,39 @@ pub fn Scope.names(self) -> List<Text> {
   }
 
   names
+}
+
+pub fn Scope.names_of(self, kind: NameKind) -> List<Text> {
+  var names = List<Text>()
+  if (kind, @subject) is (:team, :team(name)) | (:player, :player(name)) { names.push(name) }
+  for condition in @conditions {
+    match (kind, condition) {
+      (:team, :against(name)) | (:arena, :on_arena(name)) => names.push(name)
+      (:player, :facing(name) | :alongside(name)) => names.push(name)
+      else => {}
+    }
+  }
+
+  names
+}
+
+pub fn Scope.renamed(self, rename: Rename) -> Scope {
+  subject: Subject = match @subject {
+    :team(name) => :team(rename.follow(:team, name))
+    :player(name) => :player(rename.follow(:player, name))
+  }
+
+  Scope { ..self, subject, conditions: @conditions.map(condition => condition.renamed(rename)) }
+}
+
+fn Condition.renamed(self, rename: Rename) -> Condition {
+  match self {
+    :against(team) => :against(rename.follow(:team, team))
+    :facing(player) => :facing(rename.follow(:player, player))
+    :alongside(player) => :alongside(rename.follow(:player, player))
+    :on_arena(arena) => :on_arena(rename.follow(:arena, arena))
+    else => self
+  }
 }
 
 // The same subject and unit, under no conditions.

@@ -3,7 +3,8 @@
 import json { Json }
 import ./logbook { Logbook }
 import ./matchup { Entrant, Matchup }
-import ./series { BestOf, Series, Side }
+import ./rename { Rename }
+import ./series { BestOf, NameKind, Series, Side }
 
 pub data Setup {
   blue: Text = "",
@@ -12,6 +13,7 @@ pub data Setup {
   // By team, so that a lineup follows its team when the sides are swapped.
   lineups: Map<Text, List<Text>> = Map(),
   arenas: List<Text>? = none,
+  renames_seen: Int = 0,
 }
 
 pub Setup is Json
@@ -74,3 +76,36 @@ pub fn Setup.set_lineup(edit self, team: Str, players: [Text]) {
 pub fn Setup.has_own_picks(self) -> Bool { not @lineups.is_empty() or @arenas is not none }
 
 pub fn Setup.clear_own_picks(edit self) { (@lineups, @arenas) = (Map(), none) }
+
+pub fn Setup.names_of(self, kind: NameKind) -> List<Text> {
+  match kind {
+    :team => [@blue, @red] + @lineups.keys()
+    :player => @lineups.values().flat_map(lineup => lineup)
+    :arena => @arenas else []
+  }
+}
+
+// Merged teams pool their lineups. A merged player stays on the side that the kept name was picked
+// for.
+pub fn Setup.renamed(self, rename: Rename) -> Setup {
+  var setup = Setup {
+    ..self,
+    blue: rename.follow(:team, @blue),
+    red: rename.follow(:team, @red),
+    lineups: Map(),
+    arenas: @arenas.map(picked => followed(rename, :arena, picked)),
+    renames_seen: rename.number,
+  }
+
+  for team in @lineups.keys().sorted_by(it => @lineups[it].has(rename.to)) {
+    name = rename.follow(:team, team)
+    pooled = (setup.lineups.get(name) else []) + followed(rename, :player, @lineups[team])
+    setup.set_lineup(name, pooled)
+  }
+
+  setup
+}
+
+fn followed(rename: Rename, kind: NameKind, picked: [Text]) -> List<Text> {
+  Set.of(picked.map(name => rename.follow(kind, name))).into_list()
+}

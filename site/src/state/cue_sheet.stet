@@ -4,14 +4,16 @@ import extra/sortable { Move }
 import ../rules/airing { Story }
 import ../rules/cues { CueSheets, sheet_name, still_offered, up_to_date }
 import ./desk
+import ./names
 
 const quick_pick_size = 5
 
-live sheets = storage.slot("cue-sheets", CueSheets {})
+live stored = storage.slot("cue-sheets", CueSheets {})
+pub live sheets = names.renames.sheets_now(@stored.value)
 live name = desk.matchup.map(matchup => sheet_name(matchup))
 
 live stories: List<Story> = if @name is some(name) {
-  up_to_date(@sheets.value.by_teams.get(name) else [], desk.facts)
+  up_to_date(@sheets.by_teams.get(name) else [], desk.facts)
 } else {
   []
 }
@@ -27,9 +29,11 @@ pub fn has(story: Story) -> Bool { @stories.has(story) }
 // cues.
 fn rework(changed: fn([Story]) -> List<Story>) {
   teams = copy (@name else return)
-  @sheets.read_again()
+  @stored.read_again()
   kept = changed(@stories)
-  @sheets.change(it => {
+  renames = copy names.renames
+  @stored.change(it => {
+    it = renames.sheets_now(it)
     if kept.is_empty() { _ = it.by_teams.swap_remove(teams) } else { it.by_teams[teams] = kept }
   })
 }

@@ -4,26 +4,36 @@ import ../rules/ranking { rank }
 import ../rules/search { search }
 import ../rules/series { BestOf, Side }
 import ../rules/setup { Setup }
+import ./names
 import ./on_air
 import ./results
 
-live setup = storage.slot("setup", Setup {})
+live stored = storage.slot("setup", Setup {})
 
-pub live matchup = @setup.value.matchup(results.log)
-pub live has_own_picks = @setup.value.has_own_picks()
+pub live setup = names.renames.setup_now(@stored.value)
+pub live matchup = @setup.matchup(results.log)
+pub live has_own_picks = @setup.has_own_picks()
 
 live found = if @matchup is some(matchup) { search(results.log, matchup) } else { [] }
 pub live facts = rank(@found, results.outings, on_air.airings)
 
-pub fn pick_team(side: Side, team: Str) {
-  shown = copy (@matchup else return)
-  @setup.change(it => it.pick(shown, side, team))
+fn change(make_change: pure fn(edit Setup)) {
+  renames = copy names.renames
+  @stored.change(it => {
+    it = renames.setup_now(it)
+    make_change(edit it)
+  })
 }
 
-pub fn set_best_of(best_of: BestOf) { @setup.change(it => it.best_of = best_of) }
+pub fn pick_team(side: Side, team: Str) {
+  shown = copy (@matchup else return)
+  change(it => it.pick(shown, side, team))
+}
 
-pub fn set_lineup(team: Str, players: [Text]) { @setup.change(it => it.set_lineup(team, players)) }
+pub fn set_best_of(best_of: BestOf) { change(it => it.best_of = best_of) }
 
-pub fn set_arenas(arenas: [Text]) { @setup.change(it => it.arenas = some(copy arenas)) }
+pub fn set_lineup(team: Str, players: [Text]) { change(it => it.set_lineup(team, players)) }
 
-pub fn clear_own_picks() { @setup.change(it => it.clear_own_picks()) }
+pub fn set_arenas(arenas: [Text]) { change(it => it.arenas = some(copy arenas)) }
+
+pub fn clear_own_picks() { change(it => it.clear_own_picks()) }

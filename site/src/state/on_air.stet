@@ -4,18 +4,20 @@ import storage
 import widgets/toasts
 import ../rules/airing { Airing }
 import ../rules/ranking { Ranked }
+import ./names
 
 live stored = storage.records<Airing>("airings")
 
 pub live is_loading = @stored.is_loading
 pub live unreadable_count = @stored.unreadable.size
-pub live airings = @stored.all.values()
+pub live airings = @stored.all.values().map(saved => names.renames.airing_now(saved))
 
 pub action mark_used(ranked: Ranked, sentence: Text) {
   skip if running
 
   id = page.uuid()
-  @stored.set(id, Airing(id, Clock.now(), sentence, ranked.fact))
+  airing = Airing(id, Clock.now(), sentence, ranked.fact)
+  @stored.set(id, Airing { ..airing, renames_seen: names.renames.latest() })
   offer_undo(id)
 
   // The fact sinks at once, so the second half of a double click would land on the next one.
@@ -33,6 +35,6 @@ pub fn forget(all: [Airing]) {
 }
 
 // Forgets what was said about these teams and players.
-pub fn forget_about(names: [Text]) {
-  forget(@airings.filter(airing => names.any(name => name == airing.story.scope.subject.name())))
+pub fn forget_about(gone: [Text]) {
+  forget(@airings.filter(airing => gone.any(name => name == airing.story.scope.subject.name())))
 }

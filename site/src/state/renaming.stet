@@ -3,11 +3,17 @@ import page
 import widgets/dialog
 import widgets/toasts
 import ../rules/proposal { Proposal, Refusal, Request, propose }
+import ./cue_sheet
+import ./desk
 import ./names
+import ./on_air
 import ./results
 
 fn proposed(request: Request) -> Proposal {
-  propose(request, results.log, page.uuid(), names.renames.next_number(Clock.now()))
+  kind = request.kind
+  aired = on_air.airings.flat_map(airing => airing.story.scope.names_of(kind))
+  prepared = aired + cue_sheet.sheets.names_of(kind) + desk.setup.names_of(kind)
+  propose(request, results.log, prepared, page.uuid(), names.renames.next_number(Clock.now()))
 }
 
 // Gives false if she thinks better of a merge.

@@ -1,6 +1,6 @@
 // What becomes of a streak that was used or chosen, when one of its results is corrected.
 import test_tabs { BrowserTab, css, wait }
-import ../page_steps { log_elsewhere, open_with, sentences }
+import ../page_steps { log_elsewhere, open_with, sentences, used }
 
 with test_tabs
 
@@ -29,8 +29,6 @@ fn correct(tab: BrowserTab, day: Int, winners: [Str]) {
   tab.click("Save")
   tab.click("Match desk")
 }
-
-fn used(tab: BrowserTab) -> List<Text> { tab.texts(css(".used .sentence")) }
 
 fn top_fact(tab: BrowserTab) -> (Text, Text) { (sentences(tab)[0], tab.texts(css(".rarity b"))[0]) }
 

@@ -1,0 +1,131 @@
+// What becomes of her airings, cues and desk picks when a name is renamed or merged.
+import test_tabs { BrowserTab, css, wait }
+import ../page_steps {
+  cue_and_use, cues, go_to, log_elsewhere, merge, open_match, pick, rename, sentences, used,
+}
+
+with test_tabs
+
+const sweep = "Owls Foxes bo5 W:Ann/Bo W:Ann/Bo W:Ann/Bo"
+
+fn score(tab: BrowserTab, sentence: Text) -> Text {
+  tab.texts(css(".rarity b"))[sentences(tab).find(sentence) else panic("that isn't offered")]
+}
+
+fn chips(tab: BrowserTab) -> Text {
+  tab.texts(css("aside .chip")).join("").replace("×", "").trim()
+}
+
+test "a renamed team keeps its place on the desk, its cue and its airing, which can be contradicted" {
+  (said, now) = ("Owls have won 3 straight games.", "Nova have won 3 straight games.")
+  tab = open_match([sweep], "Owls", "Foxes")
+  cue_and_use(tab, said)
+  rename(tab, :team, "Owls", "Nova")
+  tab.visit("/")
+  wait(1s)
+  expect (tab.value("Blue team"), tab.value("Red team")) == ("Nova", "Foxes")
+  expect score(tab, now) == "15" and used(tab) == [now] and cues(tab) == [now]
+  go_to(tab, "On air")
+  expect tab.texts(css("tbody td:first-child")) == [said]
+  go_to(tab, "Results")
+  tab.click("Edit Nova vs Foxes, 1 Jan 2026 17:00")
+  for game in 1..=3 { tab.click("Foxes won game {game}") }
+  tab.click("Save")
+  go_to(tab, "Match desk")
+  expect sentences(tab).has("Foxes have won 3 straight games.") and used(tab).is_empty()
+}
+
+test "firsts stay used and cued when a rename has them told from the other side" {
+  tab = open_match(
+    ["Owls Foxes bo3 W:Ann/Bea L:Al/Bo W:Al/Bea", "Owls Elk bo1 W:Ann/Cy"],
+    "Owls",
+    "Foxes",
+  )
+  cue_and_use(tab, "Bo has never played a game facing Ann.")
+  cue_and_use(tab, "Foxes have never played a game against Owls in best-of-fives.")
+  pick(tab, "Owls", "Elk")
+  rename(tab, :team, "Foxes", "Wolves")
+  rename(tab, :player, "Bo", "Zed")
+  pick(tab, "Owls", "Wolves")
+  expect cues(tab) == [
+    "Ann has never played a game facing Zed.",
+    "Owls have never played a game against Wolves in best-of-fives.",
+  ]
+
+  expect used(tab).sorted() == cues(tab) and tab.count(css(".lapsed")) == 0
+}
+
+test "a merge that lengthens a streak keeps its cue, and charges for its airing" {
+  tab = open_match(
+    ["Owls Elk bo3 W:Ann/Cy W:Ann/Cy", sweep.replace("Owls", "Nova")],
+    "Nova",
+    "Foxes",
+  )
+  cue_and_use(tab, "Nova have won 3 straight games.")
+  merge(tab, :team, "Owls", "nova")
+  go_to(tab, "Match desk")
+  grown = "Nova have won 5 straight games."
+  expect cues(tab) == [grown] and score(tab, grown) == "-7"
+  expect tab.has_text(css(".fact", showing: grown), "Updated since it aired")
+  expect used(tab) == ["Foxes have lost 3 straight games."]
+}
+
+test "a merge that breaks a streak takes it off the sheet" {
+  win = "Nova Foxes bo3 W:Ann/Bo W:Ann/Bo"
+  tab = open_match([win, "Owls Elk bo1 L:Ann/Cy", win], "Nova", "Foxes")
+  tab.click("Add to sheet: Nova have won 4 straight games.")
+  merge(tab, :team, "Owls", "Nova")
+  go_to(tab, "Match desk")
+  expect not sentences(tab).has("Nova have won 4 straight games.")
+  expect tab.has_text(css(".lapsed"), "1 fact has come off the sheet")
+  expect score(tab, "Foxes have lost 4 straight games.") == "17"
+}
+
+test "two sheets for one pairing are joined, with the kept name's cues first and none twice" {
+  tab = open_match(
+    ["Owls Elk bo1 W@Reef:Ann/Cy", "Apex Elk bo1 L:Al/Cy", "Foxes Elk bo5 W:Bo/Cy W:Bo/Cy W:Bo/Cy"],
+    "Owls",
+    "Foxes",
+  )
+  (streak, debut) = ("Foxes have won 3 straight games.", "Foxes have never played a game on Reef.")
+  for it in [streak, "Foxes have never played a game against Owls."] {
+    tab.click("Add to sheet: {it}")
+  }
+
+  pick(tab, "Apex", "Foxes")
+  meeting = "Apex have never played a game against Foxes."
+  for it in [debut, meeting] { tab.click("Add to sheet: {it}") }
+  merge(tab, :team, "Owls", "Apex")
+  go_to(tab, "Match desk")
+  expect cues(tab) == [debut, meeting, streak] and tab.count(css(".lapsed")) == 0
+}
+
+test "the players and arenas that she picked follow their names, and can still be changed" {
+  tab = open_match(["Owls Foxes bo3 W:Ann,Di/Bo W@Reef:Ann,Di/Bo"], "Owls", "Foxes")
+  for name in ["Di", "Dune"] { tab.click(css(".chip-remove[aria-label*={name}]")) }
+  rename(tab, :team, "Owls", "Nova")
+  rename(tab, :player, "Ann", "Zoe")
+  rename(tab, :arena, "Reef", "Cove")
+  go_to(tab, "Match desk")
+  expect chips(tab) == "Zoe Bo Cove"
+  tab.click(css(".chip-remove[aria-label*=Bo]"))
+  expect chips(tab) == "Zoe Cove"
+}
+
+test "a merged player is picked for just the side that the kept name was" {
+  tab = open_match(["Owls Elk bo1 W:Ann,Di/Cy", "Foxes Elk bo1 W:Bo,Eve/Cy"], "Owls", "Foxes")
+  for name in ["Di", "Eve"] { tab.click(css(".chip-remove[aria-label*={name}]")) }
+  (picked, kept, side) = each(("Ann", "Bo", "red"), ("Bo", "Ann", "blue"))
+  merge(tab, :player, picked, kept)
+  go_to(tab, "Match desk")
+  expect chips(tab) == "{kept} Dune" and tab.count(css("[data-side={side}] .chip")) == 1
+}
+
+test "what was said of an earlier bearer of the new name isn't taken to be about this one" {
+  tab = open_match([sweep], "Owls", "Foxes")
+  cue_and_use(tab, "Owls have won 3 straight games.")
+  log_elsewhere(tab, 1, sweep.replace("Owls", "Apex"))
+  rename(tab, :team, "Foxes", "Owls")
+  go_to(tab, "Match desk")
+  expect used(tab) == ["Apex have won 3 straight games."]
+}
