@@ -28,7 +28,13 @@ pub spec fn was_used(fact: Fact, outings: [Outing], airings: [Airing]) -> Bool {
     .any(airing => airing.was_about(fact.scope, ids_of(fact.support())))
 }
 
-pub fn rank(facts: [Fact], outings: [Outing], airings: [Airing]) -> List<Ranked> {
+// `stand_ins` has the story that's now offered for each one that a rename has had reworded.
+pub fn rank(
+  facts: [Fact],
+  outings: [Outing],
+  airings: [Airing],
+  stand_ins: Map<Story, Story> = Map(),
+) -> List<Ranked> {
   // Ranking neither drops a fact nor adds one.
   claim is_permutation(result.map(ranked => ranked.fact), facts)
   claim every ranked in result { ranked.story == story_of(ranked.fact) }
@@ -52,7 +58,7 @@ pub fn rank(facts: [Fact], outings: [Outing], airings: [Airing]) -> List<Ranked>
 
   forms = forms_of(facts, outings)
   heard = standing(airings, outings)
-  var all = facts.map(fact => rate(fact, forms[fact.scope.overall()], heard))
+  var all = facts.map(fact => rate(fact, forms[fact.scope.overall()], heard, stand_ins))
   spec unsorted = all
   all.sort_by(ranked => (ranked.is_used(), -ranked.score))
   prove unsorted.map(ranked => ranked.fact) == facts
@@ -64,7 +70,7 @@ spec fn may_be_above(upper: Ranked, lower: Ranked) -> Bool {
   if upper.is_used() == lower.is_used() { upper.score >= lower.score } else { lower.is_used() }
 }
 
-fn rate(fact: Fact, form: Form, airings: [Airing]) -> Ranked {
+fn rate(fact: Fact, form: Form, airings: [Airing], stand_ins: Map<Story, Story>) -> Ranked {
   claim result.fact == fact and result.story == story_of(fact)
   claim result.uses
     == airings.filter(airing => airing.was_about(fact.scope, ids_of(fact.support())))
@@ -72,11 +78,16 @@ fn rate(fact: Fact, form: Form, airings: [Airing]) -> Ranked {
 
   games = fact.games()
   uses = airings.filter(airing => airing.used(fact.scope, games))
-  earlier_uses =
-    airings.filter(airing => airing.story.goes_on_in(fact) and not airing.used(fact.scope, games))
+  story = story_of(fact)
+  reworded = stand_ins.keys().filter(told => stand_ins[told] == story)
+  earlier_uses = airings.filter(airing => {
+    (airing.story.goes_on_in(fact) or reworded.has(airing.story))
+      and not airing.used(fact.scope, games)
+  })
+
   why = reasons(fact, form)
   score = why.sum(reason => reason.points()) - retelling_cost * earlier_uses.size
-  Ranked { fact, story: story_of(fact), reasons: why, uses, earlier_uses, score }
+  Ranked { fact, story, reasons: why, uses, earlier_uses, score }
 }
 
 fn forms_of(facts: [Fact], outings: [Outing]) -> Map<Scope, Form> {

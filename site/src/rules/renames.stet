@@ -5,7 +5,7 @@
 import ./airing { Airing }
 import ./cues { CueSheets }
 import ./rename { Rename }
-import ./series { Series }
+import ./series { NameKind, Series }
 import ./setup { Setup }
 
 // The oldest comes first.
@@ -22,6 +22,11 @@ pub fn Renames.next_number(self, now: Moment) -> Int { max(@latest() + 1, now.ms
 
 pub fn Renames.since(self, seen: Int) -> [Rename] {
   @all[@all.partition_point(rename => rename.number <= seen)..]
+}
+
+// Whether this name came by a rename, or has had another merged into it.
+pub fn Renames.gave(self, kind: NameKind, name: Str) -> Bool {
+  @all.any(rename => rename.kind == kind and rename.to == name)
 }
 
 pub fn Renames.series_now(self, take saved: Series) -> Series {

@@ -88,15 +88,20 @@ pub fn Scope.names(self) -> List<Text> {
   names
 }
 
+pub fn Condition.named(self) -> (NameKind, Text)? {
+  match self {
+    :against(team) => (:team, team)
+    :facing(player) | :alongside(player) => (:player, player)
+    :on_arena(arena) => (:arena, arena)
+    else => none
+  }
+}
+
 pub fn Scope.names_of(self, kind: NameKind) -> List<Text> {
   var names = List<Text>()
   if (kind, @subject) is (:team, :team(name)) | (:player, :player(name)) { names.push(name) }
   for condition in @conditions {
-    match (kind, condition) {
-      (:team, :against(name)) | (:arena, :on_arena(name)) => names.push(name)
-      (:player, :facing(name) | :alongside(name)) => names.push(name)
-      else => {}
-    }
+    if condition.named() is some((its_kind, name)) and its_kind == kind { names.push(name) }
   }
 
   names

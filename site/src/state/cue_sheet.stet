@@ -13,7 +13,9 @@ pub live sheets = names.renames.sheets_now(@stored.value)
 live name = desk.matchup.map(matchup => sheet_name(matchup))
 
 live stories: List<Story> = if @name is some(name) {
-  up_to_date(@sheets.by_teams.get(name) else [], desk.facts)
+  saved = @sheets.by_teams.get(name) else []
+  stand_ins = desk.stand_ins(saved)
+  up_to_date(saved.map(story => stand_ins.get(story) else story), desk.facts)
 } else {
   []
 }

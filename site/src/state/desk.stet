@@ -1,9 +1,11 @@
 // The coming match, and the facts that were found for it.
 import storage
+import ../rules/airing { Story }
 import ../rules/ranking { rank }
 import ../rules/search { search }
 import ../rules/series { BestOf, Side }
 import ../rules/setup { Setup }
+import ../rules/ties
 import ./names
 import ./on_air
 import ./results
@@ -15,7 +17,13 @@ pub live matchup = @setup.matchup(results.log)
 pub live has_own_picks = @setup.has_own_picks()
 
 live found = if @matchup is some(matchup) { search(results.log, matchup) } else { [] }
-pub live facts = rank(@found, results.outings, on_air.airings)
+live aired = on_air.airings.map(airing => airing.story)
+pub live facts = rank(@found, results.outings, on_air.airings, stand_ins: stand_ins(@aired))
+
+pub fn stand_ins(stories: [Story]) -> Map<Story, Story> {
+  shown = @matchup else return Map()
+  ties.stand_ins(stories, @found, shown, results.outings, names.renames)
+}
 
 fn change(make_change: pure fn(edit Setup)) {
   renames = copy names.renames

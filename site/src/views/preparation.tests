@@ -129,3 +129,75 @@ test "what was said of an earlier bearer of the new name isn't taken to be about
   go_to(tab, "Match desk")
   expect used(tab) == ["Apex have won 3 straight games."]
 }
+
+// Ann and Di have won the same three games, and the teams have other streaks.
+const partners: List<Str> = [
+  "Owls Foxes bo5 W:Ann,Di/Bo W:Ann,Di/Bo W:Ann,Di/Bo",
+  "Owls Elk bo1 L:Eve/Cy",
+  "Foxes Elk bo1 W:Bo/Cy",
+]
+
+test "facts that the alphabet now words another way are still used, and still cued" {
+  tab = open_match(partners, "Owls", "Foxes")
+  cue_and_use(tab, "Ann has won 3 straight games.")
+  cue_and_use(tab, "Foxes have never played a deciding game against Owls.")
+  pick(tab, "Owls", "Elk")
+  rename(tab, :player, "Ann", "Zoe")
+  rename(tab, :team, "Foxes", "Wolves")
+  pick(tab, "Owls", "Wolves")
+  expect cues(tab)
+    == ["Di has won 3 straight games.", "Owls have never played a deciding game against Wolves."]
+  expect used(tab).sorted() == cues(tab) and tab.count(css(".lapsed")) == 0
+  tab.click("Take off: Di has won 3 straight games.")
+  expect cues(tab).size == 1 and tab.count(css(".lapsed")) == 0
+}
+
+test "a grown streak that's now told of a teammate still pays for its airing" {
+  tab = open_match(partners, "Owls", "Foxes")
+  cue_and_use(tab, "Ann has won 3 straight games.")
+  log_elsewhere(tab, 4, "Owls Elk bo1 W:Ann,Di/Cy")
+  before = score(tab, "Ann has won 4 straight games.")
+  rename(tab, :player, "Ann", "Zoe")
+  go_to(tab, "Match desk")
+  now = "Di has won 4 straight games."
+  expect cues(tab) == [now] and score(tab, now) == before
+  expect tab.has_text(css(".fact", showing: now), "Updated since it aired")
+}
+
+test "a cue doesn't pass to a teammate when its own player is taken off the desk" {
+  tab = open_match(partners, "Owls", "Foxes")
+  tab.click("Add to sheet: Ann has won 3 straight games.")
+  rename(tab, :player, "Ann", "Zoe")
+  go_to(tab, "Match desk")
+  tab.click(css(".chip-remove[aria-label*=Zoe]"))
+  expect sentences(tab).has("Di has won 3 straight games.") and cues(tab).is_empty()
+}
+
+test "a cue doesn't pass to a teammate by a tie that no rename had a part in" {
+  tab = open_match(partners, "Owls", "Foxes")
+  tab.click(css(".chip-remove[aria-label*=Ann]"))
+  tab.click("Add to sheet: Di has won 3 straight games.")
+  tab.click("Reset players and arenas")
+  rename(tab, :team, "Owls", "Apex")
+  go_to(tab, "Match desk")
+  expect sentences(tab).has("Ann has won 3 straight games.") and cues(tab).is_empty()
+}
+
+test "a milestone that both teams share keeps its cue when the other comes first" {
+  meetings = List.filled(8, "Owls Foxes bo3 W:Ann/Bo L:Ann/Bo W:Ann/Bo")
+  tab = open_match(meetings + ["Owls Elk bo1 W:Ann/Cy", "Foxes Elk bo1 W:Bo/Cy"], "Owls", "Foxes")
+  cue_and_use(tab, "Foxes are 1 away from 25 games played against Owls.")
+  rename(tab, :team, "Owls", "Apex")
+  go_to(tab, "Match desk")
+  expect cues(tab) == ["Apex are 1 away from 25 games played against Foxes."]
+    and used(tab) == cues(tab)
+}
+
+test "a streak against two rivals keeps its cue when the other comes first" {
+  wins = List.filled(2, "Owls Foxes bo3 W:Ann/Bo,Kit W:Al/Bo,Kit")
+  tab = open_match(wins + ["Owls Foxes bo1 L:Ann/Cy", "Foxes Elk bo1 W:Bo,Kit/Ed"], "Owls", "Foxes")
+  tab.click("Add to sheet: Owls have won 4 straight games facing Bo.")
+  rename(tab, :player, "Kit", "Abe")
+  go_to(tab, "Match desk")
+  expect cues(tab) == ["Owls have won 4 straight games facing Abe."]
+}
