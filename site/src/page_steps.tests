@@ -65,6 +65,12 @@ pub fn cues(tab: BrowserTab) -> List<Text> { tab.texts(css(".cue")) }
 
 pub fn used(tab: BrowserTab) -> List<Text> { tab.texts(css(".used .sentence")) }
 
+// Presses Undo on the toast at this position, counting from the newest.
+pub fn undo(tab: BrowserTab, position: Int = 1) {
+  tab.click(css(".toast:nth-of-type({position}) button", text: "Undo"))
+  wait(500ms)
+}
+
 pub fn fill_in_rename(tab: BrowserTab, kind: NameKind, picked: Str, typed: Str) {
   go_to(tab, "Results")
   tab.click(css("header button", text: "Rename or merge"))

@@ -13,9 +13,9 @@ pub live sheets = names.renames.sheets_now(@stored.value)
 live name = desk.matchup.map(matchup => sheet_name(matchup))
 
 live stories: List<Story> = if @name is some(name) {
-  saved = @sheets.by_teams.get(name) else []
-  stand_ins = desk.stand_ins(saved)
-  up_to_date(saved.map(story => stand_ins.get(story) else story), desk.facts)
+  chosen = @sheets.by_teams.get(name) else []
+  stand_ins = desk.stand_ins(chosen)
+  up_to_date(chosen.map(story => stand_ins.get(story) else story), desk.facts)
 } else {
   []
 }
@@ -24,6 +24,11 @@ pub live cues = still_offered(@stories, desk.facts)
 
 // How many of the chosen facts have since been broken, or are no longer searched for.
 pub live lapsed_count = @stories.size - @cues.size
+
+pub fn saved() -> CueSheets {
+  @stored.read_again()
+  @stored.value
+}
 
 pub fn has(story: Story) -> Bool { @stories.has(story) }
 

@@ -25,11 +25,19 @@ pub fn stand_ins(stories: [Story]) -> Map<Story, Story> {
   ties.stand_ins(stories, @found, shown, results.outings, names.renames)
 }
 
+pub fn saved() -> Setup {
+  @stored.read_again()
+  @stored.value
+}
+
+// Picking what's already picked saves nothing new, and so doesn't stand in the way of Undo.
 fn change(make_change: pure fn(edit Setup)) {
   renames = copy names.renames
   @stored.change(it => {
-    it = renames.setup_now(it)
-    make_change(edit it)
+    before = renames.setup_now(it)
+    var after = before
+    make_change(edit after)
+    if after != before { it = after }
   })
 }
 

@@ -17,6 +17,13 @@ pub fn add(rename: Rename) -> Bool {
   false
 }
 
+pub fn undo(rename: Rename) -> Bool {
+  @stored.remove(rename.id)
+  if await is_saved() { return true }
+  @stored.set(rename.id, rename)
+  false
+}
+
 fn is_saved() -> Bool {
   // An earlier failure goes on showing until a save succeeds, so this one is then given a second.
   var turns_of_grace = if @stored.has_failed { 50 } else { 0 }

@@ -10,7 +10,8 @@ live stored = storage.records<Airing>("airings")
 
 pub live is_loading = @stored.is_loading
 pub live unreadable_count = @stored.unreadable.size
-pub live airings = @stored.all.values().map(saved => names.renames.airing_now(saved))
+pub live saved = @stored.all
+pub live airings = @saved.values().map(airing => names.renames.airing_now(airing))
 
 pub action mark_used(ranked: Ranked, sentence: Text) {
   skip if running

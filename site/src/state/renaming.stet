@@ -2,7 +2,12 @@
 import page
 import widgets/dialog
 import widgets/toasts
+import ../rules/airing { Airing }
+import ../rules/cues { CueSheets }
 import ../rules/proposal { Proposal, Refusal, Request, propose }
+import ../rules/rename { Rename }
+import ../rules/series { Series }
+import ../rules/setup { Setup }
 import ./cue_sheet
 import ./desk
 import ./names
@@ -30,9 +35,40 @@ pub fn carry_out(request: Request) -> Bool {
     proposal = proposed(request)
   }
 
+  before = all_saved()
   if not await names.add(proposal.rename) { fail Refusal.not_saved }
-  toasts.show(summary(proposal), kind: :success)
+  offer_undo(proposal, Saved { ..before, renames: before.renames + [proposal.rename] })
   true
+}
+
+// A rename rewrites nothing, so while the rest of this is as it was, removing it puts everything back.
+data Saved {
+  series: Map<Text, Series>,
+  airings: Map<Text, Airing>,
+  sheets: CueSheets,
+  setup: Setup,
+  renames: List<Rename>,
+}
+
+fn all_saved() -> Saved {
+  Saved {
+    series: results.saved,
+    airings: on_air.saved,
+    sheets: cue_sheet.saved(),
+    setup: desk.saved(),
+    renames: names.renames.all,
+  }
+}
+
+action offer_undo(proposal: Proposal, after: Saved) {
+  overlap if running
+
+  if not await toasts.show_with_button(summary(proposal), "Undo") { return }
+  if all_saved() != after {
+    toasts.show("That can't be undone, since the results, airings, cues, picks or former names have changed.", kind: :warning)
+  } else if not await names.undo(proposal.rename) {
+    toasts.show("This browser couldn't save that, so nothing was undone.", kind: :error)
+  }
 }
 
 fn summary(proposal: Proposal) -> Text {

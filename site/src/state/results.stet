@@ -17,6 +17,7 @@ live has_visited = storage.slot("has-visited", false)
 live current = names.renames.results_now(@stored.all)
 
 pub live is_loading = @stored.is_loading or names.is_loading
+pub live saved = @stored.all
 pub live is_unavailable = @stored.is_unavailable
 pub live log = Logbook.stored(@current)
 pub live outings = all_outings(@log)
