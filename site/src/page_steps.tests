@@ -92,6 +92,13 @@ pub fn merge(tab: BrowserTab, kind: NameKind, picked: Str, typed: Str) {
   wait(500ms)
 }
 
+pub fn former_names(tab: BrowserTab) -> List<Text> {
+  go_to(tab, "Results")
+  tab.texts(css("[aria-label='Former names'] li span"))
+}
+
+pub fn problems(tab: BrowserTab) -> List<Text> { tab.texts(css("form [role=alert]")) }
+
 // Each series' blue team and red team on the Results screen, newest first.
 pub fn teams_listed(tab: BrowserTab) -> List<Text> {
   tab.texts(css("[aria-label=Results] tbody :is(td:nth-child(2), td:nth-child(4))"))

@@ -1,9 +1,10 @@
 // A rename as it's typed, and the checks that it has to pass.
 import ./entry { is_player_separator }
+import ./former_names { FormerName, FormerNames }
 import ./logbook { Logbook }
 import ./rename { Obstacle, Rename }
 import ./series { NameKind }
-import ./spellings { Names, spellings_of, tidy }
+import ./spellings { Names, key_of, spellings_of, tidy }
 
 pub data Request { kind: NameKind, picked: Text, typed: Text }
 
@@ -12,6 +13,7 @@ pub type Refusal =
   | no_name
   | separator_in_name
   | unchanged
+  | anothers(FormerName)
   | blocked(Rename, Obstacle)
   | not_saved
 
@@ -28,6 +30,7 @@ pub fn series_with(kind: NameKind, name: Text, known: [Text], log: Logbook) -> I
 pub fn propose(
   request: Request,
   log: Logbook,
+  former: FormerNames,
   prepared: [Text],
   id: Text,
   number: Int,
@@ -42,6 +45,10 @@ pub fn propose(
   }
 
   if own == [typed] { fail Refusal.unchanged }
+  if former.find(kind, typed) is some(name) and key_of(name.current) != key_of(request.picked) {
+    fail Refusal.anothers(name)
+  }
+
   others = spellings_of(typed, known).filter(spelling => not own.has(spelling))
   is_merge = not others.is_empty()
   unlogged = Set.of(prepared).into_list().filter(name => not known.has(name))

@@ -3,7 +3,7 @@ import ./series { Series }
 import ../wording/refusal { reason }
 
 fn proposed(league: [Series], kind: NameKind, picked: Text, typed: Text) -> Proposal {
-  propose(Request { kind, picked, typed }, Logbook(league), [], "r", 1)
+  propose(Request { kind, picked, typed }, Logbook(league), FormerNames([]), [], "r", 1)
 }
 
 fn renamed(lines: [Str], kind: NameKind, picked: Text, typed: Text) -> List<Series> {

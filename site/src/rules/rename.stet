@@ -13,6 +13,8 @@ pub data Rename {
   spellings: List<Text>,
   // Spellings of the new name that no result had, but an airing, a cue or a pick still did.
   displaced: List<Text> = [],
+  // Whether `from` has been freed for a newcomer.
+  is_forgotten: Bool = false,
 }
 
 pub Rename is Json

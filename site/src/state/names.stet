@@ -1,5 +1,6 @@
 // The renames, which are kept in the browser.
 import storage
+import ../rules/former_names { FormerName, FormerNames }
 import ../rules/rename { Rename }
 import ../rules/renames { Renames }
 
@@ -7,6 +8,7 @@ live stored = storage.records<Rename>("renames")
 
 pub live is_loading = @stored.is_loading
 pub live renames = Renames(@stored.all.values())
+pub live former = FormerNames(@renames.all)
 
 // A rename that couldn't be saved is taken back, or whatever was saved next would have its new name
 // and the rest wouldn't.
@@ -22,6 +24,12 @@ pub fn undo(rename: Rename) -> Bool {
   if await is_saved() { return true }
   @stored.set(rename.id, rename)
   false
+}
+
+pub fn forget(all: [FormerName]) {
+  for name in all {
+    @stored.change(name.rename_id, rename => rename.is_forgotten = true)
+  }
 }
 
 fn is_saved() -> Bool {

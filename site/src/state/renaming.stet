@@ -18,7 +18,14 @@ fn proposed(request: Request) -> Proposal {
   kind = request.kind
   aired = on_air.airings.flat_map(airing => airing.story.scope.names_of(kind))
   prepared = aired + cue_sheet.sheets.names_of(kind) + desk.setup.names_of(kind)
-  propose(request, results.log, prepared, page.uuid(), names.renames.next_number(Clock.now()))
+  propose(
+    request,
+    results.log,
+    names.former,
+    prepared,
+    page.uuid(),
+    names.renames.next_number(Clock.now()),
+  )
 }
 
 // Gives false if she thinks better of a merge.
@@ -41,7 +48,8 @@ pub fn carry_out(request: Request) -> Bool {
   true
 }
 
-// A rename rewrites nothing, so while the rest of this is as it was, removing it puts everything back.
+// A rename rewrites nothing, so while the rest of this is as it was, removing it puts everything
+// back.
 data Saved {
   series: Map<Text, Series>,
   airings: Map<Text, Airing>,
@@ -65,7 +73,10 @@ action offer_undo(proposal: Proposal, after: Saved) {
 
   if not await toasts.show_with_button(summary(proposal), "Undo") { return }
   if all_saved() != after {
-    toasts.show("That can't be undone, since the results, airings, cues, picks or former names have changed.", kind: :warning)
+    toasts.show(
+      "That can't be undone, since the results, airings, cues, picks or former names have changed.",
+      kind: :warning,
+    )
   } else if not await names.undo(proposal.rename) {
     toasts.show("This browser couldn't save that, so nothing was undone.", kind: :error)
   }

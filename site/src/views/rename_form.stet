@@ -2,22 +2,18 @@
 import widgets/dialog
 import ../rules/proposal { Request, series_with }
 import ../rules/series { NameKind }
+import ../state/names
 import ../state/renaming
 import ../state/results
+import ../wording/english
 import ../wording/refusal { reason }
 import ./name_fields { NameField }
-
-table label_for(kind: NameKind) -> Str {
-  :team   => "Team"
-  :player => "Player"
-  :arena  => "Arena"
-}
 
 pub view RenameForm(on.close) {
   var request = Request { kind: :team, picked: "", typed: "" }
   var problem: Text? = none
   live known = results.names_of(@request.kind)
-  live picked = @request.picked
+  live picked = names.former.current(@request.kind, @request.picked)
   live count = series_with(@request.kind, @picked, @known, results.log)
 
   task clear_problem {
@@ -29,7 +25,7 @@ pub view RenameForm(on.close) {
   action submit() {
     skip if running
 
-    is_done = await renaming.carry_out(@request) catch refusal {
+    is_done = await renaming.carry_out(Request { ..@request, picked: @picked }) catch refusal {
       @problem = reason(refusal)
       return
     }
@@ -49,7 +45,7 @@ pub view RenameForm(on.close) {
               if kind != @request.kind { @request = Request { ..@request, kind, picked: "" } }
             }
           >
-            {label_for(kind)}
+            {english.name_kind(kind)}
           </button>
         }
       </div>

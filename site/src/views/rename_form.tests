@@ -1,15 +1,13 @@
 import test_tabs { BrowserTab, css, open_tab, wait }
 import ../page_steps {
-  fill_in_rename, go_to, log_elsewhere, merge, open_with, rename, save_unchecked, sentences,
-  teams_listed,
+  fill_in_rename, go_to, log_elsewhere, merge, open_with, problems, rename, save_unchecked,
+  sentences, teams_listed,
 }
 import ../rules/series { NameKind }
 
 with test_tabs
 
 const sweep = "Owls Foxes bo5 W:Ann/Bo W:Ann/Bo W:Ann/Bo"
-
-fn problems(tab: BrowserTab) -> List<Text> { tab.texts(css("form [role=alert]")) }
 
 fn exported(tab: BrowserTab) -> List<Text> {
   tab.click("Export CSV")

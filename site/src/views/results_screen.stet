@@ -10,6 +10,7 @@ import ../state/editor
 import ../state/results
 import ../wording/english
 import ./file_buttons { FileButtons, ImportProblem }
+import ./former_names { FormerNameList }
 import ./rename_form { RenameForm }
 
 // `day`, `players` and `aliases` are only for the search box.
@@ -89,7 +90,7 @@ view ResultsScreen() at "/results" in Layout {
     </div>
   </header>
   <p class="muted">
-    "The export holds only results. Importing it won't bring back airings or cue sheets."
+    "The export holds only results. Importing it won't bring back airings, cue sheets or former names."
   </p>
   if @import_problem is some(message) { <ImportProblem message={message}/> }
   <DataTable table={@table} label="Results" empty="No results have been logged yet.">
@@ -97,6 +98,7 @@ view ResultsScreen() at "/results" in Layout {
       if results.find(row.id) is some(series) { <Cell series={series} field={field}/> }
     }
   </DataTable>
+  <FormerNameList/>
   if @is_renaming { <RenameForm on.close={@is_renaming = false}/> }
 }
 

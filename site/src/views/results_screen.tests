@@ -103,7 +103,7 @@ test "an empty log says what to do, and can load the sample league" {
 test "an exported log is imported on another computer, and only once" {
   tab = open_with(season, address: "/results")
   expect tab.is_visible(
-    "The export holds only results. Importing it won't bring back airings or cue sheets."
+    "The export holds only results. Importing it won't bring back airings, cue sheets or former names."
   )
   tab.click("Export CSV")
   other = open_tab("/results", browser: "studio")

@@ -1,7 +1,7 @@
 import test_tabs { BrowserTab, css, open_tab, wait }
 import ../page_steps {
-  cue_and_use, cues, go_to, log_elsewhere, merge, open_match, pick, rename, teams_listed, undo,
-  used,
+  cue_and_use, cues, former_names, go_to, log_elsewhere, merge, open_match, pick, rename,
+  teams_listed, undo, used,
 }
 
 with test_tabs
@@ -37,21 +37,23 @@ test "Undo parts two histories, and puts back each one's airings and cues" {
   pick(tab, "Owls", "Foxes")
   expect cues(tab) == [meeting] and used(tab).has(meeting)
   expect teams_after_reload(tab) == ["Nova", "Foxes", "Owls", "Elk"]
+    and former_names(tab).is_empty()
 }
 
-type Change = result | airing | cue | format | another_rename
+type Change = result | airing | cue | format | another_rename | forgetting
 
 test "Undo is refused once any tab has changed something" {
   tab = open_match(league, "Nova", "Foxes")
   merge(tab, :team, "Owls", "Nova")
   booth = open_tab("/")
   wait(1s)
-  match each(Change.result, :airing, :cue, :format, :another_rename) {
+  match each(Change.result, :airing, :cue, :format, :another_rename, :forgetting) {
     :result => log_elsewhere(booth, 3, "Elk Yaks bo1 W:Cy/Di")
     :airing => booth.click("Mark used: Nova have won 5 straight games.")
     :cue => booth.click("Add to sheet: Nova have won 5 straight games.")
     :format => booth.click("Bo7")
     :another_rename => rename(booth, :arena, "Dune", "Reef")
+    :forgetting => tab.click("Forget the team name Owls")
   }
 
   wait(1s)

@@ -5,6 +5,7 @@ import ../rules/milestone { Milestone }
 import ../rules/outing { Outing, Unit }
 import ../rules/record { Record }
 import ../rules/scope { Condition, Scope }
+import ../rules/series { NameKind }
 import ../rules/streak { Streak }
 import ./sentence { Line, Phrase, condition_phrases, names_exactly }
 
@@ -117,4 +118,10 @@ pub fn outcome(outing: Outing) -> Text {
 
 pub fn cite(outing: Outing) -> Text {
   "{date(outing.series.day)} · {outcome(outing)} vs {outing.opponent()} · {outing.arenas().join(", ")}"
+}
+
+pub table name_kind(kind: NameKind) -> Str {
+  :team   => "Team"
+  :player => "Player"
+  :arena  => "Arena"
 }

@@ -10,6 +10,8 @@ pub fn reason(refusal: Refusal) -> Text {
     :no_name => "Type the new name."
     :separator_in_name => "A player's name can't have a comma or a semicolon in it."
     :unchanged => "That's already its name."
+    :anothers(name) =>
+      "{name.former} is a former name of {name.current}. Forget it first, if it's now another's."
     :blocked(rename, obstacle) => "This would join two {rename.kind.name}s {describe(obstacle)}."
     :not_saved => "This browser couldn't save it, so nothing was renamed."
   }

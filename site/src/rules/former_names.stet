@@ -1,0 +1,51 @@
+// The names that renames have left behind. Each means its bearer's current name until it's
+// forgotten.
+import ./rename { Rename }
+import ./series { NameKind }
+import ./spellings { key_of }
+
+// `rename_id` is that of the rename which left it behind.
+pub data FormerName { key rename_id: Text, kind: NameKind, former: Text, current: Text }
+
+pub type FormerNames { by_kind: Map<NameKind, Map<Text, FormerName>> }
+
+// `renames` has the oldest first.
+pub fn FormerNames.new(renames: [Rename]) -> FormerNames {
+  var by_kind = Map<NameKind, Map<Text, FormerName>>()
+  for rename in renames {
+    (left, taken) = (key_of(rename.from), key_of(rename.to))
+    edit by_key = by_kind.get_or_insert(rename.kind, Map())
+    by_key.retain((name, _) => name != left and name != taken)
+    for _, edit earlier in by_key {
+      bearer = key_of(earlier.current)
+      if bearer == left or bearer == taken { earlier.current = copy rename.to }
+    }
+
+    if left != taken and not rename.is_forgotten {
+      by_key[left] = FormerName {
+        rename_id: rename.id,
+        kind: rename.kind,
+        former: rename.from,
+        current: rename.to,
+      }
+    }
+  }
+
+  FormerNames { by_kind }
+}
+
+pub fn FormerNames.of_kind(self, kind: NameKind) -> List<FormerName> {
+  @by_kind.get(kind)?.values() else []
+}
+
+pub fn FormerNames.all(self) -> List<FormerName> { NameKind.all.flat_map(kind => @of_kind(kind)) }
+
+pub fn FormerNames.find(self, kind: NameKind, typed: Str) -> FormerName? {
+  by_key = try @by_kind.get(kind)
+  by_key.get(key_of(typed))
+}
+
+// What was typed, unless that's a former name.
+pub fn FormerNames.current(self, kind: NameKind, typed: Str) -> Text {
+  @find(kind, typed)?.current else typed
+}
