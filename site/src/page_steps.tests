@@ -71,6 +71,8 @@ pub fn undo(tab: BrowserTab, position: Int = 1) {
   wait(500ms)
 }
 
+pub fn toasts(tab: BrowserTab) -> List<Text> { tab.texts(css(".toast > :first-child")) }
+
 pub fn fill_in_rename(tab: BrowserTab, kind: NameKind, picked: Str, typed: Str) {
   go_to(tab, "Results")
   tab.click(css("header button", text: "Rename or merge"))

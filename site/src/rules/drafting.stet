@@ -1,6 +1,7 @@
 // What the form fills in by itself, to save typing between games.
 import time
 import ./entry { Entry, GameEntry }
+import ./former_names { FormerNames }
 import ./logbook { Logbook }
 import ./matchup { Matchup }
 import ./series { Series, Side }
@@ -15,9 +16,16 @@ fn last_lineup(log: Logbook, team: Str) -> List<Text> {
 
 // Each lineup follows the team, unless it has been changed by hand. Those of a series that's
 // already in the log are history, and stay as they are.
-pub fn set_team(edit entry: Entry, side: Side, team: Str, log: Logbook) {
+pub fn set_team(
+  edit entry: Entry,
+  side: Side,
+  team: Str,
+  log: Logbook,
+  former: FormerNames = FormerNames([]),
+) {
   edit name = if side == :blue { entry.blue } else { entry.red }
-  (suggested, next) = (last_lineup(log, name), last_lineup(log, team))
+  suggested = last_lineup(log, former.current(:team, name))
+  next = last_lineup(log, former.current(:team, team))
   name = team
   if log.series.any(series => series.id == entry.id) { return }
   for edit game in entry.games {

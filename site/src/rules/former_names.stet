@@ -1,5 +1,6 @@
 // The names that renames have left behind. Each means its bearer's current name until it's
 // forgotten.
+import ./entry { Entry }
 import ./rename { Rename }
 import ./series { NameKind }
 import ./spellings { key_of }
@@ -48,4 +49,30 @@ pub fn FormerNames.find(self, kind: NameKind, typed: Str) -> FormerName? {
 // What was typed, unless that's a former name.
 pub fn FormerNames.current(self, kind: NameKind, typed: Str) -> Text {
   @find(kind, typed)?.current else typed
+}
+
+// The same, and a former name is noted in `met`, so that the page can say what it took it for.
+pub fn FormerNames.read(self, kind: NameKind, typed: Str, edit met: Set<FormerName>) -> Text {
+  name = @find(kind, typed) else return typed
+  met.add(name)
+  name.current
+}
+
+// The entry under current names, and the former names that it had.
+pub fn FormerNames.read_entry(self, typed: Entry) -> (Entry, List<FormerName>) {
+  var entry = typed, met = Set<FormerName>()
+  entry.blue = @read(:team, typed.blue, edit met)
+  entry.red = @read(:team, typed.red, edit met)
+  for edit game in entry.games {
+    game.arena = @read(:arena, game.arena, edit met)
+    for edit player in game.blue_players { player = @read(:player, player, edit met) }
+    for edit player in game.red_players { player = @read(:player, player, edit met) }
+  }
+
+  (entry, met.into_list())
+}
+
+// Such as "Owls for Apex, and Ann for Zoe".
+pub fn taken_for(met: [FormerName]) -> Text {
+  met.map(name => "{name.former} for {name.current}").join(", and ")
 }

@@ -4,6 +4,7 @@ import time
 import unicode
 import ./admission { may_join }
 import ./entry { Checker, Entry, GameEntry, is_player_separator, vouches_for_one_more }
+import ./former_names { FormerName, FormerNames }
 import ./logbook { Logbook }
 import ./series { BestOf, Series, Side }
 import ./spellings { key_of }
@@ -49,17 +50,25 @@ pub fn write(log: Logbook) -> Text {
 
 pub data Unreadable { message: Text }
 
-// The series that are new to the log, and the number that it already had.
-pub data Import { added: List<Series>, already_logged: Int }
+// The series that are new to the log, the number that it already had, and the former names in the
+// file.
+pub data Import { added: List<Series>, already_logged: Int, former_names: List<FormerName> = [] }
 
 // A file is taken whole or not at all, since a series that was skipped could hide a loss. The new
 // series' ids begin with `batch`.
-pub fn read(text: Str, log: Logbook, today: time.Date, batch: Str) -> Import {
+pub fn read(
+  text: Str,
+  log: Logbook,
+  today: time.Date,
+  batch: Str,
+  former: FormerNames = FormerNames([]),
+) -> Import {
   claim if succeeds { may_join(result.added, log) }
 
   logged = Set.of(log.series.map(series => signature(Entry.of(series.value))))
   var checker = Checker(log, today), added = List<Series>(), already_logged = 0
-  for at, rows in rows_by_series(text) {
+  var met = Set<FormerName>()
+  for at, rows in rows_by_series(text, former, edit met) {
     invariant checker.vouches_for(added, log)
 
     entry = entry_from(rows, "{batch}-{at}")
@@ -73,10 +82,10 @@ pub fn read(text: Str, log: Logbook, today: time.Date, batch: Str) -> Import {
     }
   }
 
-  Import { added, already_logged }
+  Import { added, already_logged, former_names: met.into_list() }
 }
 
-fn rows_by_series(text: Str) -> List<List<Row>> {
+fn rows_by_series(text: Str, former: FormerNames, edit met: Set<FormerName>) -> List<List<Row>> {
   options = csv.RecordOptions { trim_cells: true, unescape_formulas: true }
 
   // The lineups have separators of their own, which can mislead a guess from the rows.
@@ -84,12 +93,27 @@ fn rows_by_series(text: Str) -> List<List<Row>> {
   rows = csv.decode<Row>(text, separator, options) catch e { fail Unreadable { message: "{e}" } }
 
   var groups = Map<(time.Date, Text, Text, Text), List<Row>>()
-  for row in rows {
+  for written in rows {
+    row = under_current_names(written, former, edit met)
     groups.get_or_insert((row.date, row.time, key_of(row.blue_team), key_of(row.red_team)), [])
       .push(row)
   }
 
   groups.values().map(group => group.sorted_by(row => row.game))
+}
+
+fn under_current_names(row: Row, former: FormerNames, edit met: Set<FormerName>) -> Row {
+  Row {
+    ..row,
+    blue_team: former.read(:team, row.blue_team, edit met),
+    red_team: former.read(:team, row.red_team, edit met),
+    winner: former.read(:team, row.winner, edit met),
+    arena: former.read(:arena, row.arena, edit met),
+    blue_players: names(row.blue_players)
+      .map(name => former.read(:player, name, edit met))
+      .join(";"),
+    red_players: names(row.red_players).map(name => former.read(:player, name, edit met)).join(";"),
+  }
 }
 
 fn entry_from(rows: [Row], id: Str) -> Entry {

@@ -7,6 +7,7 @@ import ../rules/drafting { add_game, in_progress, set_team }
 import ../rules/entry { Entry, GameEntry, Problem, checked }
 import ../rules/matchup { Matchup }
 import ../rules/series { Series, Side }
+import ./names
 import ./results
 
 // The entry as it was when the form opened. This is none while the form is closed.
@@ -52,7 +53,8 @@ pub fn open_existing(series: Series) { open(Entry.of(series)) }
 
 pub fn close() { @opened = none }
 
-pub fn save(entry: Entry) {
+pub fn save(typed: Entry) {
+  (entry, former_names) = names.former.read_entry(typed)
   if results.find(entry.id) != @original { fail Problem.changed_elsewhere }
 
   // A series can't clash with itself, and may respell a name that no other series has.
@@ -63,4 +65,5 @@ pub fn save(entry: Entry) {
   results.save(series)
   close()
   toasts.show("Saved {series.blue} {series.score(:blue)} {series.red}.", kind: :success)
+  names.announce(former_names)
 }

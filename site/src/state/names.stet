@@ -1,6 +1,7 @@
 // The renames, which are kept in the browser.
 import storage
-import ../rules/former_names { FormerName, FormerNames }
+import widgets/toasts
+import ../rules/former_names { FormerName, FormerNames, taken_for }
 import ../rules/rename { Rename }
 import ../rules/renames { Renames }
 
@@ -30,6 +31,11 @@ pub fn forget(all: [FormerName]) {
   for name in all {
     @stored.change(name.rename_id, rename => rename.is_forgotten = true)
   }
+}
+
+// Says which former names were taken for current ones, in what she has just saved or imported.
+pub fn announce(met: [FormerName]) {
+  if not met.is_empty() { toasts.show("Took {taken_for(met)}.", duration: 10s) }
 }
 
 fn is_saved() -> Bool {

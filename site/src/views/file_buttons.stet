@@ -6,6 +6,7 @@ import uploads
 import widgets/toasts
 import ../rules/spreadsheet
 import ../state/editor
+import ../state/names
 import ../state/results
 
 pub view FileButtons(edit problem: Text?) {
@@ -18,7 +19,13 @@ pub view FileButtons(edit problem: Text?) {
       return
     }
 
-    found = spreadsheet.read(text, results.log, editor.today(), page.uuid()) catch refusal {
+    found = spreadsheet.read(
+      text,
+      results.log,
+      editor.today(),
+      page.uuid(),
+      former: names.former,
+    ) catch refusal {
       @problem = refusal.message
       return
     }
@@ -31,6 +38,7 @@ pub view FileButtons(edit problem: Text?) {
     }
 
     toasts.show("Added {found.added.size} series{repeats}.", kind: :success)
+    names.announce(found.former_names)
   }
 
   <uploads.FileButton

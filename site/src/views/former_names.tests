@@ -1,7 +1,7 @@
 import test_tabs { css, wait }
 import ../page_steps {
-  cue_and_use, cues, former_names, go_to, merge, open_match, open_with, problems, rename,
-  teams_listed, used,
+  cue_and_use, cues, former_names, go_to, import_file, merge, open_match, open_with, problems,
+  rename, sentences, teams_listed, toasts, used,
 }
 
 with test_tabs
@@ -57,4 +57,55 @@ test "a double click forgets one name" {
   wait(11s)
   tab.double_click(css("[aria-label='Former names'] li:first-child button"))
   expect former_names(tab) == ["Elk is now Bats"]
+}
+
+test "an old backup adds nothing twice, and a former name in the form means the current one" {
+  tab = open_match(league[..1], "Owls", "Foxes")
+  go_to(tab, "Results")
+  tab.click("Export CSV")
+  rename(tab, :team, "Owls", "Nova")
+  rename(tab, :team, "Nova", "Apex")
+  wait(11s)
+  import_file(tab, tab.downloads()[0].body)
+  expect toasts(tab)
+    == ["Took Owls for Apex.", "Added 0 series, and left out 1 already in the log."]
+  wait(11s)
+
+  tab.click("Log a series")
+  for (field, text) in [
+    ("Blue side", "owls"), ("Red side", "Elk"), ("Game 1 Arena", "Dune"), ("Date", "2026-01-02"),
+  ] {
+    tab.type(field, text)
+    tab.press("tab")
+  }
+
+  tab.type("Game 1 Elk players", "Cy")
+  tab.press("enter")
+  tab.click("Bo1")
+  tab.click("owls won game 1")
+  expect tab.texts(css("dialog .chip")) == ["Ann ×", "Cy ×"]
+  expect tab.is_visible("A former name means the current one, so this takes Owls for Apex.")
+  tab.click("Save")
+  expect toasts(tab) == ["Took Owls for Apex.", "Saved Apex 1–0 Elk."]
+  wait(11s)
+
+  rename(tab, :team, "Elk", "Owls")
+  expect problems(tab)[0].contains("Apex")
+  tab.click("Cancel")
+  tab.click("Forget the team name Owls")
+  rename(tab, :team, "Elk", "Owls")
+  expect teams_listed(tab) == ["Apex", "Owls", "Apex", "Foxes"]
+  go_to(tab, "Match desk")
+  expect sentences(tab).has("Apex have won 4 straight games.")
+}
+
+test "a newcomer that's imported under a forgotten name keeps it" {
+  tab = open_with(league[..1])
+  rename(tab, :team, "Owls", "Nova")
+  tab.click("Forget the team name Owls")
+  header = "date,time,blue_team,red_team,best_of,game,arena,winner,blue_players,red_players"
+  import_file(tab, "{header}\n2026-01-02,17:00,Owls,Elk,1,1,Dune,Owls,Di,Cy\n")
+  tab.reload()
+  wait(1s)
+  expect teams_listed(tab) == ["Owls", "Elk", "Nova", "Foxes"]
 }

@@ -4,8 +4,10 @@ import router
 import widgets/dialog
 import ../rules/drafting { add_game, needs_another_game, set_team, wins_so_far }
 import ../rules/entry { Entry, GameEntry }
+import ../rules/former_names { taken_for }
 import ../rules/series { Side }
 import ../state/editor
+import ../state/names
 import ../state/results
 import ./match_settings { FormatPicker }
 import ./name_fields { NameField, NamesField }
@@ -14,6 +16,7 @@ pub view SeriesForm(opened: Entry) {
   var entry = opened
   var problem: Text? = none
   live title = if results.find(opened.id) is none { "Log a series" } else { "Edit a series" }
+  live former_names = names.former.read_entry(@entry).1
 
   task clear_problem {
     restart on @entry
@@ -64,6 +67,11 @@ pub view SeriesForm(opened: Entry) {
           </button>
         }
       </div>
+      if not @former_names.is_empty() {
+        <p class="alert" role="status">
+          "A former name means the current one, so this takes {taken_for(@former_names)}."
+        </p>
+      }
       <footer>
         if @problem is some(message) { <p class="danger" role="alert">{message}</p> }
         <button type="button" on.click={leave()}>"Cancel"</button>
@@ -86,7 +94,7 @@ view Particulars(edit entry: Entry) {
         side={side}
         text={if side == :blue { @entry.blue } else { @entry.red }}
         known={results.teams}
-        on.input={set_team(edit @entry, side, value, results.log)}
+        on.input={set_team(edit @entry, side, value, results.log, former: names.former)}
       />
     }
     <div class="pair when">
