@@ -167,7 +167,7 @@ fn book(series: Series, edit bookings: Set<(Int, Text)>) {
   bookings.add(booking(series, :red))
 }
 
-fn share_a_booking(a: Series, b: Series) -> Bool {
+pub fn share_a_booking(a: Series, b: Series) -> Bool {
   a.start() == b.start()
     and Side.all.any(ours => Side.all.any(theirs => booking(a, ours) == booking(b, theirs)))
 }

@@ -7,6 +7,7 @@ import ./cues { CueSheets }
 import ./rename { Rename }
 import ./series { NameKind, Series }
 import ./setup { Setup }
+import ./spellings { spellings_of }
 
 // The oldest comes first.
 pub type Renames { pub readonly all: List<Rename> }
@@ -39,6 +40,19 @@ pub fn Renames.results_now(self, saved: Map<Text, Series>) -> Map<Text, Series> 
   var results = saved
   for _, edit series in results { series = @series_now(series) }
   results
+}
+
+// The same for a series that was out of the log after rename `seen`. The later ones may not have
+// met its spellings.
+pub fn Renames.absent_series_now(self, take absent: Series, seen: Int) -> Series {
+  var series = absent
+  for rename in @since(seen) {
+    names = series.names(rename.kind)
+    spellings = spellings_of(rename.from, names) + spellings_of(rename.to, names)
+    series = Rename { ..copy rename, spellings }.applied_to(series)
+  }
+
+  series
 }
 
 // Its sentence stays as it was said.

@@ -8,6 +8,7 @@ import ../rules/renames { Renames }
 live stored = storage.records<Rename>("renames")
 
 pub live is_loading = @stored.is_loading
+pub live unreadable_count = @stored.unreadable.size
 pub live renames = Renames(@stored.all.values())
 pub live former = FormerNames(@renames.all)
 

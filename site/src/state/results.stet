@@ -4,7 +4,7 @@ import storage
 import widgets/toasts
 import ../rules/admission { may_join }
 import ../rules/doubts { all_doubts, splits_among }
-import ../rules/entry { restored }
+import ../rules/entry { restored, share_a_booking }
 import ../rules/logbook { Logbook }
 import ../rules/outing { all_outings }
 import ../rules/sample { is_sample, sample_league }
@@ -26,10 +26,10 @@ pub live arenas = @log.arenas()
 pub live players = @log.players()
 live has_sample = @log.series.any(series => is_sample(series.value))
 
-live splits =
-  splits_among(:team, @teams) + splits_among(:player, @players) + splits_among(:arena, @arenas)
+live splits = NameKind.all.flat_map(kind => splits_among(kind, names_of(kind), names.former))
 
-pub live doubts = all_doubts(@has_sample, @stored.unreadable.size, @splits, @log.clashes)
+pub live doubts =
+  all_doubts(@has_sample, @stored.unreadable.size, names.unreadable_count, @splits, @log.clashes)
 
 task welcome {
   run while not @is_loading
@@ -78,18 +78,23 @@ fn store(all: [Series]) {
 pub action delete(series: Series) {
   skip if running
 
-  offer_to_restore(series, @log)
+  offer_to_restore(series, @log, names.renames.latest())
   @stored.remove(series.id)
 
   // The next row moves up at once, into the way of a double click.
   await sleep(400ms)
 }
 
-action offer_to_restore(series: Series, log_then: Logbook) {
+action offer_to_restore(series: Series, log_then: Logbook, renames_seen: Int) {
   overlap if running
 
   if not await toasts.show_with_button("Deleted {series.blue} vs {series.red}.", "Undo") { return }
-  match restored(series, log_then, @log) {
+
+  // One that it already clashed with hasn't taken its place, whatever they've both been renamed to.
+  beside_it = log_then.series
+    .filter(other => share_a_booking(series, other.value))
+    .map(other => names.renames.absent_series_now(other.value, renames_seen))
+  match restored(names.renames.absent_series_now(series, renames_seen), Logbook(beside_it), @log) {
     some(respelled) => store([respelled])
     none => toasts.show("Another series has been logged in its place.", kind: :warning)
   }

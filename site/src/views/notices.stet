@@ -22,6 +22,9 @@ pub view DoubtNotices() {
       :unreadable(_) => <p class="alert danger" role="alert">
         "{warning.problem(doubt, :english)} Any count here may be missing results."
       </p>
+      :unreadable_renames(_) => <p class="alert danger" role="alert">
+        "{warning.problem(doubt, :english)} Older results may be counted apart, under a former name."
+      </p>
       :splits(_) => <ListedDoubt
         doubt={doubt}
         effect="Each spelling is counted apart, so the facts about them may be false."

@@ -122,7 +122,15 @@ test "every screen warns of an airing that can't be read, and the copy doesn't" 
     == ["Warning: these facts may be false. 1 saved series couldn't be read."]
 }
 
-type Fault = split_team | split_player | split_arena | team_clash | player_clash | unreadable
+type Fault =
+  | split_team
+  | split_player
+  | split_arena
+  | team_clash
+  | player_clash
+  | unreadable
+  | unreadable_rename
+
 type Faults = List<Fault> where it.size <= 12
 
 // Each fault has its own day and its own names, and leaves the Owls' streak standing.
@@ -134,6 +142,7 @@ fn add_fault(tab: BrowserTab, day: Int, fault: Fault) {
     :team_clash => "Bats{day} Elk{day} bo1 W:Ed{day}/Flo{day}"
     :player_clash => "Bats{day} Cats{day} bo1 W:Ed{day}/Di{day}"
     :unreadable => return tab.store_file("series/damaged{day}", "\{}")
+    :unreadable_rename => return tab.store_file("renames/damaged{day}", "\{}")
   }
 
   log_elsewhere(tab, day, "Elk{day} Yaks{day} bo1 W@Reef{day}:Cy{day}/Di{day}")
@@ -184,7 +193,7 @@ test "the printout warns of all that the screen does" {
   for at, fault in Fault.all { add_fault(tab, at + 1, fault) }
   wait(1s)
   alerts = tab.texts(css("main > [role=alert]"))
-  expect alerts.size == 3
+  expect alerts.size == 4
   tab.set_printing(true)
   expect tab.texts(css("main > [role=alert]")) == alerts and not tab.is_visible("Copy as text")
 }

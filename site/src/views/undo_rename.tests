@@ -1,7 +1,7 @@
 import test_tabs { BrowserTab, css, open_tab, wait }
 import ../page_steps {
-  cue_and_use, cues, former_names, go_to, log_elsewhere, merge, open_match, pick, rename,
-  teams_listed, undo, used,
+  cue_and_use, cues, former_names, go_to, log_elsewhere, merge, open_match, open_with, pick, rename,
+  save_unchecked, teams_listed, undo, used,
 }
 
 with test_tabs
@@ -85,4 +85,44 @@ test "Undo needs no room on the device" {
   tab.set_storage_full(true)
   undo(tab)
   expect teams_listed(tab)[2] == "Owls" and teams_after_reload(tab)[2] == "Owls"
+}
+
+test "a deleted series comes back under current names, even if the old ones were forgotten" {
+  tab = open_with(league + ["owls Yaks bo1 W@Reef:Ann/Di"], address: "/results")
+  tab.click("Delete owls vs Yaks, 3 Jan 2026 17:00")
+  rename(tab, :team, "Owls", "Bats")
+  rename(tab, :player, "Ann", "Zoe")
+  tab.click("Forget the team name Owls")
+  undo(tab, position: 3)
+  expect teams_after_reload(tab)[..2] == ["Bats", "Yaks"] and tab.count(css(".alert")) == 0
+  tab.click("Edit Bats vs Yaks, 3 Jan 2026 17:00")
+  expect tab.texts(css("dialog .chip")) == ["Zoe ×", "Di ×"]
+}
+
+test "a deleted series isn't brought back into a clash that a merge has made" {
+  tab = open_with(league, address: "/results")
+  save_unchecked(tab, "t2", 2, "Owls Yaks bo1 W:Al/Di")
+  tab.click("Delete Owls vs Yaks, 2 Jan 2026 17:00")
+  merge(tab, :team, "Owls", "Nova")
+  undo(tab, position: 2)
+  expect tab.is_visible("Another series has been logged in its place.")
+  expect teams_listed(tab) == ["Nova", "Foxes", "Nova", "Elk"]
+}
+
+test "a deleted series goes back into the clash that it was in, under its new name" {
+  tab = open_with(league, address: "/results")
+  save_unchecked(tab, "t2", 2, "Nova Yaks bo1 W:Al/Di")
+  tab.click("Delete Nova vs Yaks, 2 Jan 2026 17:00")
+  rename(tab, :team, "Nova", "Apex")
+  undo(tab, position: 2)
+  expect teams_listed(tab).count(team => team == "Apex") == 2
+}
+
+test "a deleted series whose teams have been merged isn't lost, and the page warns of it" {
+  tab = open_with(league + ["Owls Nova bo1 W:Al/Ann"], address: "/results")
+  tab.click("Delete Owls vs Nova, 3 Jan 2026 17:00")
+  merge(tab, :team, "Owls", "Nova")
+  undo(tab, position: 2)
+  expect teams_after_reload(tab) == ["Owls", "Nova", "Nova", "Foxes", "Nova", "Elk"]
+  expect tab.texts(css(".alert.warning li")) == ["The team “Owls” and “Nova”"]
 }

@@ -20,6 +20,9 @@ pub fn problem(doubt: Doubt, language: Language) -> Text {
     (:made_up, :korean) => "실제가 아닌 가상의 리그입니다."
     (:unreadable(count), :english) => "{count} saved series couldn't be read."
     (:unreadable(count), :korean) => "저장된 매치 {count}건을 읽지 못했습니다."
+    (:unreadable_renames(count), :english) =>
+      "{count.with_noun("saved rename", "saved renames")} couldn't be read."
+    (:unreadable_renames(count), :korean) => "저장된 이름 변경 {count}건을 읽지 못했습니다."
     (:splits(_), :english) => "Some names are spelled in more than one way."
     (:splits(_), :korean) => "표기가 둘 이상인 이름이 있습니다."
     (:clashes(_), :english) =>
@@ -31,7 +34,7 @@ pub fn problem(doubt: Doubt, language: Language) -> Text {
 // A line for each name, or pair of series, that's in doubt.
 pub fn details(doubt: Doubt, language: Language) -> List<Text> {
   match doubt {
-    :made_up | :unreadable(_) => []
+    :made_up | :unreadable(_) | :unreadable_renames(_) => []
     :splits(splits) => splits.map(split => describe_split(split, language))
     :clashes(clashes) => {
       listed = clashes[..min(clashes.size, most_clashes_listed)]
