@@ -8,7 +8,11 @@ import ./spellings { key_of }
 // `rename_id` is that of the rename which left it behind.
 pub data FormerName { key rename_id: Text, kind: NameKind, former: Text, current: Text }
 
-pub type FormerNames { by_kind: Map<NameKind, Map<Text, FormerName>> }
+// `by_kind` goes by the key of the former name, and `by_bearer` by that of the current one.
+pub type FormerNames {
+  by_kind: Map<NameKind, Map<Text, FormerName>>,
+  by_bearer: Map<(NameKind, Text), List<Text>>,
+}
 
 // `renames` has the oldest first.
 pub fn FormerNames.new(renames: [Rename]) -> FormerNames {
@@ -32,14 +36,23 @@ pub fn FormerNames.new(renames: [Rename]) -> FormerNames {
     }
   }
 
-  FormerNames { by_kind }
+  var by_bearer = Map<(NameKind, Text), List<Text>>()
+  for name in by_kind.values().flat_map(by_key => by_key.values()) {
+    by_bearer.get_or_insert((name.kind, key_of(name.current)), []).push(name.former)
+  }
+
+  FormerNames { by_kind, by_bearer }
 }
 
-pub fn FormerNames.of_kind(self, kind: NameKind) -> List<FormerName> {
-  @by_kind.get(kind)?.values() else []
+pub fn FormerNames.all(self) -> List<FormerName> {
+  NameKind.all.flat_map(kind => @by_kind.get(kind)?.values() else [])
 }
 
-pub fn FormerNames.all(self) -> List<FormerName> { NameKind.all.flat_map(kind => @of_kind(kind)) }
+// What this name used to be called.
+pub fn FormerNames.of(self, kind: NameKind, name: Str) -> List<Text> {
+  if not @by_kind.has(kind) { return [] }
+  @by_bearer.get((kind, key_of(name))) else []
+}
 
 pub fn FormerNames.find(self, kind: NameKind, typed: Str) -> FormerName? {
   by_key = try @by_kind.get(kind)

@@ -77,16 +77,7 @@ pub fn Scope.history(self, outings: [Outing]) -> List<Outing> {
 }
 
 // The teams, players and arenas that a sentence under this scope names.
-pub fn Scope.names(self) -> List<Text> {
-  var names: List<Text> = [@subject.name()]
-  for condition in @conditions {
-    if condition is :against(name) | :facing(name) | :alongside(name) | :on_arena(name) {
-      names.push(name)
-    }
-  }
-
-  names
-}
+pub fn Scope.names(self) -> List<Text> { NameKind.all.flat_map(kind => @names_of(kind)) }
 
 pub fn Condition.named(self) -> (NameKind, Text)? {
   match self {

@@ -4,6 +4,7 @@ import storage
 import widgets/toasts
 import ../rules/airing { Airing }
 import ../rules/ranking { Ranked }
+import ../rules/series { NameKind }
 import ./names
 
 live stored = storage.records<Airing>("airings")
@@ -12,6 +13,10 @@ pub live is_loading = @stored.is_loading
 pub live unreadable_count = @stored.unreadable.size
 pub live saved = @stored.all
 pub live airings = @saved.values().map(airing => names.renames.airing_now(airing))
+
+pub fn names_of(kind: NameKind) -> List<Text> {
+  Set.of(@airings.flat_map(airing => airing.story.scope.names_of(kind))).into_list()
+}
 
 pub action mark_used(ranked: Ranked, sentence: Text) {
   skip if running

@@ -16,8 +16,7 @@ import ./results
 
 fn proposed(request: Request) -> Proposal {
   kind = request.kind
-  aired = on_air.airings.flat_map(airing => airing.story.scope.names_of(kind))
-  prepared = aired + cue_sheet.sheets.names_of(kind) + desk.setup.names_of(kind)
+  prepared = on_air.names_of(kind) + cue_sheet.sheets.names_of(kind) + desk.setup.names_of(kind)
   propose(
     request,
     results.log,

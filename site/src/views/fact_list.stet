@@ -1,7 +1,8 @@
 // The ranked facts, and the ways to narrow them.
 import ../rules/kind { Kind, kind_of }
-import ../rules/lookup { finds_sentence }
+import ../rules/lookup { finds_by_former_name, finds_sentence }
 import ../state/desk
+import ../state/names
 import ../state/voice
 import ./fact_card { FactCard }
 
@@ -13,7 +14,9 @@ pub view FactList() {
   var limit = page_size
 
   live matching = desk.facts.filter(ranked => {
-    finds_sentence(@typed, voice.line(ranked.fact).sentence(), ranked.fact.scope.names())
+    (sentence, scope) = (voice.line(ranked.fact).sentence(), ranked.fact.scope)
+    finds_sentence(@typed, sentence, scope.names())
+      or finds_by_former_name(@typed, sentence, scope, names.former)
   })
 
   live listed = @matching.filter(ranked => @kind is none or @kind == kind_of(ranked.fact))

@@ -4,7 +4,6 @@ import ../rules/matchup { Matchup }
 import ../rules/series { BestOf, Side }
 import ../state/desk
 import ../state/editor
-import ../state/results
 import ./name_fields { NamesField }
 
 pub view MatchSettings(matchup: Matchup) {
@@ -17,14 +16,14 @@ pub view MatchSettings(matchup: Matchup) {
         label="{entrant.team} players"
         side={side}
         chosen={entrant.players}
-        known={results.players}
+        kind={:player}
         on.change={desk.set_lineup(entrant.team, value)}
       />
     }
     <NamesField
       label="Arenas"
       chosen={matchup.arenas}
-      known={results.arenas}
+      kind={:arena}
       on.change={desk.set_arenas(value)}
     />
     if desk.has_own_picks {

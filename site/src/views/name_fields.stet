@@ -1,24 +1,31 @@
 // Fields for the names of teams, players and arenas, which offer those that are already in the log.
 import text_search
 import widgets/combobox { Option }
-import ../rules/series { Side }
+import ../rules/series { NameKind, Side }
 import ../rules/spellings { without_spaces }
+import ../state/names
+import ../state/results
 
 const most_suggestions = 50
 
-fn suggestions(known: [Text], typed: Str) -> List<Text> {
+fn suggestions(kind: NameKind, typed: Str) -> List<Text> {
   sought = without_spaces(typed)
-  found = known.filter(name => text_search.contains(without_spaces(name), sought))
+  found = results.names_of(kind).filter(name => {
+    ([name] + names.former.of(kind, name)).any(
+      it => text_search.contains(without_spaces(it), sought)
+    )
+  })
+
   found[..min(found.size, most_suggestions)]
 }
 
-fn options(names: [Text]) -> List<Option> { names.map(name => Option { value: name, label: name }) }
+fn options(all: [Text]) -> List<Option> { all.map(name => Option { value: name, label: name }) }
 
 // A `prefix` goes before the label for screen readers, to tell one game's fields from another's.
 pub view NameField(
   label: Text,
   text: Text,
-  known: List<Text>,
+  kind: NameKind,
   prefix: Text = "",
   side: Side? = none,
   unknown: Text = "This name is new to the log.",
@@ -29,7 +36,7 @@ pub view NameField(
     <combobox.Combobox
       aria-label="{prefix}{label}"
       text={text}
-      options={suggestions(known, text)}
+      options={suggestions(kind, text)}
       no_options={unknown}
       on.input={on.input(value)}
       on.pick={on.input(value)}
@@ -42,7 +49,7 @@ pub view NameField(
 pub view NamesField(
   label: Text,
   chosen: List<Text>,
-  known: List<Text>,
+  kind: NameKind,
   prefix: Text = "",
   side: Side? = none,
   allows_new: Bool = false,
@@ -56,7 +63,7 @@ pub view NamesField(
       aria-label="{prefix}{label}"
       allows_custom={allows_new}
       chosen={options(chosen)}
-      options={options(suggestions(known, @typed))}
+      options={options(suggestions(kind, @typed))}
       on.search={@typed = value}
       on.change={on.change(value.map(option => option.value))}
     />

@@ -5,21 +5,28 @@ import locale
 import extra/data_table { DataTable }
 import ../app { Layout }
 import ../rules/lookup { Aliases }
+import ../rules/scope { Scope }
+import ../rules/series { NameKind }
+import ../state/names
 import ../state/on_air
 
 // `aliases` is only for the search box.
 data Row { id: Text, at: Moment, sentence: Text, aliases: Text }
 Row is fields.Fields
 
+// A sentence stays as it was said, so it may not have its current names.
+fn also_found_by(scope: Scope, aliases: Aliases) -> Text {
+  (scope.names() + NameKind.all.map(kind => aliases.of(kind, scope.names_of(kind)))).join(" ")
+}
+
 view OnAirScreen() at "/on-air" in Layout {
   var query = data_table.Query {}
-  live names = Set.of(on_air.airings.flat_map(it => it.story.scope.names())).into_list()
-  live aliases = Aliases(@query.search_words(), @names)
+  live aliases = Aliases(@query.search_words(), names.former, kind => on_air.names_of(kind))
   live rows = on_air.airings.map(it => Row {
     id: it.id,
     at: it.at,
     sentence: it.sentence,
-    aliases: @aliases.of(it.story.scope.names()),
+    aliases: also_found_by(it.story.scope, @aliases),
   })
 
   live columns = [

@@ -12,9 +12,8 @@ import ./name_fields { NameField }
 pub view RenameForm(on.close) {
   var request = Request { kind: :team, picked: "", typed: "" }
   var problem: Text? = none
-  live known = results.names_of(@request.kind)
   live picked = names.former.current(@request.kind, @request.picked)
-  live count = series_with(@request.kind, @picked, @known, results.log)
+  live count = series_with(@request.kind, @picked, results.names_of(@request.kind), results.log)
 
   task clear_problem {
     restart on @request
@@ -52,7 +51,7 @@ pub view RenameForm(on.close) {
       <NameField
         label="Current name"
         text={@request.picked}
-        known={@known}
+        kind={@request.kind}
         unknown="The log has no such {@request.kind.name}."
         on.input={@request.picked = value}
       />

@@ -7,6 +7,7 @@ import ../app { Layout }
 import ../rules/lookup { Aliases }
 import ../rules/series { Series, Side }
 import ../state/editor
+import ../state/names
 import ../state/results
 import ../wording/english
 import ./file_buttons { FileButtons, ImportProblem }
@@ -40,7 +41,9 @@ fn row_for(series: Series, aliases: Aliases) -> Row {
     format: "Bo{series.best_of.games}",
     arenas: arenas.join(", "),
     players: players.join(", "),
-    aliases: aliases.of([series.blue, series.red] + arenas + players),
+    aliases: aliases.of(:team, [series.blue, series.red])
+      + aliases.of(:arena, arenas)
+      + aliases.of(:player, players),
   }
 }
 
@@ -60,7 +63,7 @@ view ResultsScreen() at "/results" in Layout {
   var import_problem: Text? = none
   var is_renaming = false
   var query = data_table.Query {}
-  live aliases = Aliases(@query.search_words(), results.teams + results.players + results.arenas)
+  live aliases = Aliases(@query.search_words(), names.former, kind => results.names_of(kind))
   live rows = results.log.series.map(series => row_for(series.value, @aliases))
   live table = data_table.table(
     @rows,

@@ -2,7 +2,7 @@
 import json
 import test_tabs { BrowserTab, css, wait }
 import unicode
-import ../page_steps { open_with, sentences }
+import ../page_steps { cue_and_use, open_with, rename, sentences }
 import ../rules/fixtures { Style, all_series }
 import ../rules/series { NameKind }
 
@@ -86,4 +86,41 @@ test "Results still finds rows by several words, in any order and from any colum
   expect rows_found(tab, "Results", "한화생명 Yaks") == 0
   tab.click("Reset")
   expect tab.value("Search") == "" and tab.count(css("tbody .when")) == 2
+}
+
+test "every search finds a renamed name by its current name and by each former one" {
+  set_time_limit(120s)
+  kind = each(NameKind.team, :player, :arena)
+  tab = open_with(league)
+  tab.type("Find a fact", stand_in(kind))
+  cue_and_use(tab, sentences(tab)[0])
+  rename(tab, kind, stand_in(kind), "한화 생명")
+  rename(tab, kind, "한화 생명", "Nova")
+  about_it = facts_found(tab, "Nova")
+  expect not about_it.is_empty()
+  for typed in ["Nova", stand_in(kind), "한화생명"] {
+    expect facts_found(tab, typed) == about_it
+    expect rows_found(tab, "Results", typed) == if kind == :team { 2 } else { 1 }
+    expect rows_found(tab, "On air", typed) == 1
+  }
+}
+
+test "a former name finds only its own bearer, and nothing once it's forgotten" {
+  tab = open_with(["Bats Cats bo1 W@Nova:Di/Ed", "Owls Foxes bo5 W:Ann/Bo W:Ann/Bo W:Ann/Bo"])
+  rename(tab, :team, "Owls", "Nova")
+  expect rows_found(tab, "Results", "Nova") == 2 and rows_found(tab, "Results", "Owls") == 1
+  expect facts_found(tab, "owls have won") == ["Nova have won 3 straight games."]
+  expect not facts_found(tab, "Owls").has("Foxes have never played a game on Nova.")
+  expect facts_found(tab, "Nova").has("Foxes have never played a game on Nova.")
+  tab.click("Results")
+  tab.click("Forget the team name Owls")
+  expect rows_found(tab, "Results", "Owls") == 0 and facts_found(tab, "Owls").is_empty()
+}
+
+test "a field for names offers the current one for a former one" {
+  tab = open_with(league)
+  rename(tab, :player, "Cy", "Zoe")
+  tab.click("Match desk")
+  tab.type("Owls players", "c y")
+  expect tab.texts(css("[role=option]")) == ["Zoe"]
 }

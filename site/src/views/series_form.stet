@@ -93,7 +93,7 @@ view Particulars(edit entry: Entry) {
         label={if side == :blue { "Blue side" } else { "Red side" }}
         side={side}
         text={if side == :blue { @entry.blue } else { @entry.red }}
-        known={results.teams}
+        kind={:team}
         on.input={set_team(edit @entry, side, value, results.log, former: names.former)}
       />
     }
@@ -131,7 +131,7 @@ view GameFields(
       label="Arena"
       prefix={prefix}
       text={@game.arena}
-      known={results.arenas}
+      kind={:arena}
       on.input={@game.arena = value}
     />
     <div class="names">
@@ -157,7 +157,7 @@ view GameFields(
         prefix={prefix}
         side={side}
         chosen={if side == :blue { @game.blue_players } else { @game.red_players }}
-        known={results.players}
+        kind={:player}
         allows_new={true}
         on.change={
           if side == :blue { @game.blue_players = value } else { @game.red_players = value }
