@@ -1,6 +1,6 @@
 // Steps that the page tests share.
 import json
-import test_tabs { BrowserTab, css, open_blank_tab, wait }
+import test_tabs { BrowserTab, css, open_blank_tab, role, wait }
 import ./rules/fixtures { all_series, series_on }
 import ./rules/series { NameKind, Series }
 
@@ -33,6 +33,12 @@ pub fn save_unchecked(tab: BrowserTab, id: Str, day: Int, line: Str) {
 pub fn import_file(tab: BrowserTab, contents: [u8]) {
   tab.add_file("old.csv", "text/csv", contents)
   tab.type(css("input[type=file]"), "old.csv")
+  wait(1s)
+}
+
+pub fn remove_sample(tab: BrowserTab) {
+  tab.click("Start my own log")
+  tab.click(role(:button, "Remove"))
   wait(1s)
 }
 

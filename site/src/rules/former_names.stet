@@ -6,7 +6,13 @@ import ./series { NameKind }
 import ./spellings { key_of }
 
 // `rename_id` is that of the rename which left it behind.
-pub data FormerName { key rename_id: Text, kind: NameKind, former: Text, current: Text }
+pub data FormerName {
+  key rename_id: Text,
+  kind: NameKind,
+  former: Text,
+  current: Text,
+  was_made_up: Bool,
+}
 
 // `by_kind` goes by the key of the former name, and `by_bearer` by that of the current one.
 pub type FormerNames {
@@ -32,6 +38,7 @@ pub fn FormerNames.new(renames: [Rename]) -> FormerNames {
         kind: rename.kind,
         former: rename.from,
         current: rename.to,
+        was_made_up: rename.was_made_up,
       }
     }
   }

@@ -13,6 +13,8 @@ pub data Rename {
   spellings: List<Text>,
   // Spellings of the new name that no result had, but an airing, a cue or a pick still did.
   displaced: List<Text> = [],
+  // Whether only the sample league had `from`.
+  was_made_up: Bool = false,
   // Whether `from` has been freed for a newcomer.
   is_forgotten: Bool = false,
 }

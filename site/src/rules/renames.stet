@@ -30,6 +30,18 @@ pub fn Renames.gave(self, kind: NameKind, name: Str) -> Bool {
   @all.any(rename => rename.kind == kind and rename.to == name)
 }
 
+// This name, and each that it had been given by the time of rename `seen`.
+pub fn Renames.names_borne(self, kind: NameKind, first: Text, seen: Int) -> List<Text> {
+  var borne: List<Text> = [first]
+  for rename in @all {
+    if rename.number <= seen and borne.any(name => rename.takes(kind, name)) {
+      borne.push(rename.to)
+    }
+  }
+
+  borne
+}
+
 pub fn Renames.series_now(self, take saved: Series) -> Series {
   var series = saved
   for rename in @since(saved.renames_seen) { series = rename.applied_to(series) }

@@ -1,5 +1,6 @@
 import ./fixtures { date, log_of }
 import ./logbook { Logbook }
+import ./rename { Rename }
 import ./spreadsheet
 
 type Pick = Int where 0 <= it < 186
@@ -27,4 +28,23 @@ test "a series is the sample's if it came from there, and still has no team of h
   }
 
   expect is_sample(series) == (teams == :made_up and route != :logged_anew)
+}
+
+test "a real series isn't taken for the sample's because a club was given its team's name" (
+  pick: Pick,
+) {
+  made_up = copy sample_league()[pick]
+  rename = Rename {
+    id: "r",
+    number: 1,
+    kind: :team,
+    from: made_up.blue,
+    to: "Owls",
+    spellings: [made_up.blue],
+  }
+
+  var series = Series { ..rename.applied_to(made_up), id: "file-1", renames_seen: 1 }
+  expect is_sample(series, renames: Renames([rename]))
+  series.games[0].arena = "Dune"
+  expect not is_sample(series, renames: Renames([rename]))
 }

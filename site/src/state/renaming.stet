@@ -41,6 +41,7 @@ pub fn carry_out(request: Request) -> Bool {
     proposal = proposed(request)
   }
 
+  proposal.rename.was_made_up = results.is_made_up(request.kind, proposal.rename.from)
   before = all_saved()
   if not await names.add(proposal.rename) { fail Refusal.not_saved }
   offer_undo(proposal, Saved { ..before, renames: before.renames + [proposal.rename] })

@@ -24,12 +24,19 @@ pub live outings = all_outings(@log)
 pub live teams = @log.teams()
 pub live arenas = @log.arenas()
 pub live players = @log.players()
-live has_sample = @log.series.any(series => is_sample(series.value))
+
+live sample_ids =
+  Set.of(@saved.keys().filter(id => is_sample(Series { ..@saved[id], id }, renames: names.renames)))
 
 live splits = NameKind.all.flat_map(kind => splits_among(kind, names_of(kind), names.former))
 
-pub live doubts =
-  all_doubts(@has_sample, @stored.unreadable.size, names.unreadable_count, @splits, @log.clashes)
+pub live doubts = all_doubts(
+  not @sample_ids.is_empty(),
+  @stored.unreadable.size,
+  names.unreadable_count,
+  @splits,
+  @log.clashes,
+)
 
 task welcome {
   run while not @is_loading
@@ -101,5 +108,11 @@ action offer_to_restore(series: Series, log_then: Logbook, renames_seen: Int) {
 }
 
 pub fn remove_sample() {
-  for series in @log.series.filter(it => is_sample(it.value)) { @stored.remove(series.id) }
+  for id in copy @sample_ids { @stored.remove(id) }
+}
+
+// Whether the sample league has this name, and none of her own series does.
+pub fn is_made_up(kind: NameKind, name: Text) -> Bool {
+  bearers = @log.series.filter(series => series.has_name(kind, name))
+  not bearers.is_empty() and bearers.all(series => @sample_ids.has(series.id))
 }

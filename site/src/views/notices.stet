@@ -3,6 +3,7 @@ import icons { Icon }
 import widgets/dialog
 import ../rules/doubts { Doubt }
 import ../state/editor
+import ../state/names
 import ../state/on_air
 import ../state/results
 import ../wording/warning
@@ -64,7 +65,7 @@ view SampleNotice() {
   action ask_to_clear() {
     skip if running
 
-    detail = "Its series go, and so does the record of what was said about them. Any series that you logged yourself will stay."
+    detail = "Its series go, and so do its former names and the record of what was said about it. Any series that you logged yourself will stay."
     if await dialog.confirm(
       "Remove the sample league?",
       detail: detail,
@@ -72,7 +73,10 @@ view SampleNotice() {
       is_destructive: true,
     ) {
       known = results.teams + results.players
+      theirs =
+        names.former.all().filter(it => it.was_made_up or results.is_made_up(it.kind, it.current))
       results.remove_sample()
+      names.forget(theirs)
       left = results.teams + results.players
       on_air.forget_about(known.filter(name => not left.has(name)))
     }

@@ -1,6 +1,8 @@
 import json
 import test_tabs { BrowserTab, css, open_tab, role, wait }
-import ../page_steps { drought, import_file, log_elsewhere, open_with, season, sentences, streak }
+import ../page_steps {
+  drought, import_file, log_elsewhere, open_with, remove_sample, season, sentences, streak,
+}
 import ../rules/fixtures { series_on }
 
 with test_tabs
@@ -51,12 +53,6 @@ test "removing the sample league leaves her own results, and it doesn't come bac
   expect tab.is_visible("1 series, 1 game") and not tab.is_visible("Start my own log")
   tab.click("On air")
   expect tab.texts(css("tbody td:first-child")) == [own_fact]
-}
-
-fn remove_sample(tab: BrowserTab) {
-  tab.click("Start my own log")
-  tab.click(role(:button, "Remove"))
-  wait(1s)
 }
 
 test "the sample league is still known as made up when it comes back from a backup" {

@@ -1,0 +1,64 @@
+// The made-up league is still made up after a rename.
+import test_tabs { BrowserTab, css, open_tab, wait }
+import ../page_steps {
+  cues, former_names, go_to, import_file, log_elsewhere, merge, remove_sample, rename, sentences,
+  teams_listed,
+}
+
+with test_tabs
+
+fn open_sample() -> BrowserTab {
+  tab = open_tab("/")
+  wait(1s)
+  tab
+}
+
+test "a renamed sample team keeps its facts and cues, and goes with its former name" {
+  tab = open_sample()
+  tab.click("Start with the top five")
+  rename(tab, :team, "Seoul Magpies", "Seoul Tigers")
+  go_to(tab, "Match desk")
+  first = "Seoul Tigers have won 14 straight games against Incheon Gulls."
+  expect tab.is_visible("All 65") and cues(tab).size == 5 and cues(tab)[0] == first
+  expect sentences(tab)[0] == first and tab.texts(css(".rarity b"))[0] == "74"
+  go_to(tab, "Cue sheet")
+  tab.click("Copy as text")
+  expect (tab.copied() else "").lines()[..3] == [
+    "Seoul Tigers vs Incheon Gulls",
+    "",
+    "Warning: these facts may be false. This is a made-up league.",
+  ]
+  remove_sample(tab)
+  expect former_names(tab).is_empty() and tab.is_visible("0 series, 0 games")
+  go_to(tab, "Match desk")
+  tab.click("Load the sample league")
+  expect tab.value("Blue team") == "Seoul Magpies" and tab.count(css(".alert")) == 0
+}
+
+test "a renamed series is still made up when it has been edited, or has come back from a backup" {
+  tab = open_sample()
+  rename(tab, :team, "Seoul Magpies", "Seoul Tigers")
+  rename(tab, :arena, "Frost Gate", "Dune")
+  tab.click("Forget the team name Seoul Magpies")
+  tab.click("Edit Seoul Tigers vs Incheon Gulls, 19 Dec 2026 17:00")
+  tab.click("Save")
+  tab.click("Export CSV")
+  remove_sample(tab)
+  expect tab.is_visible("0 series, 0 games")
+  import_file(tab, tab.downloads()[0].body)
+  expect tab.is_visible("186 series, 497 games")
+  remove_sample(tab)
+  expect tab.is_visible("0 series, 0 games")
+}
+
+test "starting her own log keeps her own series and former names, whatever was merged" {
+  tab = open_sample()
+  log_elsewhere(tab, 1, "Owls Foxes bo1 W:Ann/Bo")
+  rename(tab, :team, "Owls", "Nova")
+  merge(tab, :team, "Seoul Magpies", "Nova")
+  rename(tab, :player, "Rook", "Bishop")
+  merge(tab, :player, "Bo", "Pado")
+  remove_sample(tab)
+  expect former_names(tab) == ["Owls is now Nova", "Bo is now Pado"]
+    and teams_listed(tab) == ["Nova", "Foxes"]
+}
