@@ -15,6 +15,10 @@ pub spec fn do_clash(a: Series, b: Series) -> Bool {
 // A team that's in both series, or else a player who is.
 pub fn name_in_both(a: Series, b: Series) -> Text? {
   claim if a.start() == b.start() { (result is not none) == do_clash(a, b) }
+  claim if result is some(name) {
+    (a.has_team(name) and b.has_team(name))
+      or (a.mentions(:player, name) and b.mentions(:player, name))
+  }
 
   if b.has_team(a.blue) { return a.blue }
   if b.has_team(a.red) { return a.red }

@@ -3,7 +3,7 @@ import ./series { Series }
 import ./spreadsheet
 
 fn renamed(kind: NameKind, from: Text, to: Text) -> Rename {
-  Rename { id: from, number: 1, kind, from, to, spellings: [from] }
+  Rename { id: from, number: 1, kind, from, to, spellings: [from, to] }
 }
 
 fn three_renames() -> FormerNames {

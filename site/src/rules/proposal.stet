@@ -1,10 +1,11 @@
 // A rename as it's typed, and the checks that it has to pass.
 import ./entry { is_player_separator }
 import ./former_names { FormerName, FormerNames }
+import ./joining { is_clear }
 import ./logbook { Logbook }
 import ./rename { Obstacle, Rename }
 import ./series { NameKind }
-import ./spellings { Names, key_of, spellings_of, tidy }
+import ./spellings { key_of, spellings_of, tidy }
 
 pub data Request { kind: NameKind, picked: Text, typed: Text }
 
@@ -35,6 +36,21 @@ pub fn propose(
   id: Text,
   number: Int,
 ) -> Proposal {
+  claim if succeeds { is_clear(result.rename, log.series) }
+
+  // It takes all of the log's spellings of the two names, and no other name.
+  claim if succeeds {
+    result.rename.kind == request.kind
+      and key_of(result.rename.to) == key_of(tidy(request.typed))
+      and every name: Text {
+        if log.mentions(request.kind, name) {
+          result.rename.spellings.has(name)
+            == (key_of(name) == key_of(request.picked)
+              or key_of(name) == key_of(tidy(request.typed)))
+        }
+      }
+  }
+
   (kind, typed) = (request.kind, tidy(request.typed))
   known = log.names(kind)
   own = spellings_of(request.picked, known)
@@ -54,17 +70,24 @@ pub fn propose(
   unlogged = Set.of(prepared).into_list().filter(name => not known.has(name))
   old_ones = spellings_of(request.picked, unlogged)
   new_ones = spellings_of(typed, unlogged).filter(spelling => not old_ones.has(spelling))
-  var usual = Names(log.all_mentions(kind))
+  to = if is_merge { commonest(others, kind, log) } else { typed }
   rename = Rename {
     id,
     number,
     kind,
-    from: usual.spell(request.picked),
-    to: if is_merge { usual.spell(typed) } else { typed },
-    spellings: own + others + old_ones + if is_merge { new_ones } else { [] },
+    from: commonest(own, kind, log),
+    to,
+    spellings: own + others + old_ones + if is_merge { new_ones } else { [to] },
     displaced: if is_merge { [] } else { new_ones },
   }
 
   if rename.obstacle_among(log.series) is some(obstacle) { fail Refusal.blocked(rename, obstacle) }
   Proposal { rename, is_merge }
+}
+
+fn commonest(spellings: [Text], kind: NameKind, log: Logbook) -> Text {
+  require not spellings.is_empty()
+
+  mentions = log.all_mentions(kind)
+  spellings.sorted_by(spelling => -mentions.count(name => name == spelling))[0]
 }

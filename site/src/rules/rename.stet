@@ -1,9 +1,12 @@
 // A new name for a team, a player or an arena, and what it makes of a series.
 import json { Json }
+import ./clashes { is_by_start }
+import ./joining { has_same_results, is_clear, is_renamed, joins_across, joins_within }
 import ./series { Game, NameKind, Series, Side }
 
 // `from` is the name that was picked, and all of `spellings` become `to`. For a merge, those
-// include the spellings of the name that's kept.
+// include the spellings of the name that's kept. They always have `to` itself, which another tab
+// may log at the same instant.
 pub data Rename {
   key id: Text,
   number: Int,
@@ -17,7 +20,7 @@ pub data Rename {
   was_made_up: Bool = false,
   // Whether `from` has been freed for a newcomer.
   is_forgotten: Bool = false,
-}
+} where @spellings.has(@to)
 
 pub Rename is Json
 
@@ -44,6 +47,8 @@ fn Rename.joins(self, ours: [Text], theirs: [Text]) -> Bool {
 }
 
 pub fn Rename.obstacle_in(self, series: Series) -> Obstacle? {
+  claim (result is not none) == joins_within(self, series)
+
   if @kind == :team and @joins([series.blue], [series.red]) { return :met(series) }
   if @kind != :player { return none }
   for game in series.games {
@@ -58,26 +63,42 @@ fn lineups(series: Series, side: Side) -> List<Text> {
   series.games.flat_map(game => copy game.players(side))
 }
 
-pub fn Rename.touches(self, series: Series) -> Bool {
-  @spellings.any(spelling => series.has_name(@kind, spelling))
+fn Rename.touches(self, series: Series) -> Bool {
+  @spellings.any(spelling => spelling != @to and series.has_name(@kind, spelling))
 }
 
-// `all` is in the order of play.
 pub fn Rename.obstacle_among(self, all: [Frozen<Series>]) -> Obstacle? {
-  touched = all.filter(series => @touches(series.value))
-  for series in touched {
-    if @obstacle_in(series.value) is some(obstacle) { return obstacle }
+  proved require is_by_start(all)
+  claim (result is none) == is_clear(self, all)
+
+  for at, series in all {
+    invariant every done in all[..at] { not joins_within(self, done.value) }
+
+    if @touches(series.value) and @obstacle_in(series.value) is some(obstacle) { return obstacle }
   }
 
-  if @kind == :arena { return none }
-  for later, second in touched {
-    for earlier in reverse 0..later {
-      first = touched[earlier]
-      if first.start() < second.start() { break }
-      if @joins(first.names(@kind), second.names(@kind)) {
-        return :at_once(first.value, second.value)
-      }
+  for later, second in all {
+    invariant every done in 0..later {
+      every earlier in 0..done { not joins_across(self, all[earlier].value, all[done].value) }
     }
+
+    if @rival_of(second.value, all[..later]) is some(first) { return :at_once(first, second.value) }
+  }
+
+  none
+}
+
+// A series among these earlier ones that began at the same moment, with a name that it would join.
+fn Rename.rival_of(self, second: Series, earlier: [Frozen<Series>]) -> Series? {
+  proved require is_by_start(earlier) and every first in earlier { first.start() <= second.start() }
+  claim (result is none) == every first in earlier { not joins_across(self, first.value, second) }
+
+  if @kind == :arena { return none }
+  for at, first in reverse earlier {
+    invariant every done in earlier[at..] { not joins_across(self, done.value, second) }
+
+    if first.start() < second.start() { break }
+    if @joins(first.names(@kind), second.names(@kind)) { return first.value }
   }
 
   none
@@ -86,6 +107,10 @@ pub fn Rename.obstacle_among(self, all: [Frozen<Series>]) -> Obstacle? {
 // A series that it has no business with stays as it is. So does one that would have refused it,
 // which can only have been saved by a tab that hadn't heard, or brought back by Undo.
 pub fn Rename.applied_to(self, series: Series) -> Series {
+  claim never panics
+  claim has_same_results(result, series)
+  claim if not joins_within(self, series) { is_renamed(result, series, self) }
+
   if not @touches(series) or @obstacle_in(series) is not none { return series }
   Series {
     ..series,

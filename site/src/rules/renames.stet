@@ -4,6 +4,7 @@
 // came after.
 import ./airing { Airing }
 import ./cues { CueSheets }
+import ./joining { has_same_results }
 import ./rename { Rename }
 import ./series { NameKind, Series }
 import ./setup { Setup }
@@ -43,12 +44,19 @@ pub fn Renames.names_borne(self, kind: NameKind, first: Text, seen: Int) -> List
 }
 
 pub fn Renames.series_now(self, take saved: Series) -> Series {
+  claim has_same_results(result, saved)
+
   var series = saved
   for rename in @since(saved.renames_seen) { series = rename.applied_to(series) }
   series
 }
 
 pub fn Renames.results_now(self, saved: Map<Text, Series>) -> Map<Text, Series> {
+  claim result.size == saved.size
+  claim every id, series in saved {
+    result.get(id) is some(now) and has_same_results(now, series)
+  }
+
   var results = saved
   for _, edit series in results { series = @series_now(series) }
   results
@@ -60,7 +68,7 @@ pub fn Renames.absent_series_now(self, take absent: Series, seen: Int) -> Series
   var series = absent
   for rename in @since(seen) {
     names = series.names(rename.kind)
-    spellings = spellings_of(rename.from, names) + spellings_of(rename.to, names)
+    spellings = spellings_of(rename.from, names) + spellings_of(rename.to, names) + [rename.to]
     series = Rename { ..copy rename, spellings }.applied_to(series)
   }
 

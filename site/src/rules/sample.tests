@@ -40,7 +40,7 @@ test "a real series isn't taken for the sample's because a club was given its te
     kind: :team,
     from: made_up.blue,
     to: "Owls",
-    spellings: [made_up.blue],
+    spellings: [made_up.blue, "Owls"],
   }
 
   var series = Series { ..rename.applied_to(made_up), id: "file-1", renames_seen: 1 }

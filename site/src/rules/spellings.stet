@@ -69,6 +69,10 @@ pub fn key_of(typed: Str) -> Text { unicode.name_key(without_spaces(typed)) }
 
 // Those of `known` that are this name, however they're spelled.
 pub fn spellings_of(name: Str, known: [Text]) -> List<Text> {
+  claim every spelling: Text {
+    result.has(spelling) == (known.has(spelling) and key_of(spelling) == key_of(name))
+  }
+
   sought = key_of(name)
   known.filter(spelling => key_of(spelling) == sought)
 }

@@ -6,7 +6,7 @@ import ./matchup { Matchup }
 import ./outing { Outing }
 import ./renames { Renames }
 import ./scope { Scope, Subject }
-import ./simplest { complexity }
+import ./simplest { complexity, rest_on_same_games }
 
 // The story that's offered in place of each of these that has lost such a tie.
 pub fn stand_ins(
@@ -16,6 +16,15 @@ pub fn stand_ins(
   outings: [Outing],
   renames: Renames,
 ) -> Map<Story, Story> {
+  claim every story, now in result {
+    any fact in offered { now == story_of(fact) and is_tied_with(fact, story, outings) }
+  }
+
+  // So a winning streak never becomes a drought this way either.
+  claim every story, now in result {
+    story.is_winning is none or now.is_winning == story.is_winning
+  }
+
   var found = Map<Story, Story>()
   if renames.all.is_empty() { return found }
   searched = Set.of(matchup.scopes())
@@ -29,6 +38,16 @@ pub fn stand_ins(
   }
 
   found
+}
+
+// The story is still true, on just the games that this fact counts, and is no simpler or less so.
+spec fn is_tied_with(fact: Fact, story: Story, outings: [Outing]) -> Bool {
+  any own: Fact {
+    own.is_true(outings)
+      and story.goes_on_in(own)
+      and rest_on_same_games(own, fact)
+      and complexity(own) == complexity(fact)
+  }
 }
 
 fn winner_of_tie(story: Story, offered: [Fact], matchup: Matchup, outings: [Outing]) -> Fact? {

@@ -5,3 +5,4 @@ label { gap: 0.3rem; font-size: 0.85rem; font-weight: 600 }
 label input { font-weight: 400 }
 output { min-height: 1lh; font-weight: 600 }
 footer { justify-content: end }
+form > small { margin-top: -0.5rem }

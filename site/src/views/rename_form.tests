@@ -125,3 +125,23 @@ test "a series that a tab saves before it has heard of the rename is renamed too
   log_elsewhere(tab, 2, "Owls Elk bo1 W:Ann/Cy")
   expect teams_listed(tab) == ["Nova", "Elk", "Nova", "Foxes"]
 }
+
+test "a series against a newcomer with the new name, saved at the same instant, is kept and warned of" {
+  tab = open_with([sweep])
+  rename(tab, :team, "Owls", "Nova")
+  log_elsewhere(tab, 2, "Owls Nova bo1 W:Ann/Cy")
+  expect teams_listed(tab) == ["Owls", "Nova", "Nova", "Foxes"]
+  expect tab.texts(css(".alert.warning li")) == ["The team “Owls” and “Nova”"]
+}
+
+test "two tabs that rename at once end up with the same log" {
+  (desk, booth) = (open_with([sweep]), open_tab("/"))
+  wait(1s)
+  fill_in_rename(desk, :team, "Owls", "Nova")
+  fill_in_rename(booth, :player, "Ann", "Zoe")
+  for tab in [desk, booth] { tab.click("Rename") }
+  wait(1s)
+  for tab in [desk, booth] {
+    expect exported(tab)[0] == "2026-01-01,17:00,Nova,Foxes,5,1,Dune,Nova,Zoe,Bo"
+  }
+}
