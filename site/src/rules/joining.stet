@@ -106,6 +106,8 @@ proof fn clash_is_sharing(a: Series, b: Series) {
 
   if name_in_both(a, b) is some(name) {
     is_shared(a, b, :team, name)
+
+    // If it isn't a team's name, it's a player's.
     is_shared(a, b, :player, name)
   }
 }
@@ -130,6 +132,8 @@ proof fn shared_before(
     if new_a.mentions(kind, name) and new_b.mentions(kind, name) { share_a_name(a, b, kind) }
   } by {
     came_from(rename, kind, a, new_a, name)
+
+    // Had it come from another spelling here, the rename would have joined the two.
     came_from(rename, kind, b, new_b, name)
   }
 }

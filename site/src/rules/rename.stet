@@ -78,10 +78,6 @@ pub fn Rename.obstacle_among(self, all: [Frozen<Series>]) -> Obstacle? {
   }
 
   for later, second in all {
-    invariant every done in 0..later {
-      every earlier in 0..done { not joins_across(self, all[earlier].value, all[done].value) }
-    }
-
     if @rival_of(second.value, all[..later]) is some(first) { return :at_once(first, second.value) }
   }
 
