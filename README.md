@@ -23,7 +23,7 @@ server. It's written in Stet, whose pages are experimental, and has been tried o
 - If one edit turns the winner round and also replaces the team or player that a streak named, its
   airing isn't contradicted, so the new streak on those games shows as used. Nor is a streak of series
   contradicted by a series that's corrected to unfinished.
-- A series or an airing that can't be read can't be cleared from the page, so its warning stays. Cue
+- A series, an airing or a rename that can't be read can't be cleared from the page, so its warning stays. Cue
   sheets or desk picks that can't be read open empty, with no warning.
 
 ## Using it
@@ -47,8 +47,8 @@ invisible characters, in the log or as typed. It finds one by its former names t
 
 ### Warnings
 
-Every screen warns of the made-up league, split names, clashes and series that can't be read, since
-facts may then be false. Facts are still offered. A printed cue sheet has those warnings, and so does
+Every screen warns of the made-up league, split names, clashes, and series or renames that can't be
+read, since facts may then be false. Facts are still offered. A printed cue sheet has those warnings, and so does
 a copied one: under its title and in its language, with the same names, series or count, and no advice.
 
 Every screen also says how many airings can't be read, since a used fact may then show as fresh. That
@@ -86,7 +86,26 @@ kind has the new name, you're asked to confirm a merge, and the other's spelling
   page says so. Undoing a deletion brings the series back under current names.
 - A name may go back to its own former name, but can't take another's until that's forgotten.
   Forgetting one changes no result, airing or cue.
-- **Undo** puts everything back, unless the results, airings, cues, picks or former names have changed.
+- **Undo** puts everything back, unless the results, airings, cues, picks or former names have changed,
+  even if they were then changed back by hand.
+
+Where the ticket was silent:
+
+- A merge joins all the spellings of both names, under the other's commoner one. Two spellings of one
+  name count as two for the refusals, so a log that has "Owls" against "owls" has to be corrected first.
+- Merged teams pool their picked lineups, and lose the sheet for their match with each other. A merged
+  player stays on the side that the kept name was picked for.
+- An airing, a cue or a pick may be left over from an earlier bearer of the new name, who has no
+  results now. A rename doesn't take it to be about the newcomer.
+- A cue, and the cost of a grown streak, pass to an equally simple fact on the same games only if a
+  renamed name settles that tie. The cue is still its first subject's, and follows that streak, until
+  the sheet is next changed.
+- Undoing a deletion is refused if a merge has since made it double-book a team. If the series itself
+  would have stopped the merge, it comes back as it was, and every screen warns of the former name
+  as it does of a second spelling.
+- **Start my own log** keeps a former name that her own series had, unless it now has no results.
+- A rename that the browser can't save is taken back, with a message. If a saved one can't be read,
+  every screen and the copy warn of it, since the older results then have their former name again.
 
 ## The rules that it keeps
 
@@ -97,18 +116,20 @@ went. No two are on one topic, such as two teammates. rules/agenda.stet says jus
 | Rule | Proved | Only tested |
 |-|-|-|
 | Every stated streak is unbroken under exactly the conditions that its sentence names | A streak's results all went one way, and are counted once each in the order of play, within a series too. Any other result under its conditions was played before them all, and the last of those went the other way. Its sentence has a phrase for each of those conditions, and for no other. A deciding game is one that either side would win the series by | What the other conditions mean, reading off who won, and the words and numbers in the sentence and its supporting lines |
-| The log has one order | It has every saved series that can be read, by date and time, each with its own id. It lists just the pairs of series that a team or a player begins at the same moment. The row above promises no order between the two series of such a pair | That the page warns of those pairs |
+| The log has one order | It has every saved series that can be read, with its own games and winners whatever has been renamed, by date and time, each with its own id. It lists just the pairs of series that a team or a player begins at the same moment. The row above promises no order between the two series of such a pair | That the page warns of those pairs |
 | No count about deciding games, or about what happened after game 1, is lengthened or broken by a best-of-one | Each such fact that's offered, with the run that's its record and the result before it, is just as true of the log without its best-of-ones | That a best-of-one counts everywhere else |
 | Games and whole series are never mixed in one count | The results that a fact counts are all single games, or all finished series | That the sentence names the right one, and the scoreboard's totals |
 | When two facts rest on the same games, only the simpler one is offered | Apart from firsts, no two facts that are offered count the same games of the log, whether singly or as whole series. One that's left out gives way to one on the same games with no more conditions | What makes a fact simpler beyond its number of conditions |
 | No streak or milestone is missed | For the teams, players, arenas and format on the desk, each streak that's long enough and each milestone that's near enough is offered, or else a fact at least as simple on the same games. No other streak or milestone is offered | Who and what is on the desk |
 | Records, milestones and firsts are true | A streak that's offered has a record just when one is at stake, and the league's if that is. The record is another unbroken run under the same conditions, and apart from the streak none was longer. A milestone counts just the matching results. A first has no matching game | Which firsts are offered |
-| Facts that were used on air sink | A fact is taken as used just when one that aired, and isn't contradicted, counted the same games or was the same first, whatever has been logged or redated since. A first goes by its names as they're spelled, so it's fresh if one is corrected, and so is a fact on a series that's deleted and logged anew. Ranking drops nothing, and puts used facts below all unused ones. Otherwise the higher score comes first | That the button saves the airing, the scores, and the cost of a streak that has grown |
+| Facts that were used on air sink | A fact is taken as used just when one that aired, and isn't contradicted, counted the same games or was the same first, whatever has been logged or redated since. A first goes by its names as they're spelled, so it's fresh if one is corrected by editing a series, and so is a fact on a series that's deleted and logged anew. Ranking drops nothing, and puts used facts below all unused ones. Otherwise the higher score comes first | That the button saves the airing, that an airing follows a rename, the scores, and the cost of a streak that has grown |
 | No fact sinks because its opposite was used, and one that's still true stays used | An airing is set aside just while it's contradicted, and then marks no fact as used or updated. A team's or a player's streak is marked used by one of theirs that aired, in the same unit, just when that was on the same games and went the same way | Knowing a name that has been respelled, and that a contradicted airing costs no points |
-| The cue sheet has only what's still true, and nothing because its opposite was chosen | Each cue is a fact that's offered now, and no chosen story that's offered is left off. A cue keeps its team or player, its conditions and its direction | That a cue follows its streak through a correction, and that tabs keep each other's cues |
+| The cue sheet has only what's still true, and nothing because its opposite was chosen | Each cue is a fact that's offered now, and no chosen story that's offered is left off. A cue keeps its team or player, its conditions and its direction, apart from a rename. One that passes to a tied fact is still true, and keeps its games and its direction | That a cue follows its streak through a correction and its names through a rename, that it passes on only where a rename settles the tie, and that tabs keep each other's cues |
 | A cue sheet that's copied or printed carries every warning that its facts may be false | Only that clashes and split names are found, as other rows say | That the copy and the printout have what the screen does, for any mix of faults |
+| No rename or merge loses a game, changes its winner or makes a clash | Every series keeps its time, its format and each game's winner, through any renames. One that's accepted takes all the log's spellings of the two names, and no other name. It changes them in every series of the log that it was checked against, changes nothing else, and has no two series clash that didn't. The check behind a refusal objects just when it would join two teams or players in one of the three ways | Its reason and its series, the rules for the new name, that a good one is accepted, and which renames a saved series is read through |
+| A rename happens whole or not at all. If it joins no histories, it changes no count, makes no used fact fresh and loses no cue | Only the row above | All of it, on generated leagues, in two tabs and on a full device. So are Undo and former names |
 | A name has one spelling, so its spacing and capitals change no count | What the form or an import saves spells each name in one way, which is one of the log's if the log has that name. So a log that has one spelling for each name keeps that. In a log that has two, the check behind the warning finds both | Which spellings are one name, that the commoner is chosen, the warning itself, and that the counts come out the same |
-| Saving harms nothing that's logged | What the form or an import saves overwrites no other series, and has no team begin two at once. The form's series is what was typed, apart from spelling | That a good series is accepted, and reading a file's cells |
+| Saving harms nothing that's logged | What the form or an import saves overwrites no other series, and has no team begin two at once. The form's series is what was typed, apart from spelling and former names | That a good series is accepted, putting a current name for a former one, and reading a file's cells |
 
 The last two rows are proved against the log that the tab has as it saves, and they stop in three
 places:
@@ -116,7 +137,8 @@ places:
 - Two tabs that save at the same instant can split a name or double-book a team. The page then warns.
 - Undo is proved to be refused just when it would overwrite a series, or double-book a team with one
   that has been saved since the deletion. A series that the form wouldn't accept, such as one that was
-  already in a clash, is put back as it was. It's only tested that the others are respelled.
+  already in a clash, is put back as it was. It's only tested that the others are respelled, and
+  that the series and those it clashed with are first given their current names.
 - The sample league is saved unchecked, and only into an empty log. A test checks it.
 
 The claims are in site/src/rules and site/src/wording, and on the two functions that save in
@@ -169,13 +191,19 @@ hasn't been read by a native speaker, and nor have the Korean warnings.
   breaks part the players in a cell, so a player's name can't have one.
 
 With 10,000 games among ten five-a-side teams with a substitute each, importing took about four
-seconds in Chromium, and picking a team about one and a half.
+seconds in Chromium, and picking a team about one and a half. On a faster machine, where importing took
+0.7 seconds, a rename took 0.1 to 0.2. Each earlier rename adds up to 5 ms there to any change in the log.
 
 ## The code
 
 In site/src, rules/ has the log and the search, and wording/ turns facts into sentences. Neither
 knows about the page. state/ keeps things in the browser, and views/ draws them. In rules/, agenda,
-harms, order, same_games, record_book, repeats and admission never run. They state what's proved.
+harms, order, same_games, record_book, repeats, admission and joining never run. They state what's
+proved.
+
+A rename is one saved record, and rewrites nothing. Series, airings, cue sheets and picks each note the
+latest rename when they were saved, and are read through the later ones (rules/renames.stet). So a
+version from before renames would show what was saved earlier under its former names.
 
 It uses Stet's look, data tables, sortable list, combobox, dialogs, toasts, tooltips, icons and file
 button. It leaves the tabs widget, since each screen has its own address and the kinds of fact are a
