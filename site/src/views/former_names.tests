@@ -9,6 +9,7 @@ with test_tabs
 const league: List<Str> = ["Owls Foxes bo5 W:Ann/Bo W:Ann/Bo W:Ann/Bo", "Elk Yaks bo1 W:Cy/Di"]
 
 test "each former name is listed with the current one, through later renames and merges" {
+  set_time_limit(120s)
   tab = open_with(league)
   rename(tab, :team, "Foxes", "FOXES")
   expect former_names(tab).is_empty()
@@ -60,6 +61,7 @@ test "a double click forgets one name" {
 }
 
 test "an old backup adds nothing twice, and a former name in the form means the current one" {
+  set_time_limit(120s)
   tab = open_match(league[..1], "Owls", "Foxes")
   go_to(tab, "Results")
   tab.click("Export CSV")

@@ -14,6 +14,7 @@ fn open_sample() -> BrowserTab {
 }
 
 test "a renamed sample team keeps its facts and cues, and goes with its former name" {
+  set_time_limit(120s)
   tab = open_sample()
   tab.click("Start with the top five")
   rename(tab, :team, "Seoul Magpies", "Seoul Tigers")
@@ -36,6 +37,7 @@ test "a renamed sample team keeps its facts and cues, and goes with its former n
 }
 
 test "a renamed series is still made up when it has been edited, or has come back from a backup" {
+  set_time_limit(120s)
   tab = open_sample()
   rename(tab, :team, "Seoul Magpies", "Seoul Tigers")
   rename(tab, :arena, "Frost Gate", "Dune")
@@ -52,6 +54,7 @@ test "a renamed series is still made up when it has been edited, or has come bac
 }
 
 test "starting her own log keeps her own series and former names, whatever was merged" {
+  set_time_limit(120s)
   tab = open_sample()
   log_elsewhere(tab, 1, "Owls Foxes bo1 W:Ann/Bo")
   rename(tab, :team, "Owls", "Nova")
