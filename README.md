@@ -45,6 +45,30 @@ series that has a team of your own.
 The search on each screen finds a team, a player or an arena whatever its spaces, capitals or
 invisible characters, in the log or as typed. It finds one by its former names too.
 
+### What a sweep would make it
+
+After its follow-up, a streak says what's riding on the match: "A sweep would make it 16.", or for a
+drought, "Being swept would make it 6." Before a best-of-one, that's "A win" or "A loss". It's on the
+desk's cards, the Cue sheet screen, the printout and the copy, which all give the same number in both
+languages. Milestones and firsts don't have it. It changes no fact, score, order, cue or airing, and
+the searches don't read it.
+
+- It takes it that **the players picked at the desk play every game.**
+- While both teams' latest series is an unfinished one with each other, **the match may be under way,
+  so no fact has the sentence.**
+
+The number counts only what the streak itself would, under the conditions that its sentence names:
+
+| A streak of | A sweep adds |
+|-|-|
+| Games, whether overall, against this opponent, facing a rival or alongside a teammate | The wins that take the match: 1, 2, 3 or 4 |
+| Opening games, or series | 1 |
+| Deciding games, series won after losing game 1, or series lost after winning it | Nothing, so there's no sentence |
+| Games on one arena | The page can't tell which games will be there, so there's no sentence. The exception is a best-of-one with only that arena picked, which adds 1 |
+
+Where the ticket was silent: one arena picked for a longer match isn't taken to host all of its games,
+just as it isn't for a milestone. If a team began two series at the same moment, each counts as its latest.
+
 ### Warnings
 
 Every screen warns of the made-up league, split names, clashes, and series or renames that can't be
