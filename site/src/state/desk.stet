@@ -1,10 +1,12 @@
 // The coming match, and the facts that were found for it.
 import storage
 import ../rules/airing { Story }
+import ../rules/matchup { Matchup }
 import ../rules/ranking { rank }
 import ../rules/search { search }
 import ../rules/series { BestOf, Side }
 import ../rules/setup { Setup }
+import ../rules/sweep { may_be_under_way }
 import ../rules/ties
 import ./names
 import ./on_air
@@ -15,6 +17,14 @@ live stored = storage.slot("setup", Setup {})
 pub live setup = names.renames.setup_now(@stored.value)
 pub live matchup = @setup.matchup(results.log)
 pub live has_own_picks = @setup.has_own_picks()
+
+// The match, unless some of its games may be in the log already.
+pub live unplayed: Matchup? = if @matchup is some(matchup)
+    and not may_be_under_way(matchup, results.log) {
+  matchup
+} else {
+  none
+}
 
 live found = if @matchup is some(matchup) { search(results.log, matchup) } else { [] }
 live aired = on_air.airings.map(airing => airing.story)

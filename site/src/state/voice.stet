@@ -3,6 +3,7 @@ import storage
 import ../rules/fact { Fact }
 import ../wording/language { Language }
 import ../wording/sentence { Line }
+import ./desk
 
 live stored = storage.slot("language", Language.english)
 
@@ -10,4 +11,4 @@ pub live current = @stored.value
 
 pub fn choose(next: Language) { @stored.set(next) }
 
-pub fn line(fact: Fact) -> Line { @current.line(fact) }
+pub fn line(fact: Fact) -> Line { @current.line(fact, desk.unplayed) }

@@ -23,8 +23,8 @@ test "the desk opens on the latest pairing, with its facts in order" {
   expect tab.texts(css(".rarity b")) == ["79", "45", "10", "10"]
   expect tab.texts(css(".kind")) == ["Record", "Streak", "First meeting", "First meeting"]
   expect tab.texts(css(".follow-up"))[..2] == [
-    "One more would equal the league's longest drought: 5, by Owls.",
-    "The last such loss was on 3 Jan 2026.",
+    "One more would equal the league's longest drought: 5, by Owls. Being swept would make it 6.",
+    "The last such loss was on 3 Jan 2026. A sweep would make it 6.",
   ]
   expect tab.texts(css(".fact .pip")).join("") == "WLLLL?LWWWW?"
 }

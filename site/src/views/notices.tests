@@ -73,7 +73,7 @@ test "the copy warns of a clash, until it's corrected" {
   expect copy_sheet(tab) == """
     Owls vs Foxes
 
-    1. Owls have won 3 straight games. There's no such loss on record.
+    1. Owls have won 3 straight games. There's no such loss on record. A sweep would make it 6.
        - 1 Jan 2026 · Won game 3 vs Foxes · Dune
        - 1 Jan 2026 · Won game 2 vs Foxes · Dune
        - 1 Jan 2026 · Won game 1 vs Foxes · Dune

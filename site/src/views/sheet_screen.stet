@@ -18,7 +18,8 @@ view SheetScreen() at "/sheet" in Layout {
   action copy_text() {
     skip if running
 
-    text = plain_text(@title, results.doubts, cue_sheet.cues.map(cue => cue.fact), voice.current)
+    facts = cue_sheet.cues.map(cue => cue.fact)
+    text = plain_text(@title, results.doubts, facts, desk.unplayed, voice.current)
     if await Clipboard.write(text) {
       toasts.show("Copied the cue sheet.", kind: :success)
     } else {

@@ -25,7 +25,7 @@ test "the sheet is copied as plain text" {
   expect tab.copied() == """
     Owls vs Foxes
 
-    1. Owls have won 3 straight games. There's no such loss on record.
+    1. Owls have won 3 straight games. There's no such loss on record. A sweep would make it 5.
        - 1 Jan 2026 · Won game 3 vs Foxes · Dune
        - 1 Jan 2026 · Won game 2 vs Foxes · Reef
        - 1 Jan 2026 · Won game 1 vs Foxes · Dune

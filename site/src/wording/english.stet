@@ -7,6 +7,7 @@ import ../rules/record { Record }
 import ../rules/scope { Condition, Scope }
 import ../rules/series { NameKind }
 import ../rules/streak { Streak }
+import ../rules/sweep { Sweep }
 import ./sentence { Line, Phrase, condition_phrases, names_exactly }
 
 pub fn line(fact: Fact) -> Line {
@@ -99,6 +100,11 @@ fn about_record(streak: Streak, record: Record) -> Text {
   if streak.outings.size < length { return "One more would equal {mark}." }
   if streak.outings.size == length { return "One more would pass {mark}." }
   "That has passed {mark}."
+}
+
+pub fn about_sweep(sweep: Sweep) -> Text {
+  (won, lost) = if sweep.is_one_game { ("A win", "A loss") } else { ("A sweep", "Being swept") }
+  "{if sweep.is_winning { won } else { lost }} would make it {sweep.length}."
 }
 
 const months: List<Text> = [

@@ -7,6 +7,7 @@ import ../rules/record { Record }
 import ../rules/scope { Condition, Subject }
 import ../rules/series { NameKind }
 import ../rules/streak { Streak }
+import ../rules/sweep { Sweep }
 import ./sentence { Line, Phrase, condition_phrases, names_exactly }
 
 pub fn line(fact: Fact) -> Line {
@@ -102,6 +103,11 @@ fn about_record(streak: Streak, record: Record) -> Text {
   if streak.outings.size < length { return "{one_more} {mark}과 타이입니다." }
   if streak.outings.size == length { return "{one_more} {mark}을 넘어섭니다." }
   "종전 {mark}을 이미 넘어섰습니다."
+}
+
+pub fn about_sweep(sweep: Sweep) -> Text {
+  (won, lost) = if sweep.is_one_game { ("이기면", "지면") } else { ("스윕하면", "스윕당하면") }
+  "이번에 {if sweep.is_winning { won } else { lost }} {run(sweep.length, sweep.is_winning)}입니다."
 }
 
 pub fn date(day: time.Date) -> Text { "{day.year}년 {day.month}월 {day.day}일" }

@@ -1,7 +1,9 @@
 // The languages that the commentators can be given their sentences in.
 import json { Json }
 import ../rules/fact { Fact }
+import ../rules/matchup { Matchup }
 import ../rules/outing { Outing }
+import ../rules/sweep { Sweep, sweep_of }
 import ./english
 import ./korean
 import ./sentence { Line, names_exactly }
@@ -13,10 +15,20 @@ pub table Language | label: Str | code: Literal {
 
 pub Language is Json
 
-pub fn Language.line(self, fact: Fact) -> Line {
+// `unplayed` is the match that the fact was found for, unless that may be under way.
+pub fn Language.line(self, fact: Fact, unplayed: Matchup?) -> Line {
   claim names_exactly(result.phrases, fact.scope)
 
-  if self == :english { english.line(fact) } else { korean.line(fact) }
+  var line = if self == :english { english.line(fact) } else { korean.line(fact) }
+  if unplayed is some(matchup) and sweep_of(fact, matchup) is some(sweep) {
+    line.follow_up.add(" {@about_sweep(sweep)}")
+  }
+
+  line
+}
+
+fn Language.about_sweep(self, sweep: Sweep) -> Text {
+  if self == :english { english.about_sweep(sweep) } else { korean.about_sweep(sweep) }
 }
 
 // One supporting result, on one line.

@@ -12,7 +12,7 @@ import ./language { Language }
 import ./script { support_lines }
 
 fn cue(fact: Fact, language: Language) -> Cue {
-  line = language.line(fact)
+  line = language.line(fact, none)
   Cue {
     sentence: line.sentence(),
     follow_up: line.follow_up,

@@ -1,6 +1,7 @@
 // The cue sheet as the commentators read it.
 import ../rules/doubts { Doubt }
 import ../rules/fact { Fact }
+import ../rules/matchup { Matchup }
 import ./language { Language }
 import ./warning
 
@@ -16,7 +17,13 @@ pub fn support_lines(fact: Fact, language: Language) -> List<Text> {
   lines
 }
 
-pub fn plain_text(title: Str, doubts: [Doubt], facts: [Fact], language: Language) -> Text {
+pub fn plain_text(
+  title: Str,
+  doubts: [Doubt],
+  facts: [Fact],
+  unplayed: Matchup?,
+  language: Language,
+) -> Text {
   var text = "{title}\n"
   for doubt in doubts {
     text.add("\n{warning.caution(language)} {warning.problem(doubt, language)}\n")
@@ -24,7 +31,7 @@ pub fn plain_text(title: Str, doubts: [Doubt], facts: [Fact], language: Language
   }
 
   for at, fact in facts {
-    line = language.line(fact)
+    line = language.line(fact, unplayed)
     text.add("\n{at + 1}. {line.sentence()} {line.follow_up}\n")
     for support in support_lines(fact, language) { text.add("   - {support}\n") }
   }

@@ -5,7 +5,7 @@ import ../rules/scope { Condition, Scope }
 pub type Role = plain | subject | count | condition(Condition)
 pub data Phrase { text: Text, role: Role = :plain }
 
-// What a commentator is given: the fact itself, and a second sentence to follow it with.
+// What a commentator is given: the fact itself, and a sentence or two to follow it with.
 pub data Line { phrases: List<Phrase>, follow_up: Text }
 
 pub fn Line.sentence(self) -> Text { "{@phrases.map(phrase => phrase.text).join(" ")}." }
