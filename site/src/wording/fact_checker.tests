@@ -3,7 +3,7 @@
 // record, a milestone or a first that was missed.
 import time
 import ../rules/matchup { Entrant, Matchup }
-import ../rules/series { BestOf, Series, Side }
+import ../rules/series { BestOf, Game, Series, Side }
 import ./english { date }
 
 // All that a commentator is given about one fact.
@@ -160,7 +160,14 @@ fn reach(words: [Text], is_wins: Bool, best_of: BestOf) -> Int {
 fn newest_first(counted: [Row]) -> List<Text> { counted.map(row => row.citation).reversed() }
 
 // Returns the games that the cue rests on.
-fn check_cue(cue: Cue, words: [Text], all: [Row], teams: [Text], best_of: BestOf) -> List<Text> {
+fn check_cue(
+  cue: Cue,
+  words: [Text],
+  all: [Row],
+  teams: [Text],
+  best_of: BestOf,
+  sweeps: [List<Row>],
+) -> List<Text> {
   about = rows_with(words, all)
   if cue.sentence.contains(" never ") {
     expect about.is_empty() and cue.support.is_empty()
@@ -182,8 +189,54 @@ fn check_cue(cue: Cue, words: [Text], all: [Row], teams: [Text], best_of: BestOf
   run = runs(about).last() else panic("a streak was stated about nothing")
   expect run.size == numbers[0] and run[0].is_won == cue.sentence.contains(" won ")
   expect cue.support == newest_first(run)
-  expect follow_ups(run, about[..about.size - run.size], words, all, teams).has(cue.follow_up)
+  stakes = at_stake(run, words, sweeps, best_of)
+  expect follow_ups(run, about[..about.size - run.size], words, all, teams)
+    .map(it => "{it}{stakes}")
+    .has(cue.follow_up)
   games_in(run)
+}
+
+// The results of some ways for either team to sweep the match, or none if it may be under way. A
+// longer match may also go to an arena that wasn't picked.
+fn play_sweeps(league: [Series], matchup: Matchup) -> List<List<Row>> {
+  (blue, red) = (matchup.blue, matchup.red)
+  latest = league.last() else return []
+  if league.last_where(it => it.has_team(blue.team)) is some(last)
+      and league.last_where(it => it.has_team(red.team)) == last
+      and not rows([last]).any(row => row.words.has("series")) {
+    return []
+  }
+
+  var arenas = copy matchup.arenas, played = List<List<Row>>()
+  if matchup.best_of != :one or arenas.is_empty() { arenas.push("Elsewhere") }
+  for arena in arenas {
+    for winner in Side.all {
+      game = Game { arena, winner, blue_players: blue.players, red_players: red.players }
+      games = List.filled(matchup.best_of.games / 2 + 1, game)
+      played.push(rows([
+        Series { ..latest, blue: blue.team, red: red.team, best_of: matchup.best_of, games },
+      ]))
+    }
+  }
+
+  played
+}
+
+// A run has a number if every sweep that goes its way adds to it, and they all add the same.
+fn at_stake(run: [Row], words: [Text], sweeps: [List<Row>], best_of: BestOf) -> Text {
+  is_won = run[0].is_won
+  added = sweeps
+    .filter(sweep => rows_with(words[..2], sweep).all(row => row.is_won == is_won))
+    .map(sweep => rows_with(words, sweep).size)
+  if added.is_empty() or added.has(0) or added.min() != added.max() { return "" }
+  outcome = match (best_of, is_won) {
+    (:one, true) => "A win"
+    (:one, false) => "A loss"
+    (_, true) => "A sweep"
+    (_, false) => "Being swept"
+  }
+
+  " {outcome} would make it {run.size + added[0]}."
 }
 
 // What has to follow a streak: the league's record if that's at stake, or else their own, or else
@@ -266,7 +319,7 @@ fn from_either_side(words: [Text]) -> List<Text> {
 }
 
 pub fn check_cues(cues: [Cue], league: [Series], matchup: Matchup) {
-  all = rows(league)
+  (all, sweeps) = (rows(league), play_sweeps(league, matchup))
   teams = Set.of(league.flat_map(series => [series.blue, series.red])).into_list()
   asked =
     questions(matchup.blue, matchup.red, matchup) + questions(matchup.red, matchup.blue, matchup)
@@ -277,7 +330,7 @@ pub fn check_cues(cues: [Cue], league: [Series], matchup: Matchup) {
   var told = Map<List<Text>, Int>(), firsts = List<List<Text>>()
   for cue in cues {
     words = words_in(cue.sentence, vocabulary)
-    games = check_cue(cue, words, all, teams, matchup.best_of)
+    games = check_cue(cue, words, all, teams, matchup.best_of, sweeps)
     expect not told.has(games)
     if games.is_empty() { firsts.push(from_either_side(words)) } else { told[games] = words.size }
   }

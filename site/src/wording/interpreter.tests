@@ -79,6 +79,13 @@ const follow_ups: Phrasebook = [
 const standings_in_wins: Phrasebook = [("현재 _승입니다.", "The count stands at #1.")]
 const standings_in_appearances: Phrasebook = [("현재 _회입니다.", "The count stands at #1.")]
 
+const stakes: Phrasebook = [
+  ("스윕하면 _연승입니다.", "A sweep would make it #1."),
+  ("스윕당하면 _연패입니다.", "Being swept would make it #1."),
+  ("이기면 _연승입니다.", "A win would make it #1."),
+  ("지면 _연패입니다.", "A loss would make it #1."),
+]
+
 const citations: Phrasebook = [
   ("_년 _월 _일 · _ 상대 _세트 승 · _", "#3 month#2 #1 · Won game #5 vs #4 · #6"),
   ("_년 _월 _일 · _ 상대 _세트 패 · _", "#3 month#2 #1 · Lost game #5 vs #4 · #6"),
@@ -90,14 +97,10 @@ const citations: Phrasebook = [
 pub fn interpret(korean: Cue, cast: Cast) -> Cue {
   sentence = interpret_sentence(korean.sentence, cast)
   standings = if sentence.contains(" wins") { standings_in_wins } else { standings_in_appearances }
-  Cue {
-    sentence,
-    follow_up: translate(
-      korean.follow_up,
-      if sentence.contains(" away ") { standings } else { follow_ups },
-    ),
-    support: korean.support.map(line => translate(line, citations)),
-  }
+  (first, this_time) = korean.follow_up.cut_text(" 이번에 ")
+  var follow_up = translate(first, if sentence.contains(" away ") { standings } else { follow_ups })
+  if this_time is some(second) { follow_up.add(" {translate(second, stakes)}") }
+  Cue { sentence, follow_up, support: korean.support.map(line => translate(line, citations)) }
 }
 
 // A sentence is its subject, then its conditions, and then its count.

@@ -6,13 +6,14 @@ import ../rules/matchup { Entrant, Matchup }
 import ../rules/sample { sample_league }
 import ../rules/search { search }
 import ../rules/series { BestOf, Series }
+import ../rules/sweep { may_be_under_way }
 import ./fact_checker { Cue, check_cues }
 import ./interpreter { Cast, interpret }
 import ./language { Language }
 import ./script { support_lines }
 
-fn cue(fact: Fact, language: Language) -> Cue {
-  line = language.line(fact, none)
+fn cue(fact: Fact, unplayed: Matchup?, language: Language) -> Cue {
+  line = language.line(fact, unplayed)
   Cue {
     sentence: line.sentence(),
     follow_up: line.follow_up,
@@ -30,10 +31,12 @@ fn cast_of(league: [Series], matchup: Matchup) -> Cast {
 }
 
 fn check_all(league: [Series], matchup: Matchup) -> Int {
-  facts = search(Logbook(league), matchup)
-  check_cues(facts.map(fact => cue(fact, :english)), league, matchup)
+  log = Logbook(league)
+  facts = search(log, matchup)
+  unplayed: Matchup? = if may_be_under_way(matchup, log) { none } else { matchup }
+  check_cues(facts.map(fact => cue(fact, unplayed, :english)), league, matchup)
   cast = cast_of(league, matchup)
-  check_cues(facts.map(fact => interpret(cue(fact, :korean), cast)), league, matchup)
+  check_cues(facts.map(fact => interpret(cue(fact, unplayed, :korean), cast)), league, matchup)
   facts.size
 }
 
@@ -112,6 +115,18 @@ test "every record at stake is told, and is the longest" (spells: Spells, best_o
   lines = spells.flat_map(((fixture, repeats)) => List.filled(repeats, written(fixture)))
   league = all_series(lines.map(line => line[..]))
   _ = check_all(league, Matchup { ..owls_and_foxes(Logbook(league)), best_of })
+}
+
+test "every sweep's number comes true, whichever arenas are picked" (
+  spells: Spells,
+  best_of: BestOf,
+  has_reef: Bool,
+) {
+  // The last series is finished, so the match isn't under way.
+  lines = spells.flat_map(((fixture, repeats)) => List.filled(repeats, written(fixture)))
+  league = all_series(lines.map(line => line[..]) + ["Owls Elk bo1 W@Reef:Ann/Cy"])
+  arenas: List<Text> = if has_reef { ["Dune", "Reef"] } else { ["Dune"] }
+  _ = check_all(league, Matchup { ..owls_and_foxes(Logbook(league)), best_of, arenas })
 }
 
 test "every first is told in a young league" (season: List<Fixture>, best_of: BestOf) {
