@@ -122,7 +122,7 @@ pub spec fn Outing.step(self) -> Int {
   2 * turn + Int(@side == :red)
 }
 
-fn outings_in(series: Frozen<Series>) -> List<Outing> {
+pub fn outings_in(series: Frozen<Series>) -> List<Outing> {
   claim every outing: Outing { result.has(outing) == (outing.series == series) }
   claim every at, outing in result { outing.step() == at }
 
