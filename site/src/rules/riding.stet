@@ -57,7 +57,6 @@ pub proof fn the_number_comes_true(
   spec history = outings.filter(outing => fact.scope.covers(outing))
   spec added = outings_in(series).filter(outing => fact.scope.covers(outing))
   what_a_sweep_adds(fact, streak, matchup, picked, series, side, outings_in(series))
-  filter_join(outings, outings_in(series), outing => fact.scope.covers(outing))
   streaks_grow(streak, history, added, grown)
 }
 
@@ -68,14 +67,6 @@ proof fn streaks_grow(streak: Streak, history: [Outing], added: [Outing], grown:
   require every outing in added { outing.is_won() == streak.is_winning }
   claim grown.is_winning == streak.is_winning
   claim grown.outings.size == streak.outings.size + added.size
-
-  spec all = history + added
-  prove every at in history.size - streak.outings.size..all.size {
-    all[at].is_won() == streak.is_winning
-  }
-
-  prove every at in all.size - grown.outings.size..all.size { all[at].is_won() == grown.is_winning }
-  prove all[all.size - 1].is_won() == grown.is_winning
 }
 
 proof fn what_a_sweep_adds(
@@ -98,6 +89,8 @@ proof fn what_a_sweep_adds(
   claim streak.outings.size + added.size
     == (sweep_of(fact, matchup)?.length else streak.outings.size)
 
+  // Each game comes once for each side, and then the series does. The scope counts one side's part
+  // in a stretch of those.
   sweeps_are_short(series.value, side, streak.is_winning)
   spec games = series.games.size
   prove played.has(Outing { series, side: :red, part: :whole })
