@@ -146,6 +146,7 @@ went. No two are on one topic, such as two teammates. rules/agenda.stet says jus
 | When two facts rest on the same games, only the simpler one is offered | Apart from firsts, no two facts that are offered count the same games of the log, whether singly or as whole series. One that's left out gives way to one on the same games with no more conditions | What makes a fact simpler beyond its number of conditions |
 | No streak or milestone is missed | For the teams, players, arenas and format on the desk, each streak that's long enough and each milestone that's near enough is offered, or else a fact at least as simple on the same games. No other streak or milestone is offered | Who and what is on the desk |
 | Records, milestones and firsts are true | A streak that's offered has a record just when one is at stake, and the league's if that is. The record is another unbroken run under the same conditions, and apart from the streak none was longer. A milestone counts just the matching results. A first has no matching game | Which firsts are offered |
+| A sweep's number comes true | Add any sweep of the desk's match that goes the streak's way, with the picked players in every game and on the picked arenas, and the streak is just that long. A streak that isn't on an arena has no number only if such a sweep would leave it as it was. Milestones and firsts have none. The check for a match under way is true just when the teams have an unfinished series with each other, and neither has begun a later one | When a streak on an arena has a number, that the page leaves the sentence out while the match may be under way, its words, and that the card, the sheet, the printout and the copy agree and are otherwise unchanged |
 | Facts that were used on air sink | A fact is taken as used just when one that aired, and isn't contradicted, counted the same games or was the same first, whatever has been logged or redated since. A first goes by its names as they're spelled, so it's fresh if one is corrected by editing a series, and so is a fact on a series that's deleted and logged anew. Ranking drops nothing, and puts used facts below all unused ones. Otherwise the higher score comes first | That the button saves the airing, that an airing follows a rename, the scores, and the cost of a streak that has grown |
 | No fact sinks because its opposite was used, and one that's still true stays used | An airing is set aside just while it's contradicted, and then marks no fact as used or updated. A team's or a player's streak is marked used by one of theirs that aired, in the same unit, just when that was on the same games and went the same way | Knowing a name that has been respelled, and that a contradicted airing costs no points |
 | The cue sheet has only what's still true, and nothing because its opposite was chosen | Each cue is a fact that's offered now, and no chosen story that's offered is left off. A cue keeps its team or player, its conditions and its direction, apart from a rename. One that passes to a tied fact is still true, and keeps its games and its direction | That a cue follows its streak through a correction and its names through a rename, that it passes on only where a rename settles the tie, and that tabs keep each other's cues |
@@ -173,9 +174,10 @@ its search boxes and the CSV files are only tested.
 
 Among the tests is a fact-checker that's given just the sentences, their supporting lines and the raw
 results of generated leagues. It works out each count again, and looks for a streak, a record, a
-milestone or a first that was missed. The Korean goes through it too, by way of a phrasebook that
-shares no code with the wording. That checks its numbers, direction, unit and conditions, but it
-hasn't been read by a native speaker, and nor have the Korean warnings.
+milestone or a first that was missed. It also plays each sweep out, to check that number. The Korean
+goes through it too, by way of a phrasebook that shares no code with the wording. That checks its
+numbers, direction, unit and conditions, but it hasn't been read by a native speaker, and nor have the
+Korean warnings.
 
 ## Where the brief was silent
 
@@ -222,8 +224,8 @@ seconds in Chromium, and picking a team about one and a half. On a faster machin
 
 In site/src, rules/ has the log and the search, and wording/ turns facts into sentences. Neither
 knows about the page. state/ keeps things in the browser, and views/ draws them. In rules/, agenda,
-harms, order, same_games, record_book, repeats, admission and joining never run. They state what's
-proved.
+harms, order, same_games, record_book, repeats, admission, joining and riding never run. They state
+what's proved.
 
 A rename is one saved record, and rewrites nothing. Series, airings, cue sheets and picks each note the
 latest rename when they were saved, and are read through the later ones (rules/renames.stet). So a
