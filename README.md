@@ -133,44 +133,56 @@ Where the ticket was silent:
 
 ## The rules that it keeps
 
-A fact is about a team or a player, counts either games or series, and has up to two conditions: the
-opponent, an arena, a rival player, a teammate, opening or deciding games, the format, or how game 1
-went. No two are on one topic, such as two teammates. rules/agenda.stet says just which are searched.
+A *fact* is a streak, a milestone or a first. It's about a team or a player, counts either games or
+series, and has up to two conditions: the opponent, an arena, a rival player, a teammate, opening or
+deciding games, the format, or how game 1 went. No two are on one topic, such as two teammates.
+rules/agenda.stet says just which are searched. An *airing* is the record that a fact was used on air,
+and a *cue* is a fact on the cue sheet. Two series *clash* if a team or a player begins both at the same
+moment.
 
-| Rule | Proved | Only tested |
+The proofs are about what the page works out from its log. These are only tested, for every rule below:
+
+- **What you see:** the screens, warnings, printout and copy, and the words and numbers in a sentence.
+- **What goes in and out:** the buttons, the search boxes, the browser's storage and the CSV files.
+- **Reading a result:** who won it, and whether it meets a condition. The proofs use the page's own
+  reading, so they may not catch a mistake there.
+- **Knowing a name:** which spellings are one name, and taking a former name for the current one.
+
+| Rule | Proved | Also only tested |
 |-|-|-|
-| Every stated streak is unbroken under exactly the conditions that its sentence names | A streak's results all went one way, and are counted once each in the order of play, within a series too. Any other result under its conditions was played before them all, and the last of those went the other way. Its sentence has a phrase for each of those conditions, and for no other. A deciding game is one that either side would win the series by | What the other conditions mean, reading off who won, and the words and numbers in the sentence and its supporting lines |
-| The log has one order | It has every saved series that can be read, with its own games and winners whatever has been renamed, by date and time, each with its own id. It lists just the pairs of series that a team or a player begins at the same moment. The row above promises no order between the two series of such a pair | That the page warns of those pairs |
-| No count about deciding games, or about what happened after game 1, is lengthened or broken by a best-of-one | Each such fact that's offered, with the run that's its record and the result before it, is just as true of the log without its best-of-ones | That a best-of-one counts everywhere else |
-| Games and whole series are never mixed in one count | The results that a fact counts are all single games, or all finished series | That the sentence names the right one, and the scoreboard's totals |
-| When two facts rest on the same games, only the simpler one is offered | Apart from firsts, no two facts that are offered count the same games of the log, whether singly or as whole series. One that's left out gives way to one on the same games with no more conditions | What makes a fact simpler beyond its number of conditions |
-| No streak or milestone is missed | For the teams, players, arenas and format on the desk, each streak that's long enough and each milestone that's near enough is offered, or else a fact at least as simple on the same games. No other streak or milestone is offered | Who and what is on the desk |
-| Records, milestones and firsts are true | A streak that's offered has a record just when one is at stake, and the league's if that is. The record is another unbroken run under the same conditions, and apart from the streak none was longer. A milestone counts just the matching results. A first has no matching game | Which firsts are offered |
-| A sweep's number comes true | Add any sweep of the desk's match that goes the streak's way, with the picked players in every game and on the picked arenas, and the streak is just that long. A streak that isn't on an arena has no number only if such a sweep would leave it as it was. Milestones and firsts have none. The check for a match under way is true just when the teams have an unfinished series with each other, and neither has begun a later one | When a streak on an arena has a number, that the page leaves the sentence out while the match may be under way, its words, and that the card, the sheet, the printout and the copy agree and are otherwise unchanged |
-| Facts that were used on air sink | A fact is taken as used just when one that aired, and isn't contradicted, counted the same games or was the same first, whatever has been logged or redated since. A first goes by its names as they're spelled, so it's fresh if one is corrected by editing a series, and so is a fact on a series that's deleted and logged anew. Ranking drops nothing, and puts used facts below all unused ones. Otherwise the higher score comes first | That the button saves the airing, that an airing follows a rename, the scores, and the cost of a streak that has grown |
-| No fact sinks because its opposite was used, and one that's still true stays used | An airing is set aside just while it's contradicted, and then marks no fact as used or updated. A team's or a player's streak is marked used by one of theirs that aired, in the same unit, just when that was on the same games and went the same way | Knowing a name that has been respelled, and that a contradicted airing costs no points |
-| The cue sheet has only what's still true, and nothing because its opposite was chosen | Each cue is a fact that's offered now, and no chosen story that's offered is left off. A cue keeps its team or player, its conditions and its direction, apart from a rename. One that passes to a tied fact is still true, and keeps its games and its direction | That a cue follows its streak through a correction and its names through a rename, that it passes on only where a rename settles the tie, and that tabs keep each other's cues |
-| A cue sheet that's copied or printed carries every warning that its facts may be false | Only that clashes and split names are found, as other rows say | That the copy and the printout have what the screen does, for any mix of faults |
-| No rename or merge loses a game, changes its winner or makes a clash | Every series keeps its time, its format and each game's winner, through any renames. One that's accepted takes all the log's spellings of the two names, and no other name. It changes them in every series of the log that it was checked against, changes nothing else, and has no two series clash that didn't. The check behind a refusal objects just when it would join two teams or players in one of the three ways | Its reason and its series, the rules for the new name, that a good one is accepted, and which renames a saved series is read through |
-| A rename happens whole or not at all. If it joins no histories, it changes no count, makes no used fact fresh and loses no cue | Only the row above | All of it, on generated leagues, in two tabs and on a full device. So are Undo and former names |
-| A name has one spelling, so its spacing and capitals change no count | What the form or an import saves spells each name in one way, which is one of the log's if the log has that name. So a log that has one spelling for each name keeps that. In a log that has two, the check behind the warning finds both | Which spellings are one name, that the commoner is chosen, the warning itself, and that the counts come out the same |
-| Saving harms nothing that's logged | What the form or an import saves overwrites no other series, and has no team begin two at once. The form's series is what was typed, apart from spelling and former names | That a good series is accepted, putting a current name for a former one, and reading a file's cells |
+| Every stated streak is unbroken under exactly the conditions that its sentence names | Its results all went one way, and each is counted once, in the order of play. Every other result under those conditions came earlier, and the last of them went the other way. The sentence has a phrase for each condition, and for no other | |
+| The log has one order | It has every saved series that can be read, by date and time. It finds every clash, and no false one. Two series that clash have no sure order | |
+| A best-of-one never lengthens or breaks a count about deciding games, or about what happened after game 1 | Such a fact would be just as true with no best-of-ones in the log, and so would the run that it quotes as a record. A deciding game comes after game 1, and wins the series for whichever side takes it | That a best-of-one counts everywhere else |
+| Games and whole series are never mixed in one count | A fact counts only single games, or only finished series | The scoreboard's totals |
+| When two facts rest on the same games, only the simpler one is offered | Apart from firsts, no two facts on offer count the same games, whether singly or as whole series. The one that's kept has no more conditions than the one that's left out | Which is simpler if they have as many conditions |
+| No streak or milestone is missed | For the match on the desk, each streak that's long enough and each milestone that's near enough is offered, or else a fact at least as simple on the same games. No others are offered | Which teams, players and arenas are on the desk |
+| Records, milestones and firsts are true | A streak quotes a record exactly when one is at stake, and the league's comes first. That record is the longest other run under the same conditions. A milestone counts all the matching results, and no others. A first has no matching game | Which firsts are offered |
+| A sweep's number comes true | If the next result is that sweep, played by exactly the desk's players on its arenas, the streak is as long as was said. A streak that isn't on an arena lacks a number only if the sweep would add nothing. Milestones and firsts have none. The check for a match under way follows the rule given above | Which streaks on an arena have a number, and leaving the sentence out while a match may be under way |
+| Facts that were used on air sink | A fact counts as used exactly when an airing that isn't contradicted was on the same games, or was the same first. Used facts go below all the others, and otherwise the higher score comes first. Ranking drops no fact | The scores, the cost of a streak that has grown, and that an airing follows a rename |
+| No fact sinks because its opposite was used, and one that's still true stays used | An airing is set aside exactly while it's contradicted, and then marks no fact as used or updated. An airing of a team's or a player's streak marks their streak as used exactly when it's on the same games and goes the same way. That compares games with games, and series with series | That a contradicted airing costs no points |
+| The cue sheet has only what's still true, and nothing because its opposite was chosen | Every cue is a fact that the desk offers now. On a sheet with one cue, that cue keeps its team or player and its conditions, apart from a rename, and never turns from wins to losses or back. If a rename passes a cue to an equally simple fact, that has the same games and goes the same way | That the sheet has all the cues that you chose, and no others, in your order. That includes following a correction or a rename, and keeping another tab's cues |
+| A cue sheet that's copied or printed carries every warning that its facts may be false | Only that clashes, and names with two spellings, are found | The rest |
+| No rename or merge loses a game, changes its winner or makes a clash | After any renames, a series has the same time, format and number of games, each won by the same side, blue or red. One accepted rename, applied to the log that it was checked against, changes every spelling of its two names, changes no other name, and makes no new clash. The check for a merge objects in exactly the three cases given above | That a saved series is given the right renames, and so the right team on each side. The rules for a new name, and that a good one is accepted |
+| A rename happens whole or not at all. If it joins no histories, it changes no count, makes no used fact fresh and loses no cue | Nothing beyond the row above | All of it, and undoing a rename |
+| A name has one spelling, so its spacing and capitals change no count | The form and an import save each name in one spelling, which is the log's if the log has that name. So they never give a name a second spelling. If a log already has two, both are found | That the commoner spelling is chosen, and that the counts come out the same |
+| Saving harms nothing that's logged | The form and an import overwrite no other series, and never have a team begin two at once. The form saves what was typed, apart from spelling and former names | That a good series is accepted, and that an import adds every new series in the file, as it's written there |
 
-The last two rows are proved against the log that the tab has as it saves, and they stop in three
-places:
+A fact that was used shows as fresh again if its series is deleted and logged anew. So does a first, if
+one of its names is corrected by editing a series.
+
+The last two rules are proved against the log that the tab has as it saves. They stop in three places:
 
 - Two tabs that save at the same instant can split a name or double-book a team. The page then warns.
-- Undo is proved to be refused just when it would overwrite a series, or double-book a team with one
-  that has been saved since the deletion. A series that the form wouldn't accept, such as one that was
-  already in a clash, is put back as it was. It's only tested that the others are respelled, and
-  that the series and those it clashed with are first given their current names.
+- Undoing a deletion is proved to be refused exactly when it would overwrite a series, or double-book a
+  team with a series saved since. Picking out those saved since, and bringing the names up to date, are
+  only tested. A series that the form wouldn't accept, such as one that was in a clash, comes back as
+  it was.
 - The sample league is saved unchecked, and only into an empty log. A test checks it.
 
 The claims are in site/src/rules and site/src/wording, and on the two functions that save in
 site/src/state/results.stet. Those two rely on Stet's experimental model of a page. A claim says
-nothing of a call that panics or runs out of memory. It's checked at run time that a saved series is
-a possible result, and one that isn't is left out with a warning. The rest of the page, its storage,
-its search boxes and the CSV files are only tested.
+nothing of a call that panics or runs out of memory. Each saved series is checked as it's read, and one
+that isn't a possible result is left out with a warning.
 
 Among the tests is a fact-checker that's given just the sentences, their supporting lines and the raw
 results of generated leagues. It works out each count again, and looks for a streak, a record, a
