@@ -2,7 +2,9 @@
 import json
 import test_tabs { BrowserTab, css, open_blank_tab, role, wait }
 import ./rules/fixtures { all_series, series_on }
+import ./rules/logbook { Logbook }
 import ./rules/series { NameKind, Series }
+import ./rules/spreadsheet
 
 // Opens the page with these results already logged, in place of the sample league.
 pub fn open_with(lines: [Str], address: Str = "/") -> BrowserTab {
@@ -34,6 +36,12 @@ pub fn import_file(tab: BrowserTab, contents: [u8]) {
   tab.add_file("old.csv", "text/csv", contents)
   tab.type(css("input[type=file]"), "old.csv")
   wait(1s)
+}
+
+// Imports a file that has these series, each on its day of January 2026.
+pub fn import_series(tab: BrowserTab, dated: [(Int, Str)]) {
+  go_to(tab, "Results")
+  import_file(tab, spreadsheet.write(Logbook(dated.map(((day, line)) => series_on(day, line)))))
 }
 
 pub fn remove_sample(tab: BrowserTab) {
@@ -116,6 +124,16 @@ pub const drought = "Foxes have lost 4 straight games."
 pub const streak = "Owls have won 4 straight games."
 
 pub fn sentences(tab: BrowserTab) -> List<Text> { tab.texts(css(".sentence")) }
+
+pub fn follow_up(tab: BrowserTab, sentence: Str) -> Text {
+  at = sentences(tab).find_where(it => it == sentence) else panic("this isn't shown: {sentence}")
+  tab.texts(css(".follow-up"))[at]
+}
+
+pub fn first_cue_copied(tab: BrowserTab) -> Text {
+  tab.click("Copy as text")
+  (tab.copied() else panic("nothing was copied")).lines()[2]
+}
 
 // The Owls have won four straight games, and the Foxes have lost four, but not the same four.
 pub const season: List<Str> = [

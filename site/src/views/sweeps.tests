@@ -1,22 +1,12 @@
 // What a sweep would make of a streak, as the page says it.
-import test_tabs { BrowserTab, css, open_tab, wait }
-import ../page_steps { cue_and_use, cues, go_to, log_elsewhere, open_match, sentences, used }
+import test_tabs { css, open_tab, wait }
+import ../page_steps { cue_and_use, cues, first_cue_copied, follow_up, go_to, log_elsewhere, open_match, sentences, used }
 
 with test_tabs
 
 const three_nil = "Owls Foxes bo5 W:Ann/Bo W:Ann/Bo W:Ann/Bo"
 const three_straight = "Owls have won 3 straight games."
 const no_loss = "There's no such loss on record."
-
-fn follow_up(tab: BrowserTab, sentence: Str) -> Text {
-  at = sentences(tab).find_where(it => it == sentence) else panic("this isn't shown: {sentence}")
-  tab.texts(css(".follow-up"))[at]
-}
-
-fn first_cue_copied(tab: BrowserTab) -> Text {
-  tab.click("Copy as text")
-  (tab.copied() else panic("nothing was copied")).lines()[2]
-}
 
 test "the number follows the format, and a first never has one" {
   tab = open_match([three_nil], "Owls", "Foxes")

@@ -1,0 +1,54 @@
+// What the page says of a streak that's longer than any other in the league.
+import test_tabs { css }
+import ../page_steps { first_cue_copied, follow_up, go_to, import_series, open_with }
+
+with test_tabs
+
+test "a run that came after the league's longest is the next longest, and never a record" {
+  four_nil = "Owls Foxes bo7 W:Ann/Bo W:Ann/Bo W:Ann/Bo W:Ann/Bo"
+  tab = open_with([
+    "Yaks Foxes bo5 W:Di/Bo W:Di/Bo W:Di/Bo",
+    "Yaks Foxes bo3 W:Di/Bo W:Di/Bo",
+    "Yaks Foxes bo1 L:Di/Bo",
+    four_nil,
+    four_nil,
+  ])
+
+  streak = "Owls have won 8 straight games."
+  expect follow_up(tab, streak)
+    == "That's the league's longest streak. The next longest is 5, by Yaks. A sweep would make it 10."
+  tab.click("Add to sheet: {streak}")
+  tab.type("Red team", "Yaks")
+  tab.type("Red team", "Foxes")
+  three_nil = "Elk Yaks bo5 W:Cy/Di W:Cy/Di W:Cy/Di"
+  import_series(tab, [(6, three_nil), (7, three_nil)])
+
+  said =
+    "That's the league's longest streak. The next longest is 6, by Elk. A sweep would make it 10."
+  go_to(tab, "Match desk")
+  expect follow_up(tab, streak) == said
+  tab.type("Find a fact", streak)
+  tab.click("See the 8 games")
+  expect tab.texts(css(".evidence h3"))[1] == "The next longest, by Elk"
+  go_to(tab, "Cue sheet")
+  expect follow_up(tab, streak) == said and first_cue_copied(tab) == "1. {streak} {said}"
+
+  tab.click("Sentences in Korean")
+  expect first_cue_copied(tab)
+    == "1. Owls, 세트 8연승 중입니다. 리그 최다 연승 기록입니다. 그다음으로 긴 기록은 6연승(Elk)입니다. 이번에 스윕하면 10연승입니다."
+}
+
+test "the league's longest drought is told in the same way" {
+  tab = open_with([
+    "Elk Yaks bo5 W:Cy/Di W:Cy/Di W:Cy/Di",
+    "Elk Yaks bo3 W:Cy/Di W:Cy/Di",
+    "Elk Foxes bo5 W:Cy/Bo W:Cy/Bo W:Cy/Bo",
+    "Owls Foxes bo5 W:Ann/Bo W:Ann/Bo W:Ann/Bo",
+  ])
+
+  expect follow_up(tab, "Foxes have lost 6 straight games.")
+    == "That's the league's longest drought. The next longest is 5, by Yaks. Being swept would make it 8."
+  tab.click("Sentences in Korean")
+  expect follow_up(tab, "Foxes, 세트 6연패 중입니다.")
+    == "리그 최다 연패 기록입니다. 그다음으로 긴 기록은 5연패(Yaks)입니다. 이번에 스윕당하면 8연패입니다."
+}
