@@ -189,11 +189,36 @@ fn check_cue(
   run = runs(about).last() else panic("a streak was stated about nothing")
   expect run.size == numbers[0] and run[0].is_won == cue.sentence.contains(" won ")
   expect cue.support == newest_first(run)
+  check_record_talk(cue.follow_up, run, words, all, teams)
   stakes = at_stake(run, words, sweeps, best_of)
   expect follow_ups(run, about[..about.size - run.size], words, all, teams)
     .map(it => "{it}{stakes}")
     .has(cue.follow_up)
   games_in(run)
+}
+
+// Takes what's said of a record as a viewer would, whichever sentence was due. A previous record
+// was the longest until this streak passed it, and no run is as long as the league's longest.
+fn check_record_talk(follow_up: Str, run: [Row], words: [Text], all: [Row], teams: [Text]) {
+  holders: List<Text> = if follow_up.contains("the league's") { teams } else { [words[0]] }
+  if follow_up.contains(" previous ") {
+    quoted = numbers_in(follow_up)[0]
+    expect quoted < run.size
+    until_passed = all[..all.find(run[quoted]) else panic("a run is made of results")]
+    expect other_runs(run, holders, words, until_passed).max() == quoted
+  }
+
+  if follow_up.starts_with("That's the league's longest") {
+    expect other_runs(run, holders, words, all).all(length => length < run.size)
+  }
+}
+
+// How long the holders' other runs were, that went the same way under the same conditions.
+fn other_runs(run: [Row], holders: [Text], words: [Text], all: [Row]) -> List<Int> {
+  holders
+    .flat_map(holder => runs(rows_with([holder] + words[1..], all)))
+    .filter(other => other[0].is_won == run[0].is_won and other[0] != run[0])
+    .map(other => Int(other.size))
 }
 
 // The results of some ways for either team to sweep the match, or none if it may be under way. A
