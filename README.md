@@ -45,6 +45,12 @@ series that has a team of your own.
 The search on each screen finds a team, a player or an arena whatever its spaces, capitals or
 invisible characters, in the log or as typed. It finds one by its former names too.
 
+### Records
+
+A streak that's longer than any other in the league goes on "That's the league's longest streak. The next
+longest is 6, by Elk.", and a drought says "drought". The other run may have come later, so neither the
+sentence nor the list of its games calls it a record. "Their previous longest" always came earlier.
+
 ### What a sweep would make it
 
 After its follow-up, a streak says what's riding on the match: "A sweep would make it 16.", or for a

@@ -13,6 +13,12 @@ const shortest_record = 5
 // longest by any team, and otherwise it's the subject's own.
 pub data Record { holder: Subject, is_league_wide: Bool, outings: List<Outing> }
 
+// Whether the streak is now the league's longest. This run is then only the next longest, since it
+// may have come later, and never have been the record.
+pub fn Record.is_runner_up_to(self, streak: Streak) -> Bool {
+  @is_league_wide and @outings.size < streak.outings.size
+}
+
 // The record was itself an unbroken run, under the streak's conditions and in the same direction.
 pub spec fn Record.is_unbroken(self, scope: Scope, is_winning: Bool, outings: [Outing]) -> Bool {
   held_under = Scope { ..scope, subject: @holder }

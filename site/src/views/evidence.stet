@@ -16,9 +16,10 @@ pub view Evidence(ranked: Ranked) {
         outings={fact.support()}
       />
     }
-    if fact.finding is :streak(_, some(record)) {
+    if fact.finding is :streak(streak, some(record)) {
+      standing = if record.is_runner_up_to(streak) { "The next longest" } else { "The record" }
       <Results
-        label="The record, by {record.holder.name()}"
+        label="{standing}, by {record.holder.name()}"
         unit={fact.scope.unit}
         outings={record.outings}
       />

@@ -1,6 +1,8 @@
 // What a sweep would make of a streak, as the page says it.
 import test_tabs { css, open_tab, wait }
-import ../page_steps { cue_and_use, cues, first_cue_copied, follow_up, go_to, log_elsewhere, open_match, sentences, used }
+import ../page_steps {
+  cue_and_use, cues, first_cue_copied, follow_up, go_to, log_elsewhere, open_match, sentences, used,
+}
 
 with test_tabs
 

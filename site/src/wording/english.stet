@@ -90,9 +90,13 @@ fn about_start(streak: Streak) -> Text {
 fn about_record(streak: Streak, record: Record) -> Text {
   run = if streak.is_winning { "streak" } else { "drought" }
   length = record.outings.size
+  if record.is_runner_up_to(streak) {
+    return "That's the league's longest {run}. The next longest is {length}, by {record.holder.name()}."
+  }
+
   previous = if streak.outings.size > length { "previous " } else { "" }
   mark = if record.is_league_wide {
-    "the league's {previous}longest {run}: {length}, by {record.holder.name()}"
+    "the league's longest {run}: {length}, by {record.holder.name()}"
   } else {
     "their {previous}longest such {run}: {length}"
   }

@@ -279,7 +279,13 @@ fn follow_ups(run: [Row], earlier: [Row], words: [Text], all: [Row], teams: [Tex
     )
     best = bests.map(it => it.1).max() else 0
     if chase(run.size, best, "the league's") is some(lead) {
-      return bests.filter(it => it.1 == best).map(it => "{lead} {noun}: {best}, by {it.0}.")
+      said = if run.size > best {
+        "That's the league's longest {noun}. The next longest is"
+      } else {
+        "{lead} {noun}:"
+      }
+
+      return bests.filter(it => it.1 == best).map(it => "{said} {best}, by {it.0}.")
     }
   }
 

@@ -41,12 +41,12 @@ const follow_ups: Phrasebook = [
     "One more would pass the league's longest drought: #2, by #1.",
   ),
   (
-    "종전 리그 최다 기록(_, _연승)을 이미 넘어섰습니다.",
-    "That has passed the league's previous longest streak: #2, by #1.",
+    "리그 최다 연승 기록입니다. 그다음으로 긴 기록은 _연승(_)입니다.",
+    "That's the league's longest streak. The next longest is #1, by #2.",
   ),
   (
-    "종전 리그 최다 기록(_, _연패)을 이미 넘어섰습니다.",
-    "That has passed the league's previous longest drought: #2, by #1.",
+    "리그 최다 연패 기록입니다. 그다음으로 긴 기록은 _연패(_)입니다.",
+    "That's the league's longest drought. The next longest is #1, by #2.",
   ),
   (
     "한 번 더 이기면 같은 조건 자체 최다 기록(_연승)과 타이입니다.",

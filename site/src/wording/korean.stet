@@ -93,6 +93,11 @@ fn about_start(streak: Streak) -> Text {
 fn about_record(streak: Streak, record: Record) -> Text {
   length = record.outings.size
   held = run(length, streak.is_winning)
+  if record.is_runner_up_to(streak) {
+    longest = if streak.is_winning { "최다 연승" } else { "최다 연패" }
+    return "리그 {longest} 기록입니다. 그다음으로 긴 기록은 {held}({name(record.holder)})입니다."
+  }
+
   mark = if record.is_league_wide {
     "리그 최다 기록({name(record.holder)}, {held})"
   } else {
