@@ -1,0 +1,64 @@
+// Importing a series that the log has at another time of day.
+import test_tabs { BrowserTab, css, open_tab, wait }
+import ../page_steps { go_to, import_file, open_with, remove_sample, rename, sentences }
+
+with test_tabs
+
+test "a backup from before a time was corrected is refused, even after a rename" {
+  tab = open_with(["Owls Foxes bo5 W:Ann/Bo W:Ann/Bo W:Ann/Bo"], address: "/results")
+  tab.click("Export CSV")
+  tab.click("Edit Owls vs Foxes, 1 Jan 2026 17:00")
+  tab.type("Start", "20:00")
+  tab.click("Save")
+  team = each("Owls", "Nova")
+  if team != "Owls" { rename(tab, :team, "Owls", team) }
+  import_file(tab, tab.downloads()[0].body)
+  expect tab.texts(css(".alert p")).first()
+    == "Nothing was imported. {team} vs Foxes on 2026-01-01: The file has this series at 17:00, and the log has it at 20:00. If it's a true rematch, the form accepts it."
+  go_to(tab, "Match desk")
+  expect sentences(tab).has("{team} have won 3 straight games.")
+}
+
+fn import_rows(tab: BrowserTab, rows: [Str]) {
+  header = "date,time,blue_team,red_team,best_of,game,arena,winner,blue_players,red_players"
+  import_file(tab, "{header}\n{rows.join("\n")}\n")
+}
+
+fn times_listed(tab: BrowserTab) -> List<Text> { tab.texts(css("tbody td:first-child")) }
+
+type Rematch = beside_the_first | typed | won_by_foxes
+
+test "a true rematch can be logged, and is restored from a backup" {
+  set_time_limit(120s)
+  tab = open_with(["Owls Foxes bo1 W:Ann/Bo"], address: "/results")
+  match each(Rematch.beside_the_first, :typed, :won_by_foxes) {
+    :beside_the_first => import_rows(tab, [
+      "2026-01-01,20:00,Owls,Foxes,1,1,Dune,Owls,Ann,Bo",
+      "2026-01-01,17:00,Owls,Foxes,1,1,Dune,Owls,Ann,Bo",
+    ])
+    :won_by_foxes => import_rows(tab, ["2026-01-01,20:00,Owls,Foxes,1,1,Dune,Foxes,Ann,Bo"])
+    :typed => {
+      tab.click("Log a series")
+      for (field, text) in [
+        ("Blue side", "Owls"),
+        ("Red side", "Foxes"),
+        ("Date", "2026-01-01"),
+        ("Start", "20:00"),
+        ("Game 1 Arena", "Dune"),
+      ] {
+        tab.type(field, text)
+        tab.press("tab")
+      }
+
+      for button in ["Bo1", "Owls won game 1", "Save"] { tab.click(button) }
+    }
+  }
+
+  expect times_listed(tab) == ["1 Jan 2026 20:00", "1 Jan 2026 17:00"]
+  tab.click("Export CSV")
+  other = open_tab("/results", browser: "studio")
+  wait(1s)
+  remove_sample(other)
+  import_file(other, tab.downloads()[0].body)
+  expect times_listed(other) == times_listed(tab)
+}
