@@ -154,3 +154,73 @@ test "a file can't overwrite a series, or have a team in two places" {
 test "no text makes the reader panic" (text: Text) {
   _ = read_rows([text], log_of([])) catch _ { return }
 }
+
+// The Owls beat the Foxes in a best-of-one, unless this says what's different.
+table Meeting | day: Int | line: Str {
+  plain       | 1        | "Owls Foxes bo1 W:Ann,Al/Bo"
+  next_day    | 2        | "Owls Foxes bo1 W:Ann,Al/Bo"
+  lost        | 1        | "Owls Foxes bo1 L:Ann,Al/Bo"
+  on_reef     | 1        | "Owls Foxes bo1 W@Reef:Ann,Al/Bo"
+  without_al  | 1        | "Owls Foxes bo1 W:Ann/Bo"
+  longer      | 1        | "Owls Foxes bo3 W:Ann,Al/Bo"
+  against_elk | 1        | "Owls Elk bo1 W:Ann,Al/Bo"
+}
+
+type Hour = Int where 12 <= it <= 17
+
+// The Owls are in every meeting, so they have no more than one at each hour.
+fn log_with(meetings: [(Hour, Meeting)]) -> Logbook {
+  Logbook(meetings.map(((hour, meeting)) => Series {
+    ..series_on(meeting.day, meeting.line),
+    id: "s{hour}",
+    starts_at: time.TimeOfDay.of(hour, 0, 0) else panic("that's a time"),
+  }))
+}
+
+test "a backup restores in full, and adds nothing to its own log however the times have changed" (
+  meetings: Map<Hour, Meeting>,
+  corrections: List<(Hour, Hour)>,
+) {
+  var corrected = copy meetings
+  for (from, to) in corrections {
+    if not corrected.has(to) and corrected.swap_remove(from) is some(moved) {
+      corrected[to] = moved
+    }
+  }
+
+  then = log_with(meetings.map((hour, meeting) => (hour, meeting)))
+  now = log_with(corrected.map((hour, meeting) => (hour, meeting)))
+  (backup, today) = (write(then), date("2026-06-01"))
+  expect without_ids(read(backup, log_of([]), today, "file").added)
+    == without_ids(then.series.map(series => series.value))
+  found = read(backup, now, today, "file") catch _ { return }
+  expect found.added.is_empty()
+}
+
+// What the log and the file have at one hour.
+type Slot = logged(Meeting) | filed(Meeting) | both(Meeting)
+
+test "a file is refused just when it adds a series in place of a twin that's logged" (
+  slots: Map<Hour, Slot>,
+  is_shouted: Bool,
+) {
+  var logged = List<(Hour, Meeting)>(), filed = List<(Hour, Meeting)>()
+  for hour, slot in slots {
+    if slot is :logged(meeting) | :both(meeting) { logged.push((hour, meeting)) }
+    if slot is :filed(meeting) | :both(meeting) { filed.push((hour, meeting)) }
+  }
+
+  added = filed.filter(it => not logged.has(it))
+  has_twin = added.any(new => logged.any(it => it.1 == new.1 and not filed.has(it)))
+  var file = write(log_with(filed))
+  if is_shouted {
+    file = file.replace("Owls", "O WLS").replace("Ann; Al", "AL; ANN")
+  }
+
+  found = read(file, log_with(logged), date("2026-06-01"), "file") catch refused {
+    expect has_twin and refused.message.contains("rematch")
+    return
+  }
+
+  expect not has_twin and found.added.size == added.size
+}
