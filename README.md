@@ -51,6 +51,16 @@ A streak that's longer than any other in the league goes on "That's the league's
 longest is 6, by Elk.", and a drought says "drought". The other run may have come later, so neither the
 sentence nor the list of its games calls it a record. "Their previous longest" always came earlier.
 
+### Importing an old backup
+
+A file is refused whole if it would add a series that matches a logged one in everything but the time
+of day, unless the file has that logged one too. Names match as they do for "already in the log". The
+message gives the teams, the date and both times. The form accepts a true rematch.
+
+**With another date or other games, a series counts as new,** and so it does with its sides swapped or
+another format. So a backup from before such a correction can still count a series twice, unless it
+double-books a team.
+
 ### What a sweep would make it
 
 After its follow-up, a streak says what's riding on the match: "A sweep would make it 16.", or for a

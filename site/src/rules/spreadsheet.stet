@@ -65,20 +65,31 @@ pub fn read(
 ) -> Import {
   claim if succeeds { may_join(result.added, log) }
 
-  logged = Set.of(log.series.map(series => signature(Entry.of(series.value))))
+  logged = Map.of(log.series, series => (signature(Entry.of(series.value)), series))
   var checker = Checker(log, today), added = List<Series>(), already_logged = 0
-  var met = Set<FormerName>()
+  var met = Set<FormerName>(), filed = Set<Entry>(), new_times = Map<Entry, Text>()
   for at, rows in rows_by_series(text, former, edit met) {
     invariant checker.vouches_for(added, log)
 
     entry = entry_from(rows, "{batch}-{at}")
-    if logged.has(signature(entry)) {
+    signed = signature(entry)
+    filed.add(signed)
+    if logged.has(signed) {
       already_logged += 1
     } else {
       spec before = checker
       series = checker.accept(entry) catch problem { fail about(rows[0], problem.message()) }
       proof vouches_for_one_more(before, checker, series, added, log)
+      new_times[untimed(signed)] = series.clock()
       added.push(series)
+    }
+  }
+
+  // A new series that differs from a logged one only in its time may be that one, from before the
+  // time was corrected. It can't be if the file has both.
+  for signed, series in logged {
+    if not filed.has(signed) and new_times.get(untimed(signed)) is some(new_time) {
+      fail about_twin(series.value, new_time)
     }
   }
 
@@ -171,6 +182,14 @@ fn names(cell: Str) -> List<Text> {
 fn about(row: Row, message: Str) -> Unreadable {
   Unreadable { message: "{row.blue_team} vs {row.red_team} on {row.date}: {message}" }
 }
+
+fn about_twin(logged: Series, new_time: Str) -> Unreadable {
+  Unreadable {
+    message: "{logged.blue} vs {logged.red} on {logged.day}: The file has this series at {new_time}, and the log has it at {logged.clock()}. If it's a true rematch, the form accepts it.",
+  }
+}
+
+fn untimed(entry: Entry) -> Entry { Entry { ..entry, starts_at: none } }
 
 // The entry without its id or its way of spelling, by which a series is known to be logged already.
 fn signature(entry: Entry) -> Entry {
