@@ -45,6 +45,13 @@ series that has a team of your own.
 The search on each screen finds a team, a player or an arena whatever its spaces, capitals or
 invisible characters, in the log or as typed. It finds one by its former names too.
 
+### What stays on the desk
+
+The desk follows the latest series until you pick a team, a format, players or arenas, cue a fact or
+mark one used. Its two teams then count as picked, and each stays until you replace it or it leaves the
+log, whatever is logged, imported, corrected or deleted. The latest series fills the place of one that
+has left. A match that has a cue sheet as the page opens counts as picked too.
+
 ### Records
 
 A streak that's longer than any other in the league goes on "That's the league's longest streak. The next

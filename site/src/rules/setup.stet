@@ -18,21 +18,45 @@ pub data Setup {
 
 pub Setup is Json
 
-// This is none only for an empty log. A team that's no longer in the log gives way to one from the
-// latest series.
+// This is none only for an empty log.
 pub fn Setup.matchup(self, log: Logbook) -> Matchup? {
   claim if result is some(matchup) { matchup.blue.team != matchup.red.team }
 
-  latest = try log.series.last()
-  teams = log.teams()
-  blue = if teams.has(@blue) { @blue } else { stand_in(latest, :blue, @red) }
-  red = if teams.has(@red) and @red != blue { @red } else { stand_in(latest, :red, blue) }
+  (blue, red) = try @teams(log)
   Matchup {
     blue: @entrant(blue, red, log),
     red: @entrant(red, blue, log),
     best_of: @best_of,
     arenas: still_in(log.arenas(), @arenas else log.arenas()),
   }
+}
+
+// The blue team and the red. One that hasn't been picked, or is no longer in the log, gives way to
+// one from the latest series.
+fn Setup.teams(self, log: Logbook) -> (Text, Text)? {
+  latest = try log.series.last()
+  teams = log.teams()
+  blue = if teams.has(@blue) { @blue } else { stand_in(latest, :blue, @red) }
+  red = if teams.has(@red) and @red != blue { @red } else { stand_in(latest, :red, blue) }
+  (blue, red)
+}
+
+// The teams that are on the desk count as picked from now on.
+pub fn Setup.keep_teams(edit self, log: Logbook) {
+  if @teams(log) is some(teams) { (@blue, @red) = teams }
+}
+
+// Whatever then becomes of the log, a team that was kept is on its side for as long as it's logged.
+pub proof fn kept_teams_stay(setup: Setup, log: Logbook, later: Logbook, side: Side) {
+  claim if setup.matchup(log) is some(shown) and later.mentions(:team, shown.on(side).team) {
+    kept(setup, log).matchup(later) is some(now) and now.on(side).team == shown.on(side).team
+  }
+}
+
+spec fn kept(setup: Setup, log: Logbook) -> Setup {
+  var after = setup
+  after.keep_teams(log)
+  after
 }
 
 fn Setup.entrant(self, team: Str, opponent: Str, log: Logbook) -> Entrant {

@@ -5,6 +5,7 @@ import ../rules/airing { Story }
 import ../rules/cues { CueSheets, sheet_name, still_offered, up_to_date }
 import ./desk
 import ./names
+import ./results
 
 const quick_pick_size = 5
 
@@ -24,6 +25,13 @@ pub live cues = still_offered(@stories, desk.facts)
 
 // How many of the chosen facts have since been broken, or are no longer searched for.
 pub live lapsed_count = @stories.size - @cues.size
+
+// An earlier version saved a sheet without keeping its teams on the desk.
+task keep_cued_match {
+  run while not results.is_loading
+
+  if @name is some(name) and @sheets.by_teams.has(name) { desk.keep_teams() }
+}
 
 pub fn saved() -> CueSheets {
   @stored.read_again()
@@ -47,6 +55,7 @@ fn rework(changed: fn([Story]) -> List<Story>) {
 
 pub fn add(added: [Story]) {
   rework(saved => saved + added.filter(story => not saved.has(story)))
+  desk.keep_teams()
 }
 
 pub fn take_off(story: Story) { rework(saved => saved.filter(other => other != story)) }

@@ -51,15 +51,26 @@ fn change(make_change: pure fn(edit Setup)) {
   })
 }
 
+// Whatever she prepares is for the teams that are on the desk, so no later result may move them.
+fn prepare(make_change: pure fn(edit Setup)) {
+  log = copy results.log
+  change(it => {
+    it.keep_teams(log)
+    make_change(edit it)
+  })
+}
+
+pub fn keep_teams() { prepare(_ => {}) }
+
 pub fn pick_team(side: Side, team: Str) {
   shown = copy (@matchup else return)
   change(it => it.pick(shown, side, team))
 }
 
-pub fn set_best_of(best_of: BestOf) { change(it => it.best_of = best_of) }
+pub fn set_best_of(best_of: BestOf) { prepare(it => it.best_of = best_of) }
 
-pub fn set_lineup(team: Str, players: [Text]) { change(it => it.set_lineup(team, players)) }
+pub fn set_lineup(team: Str, players: [Text]) { prepare(it => it.set_lineup(team, players)) }
 
-pub fn set_arenas(arenas: [Text]) { change(it => it.arenas = some(copy arenas)) }
+pub fn set_arenas(arenas: [Text]) { prepare(it => it.arenas = some(copy arenas)) }
 
 pub fn clear_own_picks() { change(it => it.clear_own_picks()) }

@@ -5,6 +5,7 @@ import widgets/toasts
 import ../rules/airing { Airing }
 import ../rules/ranking { Ranked }
 import ../rules/series { NameKind }
+import ./desk
 import ./names
 
 live stored = storage.records<Airing>("airings")
@@ -24,6 +25,7 @@ pub action mark_used(ranked: Ranked, sentence: Text) {
   id = page.uuid()
   airing = Airing(id, Clock.now(), sentence, ranked.fact)
   @stored.set(id, Airing { ..airing, renames_seen: names.renames.latest() })
+  desk.keep_teams()
   offer_undo(id)
 
   // The fact sinks at once, so the second half of a double click would land on the next one.

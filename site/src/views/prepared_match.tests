@@ -34,6 +34,29 @@ test "the sheet for the match that the desk was showing outlasts another result"
   }
 }
 
+test "a sheet that was saved without its teams being picked holds the desk once the page opens" {
+  tab = open_with([three_nil])
+  tab.click("Add to sheet: Owls have won 3 straight games.")
+  tab.store(:local, "setup", none)
+  tab.reload()
+  wait(1s)
+  log_elsewhere(tab, 2, "Owls Elk bo1 W:Ann/Cy")
+  expect teams_shown(tab) == ["Owls", "Foxes"]
+}
+
+test "a tab that has been asleep doesn't replace the teams that another has picked" {
+  tab = open_with(["Elk Yaks bo1 W:Cy/Di", three_nil])
+  tab.store(:local, "setup", `{"blue": "Elk", "red": "Yaks"}`, is_heard: false)
+  expect prepare(tab, each(Preparation.format(:five), :cue, :airing))
+  expect teams_shown(tab) == ["Elk", "Yaks"]
+}
+
+test "the desk follows the latest series until she prepares for one" {
+  tab = open_with([three_nil])
+  log_elsewhere(tab, 2, "Elk Yaks bo1 W:Cy/Di")
+  expect teams_shown(tab) == ["Elk", "Yaks"]
+}
+
 type Preparation = format(BestOf) | players | arenas | cue | top_five | airing
 
 // Gives false if the desk has nothing of that kind to press.

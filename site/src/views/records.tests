@@ -18,8 +18,6 @@ test "a run that came after the league's longest is the next longest, and never 
   expect follow_up(tab, streak)
     == "That's the league's longest streak. The next longest is 5, by Yaks. A sweep would make it 10."
   tab.click("Add to sheet: {streak}")
-  tab.type("Red team", "Yaks")
-  tab.type("Red team", "Foxes")
   three_nil = "Elk Yaks bo5 W:Cy/Di W:Cy/Di W:Cy/Di"
   import_series(tab, [(6, three_nil), (7, three_nil)])
 
