@@ -31,7 +31,8 @@ server. It's written in Stet, whose pages are experimental, and has been tried o
 A first visit opens on a made-up league. Press **Start my own log** before you enter real results,
 or the made-up teams will count toward the league's records. That also clears them if a backup has
 brought them back, or if they've been renamed, and their former names go with them. It keeps any
-series that has a team of your own.
+series that has a team of your own. Of the players and arenas picked at the desk, it keeps only those
+that your own series have, and a box that's left with none follows the log again.
 
 - **Match desk.** Pick two teams, and check the format, players and arenas. The facts come most
   unusual first. Open one to see its games and how it was scored. **Mark used** sinks it.

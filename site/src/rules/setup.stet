@@ -101,6 +101,17 @@ pub fn Setup.has_own_picks(self) -> Bool { not @lineups.is_empty() or @arenas is
 
 pub fn Setup.clear_own_picks(edit self) { (@lineups, @arenas) = (Map(), none) }
 
+// Drops the picked players and arenas that this log doesn't have. A box that's left with none
+// follows the log again.
+pub fn Setup.narrow_to(edit self, log: Logbook) {
+  players = log.players()
+  for _, edit lineup in @lineups { lineup.retain(player => players.has(player)) }
+  @lineups.retain((_, lineup) => not lineup.is_empty())
+
+  arenas = still_in(log.arenas(), @arenas else [])
+  @arenas = if arenas.is_empty() { none } else { arenas }
+}
+
 pub fn Setup.names_of(self, kind: NameKind) -> List<Text> {
   match kind {
     :team => [@blue, @red] + @lineups.keys()

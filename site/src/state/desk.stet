@@ -74,3 +74,8 @@ pub fn set_lineup(team: Str, players: [Text]) { prepare(it => it.set_lineup(team
 pub fn set_arenas(arenas: [Text]) { prepare(it => it.arenas = some(copy arenas)) }
 
 pub fn clear_own_picks() { change(it => it.clear_own_picks()) }
+
+pub fn drop_unlogged_picks() {
+  log = copy results.log
+  change(it => it.narrow_to(log))
+}

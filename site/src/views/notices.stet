@@ -2,6 +2,7 @@
 import icons { Icon }
 import widgets/dialog
 import ../rules/doubts { Doubt }
+import ../state/desk
 import ../state/editor
 import ../state/names
 import ../state/on_air
@@ -77,6 +78,7 @@ view SampleNotice() {
         names.former.all().filter(it => it.was_made_up or results.is_made_up(it.kind, it.current))
       results.remove_sample()
       names.forget(theirs)
+      desk.drop_unlogged_picks()
       left = results.teams + results.players
       on_air.forget_about(known.filter(name => not left.has(name)))
     }
