@@ -77,6 +77,11 @@ fn stand_in(latest: Series, side: Side, opponent: Str) -> Text {
 
 // Picking the team that's on the other side swaps the two.
 pub fn Setup.pick(edit self, shown: Matchup, side: Side, team: Str) {
+  // Whichever team is picked for one side, the other keeps its team and that team's players.
+  spec opponent = shown.on(side.other()).team
+  claim (if side == :blue { @red } else { @blue }) == opponent
+  claim @lineups.get(opponent) == (old @lineups).get(opponent)
+
   (@blue, @red) = (shown.blue.team, shown.red.team)
   if team == shown.on(side.other()).team {
     (@blue, @red) = (shown.red.team, shown.blue.team)
