@@ -35,7 +35,8 @@ series that has a team of your own. Of the players and arenas picked at the desk
 that your own series have, and a box that's left with none follows the log again.
 
 - **Match desk.** Pick two teams, and check the format, players and arenas. The facts come most
-  unusual first. Open one to see its games and how it was scored. **Mark used** sinks it.
+  unusual first. Open one to see its games and how it was scored. **Mark used** sinks it. A team's box
+  skips the other side's team, and **Swap sides** exchanges the two.
 - **Cue sheet.** The facts that you chose, in large type with their games, to read, copy or print.
   **EN / KO** switches the sentences between English and Korean.
 - **Results.** Log a series, all at once or a game at a time, and correct or delete one. The log is

@@ -52,10 +52,14 @@ pub fn remove_sample(tab: BrowserTab) {
 
 pub fn go_to(tab: BrowserTab, screen: Str) { tab.click(css("nav a", text: screen)) }
 
-// Changing the blue team twice makes both of them her own picks, whatever the desk began with.
+pub fn teams_shown(tab: BrowserTab) -> List<Text> {
+  [tab.value("Blue team"), tab.value("Red team")]
+}
+
+// A box doesn't offer the other side's team, so that takes a swap.
 pub fn pick(tab: BrowserTab, blue: Str, red: Str) {
   go_to(tab, "Match desk")
-  for team in [red, blue] { tab.type("Blue team", team) }
+  if tab.value("Red team") == blue { tab.click("Swap sides") } else { tab.type("Blue team", blue) }
   tab.type("Red team", red)
 }
 

@@ -75,7 +75,7 @@ fn stand_in(latest: Series, side: Side, opponent: Str) -> Text {
   latest.team(if latest.team(side) == opponent { side.other() } else { side })
 }
 
-// Picking the team that's on the other side swaps the two.
+// The team that's on the other side can't be picked.
 pub fn Setup.pick(edit self, shown: Matchup, side: Side, team: Str) {
   // Whichever team is picked for one side, the other keeps its team and that team's players.
   spec opponent = shown.on(side.other()).team
@@ -83,18 +83,15 @@ pub fn Setup.pick(edit self, shown: Matchup, side: Side, team: Str) {
   claim @lineups.get(opponent) == (old @lineups).get(opponent)
 
   (@blue, @red) = (shown.blue.team, shown.red.team)
-  if team == shown.on(side.other()).team {
-    (@blue, @red) = (shown.red.team, shown.blue.team)
-  } else if side == :blue {
-    @blue = team
-  } else {
-    @red = team
-  }
+  if team == shown.on(side.other()).team { return }
+  if side == :blue { @blue = team } else { @red = team }
 
   // A lineup is for one match, and would be out of date by the team's next.
   playing = [copy @blue, copy @red]
   @lineups.retain((name, _) => playing.has(name))
 }
+
+pub fn Setup.swap_sides(edit self) { (@blue, @red) = (copy @red, copy @blue) }
 
 // A player who's picked for one team leaves the other.
 pub fn Setup.set_lineup(edit self, team: Str, players: [Text]) {

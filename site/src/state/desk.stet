@@ -60,12 +60,16 @@ fn prepare(make_change: pure fn(edit Setup)) {
   })
 }
 
-pub fn keep_teams() { prepare(_ => {}) }
+pub fn keep_teams() {
+  prepare(_ => {})
+}
 
 pub fn pick_team(side: Side, team: Str) {
   shown = copy (@matchup else return)
   change(it => it.pick(shown, side, team))
 }
+
+pub fn swap_sides() { prepare(it => it.swap_sides()) }
 
 pub fn set_best_of(best_of: BestOf) { prepare(it => it.best_of = best_of) }
 

@@ -1,6 +1,6 @@
 // What becomes of a streak that was used or chosen, when one of its results is corrected.
 import test_tabs { BrowserTab, css, wait }
-import ../page_steps { log_elsewhere, open_with, sentences, used }
+import ../page_steps { log_elsewhere, open_with, pick, sentences, used }
 
 with test_tabs
 
@@ -10,8 +10,7 @@ const said = "Owls have won 3 straight games."
 // The desk has these results, and the Owls against the Foxes in a best-of-five.
 fn open_desk(lines: [Str]) -> BrowserTab {
   tab = open_with(lines)
-  tab.type("Blue team", "Foxes")
-  tab.type("Blue team", "Owls")
+  pick(tab, "Owls", "Foxes")
   tab.click("Bo5")
   tab
 }

@@ -38,9 +38,9 @@ test "the scoreboard counts series and games apart" {
   expect tab.texts(css("[data-side=red] .pip")).join("") == "WWLW"
 }
 
-test "picking the other side's team swaps the two, and the pick is remembered" {
+test "the sides can be swapped, and the pick is remembered" {
   tab = open_with(season)
-  tab.type("Blue team", "Foxes")
+  tab.click("Swap sides")
   expect (tab.value("Blue team"), tab.value("Red team")) == ("Foxes", "Owls")
   tab.type("Red team", "Elk")
   tab.reload()

@@ -45,10 +45,6 @@ test "the copy warns of a name that's spelled in two ways, in the sheet's langua
 
 test "the copy warns of a clash, until it's corrected" {
   tab = open_with([sweep])
-
-  // Teams that she has picked stay on the desk when another series becomes the latest.
-  tab.type("Blue team", "Foxes")
-  tab.type("Blue team", "Owls")
   tab.click("Bo5")
   tab.click("Add to sheet: Owls have won 3 straight games.")
   tab.click("Results")

@@ -1,7 +1,7 @@
 // The match that she has prepared for stays on the desk.
 import test_tabs { BrowserTab, css, open_tab, wait }
 import ../page_steps {
-  follow_up, go_to, import_series, log_elsewhere, open_with, remove_sample, sentences,
+  follow_up, go_to, import_series, log_elsewhere, open_with, remove_sample, sentences, teams_shown,
 }
 import ../rules/series { BestOf }
 
@@ -57,7 +57,7 @@ test "the desk follows the latest series until she prepares for one" {
   expect teams_shown(tab) == ["Elk", "Yaks"]
 }
 
-type Preparation = format(BestOf) | players | arenas | cue | top_five | airing
+type Preparation = format(BestOf) | players | arenas | cue | top_five | airing | swap
 
 // Gives false if the desk has nothing of that kind to press.
 fn prepare(tab: BrowserTab, preparation: Preparation) -> Bool {
@@ -68,6 +68,7 @@ fn prepare(tab: BrowserTab, preparation: Preparation) -> Bool {
     :cue => css(".fact:first-child [aria-label^='Add to sheet']")
     :top_five => css(".cue-panel button:enabled", text: "Start with the top five")
     :airing => css(".fact:first-child [aria-label^='Mark used']")
+    :swap => "Swap sides"
   }
 
   if tab.count(target) == 0 { return false }
@@ -89,8 +90,6 @@ type Day = Int where 1 <= it <= 4
 type Step = prepare(Preparation) | save(Day, Pairing) | delete(Day) | reload
 type Steps = List<Step> where it.size <= 8
 
-fn teams_shown(tab: BrowserTab) -> List<Text> { [tab.value("Blue team"), tab.value("Red team")] }
-
 test "a team that she has prepared for keeps its side for as long as it's in the log" (
   first: Preparation,
   steps: Steps,
@@ -102,8 +101,9 @@ test "a team that she has prepared for keeps its side for as long as it's in the
   for step in [Step.prepare(first)] + steps {
     match step {
       :prepare(preparation) => if not log.is_empty() {
-        shown = teams_shown(tab)
+        var shown = teams_shown(tab)
         if prepare(tab, preparation) {
+          if preparation == :swap { shown.reverse() }
           for side, team in shown { kept[side] = team }
         }
       }

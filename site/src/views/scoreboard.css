@@ -36,10 +36,14 @@ select {
 }
 
 option { background: #0d1020; font-size: 1rem; font-weight: 400 }
+option:disabled { color: #ffffff70 }
 
 .form { display: flex; flex-wrap: wrap; align-items: center; gap: 0.25rem 0.6rem }
 .corner[data-side="red"] .form { flex-direction: row-reverse }
 .form small { color: #ffffffc0 }
+
+.middle { display: grid; gap: 0.5rem }
+.middle button { justify-self: center }
 
 .head-to-head { display: grid; gap: 0.5rem; margin: 0; text-align: center }
 .head-to-head div { display: flex; flex-direction: column-reverse }
@@ -55,6 +59,7 @@ dd { margin: 0; font: 700 1.2rem / 1.2 var(--font-heading); font-variant-numeric
   }
 
   .corner { padding: 0 }
-  .head-to-head { grid-auto-flow: column; align-items: end; padding-block: 0.75rem }
+  .middle { padding-block: 0.75rem }
+  .head-to-head { grid-auto-flow: column; align-items: end }
   [data-unit="series"] dd, dd { font-size: 1.8rem; line-height: 1.1 }
 }

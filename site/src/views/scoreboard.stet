@@ -1,4 +1,5 @@
 // The two teams, their recent form, and how they've done against each other.
+import icons { Icon }
 import ../rules/matchup { Matchup }
 import ../rules/outing { Unit }
 import ../rules/series { Side }
@@ -11,22 +12,27 @@ pub view Scoreboard(matchup: Matchup) {
   (blue, red) = (matchup.blue.team, matchup.red.team)
 
   <div class="scoreboard dark">
-    <Corner side={:blue} team={blue}/>
-    <dl class="head-to-head" aria-label="Head to head">
-      for unit in [Unit.series, :games] {
-        <div data-unit={unit.name}>
-          <dt>"{unit.name} head to head"</dt>
-          <dd>
-            "{wins_against(results.outings, blue, red, unit)} : {wins_against(results.outings, red, blue, unit)}"
-          </dd>
-        </div>
-      }
-    </dl>
-    <Corner side={:red} team={red}/>
+    <Corner side={:blue} team={blue} opponent={red}/>
+    <div class="middle">
+      <dl class="head-to-head" aria-label="Head to head">
+        for unit in [Unit.series, :games] {
+          <div data-unit={unit.name}>
+            <dt>"{unit.name} head to head"</dt>
+            <dd>
+              "{wins_against(results.outings, blue, red, unit)} : {wins_against(results.outings, red, blue, unit)}"
+            </dd>
+          </div>
+        }
+      </dl>
+      <button class="ghost small" on.click={desk.swap_sides()}>
+        <Icon name={icons.arrow_left_right}/>"Swap sides"
+      </button>
+    </div>
+    <Corner side={:red} team={red} opponent={blue}/>
   </div>
 }
 
-view Corner(side: Side, team: Text) {
+view Corner(side: Side, team: Text, opponent: Text) {
   live recent = recent_series(results.outings, team)
 
   <div class="corner" data-side={side.name}>
@@ -35,7 +41,10 @@ view Corner(side: Side, team: Text) {
       value={team}
       on.change={desk.pick_team(side, value)}
     >
-      for name in results.teams { <option value={name}>{name}</option> }
+      // A closed box picks each team that the keys pass, so they have to skip the other side's.
+      for name in results.teams {
+        <option value={name} disabled={name == opponent}>{name}</option>
+      }
     </select>
     <div class="form">
       <span class="pips">

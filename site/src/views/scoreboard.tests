@@ -1,9 +1,8 @@
 // Picking the two teams.
 import test_tabs { BrowserTab, css, open_tab, wait }
+import ../page_steps { open_with, pick, season, teams_shown }
 
 with test_tabs
-
-fn teams_shown(tab: BrowserTab) -> List<Text> { [tab.value("Blue team"), tab.value("Red team")] }
 
 fn players(tab: BrowserTab, side: Str) -> List<Text> { tab.texts(css("[data-side={side}] .chip")) }
 
@@ -12,14 +11,32 @@ test "typing or arrowing past the other side's team leaves it and its players as
   (start, keys) = each(("Incheon Gulls", "S u"), ("Jeju Divers", "down"))
   tab = open_tab("/")
   wait(1s)
-  tab.type("Blue team", "Busan Breakers")
-  tab.type("Red team", "Seoul Magpies")
-  tab.type("Blue team", start)
+  pick(tab, start, "Seoul Magpies")
   tab.click(css(".chip-remove[aria-label*=Mint]"))
   without_mint = players(tab, "red")
   tab.focus("Blue team")
   for key in keys.words() { tab.press(key) }
-  if keys == "down" and tab.value("Blue team") != "Suwon Sentries" { tab.press("down") }
   expect teams_shown(tab) == ["Suwon Sentries", "Seoul Magpies"]
   expect players(tab, "red") == without_mint and without_mint.size == 3
+}
+
+test "the red box's keys go past the blue team too, either way" {
+  tab = open_with(season)
+  pick(tab, "Foxes", "Owls")
+  tab.press_in("Red team", "up")
+  expect teams_shown(tab) == ["Foxes", "Elk"]
+  tab.press("down")
+  expect teams_shown(tab) == ["Foxes", "Owls"]
+}
+
+test "the sides are swapped by mouse or by keyboard, and each team keeps its picked players" {
+  tab = open_with(["Owls Foxes bo1 W:Al,Ann/Bo"])
+  tab.click(css(".chip-remove[aria-label*=Al]"))
+  match each(none, some("enter"), some("space")) {
+    none => tab.click("Swap sides")
+    some(key) => tab.press_in("Swap sides", key)
+  }
+
+  expect teams_shown(tab) == ["Foxes", "Owls"]
+  expect players(tab, "blue") == ["Bo ×"] and players(tab, "red") == ["Ann ×"]
 }
