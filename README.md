@@ -11,13 +11,28 @@ server. It's written in Stet, whose pages are experimental, and has been tried o
 
 ## Rules and limits that the owner has settled
 
-- When a fact gives way to a simpler one, its record or milestone goes with it, as the brief says.
-- A file that double-books a team is refused whole. A player in two series at once is only warned of,
-  and clashing series both count.
-- A suspended series counts at its start.
+- When a fact gives way to a simpler one, its record or milestone goes with it, as the brief says. So a
+  record can go unsaid. A milestone can hide an unbeaten run of series, and using it marks that run used.
+- A file that double-books a team is refused whole, even if it's a backup. A player in two series at
+  once is only warned of, and clashing series both count. A player who's on both teams in one series, in
+  different games, isn't warned of.
+- A suspended series counts at its start. A time later today is accepted, so check the form's date after
+  midnight.
 - Undo may bring back a second spelling, under the warning.
+- A rename's Undo may be accepted after a change that was reversed. If a series was logged under the new
+  name and deleted, undoing both leaves it under that name, with no warning.
 - The export holds only results, so a restore doesn't bring back airings, cue sheets or former names.
-  The Results screen says so.
+  The Results screen says so. An old name that's imported after that counts apart, with no warning.
+- A made-up club that's renamed, exported and restored in another browser counts as your own, so its
+  series stay after **Start my own log**, with no warning. A name of yours that took the sample's
+  spelling keeps it.
+- There's one desk for all tabs, with one format and one list of arenas for all matches, and a sheet
+  doesn't say which format it's for. A team's picked players are forgotten when it leaves the desk. So
+  preparing a second match can change the first one's numbers, or take cues off it.
+- The desk starts with everyone from a team's last ten series. **Log this match's result** starts with
+  those who played last, and not with the desk's players.
+- One arena picked for a longer match isn't taken to host every game.
+- A printout's warnings are in English. Only the copy translates them.
 - A name that has no result can't be picked. Cues and desk picks follow a rename, but aren't carried
   over to a spelling that's changed by editing a series.
 - If one edit turns the winner round and also replaces the team or player that a streak named, its
@@ -30,9 +45,10 @@ server. It's written in Stet, whose pages are experimental, and has been tried o
 
 A first visit opens on a made-up league. Press **Start my own log** before you enter real results,
 or the made-up teams will count toward the league's records. That also clears them if a backup has
-brought them back, or if they've been renamed, and their former names go with them. It keeps any
-series that has a team of your own. Of the players and arenas picked at the desk, it keeps only those
-that your own series have, and a box that's left with none follows the log again.
+brought them back under their own names, or if they've been renamed in this browser, and their former
+names go with them. It keeps any series that has a team of your own. Of the players and arenas picked at
+the desk, it keeps only those that your own series have, and a box that's left with none follows the log
+again.
 
 - **Match desk.** Pick two teams, and check the format, players and arenas. The facts come most
   unusual first. Open one to see its games and how it was scored. **Mark used** sinks it. A team's box
@@ -91,8 +107,7 @@ The number counts only what the streak itself would, under the conditions that i
 | Deciding games, series won after losing game 1, or series lost after winning it | Nothing, so there's no sentence |
 | Games on one arena | The page can't tell which games will be there, so there's no sentence. The exception is a best-of-one with only that arena picked, which adds 1 |
 
-Where the ticket was silent: one arena picked for a longer match isn't taken to host all of its games,
-just as it isn't for a milestone. If a team began two series at the same moment, each counts as its latest.
+Where the ticket was silent: if a team began two series at the same moment, each counts as its latest.
 
 ### Warnings
 
@@ -135,8 +150,8 @@ kind has the new name, you're asked to confirm a merge, and the other's spelling
   page says so. Undoing a deletion brings the series back under current names.
 - A name may go back to its own former name, but can't take another's until that's forgotten.
   Forgetting one changes no result, airing or cue.
-- **Undo** puts everything back, unless the results, airings, cues, picks or former names have changed,
-  even if they were then changed back by hand.
+- **Undo** puts everything back. It's refused while the results, airings, cues, picks or former names
+  differ from how the rename left them.
 
 Where the ticket was silent:
 
@@ -181,16 +196,17 @@ The proofs are about what the page works out from its log. These are only tested
 | Games and whole series are never mixed in one count | A fact counts only single games, or only finished series | The scoreboard's totals |
 | When two facts rest on the same games, only the simpler one is offered | Apart from firsts, no two facts on offer count the same games, whether singly or as whole series. The one that's kept has no more conditions than the one that's left out | Which is simpler if they have as many conditions |
 | No streak or milestone is missed | For the match on the desk, each streak that's long enough and each milestone that's near enough is offered, or else a fact at least as simple on the same games. No others are offered | Which teams, players and arenas are on the desk |
-| Records, milestones and firsts are true | A streak quotes a record exactly when one is at stake, and the league's comes first. That record is the longest other run under the same conditions. A milestone counts all the matching results, and no others. A first has no matching game | Which firsts are offered |
+| Records, milestones and firsts are true | A streak quotes a record exactly when one is at stake, and the league's comes first. That record is the longest other run under the same conditions. A milestone counts all the matching results, and no others. A first has no matching game | Which firsts are offered, and that a run is only called a previous record if it was one |
 | A sweep's number comes true | If the next result is that sweep, played by exactly the desk's players on its arenas, the streak is as long as was said. A streak that isn't on an arena lacks a number only if the sweep would add nothing. Milestones and firsts have none. The check for a match under way follows the rule given above | Which streaks on an arena have a number, and leaving the sentence out while a match may be under way |
 | Facts that were used on air sink | A fact counts as used exactly when an airing that isn't contradicted was on the same games, or was the same first. Used facts go below all the others, and otherwise the higher score comes first. Ranking drops no fact | The scores, the cost of a streak that has grown, and that an airing follows a rename |
 | No fact sinks because its opposite was used, and one that's still true stays used | An airing is set aside exactly while it's contradicted, and then marks no fact as used or updated. An airing of a team's or a player's streak marks their streak as used exactly when it's on the same games and goes the same way. That compares games with games, and series with series | That a contradicted airing costs no points |
 | The cue sheet has only what's still true, and nothing because its opposite was chosen | Every cue is a fact that the desk offers now. On a sheet with one cue, that cue keeps its team or player and its conditions, apart from a rename, and never turns from wins to losses or back. If a rename passes a cue to an equally simple fact, that has the same games and goes the same way | That the sheet has all the cues that you chose, and no others, in your order. That includes following a correction or a rename, and keeping another tab's cues |
+| A team that you've prepared for stays on the desk until you replace it, or it leaves the log | Once the desk's teams are kept, each is on its side in any log that has it. Picking a team for one side never changes the other side's team, or its picked players | That each pick, cue and airing keeps the teams. Swapping sides, following a rename, and which picks outlast **Start my own log** |
 | A cue sheet that's copied or printed carries every warning that its facts may be false | Only that clashes, and names with two spellings, are found | The rest |
 | No rename or merge loses a game, changes its winner or makes a clash | After any renames, a series has the same time, format and number of games, each won by the same side, blue or red. One accepted rename, applied to the log that it was checked against, changes every spelling of its two names, changes no other name, and makes no new clash. The check for a merge objects in exactly the three cases given above | That a saved series is given the right renames, and so the right team on each side. The rules for a new name, and that a good one is accepted |
 | A rename happens whole or not at all. If it joins no histories, it changes no count, makes no used fact fresh and loses no cue | Nothing beyond the row above | All of it, and undoing a rename |
 | A name has one spelling, so its spacing and capitals change no count | The form and an import save each name in one spelling, which is the log's if the log has that name. So they never give a name a second spelling. If a log already has two, both are found | That the commoner spelling is chosen, and that the counts come out the same |
-| Saving harms nothing that's logged | The form and an import overwrite no other series, and never have a team begin two at once. The form saves what was typed, apart from spelling and former names | That a good series is accepted, and that an import adds every new series in the file, as it's written there |
+| Saving harms nothing that's logged | The form and an import overwrite no other series, and never have a team begin two at once. The form saves what was typed, apart from spelling and former names | That a good series is accepted, and that an import adds every new series in the file, as it's written there. Refusing a series that's logged at another time of day, and restoring a backup with no clash in full |
 
 A fact that was used shows as fresh again if its series is deleted and logged anew. So does a first, if
 one of its names is corrected by editing a series.
