@@ -67,14 +67,14 @@ pub fn read(
 
   logged = Map.of(log.series, series => (signature(Entry.of(series.value)), series))
   var checker = Checker(log, today), added = List<Series>(), already_logged = 0
-  var met = Set<FormerName>(), filed = Set<Entry>(), new_times = Map<Entry, Text>()
+  var met = Set<FormerName>(), in_both = Set<Entry>(), new_times = Map<Entry, Text>()
   for at, rows in rows_by_series(text, former, edit met) {
     invariant checker.vouches_for(added, log)
 
     entry = entry_from(rows, "{batch}-{at}")
     signed = signature(entry)
-    filed.add(signed)
     if logged.has(signed) {
+      in_both.add(signed)
       already_logged += 1
     } else {
       spec before = checker
@@ -88,7 +88,7 @@ pub fn read(
   // A new series that differs from a logged one only in its time may be that one, from before the
   // time was corrected. It can't be if the file has both.
   for signed, series in logged {
-    if not filed.has(signed) and new_times.get(untimed(signed)) is some(new_time) {
+    if not in_both.has(signed) and new_times.get(untimed(signed)) is some(new_time) {
       fail about_twin(series.value, new_time)
     }
   }
