@@ -272,6 +272,7 @@ Korean warnings.
 With 10,000 games among ten five-a-side teams with a substitute each, importing took about four
 seconds in Chromium, and picking a team about one and a half. On a faster machine, where importing took
 0.7 seconds, a rename took 0.1 to 0.3. Each earlier rename adds up to 5 ms there to any change in the log.
+Large squads are slower: with four teams of 25 players on 40 arenas, picking a team took 15 seconds.
 
 ## The code
 
