@@ -1,7 +1,7 @@
 // Steps that the page tests share.
 import json
 import test_tabs { BrowserTab, css, open_blank_tab, role, wait }
-import ./rules/fixtures { all_series, series_on }
+import ./rules/fixtures { all_series, csv_file, series_on }
 import ./rules/logbook { Logbook }
 import ./rules/series { NameKind, Series }
 import ./rules/spreadsheet
@@ -37,6 +37,8 @@ pub fn import_file(tab: BrowserTab, contents: [u8]) {
   tab.type(css("input[type=file]"), "old.csv")
   wait(1s)
 }
+
+pub fn import_rows(tab: BrowserTab, rows: [Str]) { import_file(tab, csv_file(rows)) }
 
 // Imports a file that has these series, each on its day of January 2026.
 pub fn import_series(tab: BrowserTab, dated: [(Int, Str)]) {
@@ -138,6 +140,8 @@ pub fn first_cue_copied(tab: BrowserTab) -> Text {
   tab.click("Copy as text")
   (tab.copied() else panic("nothing was copied")).lines()[2]
 }
+
+pub const three_nil = "Owls Foxes bo5 W:Ann/Bo W:Ann/Bo W:Ann/Bo"
 
 // The Owls have won four straight games, and the Foxes have lost four, but not the same four.
 pub const season: List<Str> = [

@@ -45,6 +45,11 @@ pub fn all_series(lines: [Str]) -> List<Series> {
 
 pub fn log_of(lines: [Str]) -> Logbook { Logbook(all_series(lines)) }
 
+pub const csv_header =
+  "date,time,blue_team,red_team,best_of,game,arena,winner,blue_players,red_players"
+
+pub fn csv_file(rows: [Str]) -> Text { "{csv_header}\n{rows.join("\n")}\n" }
+
 // Such as "s3.2 W" for a win in the second game of the third series, or "s3 L" for that series.
 pub fn labels(outings: [Outing]) -> List<Text> {
   outings.map(outing => {

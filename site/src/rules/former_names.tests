@@ -1,4 +1,4 @@
-import ./fixtures { Style, date, log_of, series_on }
+import ./fixtures { Style, csv_file, date, log_of, series_on }
 import ./series { Series }
 import ./spreadsheet
 
@@ -28,11 +28,10 @@ test "a former name means the current one however it's written, and only for its
 }
 
 test "a file may mix former names with current ones, even within a series" {
-  file = [
-    "date,time,blue_team,red_team,best_of,game,arena,winner,blue_players,red_players",
+  file = csv_file([
     "2026-01-01,17:00,Elk,OW LS,3,1,dune,Nova,Cy,Di; ann; Zoe",
     "2026-01-01,17:00,Elk,Nova,3,2,Cove,Owls,Ann,Di",
-  ].join("\n")
+  ])
 
   (line, today) = ("Elk Nova bo3 L@Cove:Cy/Di,Zoe L@Cove:Zoe/Di", date("2026-06-01"))
   found = spreadsheet.read(file, log_of([]), today, "file", former: three_renames())

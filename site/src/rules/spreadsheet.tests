@@ -1,12 +1,10 @@
 import ./entry { checked }
-import ./fixtures { date, log_of, series_on }
+import ./fixtures { csv_file, csv_header, date, log_of, series_on }
 import ./sample { sample_league }
 import ./spellings { split_names }
 
-const header = "date,time,blue_team,red_team,best_of,game,arena,winner,blue_players,red_players"
-
 fn read_rows(rows: [Str], log: Logbook) -> Import {
-  read("{header}\n{rows.join("\n")}\n", log, date("2026-06-01"), "file")
+  read(csv_file(rows), log, date("2026-06-01"), "file")
 }
 
 fn refusal(rows: [Str]) -> Text {
@@ -76,7 +74,7 @@ test "a log that has two players as one name adds nothing to itself" {
 
 test "a file's own separator is the one in its header, whatever parts its lineups" {
   separator = each(",", ";", "\t")
-  start = "{each("", "\u{feff}", "\r\n")}{header}\r\n2026-01-01,17:00,Owls,Foxes,1,1,Dune,Owls,"
+  start = "{each("", "\u{feff}", "\r\n")}{csv_header}\r\n2026-01-01,17:00,Owls,Foxes,1,1,Dune,Owls,"
   file = "{start.replace(",", separator)}\"A; ;B\r\nC; ;D\r\nE; ;F, G\"{separator}Bo\r\n"
   expect without_ids(read(file, log_of([]), date("2026-06-01"), "file").added)
     == without_ids([series_on(1, "Owls Foxes bo1 W:A,B,C,D,E,F,G/Bo")])

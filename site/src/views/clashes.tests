@@ -1,6 +1,6 @@
 // What the page makes of two series that someone begins at the same moment.
 import test_tabs { BrowserTab, css, open_tab, wait }
-import ../page_steps { import_file, open_with, save_unchecked, season }
+import ../page_steps { import_rows, open_with, save_unchecked, season }
 
 with test_tabs
 
@@ -21,10 +21,9 @@ test "a team that two tabs have double-booked is warned of, until a time is corr
 
 test "a player who's imported in two series at once is warned of, and other series aren't" {
   tab = open_with(["Owls Foxes bo3 W:Al/Bo W:Ann/Bo"], address: "/results")
-  header = "date,time,blue_team,red_team,best_of,game,arena,winner,blue_players,red_players"
-  import_file(tab, "{header}\n2026-01-01,17:00,Bats,Cats,1,1,Dune,Bats,Di,Ed\n")
+  import_rows(tab, ["2026-01-01,17:00,Bats,Cats,1,1,Dune,Bats,Di,Ed"])
   expect tab.is_visible("2 series, 3 games") and warnings(tab).is_empty()
-  import_file(tab, "{header}\n2026-01-01,17:00,Elk,Yaks,1,1,Dune,Elk,Cy,ann\n")
+  import_rows(tab, ["2026-01-01,17:00,Elk,Yaks,1,1,Dune,Elk,Cy,ann"])
   expect warnings(tab).size == 1 and warnings(tab)[0].starts_with("Ann, 1 Jan 2026 17:00: ")
 }
 

@@ -1,10 +1,9 @@
 // What becomes of a streak that was used or chosen, when one of its results is corrected.
 import test_tabs { BrowserTab, css, wait }
-import ../page_steps { log_elsewhere, open_with, pick, sentences, used }
+import ../page_steps { log_elsewhere, open_with, pick, sentences, three_nil, used }
 
 with test_tabs
 
-const sweep = "Owls Foxes bo5 W:Ann/Bo W:Ann/Bo W:Ann/Bo"
 const said = "Owls have won 3 straight games."
 
 // The desk has these results, and the Owls against the Foxes in a best-of-five.
@@ -32,7 +31,7 @@ fn correct(tab: BrowserTab, day: Int, winners: [Str]) {
 fn top_fact(tab: BrowserTab) -> (Text, Text) { (sentences(tab)[0], tab.texts(css(".rarity b"))[0]) }
 
 test "a streak isn't used because its opposite was, and the airing counts again when it's true" {
-  tab = open_desk([sweep])
+  tab = open_desk([three_nil])
   tab.click("Add to sheet: {said}")
   mark_used(tab, said)
   correct(tab, 1, ["Foxes", "Foxes", "Foxes"])
@@ -45,7 +44,7 @@ test "a streak isn't used because its opposite was, and the airing counts again 
 }
 
 test "a drought takes neither the cue nor the cost of the winning streak that it replaces" {
-  tab = open_desk([sweep])
+  tab = open_desk([three_nil])
   tab.click("Add to sheet: {said}")
   mark_used(tab, said)
   correct(tab, 1, ["Foxes", "Foxes", "Foxes"])
@@ -57,7 +56,7 @@ test "a drought takes neither the cue nor the cost of the winning streak that it
 }
 
 test "a used streak stays used when it's told from the loser's side" {
-  tab = open_desk([sweep])
+  tab = open_desk([three_nil])
   mark_used(tab, said)
   log_elsewhere(tab, 2, "Owls Elk bo1 L:Ann/Cy")
   expect used(tab) == ["Foxes have lost 3 straight games."]
@@ -71,7 +70,7 @@ test "a streak of series stays used when its games are corrected and its winners
 }
 
 test "a streak is contradicted even if saving the correction respells its team" {
-  tab = open_desk([sweep])
+  tab = open_desk([three_nil])
   mark_used(tab, said)
   log_elsewhere(tab, 1, "OWLS Foxes bo5 L:Ann/Bo L:Ann/Bo L:Ann/Bo")
   expect sentences(tab)[0] == "Foxes have won 3 straight games." and used(tab).is_empty()
@@ -88,7 +87,7 @@ test "an airing and a cue that were saved without their direction still count" {
   story = `{"scope":{"subject":{"team":"Owls"},"unit":"games","conditions":[]},"angle":{"streak":`
     + "{game}}}"
   games = ["0", "1", "2"].map(position => game.replace("0", position)).join(",")
-  tab = open_desk([sweep])
+  tab = open_desk([three_nil])
   tab.store(:local, "cue-sheets", `{"by_teams":[[["Foxes","Owls"],[` + story + "]]]}")
   tab.store_file(
     "airings/a",

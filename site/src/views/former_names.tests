@@ -1,12 +1,12 @@
 import test_tabs { css, wait }
 import ../page_steps {
-  cue_and_use, cues, former_names, go_to, import_file, merge, open_match, open_with, problems,
-  rename, sentences, teams_listed, toasts, used,
+  cue_and_use, cues, former_names, go_to, import_file, import_rows, merge, open_match, open_with,
+  problems, rename, sentences, teams_listed, three_nil, toasts, used,
 }
 
 with test_tabs
 
-const league: List<Str> = ["Owls Foxes bo5 W:Ann/Bo W:Ann/Bo W:Ann/Bo", "Elk Yaks bo1 W:Cy/Di"]
+const league: List<Str> = [three_nil, "Elk Yaks bo1 W:Cy/Di"]
 
 test "each former name is listed with the current one, through later renames and merges" {
   set_time_limit(120s)
@@ -105,8 +105,7 @@ test "a newcomer that's imported under a forgotten name keeps it" {
   tab = open_with(league[..1])
   rename(tab, :team, "Owls", "Nova")
   tab.click("Forget the team name Owls")
-  header = "date,time,blue_team,red_team,best_of,game,arena,winner,blue_players,red_players"
-  import_file(tab, "{header}\n2026-01-02,17:00,Owls,Elk,1,1,Dune,Owls,Di,Cy\n")
+  import_rows(tab, ["2026-01-02,17:00,Owls,Elk,1,1,Dune,Owls,Di,Cy"])
   tab.reload()
   wait(1s)
   expect teams_listed(tab) == ["Owls", "Elk", "Nova", "Foxes"]

@@ -1,6 +1,6 @@
 // What the page makes of a name that's spaced in two ways.
-import test_tabs { BrowserTab, css, role, wait }
-import ../page_steps { import_file, log_elsewhere, open_with, sentences }
+import test_tabs { BrowserTab, css, role }
+import ../page_steps { import_file, import_rows, log_elsewhere, open_with, sentences }
 import ../rules/fixtures { log_of }
 import ../rules/spreadsheet
 
@@ -97,8 +97,7 @@ test "a log that was saved with an invisible character in a name warns of it, an
 
 test "a file that has commas between its players counts the loss for each of them" {
   tab = open_with(hanwha[..2], address: "/results")
-  header = "date,time,blue_team,red_team,best_of,game,arena,winner,blue_players,red_players"
-  import_file(tab, "{header}\n2026-01-03,17:00,한화생명,Elk,1,1,Reef,Elk,\"Ann, Al\",Cy\n")
+  import_rows(tab, ["2026-01-03,17:00,한화생명,Elk,1,1,Reef,Elk,\"Ann, Al\",Cy"])
   tab.click("Match desk")
   expect not sentences(tab).has("Ann has won 4 straight games.")
   expect tab.texts(css("[data-side=blue] .chip")) == ["Al ×", "Ann ×"]

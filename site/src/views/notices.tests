@@ -1,14 +1,12 @@
 // Each warning has to reach whoever relies on the facts: on screen, on paper and in the copy.
 import json
 import test_tabs { BrowserTab, css, open_tab, wait }
-import ../page_steps { import_file, log_elsewhere, open_with, save_unchecked }
+import ../page_steps { import_rows, log_elsewhere, open_with, save_unchecked, three_nil }
 import ../rules/airing { Airing }
 import ../rules/fixtures { date, log_of, owls_and_foxes }
 import ../rules/search { search }
 
 with test_tabs
-
-const sweep = "Owls Foxes bo5 W:Ann/Bo W:Ann/Bo W:Ann/Bo"
 
 fn copy_sheet(tab: BrowserTab) -> Text {
   tab.click(css("nav a", text: "Cue sheet"))
@@ -44,12 +42,11 @@ test "the copy warns of a name that's spelled in two ways, in the sheet's langua
 }
 
 test "the copy warns of a clash, until it's corrected" {
-  tab = open_with([sweep])
+  tab = open_with([three_nil])
   tab.click("Bo5")
   tab.click("Add to sheet: Owls have won 3 straight games.")
   tab.click("Results")
-  header = "date,time,blue_team,red_team,best_of,game,arena,winner,blue_players,red_players"
-  import_file(tab, "{header}\n2026-01-01,17:00,Elk,Yaks,1,1,Dune,Elk,Cy,Ann\n")
+  import_rows(tab, ["2026-01-01,17:00,Elk,Yaks,1,1,Dune,Elk,Cy,Ann"])
   expect copied_warnings(tab) == [
     "Warning: these facts may be false. Some series begin at the same moment, with a team or a player in both.",
     "- Ann, 1 Jan 2026 17:00: Elk vs Yaks, and Owls vs Foxes",
@@ -78,7 +75,7 @@ test "the copy warns of a clash, until it's corrected" {
 }
 
 test "the copy warns of a series that can't be read" {
-  tab = open_with([sweep])
+  tab = open_with([three_nil])
   tab.click("Add to sheet: Owls have won 3 straight games.")
   tab.store_file("series/damaged", "\{}")
   wait(1s)
@@ -102,7 +99,7 @@ test "the copy says that the sample league is made up, in the sheet's language" 
 const screens: List<Str> = ["Match desk", "Cue sheet", "Results", "On air"]
 
 test "every screen warns of an airing that can't be read, and the copy doesn't" {
-  tab = open_with([sweep])
+  tab = open_with([three_nil])
   tab.click("Add to sheet: Owls have won 3 straight games.")
   for key in ["series/damaged", "airings/damaged"] { tab.store_file(key, "\{}") }
   wait(1s)
@@ -149,7 +146,7 @@ fn add_fault(tab: BrowserTab, day: Int, fault: Fault) {
 test "whatever is wrong with the log, the copy warns of all that the screen does" (faults: Faults) {
   set_time_limit(120s)
   tab = open_with([], address: "/sheet")
-  log_elsewhere(tab, 20, sweep)
+  log_elsewhere(tab, 20, three_nil)
   tab.click("Start with the top five")
   sound = copy_sheet(tab)
   for at, fault in faults { add_fault(tab, at + 1, fault) }
@@ -170,7 +167,7 @@ test "whatever is wrong with the log, the copy warns of all that the screen does
 
 test "the copy lists as many clashes as the screen does, and each kind of name in Korean" {
   tab = open_with([], address: "/sheet")
-  log_elsewhere(tab, 20, sweep)
+  log_elsewhere(tab, 20, three_nil)
   tab.click("Start with the top five")
   for at, fault in [Fault.split_player, :split_arena] + List.filled(7, Fault.team_clash) {
     add_fault(tab, at + 1, fault)
@@ -184,7 +181,7 @@ test "the copy lists as many clashes as the screen does, and each kind of name i
 
 test "the printout warns of all that the screen does" {
   tab = open_with([], address: "/sheet")
-  log_elsewhere(tab, 20, sweep)
+  log_elsewhere(tab, 20, three_nil)
   tab.click("Start with the top five")
   for at, fault in Fault.all { add_fault(tab, at + 1, fault) }
   wait(1s)
@@ -199,9 +196,9 @@ type Damages = List<Damage> where it.size <= 6
 
 test "every saved airing is either listed or counted in the warning" (damages: Damages) {
   set_time_limit(120s)
-  log = log_of([sweep])
+  log = log_of([three_nil])
   fact = search(log, owls_and_foxes(log))[0]
-  tab = open_with([sweep], address: "/on-air")
+  tab = open_with([three_nil], address: "/on-air")
   for at, damage in damages {
     saved = json.encode(Airing("a{at}", date("2026-01-02").start_of_day(), "Said.", fact))
     contents: List<u8> = match damage {

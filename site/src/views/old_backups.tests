@@ -1,11 +1,13 @@
 // Importing a series that the log has at another time of day.
 import test_tabs { BrowserTab, css, open_tab, wait }
-import ../page_steps { go_to, import_file, open_with, remove_sample, rename, sentences }
+import ../page_steps {
+  go_to, import_file, import_rows, open_with, remove_sample, rename, sentences, three_nil,
+}
 
 with test_tabs
 
 test "a backup from before a time was corrected is refused, even after a rename" {
-  tab = open_with(["Owls Foxes bo5 W:Ann/Bo W:Ann/Bo W:Ann/Bo"], address: "/results")
+  tab = open_with([three_nil], address: "/results")
   tab.click("Export CSV")
   tab.click("Edit Owls vs Foxes, 1 Jan 2026 17:00")
   tab.type("Start", "20:00")
@@ -17,11 +19,6 @@ test "a backup from before a time was corrected is refused, even after a rename"
     == "Nothing was imported. {team} vs Foxes on 2026-01-01: The file has this series at 17:00, and the log has it at 20:00. If it's a true rematch, the form accepts it."
   go_to(tab, "Match desk")
   expect sentences(tab).has("{team} have won 3 straight games.")
-}
-
-fn import_rows(tab: BrowserTab, rows: [Str]) {
-  header = "date,time,blue_team,red_team,best_of,game,arena,winner,blue_players,red_players"
-  import_file(tab, "{header}\n{rows.join("\n")}\n")
 }
 
 fn times_listed(tab: BrowserTab) -> List<Text> { tab.texts(css("tbody td:first-child")) }

@@ -1,5 +1,5 @@
 import test_tabs { css, wait }
-import ../page_steps { drought, log_elsewhere, open_with, season, sentences, streak }
+import ../page_steps { drought, log_elsewhere, open_with, season, sentences, streak, three_nil }
 
 with test_tabs
 
@@ -62,7 +62,7 @@ test "the on-air screen says how to fill it" {
 
 test "a streak that an older result lengthens keeps its cue, and still says that it aired" {
   tab = open_with(["Owls Elk bo1 L:Ann/Cy"])
-  log_elsewhere(tab, 3, "Owls Foxes bo5 W:Ann/Bo W:Ann/Bo W:Ann/Bo")
+  log_elsewhere(tab, 3, three_nil)
   tab.click("Add to sheet: Owls have won 3 straight games.")
   tab.click("Mark used: Owls have won 3 straight games.")
   log_elsewhere(tab, 2, "Owls Elk bo1 W:Ann/Cy")

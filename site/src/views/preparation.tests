@@ -1,12 +1,11 @@
 // What becomes of her airings, cues and desk picks when a name is renamed or merged.
 import test_tabs { BrowserTab, css, wait }
 import ../page_steps {
-  cue_and_use, cues, go_to, log_elsewhere, merge, open_match, pick, rename, sentences, used,
+  cue_and_use, cues, go_to, log_elsewhere, merge, open_match, pick, rename, sentences, three_nil,
+  used,
 }
 
 with test_tabs
-
-const sweep = "Owls Foxes bo5 W:Ann/Bo W:Ann/Bo W:Ann/Bo"
 
 fn score(tab: BrowserTab, sentence: Text) -> Text {
   tab.texts(css(".rarity b"))[sentences(tab).find(sentence) else panic("that isn't offered")]
@@ -18,7 +17,7 @@ fn chips(tab: BrowserTab) -> Text {
 
 test "a renamed team keeps its place on the desk, its cue and its airing, which can be contradicted" {
   (said, now) = ("Owls have won 3 straight games.", "Nova have won 3 straight games.")
-  tab = open_match([sweep], "Owls", "Foxes")
+  tab = open_match([three_nil], "Owls", "Foxes")
   cue_and_use(tab, said)
   rename(tab, :team, "Owls", "Nova")
   tab.visit("/")
@@ -57,7 +56,7 @@ test "firsts stay used and cued when a rename has them told from the other side"
 
 test "a merge that lengthens a streak keeps its cue, and charges for its airing" {
   tab = open_match(
-    ["Owls Elk bo3 W:Ann/Cy W:Ann/Cy", sweep.replace("Owls", "Nova")],
+    ["Owls Elk bo3 W:Ann/Cy W:Ann/Cy", three_nil.replace("Owls", "Nova")],
     "Nova",
     "Foxes",
   )
@@ -122,9 +121,9 @@ test "a merged player is picked for just the side that the kept name was" {
 }
 
 test "what was said of an earlier bearer of the new name isn't taken to be about this one" {
-  tab = open_match([sweep], "Owls", "Foxes")
+  tab = open_match([three_nil], "Owls", "Foxes")
   cue_and_use(tab, "Owls have won 3 straight games.")
-  log_elsewhere(tab, 1, sweep.replace("Owls", "Apex"))
+  log_elsewhere(tab, 1, three_nil.replace("Owls", "Apex"))
   rename(tab, :team, "Foxes", "Owls")
   go_to(tab, "Match desk")
   expect used(tab) == ["Apex have won 3 straight games."]

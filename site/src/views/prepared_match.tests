@@ -2,12 +2,11 @@
 import test_tabs { BrowserTab, css, open_tab, wait }
 import ../page_steps {
   follow_up, go_to, import_series, log_elsewhere, open_with, remove_sample, sentences, teams_shown,
+  three_nil,
 }
 import ../rules/series { BestOf }
 
 with test_tabs
-
-const three_nil = "Owls Foxes bo5 W:Ann/Bo W:Ann/Bo W:Ann/Bo"
 
 test "the sheet for the match that the desk was showing outlasts another result" {
   set_time_limit(120s)

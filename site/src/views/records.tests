@@ -1,6 +1,6 @@
 // What the page says of a streak that's longer than any other in the league.
 import test_tabs { css }
-import ../page_steps { first_cue_copied, follow_up, go_to, import_series, open_with }
+import ../page_steps { first_cue_copied, follow_up, go_to, import_series, open_with, three_nil }
 
 with test_tabs
 
@@ -18,8 +18,8 @@ test "a run that came after the league's longest is the next longest, and never 
   expect follow_up(tab, streak)
     == "That's the league's longest streak. The next longest is 5, by Yaks. A sweep would make it 10."
   tab.click("Add to sheet: {streak}")
-  three_nil = "Elk Yaks bo5 W:Cy/Di W:Cy/Di W:Cy/Di"
-  import_series(tab, [(6, three_nil), (7, three_nil)])
+  elk_sweep = "Elk Yaks bo5 W:Cy/Di W:Cy/Di W:Cy/Di"
+  import_series(tab, [(6, elk_sweep), (7, elk_sweep)])
 
   said =
     "That's the league's longest streak. The next longest is 6, by Elk. A sweep would make it 10."
@@ -41,7 +41,7 @@ test "the league's longest drought is told in the same way" {
     "Elk Yaks bo5 W:Cy/Di W:Cy/Di W:Cy/Di",
     "Elk Yaks bo3 W:Cy/Di W:Cy/Di",
     "Elk Foxes bo5 W:Cy/Bo W:Cy/Bo W:Cy/Bo",
-    "Owls Foxes bo5 W:Ann/Bo W:Ann/Bo W:Ann/Bo",
+    three_nil,
   ])
 
   expect follow_up(tab, "Foxes have lost 6 straight games.")

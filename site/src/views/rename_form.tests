@@ -1,13 +1,11 @@
 import test_tabs { BrowserTab, css, open_tab, wait }
 import ../page_steps {
   fill_in_rename, go_to, log_elsewhere, merge, open_with, problems, rename, save_unchecked,
-  sentences, teams_listed,
+  sentences, teams_listed, three_nil,
 }
 import ../rules/series { NameKind }
 
 with test_tabs
-
-const sweep = "Owls Foxes bo5 W:Ann/Bo W:Ann/Bo W:Ann/Bo"
 
 fn exported(tab: BrowserTab) -> List<Text> {
   tab.click("Export CSV")
@@ -16,7 +14,7 @@ fn exported(tab: BrowserTab) -> List<Text> {
 }
 
 test "a renamed team has its new name in both languages, in other tabs and after a reload" {
-  tab = open_with([sweep])
+  tab = open_with([three_nil])
   booth = open_tab("/")
   rename(tab, :team, "Owls", "Nova")
   expect tab.is_visible("Renamed Owls to Nova.") and tab.count(css("form")) == 0
@@ -29,7 +27,7 @@ test "a renamed team has its new name in both languages, in other tabs and after
 }
 
 test "a rename that's refused gives its reason, and changes nothing" {
-  tab = open_with([sweep], address: "/results")
+  tab = open_with([three_nil], address: "/results")
   save_unchecked(tab, "t1", 1, "Elk Yaks bo1 W:Cy/Di")
   before = exported(tab)
   at_once = "that began different series at the same moment: Owls vs Foxes, and Elk vs Yaks, 1 Jan 2026 17:00."
@@ -90,7 +88,7 @@ test "an old log's spellings are joined by a rename, and a mistyped player by a 
 }
 
 test "a merge waits for her answer, and is checked again against what another tab has logged" {
-  tab = open_with([sweep, "Nova Elk bo1 W:Ann/Cy"])
+  tab = open_with([three_nil, "Nova Elk bo1 W:Ann/Cy"])
   rename(tab, :team, "Owls", "nova")
   expect tab.is_visible("Merge Owls into Nova?")
   tab.click(css(".confirm button", text: "Cancel"))
@@ -104,7 +102,7 @@ test "a merge waits for her answer, and is checked again against what another ta
 }
 
 test "a rename that can't be saved doesn't happen, and can be tried again" {
-  tab = open_with([sweep])
+  tab = open_with([three_nil])
   tab.set_storage_full(true)
   rename(tab, :team, "Owls", "Nova")
   expect problems(tab) == ["This browser couldn't save it, so nothing was renamed."]
@@ -120,14 +118,14 @@ test "a rename that can't be saved doesn't happen, and can be tried again" {
 }
 
 test "a series that a tab saves before it has heard of the rename is renamed too" {
-  tab = open_with([sweep])
+  tab = open_with([three_nil])
   rename(tab, :team, "Owls", "Nova")
   log_elsewhere(tab, 2, "Owls Elk bo1 W:Ann/Cy")
   expect teams_listed(tab) == ["Nova", "Elk", "Nova", "Foxes"]
 }
 
 test "a series against a newcomer with the new name, saved at the same instant, is kept and warned of" {
-  tab = open_with([sweep])
+  tab = open_with([three_nil])
   rename(tab, :team, "Owls", "Nova")
   log_elsewhere(tab, 2, "Owls Nova bo1 W:Ann/Cy")
   expect teams_listed(tab) == ["Owls", "Nova", "Nova", "Foxes"]
@@ -135,7 +133,7 @@ test "a series against a newcomer with the new name, saved at the same instant, 
 }
 
 test "two tabs that rename at once end up with the same log" {
-  (desk, booth) = (open_with([sweep]), open_tab("/"))
+  (desk, booth) = (open_with([three_nil]), open_tab("/"))
   wait(1s)
   fill_in_rename(desk, :team, "Owls", "Nova")
   fill_in_rename(booth, :player, "Ann", "Zoe")

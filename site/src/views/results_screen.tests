@@ -1,7 +1,8 @@
 import json
-import test_tabs { BrowserTab, css, open_tab, role, wait }
+import test_tabs { css, open_tab, role, wait }
 import ../page_steps {
   drought, import_file, log_elsewhere, open_with, remove_sample, season, sentences, streak,
+  three_nil,
 }
 import ../rules/fixtures { series_on }
 
@@ -84,7 +85,7 @@ test "removing the sample league keeps what was said about a team whose name she
   wait(1s)
   log_elsewhere(tab, 400, "Owlz Foxes bo5 W:Ann/Bo W:Ann/Bo W:Ann/Bo")
   tab.click("Mark used: Owlz have won 3 straight games.")
-  log_elsewhere(tab, 400, "Owls Foxes bo5 W:Ann/Bo W:Ann/Bo W:Ann/Bo")
+  log_elsewhere(tab, 400, three_nil)
   remove_sample(tab)
   expect tab.texts(css(".used .sentence")) == ["Owls have won 3 straight games."]
 }

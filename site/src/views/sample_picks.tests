@@ -3,6 +3,7 @@ import json
 import test_tabs { BrowserTab, css, open_tab, wait }
 import ../page_steps {
   go_to, import_series, log_elsewhere, open_with, remove_sample, rename, save_unchecked, sentences,
+  three_nil,
 }
 import ../rules/setup { Setup }
 
@@ -38,7 +39,7 @@ test "players who were picked for a renamed sample team don't hide her own team'
   go_to(tab, "Match desk")
   tab.click(css(".chip-remove[aria-label*=Mint]"))
   remove_sample(tab)
-  import_series(tab, [(1, "Owls Foxes bo5 W:Ann/Bo W:Ann/Bo W:Ann/Bo")])
+  import_series(tab, [(1, three_nil)])
   go_to(tab, "Match desk")
   expect tab.value("Blue team") == "Owls" and picked(tab, blue_box) == ["Ann"]
 }

@@ -2,7 +2,7 @@
 import json
 import test_tabs { BrowserTab, css, wait }
 import unicode
-import ../page_steps { cue_and_use, open_with, rename, sentences }
+import ../page_steps { cue_and_use, open_with, rename, sentences, three_nil }
 import ../rules/fixtures { Style, all_series }
 import ../rules/series { NameKind }
 
@@ -106,7 +106,7 @@ test "every search finds a renamed name by its current name and by each former o
 }
 
 test "a former name finds only its own bearer, and nothing once it's forgotten" {
-  tab = open_with(["Bats Cats bo1 W@Nova:Di/Ed", "Owls Foxes bo5 W:Ann/Bo W:Ann/Bo W:Ann/Bo"])
+  tab = open_with(["Bats Cats bo1 W@Nova:Di/Ed", three_nil])
   rename(tab, :team, "Owls", "Nova")
   expect rows_found(tab, "Results", "Nova") == 2 and rows_found(tab, "Results", "Owls") == 1
   expect facts_found(tab, "owls have won") == ["Nova have won 3 straight games."]

@@ -1,12 +1,12 @@
 // What a sweep would make of a streak, as the page says it.
 import test_tabs { css, open_tab, wait }
 import ../page_steps {
-  cue_and_use, cues, first_cue_copied, follow_up, go_to, log_elsewhere, open_match, sentences, used,
+  cue_and_use, cues, first_cue_copied, follow_up, go_to, log_elsewhere, open_match, sentences,
+  three_nil, used,
 }
 
 with test_tabs
 
-const three_nil = "Owls Foxes bo5 W:Ann/Bo W:Ann/Bo W:Ann/Bo"
 const three_straight = "Owls have won 3 straight games."
 const no_loss = "There's no such loss on record."
 
