@@ -1,6 +1,6 @@
 // Tests of the page as a whole.
 import test_tabs { css, open_tab, wait }
-import ./page_steps { drought, open_with, season, streak }
+import ./page_steps { cues, drought, fill_in, go_to, open_with, screens, season, streak }
 
 with test_tabs
 
@@ -10,8 +10,8 @@ test "no screen is wider than a phone" {
   wait(1s)
   tab.click("Start with the top five")
   tab.click(css(".fact:first-child .support button"))
-  for screen in ["Match desk", "Cue sheet", "Results", "On air"] {
-    tab.click(css("nav a", text: screen))
+  for screen in screens {
+    go_to(tab, screen)
     expect not tab.overflows_horizontally(css("html"))
   }
 }
@@ -35,15 +35,14 @@ test "two tabs that work at once lose nothing of each other's" {
   booth = open_tab("/")
   wait(1s)
   desk.click("Log this match's result")
-  desk.type("Game 1 Arena", "Dune")
-  desk.press("tab")
+  fill_in(desk, "Game 1 Arena", "Dune")
   booth.click("Mark used: {drought}")
   desk.click("Owls won game 1")
   booth.click("Add to sheet: {streak}")
   desk.click("Save")
   wait(1s)
   for tab in [desk, booth] {
-    expect tab.texts(css(".cue")) == ["Owls have won 5 straight games."]
+    expect cues(tab) == ["Owls have won 5 straight games."]
     expect tab.texts(css(".fact:has(.aired) .sentence")) == ["Foxes have lost 5 straight games."]
   }
 }

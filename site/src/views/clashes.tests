@@ -1,17 +1,17 @@
 // What the page makes of two series that someone begins at the same moment.
-import test_tabs { BrowserTab, css, open_tab, wait }
-import ../page_steps { import_rows, open_with, save_unchecked, season }
+import test_tabs { open_tab, wait }
+import ../page_steps {
+  fill_in, go_to, import_rows, open_with, problems, save_unchecked, season, warnings,
+}
 
 with test_tabs
-
-fn warnings(tab: BrowserTab) -> List<Text> { tab.texts(css(".alert.warning li")) }
 
 test "a team that two tabs have double-booked is warned of, until a time is corrected" {
   tab = open_with(season)
   expect warnings(tab).is_empty()
   save_unchecked(tab, "t", 4, "Foxes Owls bo1 W:Bo/Al")
   expect warnings(tab) == ["Owls, 4 Jan 2026 17:00: Owls vs Elk, and Foxes vs Owls"]
-  tab.click("Results")
+  go_to(tab, "Results")
   expect tab.is_visible("7 series, 16 games")
   tab.click("Edit Foxes vs Owls, 4 Jan 2026 17:00")
   tab.type("Start", "20:00")
@@ -39,16 +39,14 @@ test "of two tabs that have the same match typed in, the second to save is refus
   wait(1s)
   for tab in [desk, booth] {
     tab.click("Log this match's result")
-    tab.type("Game 1 Arena", "Dune")
-    tab.press("tab")
+    fill_in(tab, "Game 1 Arena", "Dune")
     tab.click("Owls won game 1")
   }
 
   for tab in [desk, booth] { tab.click("Save") }
   wait(1s)
-  expect booth.texts(css("form [role=alert]"))
-    == ["Owls already have a series at that date and time."]
-  desk.click("Results")
+  expect problems(booth) == ["Owls already have a series at that date and time."]
+  go_to(desk, "Results")
   expect desk.is_visible("7 series, 16 games") and warnings(desk).is_empty()
 }
 

@@ -1,11 +1,12 @@
-import test_tabs { css, open_tab, role, wait }
-import ../page_steps { drought, open_with, season, sentences, streak }
+import test_tabs { css, role, wait }
+import ../page_steps {
+  drought, open_sample, open_with, picked, season, sentences, streak, teams_shown, unpick,
+}
 
 with test_tabs
 
 test "a first visit opens on the sample league, with facts to read" {
-  tab = open_tab("/")
-  wait(1s)
+  tab = open_sample()
   expect sentences(tab).size == 12
   tab.click(css(".more"))
   expect sentences(tab).size == 24
@@ -13,7 +14,7 @@ test "a first visit opens on the sample league, with facts to read" {
 
 test "the desk opens on the latest pairing, with its facts in order" {
   tab = open_with(season)
-  expect (tab.value("Blue team"), tab.value("Red team")) == ("Owls", "Foxes")
+  expect teams_shown(tab) == ["Owls", "Foxes"]
   expect sentences(tab) == [
     "Foxes have lost 4 straight games.",
     "Owls have won 4 straight games.",
@@ -41,11 +42,11 @@ test "the scoreboard counts series and games apart" {
 test "the sides can be swapped, and the pick is remembered" {
   tab = open_with(season)
   tab.click("Swap sides")
-  expect (tab.value("Blue team"), tab.value("Red team")) == ("Foxes", "Owls")
+  expect teams_shown(tab) == ["Foxes", "Owls"]
   tab.type("Red team", "Elk")
   tab.reload()
   wait(1s)
-  expect (tab.value("Blue team"), tab.value("Red team")) == ("Foxes", "Elk")
+  expect teams_shown(tab) == ["Foxes", "Elk"]
   expect tab.texts(css(".head-to-head dd")) == ["1 : 0", "4 : 2"]
 }
 
@@ -64,7 +65,7 @@ test "the list can be narrowed by kind and by a word" {
 test "only the match's own format and arenas are searched" {
   tab = open_with(season)
   tab.click("Bo1")
-  tab.click(css(".chip:nth-of-type(2) .chip-remove"))
+  unpick(tab, "Reef")
   expect sentences(tab)
     == [drought, streak, "Foxes have never played a game against Owls in best-of-ones."]
   tab.click("Reset players and arenas")
@@ -75,8 +76,8 @@ test "a player who's picked for the other team is searched as one of theirs" {
   tab = open_with(season)
   tab.type("Foxes players", "an")
   tab.click(role(:option, "Ann"))
-  expect tab.texts(css("[data-side=red] .chip")) == ["Ann ×", "Bo ×"]
-  expect tab.count(css("[data-side=blue] .chip")) == 0
+  expect picked(tab, :red_players) == ["Ann", "Bo"]
+  expect picked(tab, :blue_players).is_empty()
   expect sentences(tab).has("Ann has never played a game against Owls.")
 }
 
@@ -94,8 +95,8 @@ test "a lineup is forgotten once its team leaves the desk" {
   tab = open_with(season)
   tab.click(css("[data-side=red] .chip-remove"))
   tab.type("Blue team", "Elk")
-  expect tab.count(css("[data-side=red] .chip")) == 0
+  expect picked(tab, :red_players).is_empty()
   tab.type("Red team", "Owls")
   tab.type("Red team", "Foxes")
-  expect tab.texts(css("[data-side=red] .chip")) == ["Bo ×"]
+  expect picked(tab, :red_players) == ["Bo"]
 }

@@ -1,5 +1,5 @@
 import test_tabs { BrowserTab, css }
-import ../page_steps { open_with, season }
+import ../page_steps { open_with, season, sentences }
 
 with test_tabs
 
@@ -44,7 +44,7 @@ test "a count of series lists whole series, from its own team's side" {
 test "a milestone shows the steps that are left, and pages through the games so far" {
   tab = open_with(List.filled(11, "Owls Elk bo3 W L W") + ["Owls Foxes bo5 W L L L"])
   tab.click("Milestones 1")
-  expect tab.texts(css(".sentence")) == ["Owls are 2 away from 25 game wins."]
+  expect sentences(tab) == ["Owls are 2 away from 25 game wins."]
   expect tab.texts(css(".step.next")) == ["24", "25"]
   tab.click("See the 23 games")
   expect tab.texts(css(".evidence td:first-child")) == List.filled_by(10, at => "{23 - at}")

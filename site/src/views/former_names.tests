@@ -1,7 +1,8 @@
 import test_tabs { css, wait }
 import ../page_steps {
-  cue_and_use, cues, former_names, go_to, import_file, import_rows, merge, open_match, open_with,
-  problems, rename, sentences, teams_listed, three_nil, toasts, used,
+  cue_and_use, cues, fill_in, former_names, go_to, import_file, import_rows, merge, open_match,
+  open_with, players_in_form, problems, rename, sentences, teams_listed, three_nil, three_straight,
+  toasts, used,
 }
 
 with test_tabs
@@ -24,19 +25,18 @@ test "each former name is listed with the current one, through later renames and
 }
 
 test "a name can go back to its own former name, with its cue and its airing" {
-  said = "Owls have won 3 straight games."
   tab = open_match(league, "Owls", "Foxes")
-  cue_and_use(tab, said)
+  cue_and_use(tab, three_straight)
   rename(tab, :team, "Owls", "Nova")
   rename(tab, :team, "Nova", "Owls")
   expect former_names(tab) == ["Nova is now Owls"]
   go_to(tab, "Match desk")
-  expect cues(tab) == [said] and used(tab) == [said]
+  expect cues(tab) == [three_straight] and used(tab) == [three_straight]
 }
 
 test "another's former name is refused until it's forgotten, which changes nothing else" {
   tab = open_match(league, "Owls", "Foxes")
-  cue_and_use(tab, "Owls have won 3 straight games.")
+  cue_and_use(tab, three_straight)
   rename(tab, :team, "Owls", "Apex")
   rename(tab, :team, "Elk", "ow ls")
   expect problems(tab) == ["Owls is a former name of Apex. Forget it first, if it's now another's."]
@@ -77,15 +77,14 @@ test "an old backup adds nothing twice, and a former name in the form means the 
   for (field, text) in [
     ("Blue side", "owls"), ("Red side", "Elk"), ("Game 1 Arena", "Dune"), ("Date", "2026-01-02"),
   ] {
-    tab.type(field, text)
-    tab.press("tab")
+    fill_in(tab, field, text)
   }
 
   tab.type("Game 1 Elk players", "Cy")
   tab.press("enter")
   tab.click("Bo1")
   tab.click("owls won game 1")
-  expect tab.texts(css("dialog .chip")) == ["Ann ×", "Cy ×"]
+  expect players_in_form(tab) == ["Ann", "Cy"]
   expect tab.is_visible("A former name means the current one, so this takes Owls for Apex.")
   tab.click("Save")
   expect toasts(tab) == ["Took Owls for Apex.", "Saved Apex 1–0 Elk."]

@@ -1,6 +1,8 @@
 // What the page makes of a name that's spaced in two ways.
 import test_tabs { BrowserTab, css, role }
-import ../page_steps { import_file, import_rows, log_elsewhere, open_with, sentences }
+import ../page_steps {
+  go_to, import_file, import_rows, log_elsewhere, open_with, picked, sentences, warnings,
+}
 import ../rules/fixtures { log_of }
 import ../rules/spreadsheet
 
@@ -15,15 +17,13 @@ const hanwha: List<Str> = [
 
 fn teams(tab: BrowserTab) -> List<Text> { tab.texts(css("[data-side=blue] option")) }
 
-fn warnings(tab: BrowserTab) -> List<Text> { tab.texts(css(".alert.warning li")) }
-
 test "a file that spaces a team in two ways has one team, and its loss ends the streak" {
   file = spreadsheet.write(log_of(hanwha))
   tab = open_with([], address: "/results")
   import_file(tab, file)
   import_file(tab, file.replace("한화생명", "한화 생명"))
   expect tab.is_visible("Added 0 series, and left out 4 already in the log.")
-  tab.click("Match desk")
+  go_to(tab, "Match desk")
   expect teams(tab) == ["Elk", "Foxes", "한화생명"] and warnings(tab).is_empty()
   expect not sentences(tab).any(it => it.starts_with("한화생명") and it.contains("straight games"))
 }
@@ -36,17 +36,17 @@ test "the form offers a name that's typed without its spaces, and saves the log'
   tab.press("escape")
   tab.click("Owls won game 1")
   tab.click("Save")
-  expect tab.texts(css(".names:not([data-side]) .chip")) == ["Frost Gate ×"]
+  expect picked(tab, :arenas) == ["Frost Gate"]
 }
 
 test "a log that was saved with two spellings warns of them, until the rarer one is saved again" {
   tab = open_with(hanwha)
   expect warnings(tab) == ["The team “한화 생명” and “한화생명”"]
-  tab.click("Results")
+  go_to(tab, "Results")
   expect tab.is_visible("4 series, 8 games")
   tab.click("Edit 한화 생명 vs Elk, 3 Jan 2026 17:00")
   tab.click("Save")
-  tab.click("Match desk")
+  go_to(tab, "Match desk")
   expect teams(tab) == ["Elk", "Foxes", "한화생명"] and warnings(tab).is_empty()
 }
 
@@ -69,7 +69,7 @@ test "Undo doesn't bring back a second spelling" {
   tab.click("Delete 한화 생명 vs Elk, 1 Jan 2026 17:00")
   log_elsewhere(tab, 2, hanwha[0])
   tab.click("Undo")
-  tab.click("Match desk")
+  go_to(tab, "Match desk")
   expect teams(tab) == ["Elk", "Foxes", "한화생명"]
 }
 
@@ -85,7 +85,7 @@ test "a loss that's pasted in with an invisible character in each name still end
   tab = open_with(hanwha[..2], address: "/results")
   pasted = "한화생명\u{200b} Foxes bo1 L@\u{200e}Reef:Ann\u{3164}/Bo"
   import_file(tab, spreadsheet.write(log_of(hanwha[..2] + [pasted])))
-  tab.click("Match desk")
+  go_to(tab, "Match desk")
   expect teams(tab) == ["Elk", "Foxes", "한화생명"] and warnings(tab).is_empty()
   expect not sentences(tab).any(it => it.contains("won 4 straight"))
 }
@@ -98,7 +98,7 @@ test "a log that was saved with an invisible character in a name warns of it, an
 test "a file that has commas between its players counts the loss for each of them" {
   tab = open_with(hanwha[..2], address: "/results")
   import_rows(tab, ["2026-01-03,17:00,한화생명,Elk,1,1,Reef,Elk,\"Ann, Al\",Cy"])
-  tab.click("Match desk")
+  go_to(tab, "Match desk")
   expect not sentences(tab).has("Ann has won 4 straight games.")
-  expect tab.texts(css("[data-side=blue] .chip")) == ["Al ×", "Ann ×"]
+  expect picked(tab, :blue_players) == ["Al", "Ann"]
 }

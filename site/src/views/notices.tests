@@ -1,18 +1,15 @@
 // Each warning has to reach whoever relies on the facts: on screen, on paper and in the copy.
 import json
-import test_tabs { BrowserTab, css, open_tab, wait }
-import ../page_steps { import_rows, log_elsewhere, open_with, save_unchecked, three_nil }
+import test_tabs { BrowserTab, css, wait }
+import ../page_steps {
+  copy_sheet, go_to, import_rows, log_elsewhere, open_sample, open_with, save_unchecked, screens,
+  three_nil, three_straight,
+}
 import ../rules/airing { Airing }
 import ../rules/fixtures { date, log_of, owls_and_foxes }
 import ../rules/search { search }
 
 with test_tabs
-
-fn copy_sheet(tab: BrowserTab) -> Text {
-  tab.click(css("nav a", text: "Cue sheet"))
-  tab.click("Copy as text")
-  tab.copied() else panic("nothing was copied")
-}
 
 // The lines of the copy that are between its title and its first fact.
 fn copied_warnings(tab: BrowserTab) -> List<Text> {
@@ -44,8 +41,8 @@ test "the copy warns of a name that's spelled in two ways, in the sheet's langua
 test "the copy warns of a clash, until it's corrected" {
   tab = open_with([three_nil])
   tab.click("Bo5")
-  tab.click("Add to sheet: Owls have won 3 straight games.")
-  tab.click("Results")
+  tab.click("Add to sheet: {three_straight}")
+  go_to(tab, "Results")
   import_rows(tab, ["2026-01-01,17:00,Elk,Yaks,1,1,Dune,Elk,Cy,Ann"])
   expect copied_warnings(tab) == [
     "Warning: these facts may be false. Some series begin at the same moment, with a team or a player in both.",
@@ -59,7 +56,7 @@ test "the copy warns of a clash, until it's corrected" {
   ]
 
   tab.click("Sentences in English")
-  tab.click("Results")
+  go_to(tab, "Results")
   tab.click("Edit Elk vs Yaks, 1 Jan 2026 17:00")
   tab.type("Start", "20:00")
   tab.click("Save")
@@ -76,7 +73,7 @@ test "the copy warns of a clash, until it's corrected" {
 
 test "the copy warns of a series that can't be read" {
   tab = open_with([three_nil])
-  tab.click("Add to sheet: Owls have won 3 straight games.")
+  tab.click("Add to sheet: {three_straight}")
   tab.store_file("series/damaged", "\{}")
   wait(1s)
   expect copied_warnings(tab)
@@ -87,8 +84,7 @@ test "the copy warns of a series that can't be read" {
 }
 
 test "the copy says that the sample league is made up, in the sheet's language" {
-  tab = open_tab("/")
-  wait(1s)
+  tab = open_sample()
   tab.click("Start with the top five")
   expect copied_warnings(tab) == ["Warning: these facts may be false. This is a made-up league."]
   tab.click("Sentences in Korean")
@@ -96,15 +92,13 @@ test "the copy says that the sample league is made up, in the sheet's language" 
     == ["주의: 아래 내용은 사실과 다를 수 있습니다. 실제가 아닌 가상의 리그입니다."]
 }
 
-const screens: List<Str> = ["Match desk", "Cue sheet", "Results", "On air"]
-
 test "every screen warns of an airing that can't be read, and the copy doesn't" {
   tab = open_with([three_nil])
-  tab.click("Add to sheet: Owls have won 3 straight games.")
+  tab.click("Add to sheet: {three_straight}")
   for key in ["series/damaged", "airings/damaged"] { tab.store_file(key, "\{}") }
   wait(1s)
   for screen in screens {
-    tab.click(css("nav a", text: screen))
+    go_to(tab, screen)
     expect tab.texts(css("main > [role=alert]")) == [
       "1 saved series couldn't be read. Any count here may be missing results.",
       "1 saved airing couldn't be read. A fact that was used on air may show as fresh.",

@@ -1,7 +1,8 @@
 // Importing a series that the log has at another time of day.
-import test_tabs { BrowserTab, css, open_tab, wait }
+import test_tabs { css, open_tab, wait }
 import ../page_steps {
-  go_to, import_file, import_rows, open_with, remove_sample, rename, sentences, three_nil,
+  fill_in, go_to, import_file, import_rows, open_with, remove_sample, rename, sentences, three_nil,
+  times_listed,
 }
 
 with test_tabs
@@ -20,8 +21,6 @@ test "a backup from before a time was corrected is refused, even after a rename"
   go_to(tab, "Match desk")
   expect sentences(tab).has("{team} have won 3 straight games.")
 }
-
-fn times_listed(tab: BrowserTab) -> List<Text> { tab.texts(css("tbody td:first-child")) }
 
 type Rematch = beside_the_first | typed | won_by_foxes
 
@@ -43,8 +42,7 @@ test "a true rematch can be logged, and is restored from a backup" {
         ("Start", "20:00"),
         ("Game 1 Arena", "Dune"),
       ] {
-        tab.type(field, text)
-        tab.press("tab")
+        fill_in(tab, field, text)
       }
 
       for button in ["Bo1", "Owls won game 1", "Save"] { tab.click(button) }

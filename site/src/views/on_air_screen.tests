@@ -1,12 +1,14 @@
 import test_tabs { css, wait }
-import ../page_steps { drought, log_elsewhere, open_with, season, sentences, streak, three_nil }
+import ../page_steps {
+  aired, cues, drought, go_to, log_elsewhere, mark_used, open_with, season, sentences, streak,
+  three_nil, three_straight, used,
+}
 
 with test_tabs
 
 test "a fact that's used on air sinks to the bottom, and stays there after a reload" {
   tab = open_with(season)
-  tab.click("Mark used: {drought}")
-  wait(1s)
+  mark_used(tab, drought)
   tab.reload()
   wait(1s)
   expect sentences(tab).size == 4 and sentences(tab)[0] == streak
@@ -26,7 +28,7 @@ test "Undo takes back a slip" {
 test "a double click doesn't mark the fact that moves up" {
   tab = open_with(season)
   for _ in 0..2 { tab.click(css(".fact:first-child [aria-label^=Mark]")) }
-  expect tab.texts(css(".used .sentence")) == [drought]
+  expect used(tab) == [drought]
 }
 
 test "a streak that has grown comes back, and says that it aired before" {
@@ -47,12 +49,11 @@ test "the on-air screen lists what was said, newest first, and can forget it" {
     wait(1m)
   }
 
-  tab.click("On air")
-  expect tab.texts(css("tbody td:first-child")) == [streak, drought]
+  expect aired(tab) == [streak, drought]
   tab.click("Forget “{drought}”")
-  expect tab.texts(css("tbody td:first-child")) == [streak]
-  tab.click("Match desk")
-  expect tab.texts(css(".used .sentence")) == [streak]
+  expect aired(tab) == [streak]
+  go_to(tab, "Match desk")
+  expect used(tab) == [streak]
 }
 
 test "the on-air screen says how to fill it" {
@@ -63,13 +64,13 @@ test "the on-air screen says how to fill it" {
 test "a streak that an older result lengthens keeps its cue, and still says that it aired" {
   tab = open_with(["Owls Elk bo1 L:Ann/Cy"])
   log_elsewhere(tab, 3, three_nil)
-  tab.click("Add to sheet: Owls have won 3 straight games.")
-  tab.click("Mark used: Owls have won 3 straight games.")
+  tab.click("Add to sheet: {three_straight}")
+  tab.click("Mark used: {three_straight}")
   log_elsewhere(tab, 2, "Owls Elk bo1 W:Ann/Cy")
   expect tab.texts(css(".fact:not(.used):has(.aired) .sentence")) == [streak]
-  expect tab.texts(css(".cue")) == [streak] and tab.count(css(".lapsed")) == 0
+  expect cues(tab) == [streak] and tab.count(css(".lapsed")) == 0
   tab.click("On the sheet: {streak}")
-  expect tab.count(css(".cue")) == 0 and tab.count(css(".lapsed")) == 0
+  expect cues(tab).is_empty() and tab.count(css(".lapsed")) == 0
 }
 
 test "a double click on the cue sheet leaves the fact marked as used" {
@@ -78,7 +79,7 @@ test "a double click on the cue sheet leaves the fact marked as used" {
   tab.click("Open the cue sheet")
   tab.double_click(css("[aria-label^=Mark]"))
   wait(1s)
-  expect tab.texts(css(".used .sentence")) == [streak]
+  expect used(tab) == [streak]
 }
 
 test "a double click on a button that turns into its opposite does what one click does" {

@@ -1,31 +1,29 @@
 // What becomes of her airings, cues and desk picks when a name is renamed or merged.
 import test_tabs { BrowserTab, css, wait }
 import ../page_steps {
-  cue_and_use, cues, go_to, log_elsewhere, merge, open_match, pick, rename, sentences, three_nil,
-  used,
+  DeskBox, aired, cue_and_use, cues, go_to, log_elsewhere, merge, open_match, pick, picked, rename,
+  sentences, teams_shown, three_nil, three_straight, unpick, used,
 }
 
 with test_tabs
+
+// The blue players, the red players and the arenas.
+fn boxes(tab: BrowserTab) -> List<Text> { DeskBox.all.map(box => picked(tab, box).join(", ")) }
 
 fn score(tab: BrowserTab, sentence: Text) -> Text {
   tab.texts(css(".rarity b"))[sentences(tab).find(sentence) else panic("that isn't offered")]
 }
 
-fn chips(tab: BrowserTab) -> Text {
-  tab.texts(css("aside .chip")).join("").replace("×", "").trim()
-}
-
 test "a renamed team keeps its place on the desk, its cue and its airing, which can be contradicted" {
-  (said, now) = ("Owls have won 3 straight games.", "Nova have won 3 straight games.")
+  now = "Nova have won 3 straight games."
   tab = open_match([three_nil], "Owls", "Foxes")
-  cue_and_use(tab, said)
+  cue_and_use(tab, three_straight)
   rename(tab, :team, "Owls", "Nova")
   tab.visit("/")
   wait(1s)
-  expect (tab.value("Blue team"), tab.value("Red team")) == ("Nova", "Foxes")
+  expect teams_shown(tab) == ["Nova", "Foxes"]
   expect score(tab, now) == "15" and used(tab) == [now] and cues(tab) == [now]
-  go_to(tab, "On air")
-  expect tab.texts(css("tbody td:first-child")) == [said]
+  expect aired(tab) == [three_straight]
   go_to(tab, "Results")
   tab.click("Edit Nova vs Foxes, 1 Jan 2026 17:00")
   for game in 1..=3 { tab.click("Foxes won game {game}") }
@@ -101,28 +99,28 @@ test "two sheets for one pairing are joined, with the kept name's cues first and
 
 test "the players and arenas that she picked follow their names, and can still be changed" {
   tab = open_match(["Owls Foxes bo3 W:Ann,Di/Bo W@Reef:Ann,Di/Bo"], "Owls", "Foxes")
-  for name in ["Di", "Dune"] { tab.click(css(".chip-remove[aria-label*={name}]")) }
+  for name in ["Di", "Dune"] { unpick(tab, name) }
   rename(tab, :team, "Owls", "Nova")
   rename(tab, :player, "Ann", "Zoe")
   rename(tab, :arena, "Reef", "Cove")
   go_to(tab, "Match desk")
-  expect chips(tab) == "Zoe Bo Cove"
-  tab.click(css(".chip-remove[aria-label*=Bo]"))
-  expect chips(tab) == "Zoe Cove"
+  expect boxes(tab) == ["Zoe", "Bo", "Cove"]
+  unpick(tab, "Bo")
+  expect boxes(tab) == ["Zoe", "", "Cove"]
 }
 
 test "a merged player is picked for just the side that the kept name was" {
   tab = open_match(["Owls Elk bo1 W:Ann,Di/Cy", "Foxes Elk bo1 W:Bo,Eve/Cy"], "Owls", "Foxes")
-  for name in ["Di", "Eve"] { tab.click(css(".chip-remove[aria-label*={name}]")) }
-  (picked, kept, side) = each(("Ann", "Bo", "red"), ("Bo", "Ann", "blue"))
-  merge(tab, :player, picked, kept)
+  for name in ["Di", "Eve"] { unpick(tab, name) }
+  (merged, kept, blue, red) = each(("Ann", "Bo", "", "Bo"), ("Bo", "Ann", "Ann", ""))
+  merge(tab, :player, merged, kept)
   go_to(tab, "Match desk")
-  expect chips(tab) == "{kept} Dune" and tab.count(css("[data-side={side}] .chip")) == 1
+  expect boxes(tab) == [blue, red, "Dune"]
 }
 
 test "what was said of an earlier bearer of the new name isn't taken to be about this one" {
   tab = open_match([three_nil], "Owls", "Foxes")
-  cue_and_use(tab, "Owls have won 3 straight games.")
+  cue_and_use(tab, three_straight)
   log_elsewhere(tab, 1, three_nil.replace("Owls", "Apex"))
   rename(tab, :team, "Foxes", "Owls")
   go_to(tab, "Match desk")
@@ -168,13 +166,13 @@ test "a cue doesn't pass to a teammate when its own player is taken off the desk
   tab.click("Add to sheet: Ann has won 3 straight games.")
   rename(tab, :player, "Ann", "Zoe")
   go_to(tab, "Match desk")
-  tab.click(css(".chip-remove[aria-label*=Zoe]"))
+  unpick(tab, "Zoe")
   expect sentences(tab).has("Di has won 3 straight games.") and cues(tab).is_empty()
 }
 
 test "a cue doesn't pass to a teammate by a tie that no rename had a part in" {
   tab = open_match(partners, "Owls", "Foxes")
-  tab.click(css(".chip-remove[aria-label*=Ann]"))
+  unpick(tab, "Ann")
   tab.click("Add to sheet: Di has won 3 straight games.")
   tab.click("Reset players and arenas")
   rename(tab, :team, "Owls", "Apex")

@@ -1,8 +1,8 @@
 // The match that she has prepared for stays on the desk.
-import test_tabs { BrowserTab, css, open_tab, wait }
+import test_tabs { BrowserTab, css, wait }
 import ../page_steps {
-  follow_up, go_to, import_series, log_elsewhere, open_with, remove_sample, sentences, teams_shown,
-  three_nil,
+  follow_up, go_to, import_series, log_elsewhere, open_sample, open_with, remove_sample, sentences,
+  teams_shown, three_nil, three_straight,
 }
 import ../rules/series { BestOf }
 
@@ -10,8 +10,7 @@ with test_tabs
 
 test "the sheet for the match that the desk was showing outlasts another result" {
   set_time_limit(120s)
-  tab = open_tab("/")
-  wait(1s)
+  tab = open_sample()
   had_picked_teams = each(false, true)
   if had_picked_teams {
     tab.type("Blue team", "Jeju Divers")
@@ -21,7 +20,7 @@ test "the sheet for the match that the desk was showing outlasts another result"
   remove_sample(tab)
   import_series(tab, [(1, three_nil)])
   go_to(tab, "Match desk")
-  tab.click("Add to sheet: Owls have won 3 straight games.")
+  tab.click("Add to sheet: {three_straight}")
   import_series(tab, [(2, "Owls Elk bo1 W:Ann/Cy")])
   go_to(tab, "Cue sheet")
   grown = "Owls have won 4 straight games."
@@ -35,7 +34,7 @@ test "the sheet for the match that the desk was showing outlasts another result"
 
 test "a sheet that was saved without its teams being picked holds the desk once the page opens" {
   tab = open_with([three_nil])
-  tab.click("Add to sheet: Owls have won 3 straight games.")
+  tab.click("Add to sheet: {three_straight}")
   tab.store(:local, "setup", none)
   tab.reload()
   wait(1s)

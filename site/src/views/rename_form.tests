@@ -1,7 +1,7 @@
 import test_tabs { BrowserTab, css, open_tab, wait }
 import ../page_steps {
   fill_in_rename, go_to, log_elsewhere, merge, open_with, problems, rename, save_unchecked,
-  sentences, teams_listed, three_nil,
+  sentences, teams_listed, three_nil, warnings,
 }
 import ../rules/series { NameKind }
 
@@ -129,7 +129,7 @@ test "a series against a newcomer with the new name, saved at the same instant, 
   rename(tab, :team, "Owls", "Nova")
   log_elsewhere(tab, 2, "Owls Nova bo1 W:Ann/Cy")
   expect teams_listed(tab) == ["Owls", "Nova", "Nova", "Foxes"]
-  expect tab.texts(css(".alert.warning li")) == ["The team “Owls” and “Nova”"]
+  expect warnings(tab) == ["The team “Owls” and “Nova”"]
 }
 
 test "two tabs that rename at once end up with the same log" {

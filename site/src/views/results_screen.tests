@@ -1,8 +1,8 @@
 import json
-import test_tabs { css, open_tab, role, wait }
+import test_tabs { css, open_tab, wait }
 import ../page_steps {
-  drought, import_file, log_elsewhere, open_with, remove_sample, season, sentences, streak,
-  three_nil,
+  aired, drought, fill_in, go_to, import_file, log_elsewhere, open_sample, open_with, pick,
+  remove_sample, season, sentences, streak, three_nil, three_straight, times_listed, used,
 }
 import ../rules/fixtures { series_on }
 
@@ -11,8 +11,7 @@ with test_tabs
 test "the log lists each series, newest first, with its score and its winner" {
   tab = open_with(season[3..], address: "/results")
   expect tab.is_visible("3 series, 7 games")
-  expect tab.texts(css("tbody td:first-child"))
-    == ["3 Jan 2026 17:00", "2 Jan 2026 17:00", "1 Jan 2026 17:00"]
+  expect times_listed(tab) == ["3 Jan 2026 17:00", "2 Jan 2026 17:00", "1 Jan 2026 17:00"]
   expect tab.texts(css("tbody td:nth-child(3)")) == ["2–0", "1–2 Unfinished", "2–0"]
   expect tab.texts(css(".winner")) == ["Owls", "Owls"]
   expect tab.texts(css(".game[data-side=red]")) == ["Reef", "Dune"]
@@ -21,7 +20,7 @@ test "the log lists each series, newest first, with its score and its winner" {
 test "deleting a series changes the facts, and Undo brings it back" {
   tab = open_with(season, address: "/results")
   tab.click("Delete Owls vs Elk, 4 Jan 2026 17:00")
-  tab.click("Match desk")
+  go_to(tab, "Match desk")
   expect not sentences(tab).has(streak)
   tab.click("Undo")
   expect sentences(tab)[..2] == [drought, streak]
@@ -38,27 +37,21 @@ test "a double click deletes one series" {
 
 test "removing the sample league leaves her own results, and it doesn't come back" {
   own_fact = "Foxes have never played a game against Owls in best-of-threes."
-  tab = open_tab("/")
-  wait(1s)
+  tab = open_sample()
   tab.click(css(".fact:first-child [aria-label^=Mark]"))
   log_elsewhere(tab, 1, "Owls Foxes bo1 W:Ann/Bo")
-  tab.type("Blue team", "Owls")
-  tab.type("Red team", "Foxes")
+  pick(tab, "Owls", "Foxes")
   tab.type("Find a fact", "best-of")
   tab.click("Mark used: {own_fact}")
-  tab.click("Start my own log")
-  tab.click(role(:button, "Remove"))
-  wait(1s)
+  remove_sample(tab)
   tab.visit("/results")
   wait(1s)
   expect tab.is_visible("1 series, 1 game") and not tab.is_visible("Start my own log")
-  tab.click("On air")
-  expect tab.texts(css("tbody td:first-child")) == [own_fact]
+  expect aired(tab) == [own_fact]
 }
 
 test "the sample league is still known as made up when it comes back from a backup" {
-  tab = open_tab("/results")
-  wait(1s)
+  tab = open_sample(address: "/results")
   log_elsewhere(tab, 1, "Owls Foxes bo1 W:Ann/Bo")
   tab.click("Export CSV")
   remove_sample(tab)
@@ -69,25 +62,22 @@ test "the sample league is still known as made up when it comes back from a back
 }
 
 test "a sample series that she has typed her own teams over isn't removed with the rest" {
-  tab = open_tab("/results")
-  wait(1s)
+  tab = open_sample(address: "/results")
   tab.click("Edit Seoul Magpies vs Incheon Gulls, 19 Dec 2026 17:00")
   tab.type("Blue side", "Owls")
-  tab.type("Red side", "Foxes")
-  tab.press("tab")
+  fill_in(tab, "Red side", "Foxes")
   tab.click("Save")
   remove_sample(tab)
   expect tab.texts(css(".winner")) == ["Owls"]
 }
 
 test "removing the sample league keeps what was said about a team whose name she has mended" {
-  tab = open_tab("/")
-  wait(1s)
+  tab = open_sample()
   log_elsewhere(tab, 400, "Owlz Foxes bo5 W:Ann/Bo W:Ann/Bo W:Ann/Bo")
   tab.click("Mark used: Owlz have won 3 straight games.")
   log_elsewhere(tab, 400, three_nil)
   remove_sample(tab)
-  expect tab.texts(css(".used .sentence")) == ["Owls have won 3 straight games."]
+  expect used(tab) == [three_straight]
 }
 
 test "an empty log says what to do, and can load the sample league" {
@@ -105,13 +95,12 @@ test "an exported log is imported on another computer, and only once" {
   tab.click("Export CSV")
   other = open_tab("/results", browser: "studio")
   wait(1s)
-  other.click("Start my own log")
-  other.click(role(:button, "Remove"))
+  remove_sample(other)
   import_file(other, tab.downloads()[0].body)
   expect other.is_visible("Added 6 series.")
   import_file(other, tab.downloads()[0].body)
   expect other.is_visible("Added 0 series, and left out 6 already in the log.")
-  other.click("Match desk")
+  go_to(other, "Match desk")
   expect sentences(other)[..2] == [drought, streak]
 }
 
@@ -154,5 +143,5 @@ test "Undo doesn't overwrite a series that has come back with another date" {
   wait(1s)
   tab.click("Undo")
   expect tab.is_visible("Another series has been logged in its place.")
-  expect tab.texts(css("tbody td:first-child"))[0] == "9 Jan 2026 17:00"
+  expect times_listed(tab)[0] == "9 Jan 2026 17:00"
 }

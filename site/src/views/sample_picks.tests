@@ -1,26 +1,17 @@
 // What becomes of the desk's picks when she starts her own log.
 import json
-import test_tabs { BrowserTab, css, open_tab, wait }
+import test_tabs
 import ../page_steps {
-  go_to, import_series, log_elsewhere, open_with, remove_sample, rename, save_unchecked, sentences,
-  three_nil,
+  DeskBox, go_to, import_series, log_elsewhere, open_sample, open_with, picked, remove_sample,
+  rename, save_unchecked, sentences, three_nil, unpick,
 }
 import ../rules/setup { Setup }
 
 with test_tabs
 
-fn picked(tab: BrowserTab, box: Str) -> List<Text> {
-  tab.texts(css("aside .names{box} .chip")).map(chip => chip.replace(" ×", ""))
-}
-
-const arena_box = ":not([data-side])"
-const blue_box = "[data-side=blue]"
-const red_box = "[data-side=red]"
-
 test "arenas that were picked in the sample league don't hide her own" {
-  tab = open_tab("/")
-  wait(1s)
-  tab.click(css(".chip-remove[aria-label*='Salt Flats']"))
+  tab = open_sample()
+  unpick(tab, "Salt Flats")
   remove_sample(tab)
   import_series(tab, [
     (1, "Owls Foxes bo7 W:Ann/Bo W:Ann/Bo W:Ann/Bo W:Ann/Bo"),
@@ -28,20 +19,19 @@ test "arenas that were picked in the sample league don't hide her own" {
   ])
 
   go_to(tab, "Match desk")
-  expect picked(tab, arena_box) == ["Dune", "Reef"]
+  expect picked(tab, :arenas) == ["Dune", "Reef"]
   expect sentences(tab).has("Owls have won 4 straight games on Dune.")
 }
 
 test "players who were picked for a renamed sample team don't hide her own team's" {
-  tab = open_tab("/")
-  wait(1s)
+  tab = open_sample()
   rename(tab, :team, "Seoul Magpies", "Owls")
   go_to(tab, "Match desk")
-  tab.click(css(".chip-remove[aria-label*=Mint]"))
+  unpick(tab, "Mint")
   remove_sample(tab)
   import_series(tab, [(1, three_nil)])
   go_to(tab, "Match desk")
-  expect tab.value("Blue team") == "Owls" and picked(tab, blue_box) == ["Ann"]
+  expect tab.value("Blue team") == "Owls" and picked(tab, :blue_players) == ["Ann"]
 }
 
 // A name may be in the sample league, in her own series, or in both.
@@ -76,9 +66,9 @@ test "each box keeps the picks that her own series have, or else follows the log
   // Only a box that follows the log gains this series' last name.
   log_elsewhere(tab, 3, "Owls Foxes bo5 W@Cove:Al,Ann,Eve/Bea,Bo,Kit W:Ann/Bo W@Reef:Ann/Bo")
   for (box, picks, logged) in [
-    (blue_box, setup.lineups.get("Owls"), ["Al", "Ann", "Eve"]),
-    (red_box, setup.lineups.get("Foxes"), ["Bea", "Bo", "Kit"]),
-    (arena_box, setup.arenas, ["Cove", "Dune", "Reef"]),
+    (DeskBox.blue_players, setup.lineups.get("Owls"), ["Al", "Ann", "Eve"]),
+    (DeskBox.red_players, setup.lineups.get("Foxes"), ["Bea", "Bo", "Kit"]),
+    (DeskBox.arenas, setup.arenas, ["Cove", "Dune", "Reef"]),
   ] {
     hers = logged.filter(name => has_own_series and (picks else []).has(name))
     expect picked(tab, box).join(" ")

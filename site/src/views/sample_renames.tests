@@ -1,17 +1,11 @@
 // The made-up league is still made up after a rename.
-import test_tabs { BrowserTab, css, open_tab, wait }
+import test_tabs { css }
 import ../page_steps {
-  cues, former_names, go_to, import_file, log_elsewhere, merge, remove_sample, rename, sentences,
-  teams_listed,
+  copy_sheet, cues, former_names, go_to, import_file, log_elsewhere, merge, open_sample,
+  remove_sample, rename, sentences, teams_listed,
 }
 
 with test_tabs
-
-fn open_sample() -> BrowserTab {
-  tab = open_tab("/")
-  wait(1s)
-  tab
-}
 
 test "a renamed sample team keeps its facts and cues, and goes with its former name" {
   set_time_limit(120s)
@@ -22,9 +16,7 @@ test "a renamed sample team keeps its facts and cues, and goes with its former n
   first = "Seoul Tigers have won 14 straight games against Incheon Gulls."
   expect tab.is_visible("All 65") and cues(tab).size == 5 and cues(tab)[0] == first
   expect sentences(tab)[0] == first and tab.texts(css(".rarity b"))[0] == "74"
-  go_to(tab, "Cue sheet")
-  tab.click("Copy as text")
-  expect (tab.copied() else "").lines()[..3] == [
+  expect copy_sheet(tab).lines()[..3] == [
     "Seoul Tigers vs Incheon Gulls",
     "",
     "Warning: these facts may be false. This is a made-up league.",

@@ -2,20 +2,20 @@
 import json
 import test_tabs { BrowserTab, css, wait }
 import unicode
-import ../page_steps { cue_and_use, open_with, rename, sentences, three_nil }
+import ../page_steps { cue_and_use, go_to, open_with, rename, sentences, three_nil }
 import ../rules/fixtures { Style, all_series }
 import ../rules/series { NameKind }
 
 with test_tabs
 
 fn facts_found(tab: BrowserTab, typed: Str) -> List<Text> {
-  tab.click(css("nav a", text: "Match desk"))
+  go_to(tab, "Match desk")
   tab.type("Find a fact", typed)
   sentences(tab)
 }
 
 fn rows_found(tab: BrowserTab, screen: Str, typed: Str) -> Int {
-  tab.click(css("nav a", text: screen))
+  go_to(tab, screen)
   tab.type("Search", typed)
   wait(1s)
   expect tab.value("Search") == typed
@@ -112,7 +112,7 @@ test "a former name finds only its own bearer, and nothing once it's forgotten" 
   expect facts_found(tab, "owls have won") == ["Nova have won 3 straight games."]
   expect not facts_found(tab, "Owls").has("Foxes have never played a game on Nova.")
   expect facts_found(tab, "Nova").has("Foxes have never played a game on Nova.")
-  tab.click("Results")
+  go_to(tab, "Results")
   tab.click("Forget the team name Owls")
   expect rows_found(tab, "Results", "Owls") == 0 and facts_found(tab, "Owls").is_empty()
 }
@@ -120,7 +120,7 @@ test "a former name finds only its own bearer, and nothing once it's forgotten" 
 test "a field for names offers the current one for a former one" {
   tab = open_with(league)
   rename(tab, :player, "Cy", "Zoe")
-  tab.click("Match desk")
+  go_to(tab, "Match desk")
   tab.type("Owls players", "c y")
   expect tab.texts(css("[role=option]")) == ["Zoe"]
 }

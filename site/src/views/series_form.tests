@@ -1,12 +1,13 @@
 import test_tabs { BrowserTab, css, role, wait }
-import ../page_steps { log_elsewhere, open_with, season, sentences, streak }
+import ../page_steps {
+  fill_in, log_elsewhere, open_with, picked, players_in_form, problems, season, sentences, streak,
+}
 
 with test_tabs
 
 fn play(tab: BrowserTab, number: Int, arena: Str, winner: Str) {
   if number > 1 { tab.click("Add game {number}") }
-  tab.type("Game {number} Arena", arena)
-  tab.press("tab")
+  fill_in(tab, "Game {number} Arena", arena)
   tab.click("{winner} won game {number}")
 }
 
@@ -19,8 +20,7 @@ test "a first series is logged from nothing, and is searched at once" {
   tab = open_with([])
   tab.click("Log a series")
   tab.type("Blue side", "서울")
-  tab.type("Red side", "부산")
-  tab.press("tab")
+  fill_in(tab, "Red side", "부산")
   tab.click("Bo5")
   add_player(tab, "Game 1 서울 players", "하늘")
   add_player(tab, "Game 1 부산 players", "파도")
@@ -36,12 +36,12 @@ test "a first series is logged from nothing, and is searched at once" {
 test "the desk's match is logged with its last lineups, and a loss ends the streak" {
   tab = open_with(season)
   tab.click("Log this match's result")
-  expect tab.texts(css("dialog .chip")) == ["Ann ×", "Bo ×"]
+  expect players_in_form(tab) == ["Ann", "Bo"]
   play(tab, 1, "dune", "Foxes")
   tab.click("Save")
   expect not sentences(tab).has(streak)
   expect tab.texts(css(".head-to-head dd")) == ["1 : 1", "2 : 3"]
-  expect tab.texts(css(".names:not([data-side]) .chip")) == ["Dune ×", "Reef ×"]
+  expect picked(tab, :arenas) == ["Dune", "Reef"]
 }
 
 test "an unfinished series is finished later, and stays one series" {
@@ -58,13 +58,13 @@ test "a mistake is explained until it's mended, and nothing is saved" {
   tab.click("Edit Foxes vs Elk, 1 Jan 2026 17:00")
   tab.click("Bo3")
   tab.click("Save")
-  expect tab.texts(css("form [role=alert]"))
+  expect problems(tab)
     == ["The series was won before its last game. Check the format, or remove a game."]
   tab.click("Remove game 3")
-  expect tab.count(css("form [role=alert]")) == 0
+  expect problems(tab).is_empty()
   tab.type("Date", "2026-01-02")
   tab.click("Save")
-  expect tab.texts(css("form [role=alert]")) == ["Elk already have a series at that date and time."]
+  expect problems(tab) == ["Elk already have a series at that date and time."]
   tab.type("Start", "20:00")
   tab.click("Save")
   expect tab.is_visible("6 series, 14 games") and tab.is_visible("Saved Foxes 2–0 Elk.")
@@ -76,7 +76,7 @@ test "a lineup follows its team, unless it was changed by hand" {
   add_player(tab, "Game 1 Foxes players", "Bea")
   tab.type("Blue side", "elk")
   tab.type("Red side", "Owls")
-  expect tab.texts(css("dialog .chip")) == ["Cy ×", "Bo ×", "Bea ×"]
+  expect players_in_form(tab) == ["Cy", "Bo", "Bea"]
 }
 
 test "a half-filled form isn't lost to Escape, and an untouched one just closes" {
@@ -99,8 +99,7 @@ test "logging the match again carries on with its next game" {
   tab = open_with(season)
   for number in 1..=2 {
     tab.click("Log this match's result")
-    tab.type("Game {number} Arena", "Reef")
-    tab.press("tab")
+    fill_in(tab, "Game {number} Arena", "Reef")
     tab.click("Foxes won game {number}")
     tab.click("Save")
   }
@@ -112,7 +111,7 @@ test "mending a team's name leaves the players who were logged" {
   tab = open_with(season + ["Owlz Foxes bo1 W:Al/Bo"], address: "/results")
   tab.click("Edit Owlz vs Foxes, 7 Jan 2026 17:00")
   tab.type("Blue side", "Owls")
-  expect tab.texts(css("dialog .chip")) == ["Al ×", "Bo ×"]
+  expect players_in_form(tab) == ["Al", "Bo"]
 }
 
 test "a form that has been open doesn't erase a game that another tab logged" {

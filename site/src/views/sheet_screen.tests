@@ -1,5 +1,8 @@
-import test_tabs { BrowserTab, css, open_tab, wait }
-import ../page_steps { drought, log_elsewhere, open_with, season, sentences, streak }
+import test_tabs { BrowserTab, css, wait }
+import ../page_steps {
+  cues, drought, log_elsewhere, mark_used, open_sample, open_with, season, sentences, streak,
+  three_straight, unpick,
+}
 
 with test_tabs
 
@@ -19,7 +22,7 @@ test "the sheet has the chosen facts in the order they were added, each with its
 
 test "the sheet is copied as plain text" {
   tab = open_with(["Owls Foxes bo5 W W@Reef W"])
-  tab.click("Add to sheet: Owls have won 3 straight games.")
+  tab.click("Add to sheet: {three_straight}")
   tab.click("Open the cue sheet")
   tab.click("Copy as text")
   expect tab.copied() == """
@@ -48,31 +51,30 @@ test "a cue follows its streak as it grows, and comes off the sheet when it's br
 
 test "the top five leave out what has been used, and cues can be moved and taken off" {
   tab = open_with(season)
-  tab.click("Mark used: {drought}")
-  wait(1s)
+  mark_used(tab, drought)
   tab.click("Start with the top five")
-  cues = tab.texts(css(".cue"))
-  expect cues.size == 3 and cues[0] == streak and not cues.has(drought)
+  chosen = cues(tab)
+  expect chosen.size == 3 and chosen[0] == streak and not chosen.has(drought)
 
   tab.focus(css(".cue-panel li:first-child > button:first-child"))
   for key in ["space", "down", "space"] { tab.press(key) }
-  tab.click("Take off: {cues[2]}")
-  expect tab.texts(css(".cue")) == [cues[1], streak]
+  tab.click("Take off: {chosen[2]}")
+  expect cues(tab) == [chosen[1], streak]
 }
 
 test "each pairing keeps its own sheet, whichever way round it's picked" {
   tab = open_with(season)
   tab.click("Add to sheet: {streak}")
   tab.type("Red team", "Elk")
-  expect tab.count(css(".cue")) == 0
+  expect cues(tab).is_empty()
   tab.type("Blue team", "Foxes")
   tab.type("Red team", "Owls")
-  expect tab.texts(css(".cue")) == [streak]
+  expect cues(tab) == [streak]
 }
 
 test "the same sheet can be read in Korean" {
   tab = open_with(["Owls Foxes bo5 W W@Reef W"])
-  tab.click("Add to sheet: Owls have won 3 straight games.")
+  tab.click("Add to sheet: {three_straight}")
   tab.click("Sentences in Korean")
   tab.visit("/sheet")
   wait(1s)
@@ -93,10 +95,9 @@ test "a milestone cites its latest five results, and counts the rest" {
 }
 
 test "the top five are the first five on the desk" {
-  tab = open_tab("/")
-  wait(1s)
+  tab = open_sample()
   tab.click("Start with the top five")
-  expect tab.texts(css(".cue")) == sentences(tab)[..5]
+  expect cues(tab) == sentences(tab)[..5]
 }
 
 // Adds a cue as another tab would while this one was frozen, and so didn't hear of it.
@@ -113,7 +114,7 @@ test "a tab that has been asleep doesn't erase the cues that another has added" 
   tab = open_with(season)
   cue_unheard(tab, streak)
   tab.click("Add to sheet: {drought}")
-  expect tab.texts(css(".cue")) == [streak, drought]
+  expect cues(tab) == [streak, drought]
 }
 
 type SheetChange = add | add_again | take_off | move | drop_lapsed | top_five
@@ -128,7 +129,7 @@ test "every change to the sheet is made to the one that's saved" {
     for sentence in [drought, reef] { tab.click("Add to sheet: {sentence}") }
   }
 
-  if change == :drop_lapsed { tab.click(css(".chip:nth-of-type(2) .chip-remove")) }
+  if change == :drop_lapsed { unpick(tab, "Reef") }
   cue_unheard(tab, decider)
   expected = match change {
     :add => {
@@ -158,5 +159,5 @@ test "every change to the sheet is made to the one that's saved" {
     }
   }
 
-  expect tab.texts(css(".cue")).join(" ") == expected and tab.count(css(".lapsed")) == 0
+  expect cues(tab).join(" ") == expected and tab.count(css(".lapsed")) == 0
 }

@@ -1,13 +1,12 @@
 // What a sweep would make of a streak, as the page says it.
-import test_tabs { css, open_tab, wait }
+import test_tabs { css }
 import ../page_steps {
-  cue_and_use, cues, first_cue_copied, follow_up, go_to, log_elsewhere, open_match, sentences,
-  three_nil, used,
+  cue_and_use, cues, first_cue_copied, follow_up, go_to, log_elsewhere, open_match, open_sample,
+  sentences, three_nil, three_straight, used,
 }
 
 with test_tabs
 
-const three_straight = "Owls have won 3 straight games."
 const no_loss = "There's no such loss on record."
 
 test "the number follows the format, and a first never has one" {
@@ -89,8 +88,7 @@ test "there's no number while the match may be under way" {
 }
 
 test "the sample league's best streak has a number, and its milestone has none" {
-  tab = open_tab("/")
-  wait(1s)
+  tab = open_sample()
   best = "Seoul Magpies have won 14 straight games against Incheon Gulls."
   expect tab.texts(css(".kinds small"))[0] == "65"
   expect sentences(tab)[0] == best and tab.texts(css(".rarity b"))[0] == "74"

@@ -1,7 +1,7 @@
 import test_tabs { BrowserTab, css, open_tab, wait }
 import ../page_steps {
-  cue_and_use, cues, former_names, go_to, log_elsewhere, merge, open_match, open_with, pick, rename,
-  save_unchecked, teams_listed, undo, used,
+  cue_and_use, cues, former_names, go_to, log_elsewhere, merge, open_match, open_with, pick,
+  players_in_form, rename, save_unchecked, teams_listed, undo, used, warnings,
 }
 
 with test_tabs
@@ -96,7 +96,7 @@ test "a deleted series comes back under current names, even if the old ones were
   undo(tab, position: 3)
   expect teams_after_reload(tab)[..2] == ["Bats", "Yaks"] and tab.count(css(".alert")) == 0
   tab.click("Edit Bats vs Yaks, 3 Jan 2026 17:00")
-  expect tab.texts(css("dialog .chip")) == ["Zoe ×", "Di ×"]
+  expect players_in_form(tab) == ["Zoe", "Di"]
 }
 
 test "a deleted series isn't brought back into a clash that a merge has made" {
@@ -124,5 +124,5 @@ test "a deleted series whose teams have been merged isn't lost, and the page war
   merge(tab, :team, "Owls", "Nova")
   undo(tab, position: 2)
   expect teams_after_reload(tab) == ["Owls", "Nova", "Nova", "Foxes", "Nova", "Elk"]
-  expect tab.texts(css(".alert.warning li")) == ["The team “Owls” and “Nova”"]
+  expect warnings(tab) == ["The team “Owls” and “Nova”"]
 }
