@@ -102,7 +102,7 @@ test "the sample league's best streak has a number, and its milestone has none" 
     == "The count stands at 149."
 }
 
-test "the search doesn't read the new sentence" {
+test "the search doesn't read what a sweep would make it" {
   tab = open_match([three_nil], "Owls", "Foxes")
   tab.type("Find a fact", "sweep")
   expect sentences(tab).is_empty()
