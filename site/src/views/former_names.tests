@@ -100,6 +100,14 @@ test "an old backup adds nothing twice, and a former name in the form means the 
   expect sentences(tab).has("Apex have won 4 straight games.")
 }
 
+test "a former name is known among the players in a quoted cell" {
+  tab = open_with(["Owls Foxes bo1 W:Ann,Al/Bo"])
+  rename(tab, :player, "Ann", "Zoe")
+  wait(11s)
+  import_rows(tab, [`2026-01-01,17:00,Owls,Foxes,1,1,Dune,Owls,"Al, ann",Bo`])
+  expect toasts(tab) == ["Took Ann for Zoe.", "Added 0 series, and left out 1 already in the log."]
+}
+
 test "a newcomer that's imported under a forgotten name keeps it" {
   tab = open_with(league[..1])
   rename(tab, :team, "Owls", "Nova")

@@ -1,8 +1,45 @@
-// What the page says of a streak that's longer than any other in the league.
-import test_tabs { css }
+// What the page says of a streak and its record.
+import test_tabs { BrowserTab, css }
 import ../page_steps { first_cue_copied, follow_up, go_to, import_series, open_with, three_nil }
 
 with test_tabs
+
+// Opens the streak, whose own games come first.
+fn heading_over_record(tab: BrowserTab, sentence: Str) -> Text {
+  tab.type("Find a fact", sentence)
+  tab.click(css(".support button"))
+  tab.texts(css(".evidence h3"))[1]
+}
+
+const two_nil = "Owls Foxes bo3 W:Ann/Bo W:Ann/Bo"
+
+test "a streak that's level with the league's longest would pass it with one more" {
+  tab = open_with([
+    "Elk Yaks bo5 W:Cy/Di W:Cy/Di W:Cy/Di",
+    "Elk Yaks bo3 W:Cy/Di W:Cy/Di",
+    three_nil,
+    two_nil,
+  ])
+
+  streak = "Owls have won 5 straight games."
+  expect follow_up(tab, streak)
+    == "One more would pass the league's longest streak: 5, by Elk. A sweep would make it 7."
+  tab.click("Sentences in Korean")
+  expect follow_up(tab, "Owls, 세트 5연승 중입니다.")
+    == "한 번 더 이기면 리그 최다 기록(Elk, 5연승)을 넘어섭니다. 이번에 스윕하면 7연승입니다."
+  tab.click("Sentences in English")
+  expect heading_over_record(tab, streak) == "The record, by Elk"
+}
+
+test "a streak that's well short of the league's longest can have passed the team's own" {
+  elk_sweep = "Elk Yaks bo7 W:Cy/Di W:Cy/Di W:Cy/Di W:Cy/Di"
+  loss = "Owls Foxes bo1 L:Ann/Bo"
+  tab = open_with([elk_sweep, elk_sweep, three_nil, two_nil, loss, three_nil, three_nil])
+  streak = "Owls have won 6 straight games."
+  expect follow_up(tab, streak)
+    == "That has passed their previous longest such streak: 5. A sweep would make it 8."
+  expect heading_over_record(tab, streak) == "The record, by Owls"
+}
 
 test "a run that came after the league's longest is the next longest, and never a record" {
   four_nil = "Owls Foxes bo7 W:Ann/Bo W:Ann/Bo W:Ann/Bo W:Ann/Bo"
@@ -25,9 +62,7 @@ test "a run that came after the league's longest is the next longest, and never 
     "That's the league's longest streak. The next longest is 6, by Elk. A sweep would make it 10."
   go_to(tab, "Match desk")
   expect follow_up(tab, streak) == said
-  tab.type("Find a fact", streak)
-  tab.click("See the 8 games")
-  expect tab.texts(css(".evidence h3"))[1] == "The next longest, by Elk"
+  expect heading_over_record(tab, streak) == "The next longest, by Elk"
   go_to(tab, "Cue sheet")
   expect follow_up(tab, streak) == said and first_cue_copied(tab) == "1. {streak} {said}"
 

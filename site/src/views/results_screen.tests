@@ -2,7 +2,8 @@ import json
 import test_tabs { css, open_tab, wait }
 import ../page_steps {
   aired, drought, fill_in, go_to, import_file, log_elsewhere, open_sample, open_with, pick,
-  remove_sample, season, sentences, streak, three_nil, three_straight, times_listed, used,
+  remove_sample, season, sentences, streak, teams_shown, three_nil, three_straight, times_listed,
+  undo, used,
 }
 import ../rules/fixtures { series_on }
 
@@ -24,6 +25,17 @@ test "deleting a series changes the facts, and Undo brings it back" {
   expect not sentences(tab).has(streak)
   tab.click("Undo")
   expect sentences(tab)[..2] == [drought, streak]
+}
+
+test "a picked team that leaves the log gives way on the desk, and Undo brings it back" {
+  tab = open_with(["Owls Foxes bo1 W:Ann/Bo", "Owls Elk bo1 W:Ann/Cy", "Elk Yaks bo1 W:Cy/Di"])
+  pick(tab, "Owls", "Foxes")
+  go_to(tab, "Results")
+  tab.click("Delete Owls vs Foxes, 1 Jan 2026 17:00")
+  go_to(tab, "Match desk")
+  expect teams_shown(tab) == ["Owls", "Yaks"]
+  undo(tab)
+  expect teams_shown(tab) == ["Owls", "Foxes"]
 }
 
 test "a double click deletes one series" {

@@ -1,8 +1,8 @@
 // The made-up league is still made up after a rename.
-import test_tabs { css }
+import test_tabs { css, wait }
 import ../page_steps {
-  copy_sheet, cues, former_names, go_to, import_file, log_elsewhere, merge, open_sample,
-  remove_sample, rename, sentences, teams_listed,
+  aired, copy_sheet, cues, former_names, go_to, import_file, log_elsewhere, mark_used, merge,
+  open_sample, picked, remove_sample, rename, sentences, teams_listed, unpick,
 }
 
 with test_tabs
@@ -56,4 +56,21 @@ test "starting her own log keeps her own series and former names, whatever was m
   remove_sample(tab)
   expect former_names(tab) == ["Owls is now Nova", "Bo is now Pado"]
     and teams_listed(tab) == ["Nova", "Foxes"]
+}
+
+test "thinking better of starting her own log leaves its series, names, airings and picks" {
+  set_time_limit(120s)
+  said = "Seoul Magpies have won 8 straight games."
+  tab = open_sample()
+  unpick(tab, "Salt Flats")
+  mark_used(tab, said)
+  rename(tab, :player, "Rook", "Bishop")
+  tab.click("Start my own log")
+  tab.click("Cancel")
+  wait(1s)
+  expect former_names(tab) == ["Rook is now Bishop"] and tab.is_visible("186 series, 497 games")
+  expect aired(tab) == [said]
+  go_to(tab, "Match desk")
+  expect picked(tab, :arenas)
+    == ["Ashen Ridge", "Bamboo Maze", "Frost Gate", "Moon Palace", "Neon Harbor"]
 }

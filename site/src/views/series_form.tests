@@ -70,6 +70,27 @@ test "a mistake is explained until it's mended, and nothing is saved" {
   expect tab.is_visible("6 series, 14 games") and tab.is_visible("Saved Foxes 2–0 Elk.")
 }
 
+fn refused(tab: BrowserTab) -> List<Text> {
+  tab.click("Save")
+  problems(tab)
+}
+
+test "an empty form asks for one thing at a time, from the date to the players" {
+  tab = open_with([])
+  tab.click("Log a series")
+  tab.type("Date", "2999-01-01")
+  expect refused(tab) == ["That date hasn't come yet."]
+  tab.type("Date", "2026-01-01")
+  expect refused(tab) == ["Name both teams."]
+  fill_in(tab, "Blue side", "Owls")
+  fill_in(tab, "Red side", "Foxes")
+  expect refused(tab) == ["Game 1 needs an arena."]
+  fill_in(tab, "Game 1 Arena", "Dune")
+  expect refused(tab) == ["Game 1 needs a winner."]
+  tab.click("Owls won game 1")
+  expect refused(tab) == ["Game 1 needs the players on both sides."]
+}
+
 test "a lineup follows its team, unless it was changed by hand" {
   tab = open_with(season)
   tab.click("Log this match's result")
