@@ -1,6 +1,6 @@
 import ./entry { checked }
 import ./fixtures { csv_file, csv_header, date, log_of, series_on }
-import ./sample { sample_league }
+import ./sample_league { sample_league }
 import ./spellings { split_names }
 
 fn read_rows(rows: [Str], log: Logbook) -> Import {

@@ -6,8 +6,9 @@ import ../rules/admission { may_join }
 import ../rules/doubts { all_doubts, splits_among }
 import ../rules/entry { restored, share_a_booking }
 import ../rules/logbook { Logbook }
+import ../rules/made_up { is_sample }
 import ../rules/outing { all_outings }
-import ../rules/sample { is_sample, sample_league }
+import ../rules/sample_league { sample_league }
 import ../rules/series { NameKind, Series }
 import ./names
 

@@ -3,7 +3,7 @@ import ../rules/fact { Fact }
 import ../rules/fixtures { all_series, owls_and_foxes }
 import ../rules/logbook { Logbook }
 import ../rules/matchup { Entrant, Matchup }
-import ../rules/sample { sample_league }
+import ../rules/sample_league { sample_league }
 import ../rules/search { search }
 import ../rules/series { BestOf, Series }
 import ../rules/sweep { may_be_under_way }

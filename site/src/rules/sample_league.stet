@@ -2,10 +2,9 @@
 // fixed seed, and so is the same every time.
 import random
 import time
-import ./renames { Renames }
 import ./series { BestOf, Game, Series, Side, wins }
 
-const id_prefix = "sample-"
+pub const id_prefix = "sample-"
 const seed = 1008
 const splits = 6
 const lineup_size = 3
@@ -40,46 +39,7 @@ fn founding_clubs() -> List<Club> {
   ]
 }
 
-const club_names: List<Text> = founding_clubs().map(it => it.name)
-const sample_slots: List<Slot> = sample_league().map(series => slot_of(series))
-
-data Slot { start: Int, blue: Text, red: Text, games: List<(Text, Side)> }
-
-fn slot_of(series: Series) -> Slot {
-  Slot {
-    start: series.start(),
-    blue: series.blue,
-    red: series.red,
-    games: series.games.map(game => (game.arena, game.winner)),
-  }
-}
-
-// A series with a team of her own is hers, whatever it began as. A backup keeps no ids, so one that
-// has been through a file is known by its teams and its time.
-// It goes by the series as it was saved, so no later rename makes any difference.
-pub fn is_sample(saved: Series, renames: Renames = Renames([])) -> Bool {
-  if saved.id.starts_with(id_prefix) {
-    clubs = club_names.flat_map(name => renames.names_borne(:team, name, saved.renames_seen))
-    return clubs.has(saved.blue) and clubs.has(saved.red)
-  }
-
-  start = saved.start()
-  slot = sample_slots.first_where(it => it.start == start) else return false
-  (slot.blue == saved.blue and slot.red == saved.red) or is_renamed_copy(saved, slot, renames)
-}
-
-// She may have given the clubs real teams' names, and real teams may meet at the same time. So the
-// games have to be the same too.
-fn is_renamed_copy(saved: Series, slot: Slot, renames: Renames) -> Bool {
-  seen = saved.renames_seen
-  renames.names_borne(:team, slot.blue, seen).has(saved.blue)
-    and renames.names_borne(:team, slot.red, seen).has(saved.red)
-    and saved.games.size == slot.games.size
-    and every at, game in saved.games {
-      (arena, winner) = slot.games[at]
-      game.winner == winner and renames.names_borne(:arena, arena, seen).has(game.arena)
-    }
-}
+pub const club_names: List<Text> = founding_clubs().map(it => it.name)
 
 pub fn sample_league() -> List<Series> {
   var rng = random.new(seed), clubs = founding_clubs(), all = List<Series>()
@@ -166,6 +126,6 @@ fn Club.lineup(self, edit rng: random.Rng) -> List<Text> {
 test "the sample league is two years of finished series" {
   league = sample_league()
   expect league.size == 186
-  expect league.all(series => series.is_finished() and is_sample(series))
+  expect league.all(series => series.is_finished())
   expect league.all(series => series.day.year is 2025 | 2026)
 }

@@ -3,6 +3,10 @@ import ./logbook { Logbook }
 import ./rename { Rename }
 import ./spreadsheet
 
+test "every series of the sample league is known as the sample's" {
+  expect sample_league().all(series => is_sample(series))
+}
+
 type Pick = Int where 0 <= it < 186
 type Teams = made_up | own_blue | own_red | both_own
 
