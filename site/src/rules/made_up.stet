@@ -1,7 +1,8 @@
 // Telling what's made up from what's her own, in a log that may have both.
+import ./logbook { Logbook }
 import ./renames { Renames }
 import ./sample_league { club_names, id_prefix, sample_league }
-import ./series { Series, Side }
+import ./series { NameKind, Series, Side }
 
 const sample_slots: List<Slot> = sample_league().map(series => slot_of(series))
 
@@ -41,4 +42,10 @@ fn is_renamed_copy(saved: Series, slot: Slot, renames: Renames) -> Bool {
       (arena, winner) = slot.games[at]
       game.winner == winner and renames.names_borne(:arena, arena, seen).has(game.arena)
     }
+}
+
+// Whether the sample league has this name, and none of her own series does.
+pub fn is_made_up(kind: NameKind, name: Text, log: Logbook, sample_ids: Set<Text>) -> Bool {
+  log.series.any(series => sample_ids.has(series.id) and series.has_name(kind, name))
+    and log.series.all(series => sample_ids.has(series.id) or not series.has_name(kind, name))
 }

@@ -3,6 +3,7 @@ import ./entry { is_player_separator }
 import ./former_names { FormerName, FormerNames }
 import ./joining { is_clear }
 import ./logbook { Logbook }
+import ./made_up { is_made_up }
 import ./rename { Obstacle, Rename }
 import ./series { NameKind }
 import ./spellings { key_of, spellings_of, tidy }
@@ -31,6 +32,7 @@ pub fn series_with(kind: NameKind, name: Text, known: [Text], log: Logbook) -> I
 pub fn propose(
   request: Request,
   log: Logbook,
+  sample_ids: Set<Text>,
   former: FormerNames,
   prepared: [Text],
   id: Text,
@@ -70,15 +72,17 @@ pub fn propose(
   unlogged = Set.of(prepared).into_list().filter(name => not known.has(name))
   old_ones = spellings_of(request.picked, unlogged)
   new_ones = spellings_of(typed, unlogged).filter(spelling => not old_ones.has(spelling))
+  from = commonest(own, kind, log)
   to = if is_merge { commonest(others, kind, log) } else { typed }
   rename = Rename {
     id,
     number,
     kind,
-    from: commonest(own, kind, log),
+    from,
     to,
     spellings: own + others + old_ones + if is_merge { new_ones } else { [to] },
     displaced: if is_merge { [] } else { new_ones },
+    was_made_up: is_made_up(kind, from, log, sample_ids),
   }
 
   if rename.obstacle_among(log.series) is some(obstacle) { fail Refusal.blocked(rename, obstacle) }

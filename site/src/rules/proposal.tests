@@ -3,7 +3,7 @@ import ./series { Series }
 import ../wording/refusal { reason }
 
 fn proposed(league: [Series], kind: NameKind, picked: Text, typed: Text) -> Proposal {
-  propose(Request { kind, picked, typed }, Logbook(league), FormerNames([]), [], "r", 1)
+  propose(Request { kind, picked, typed }, Logbook(league), Set(), FormerNames([]), [], "r", 1)
 }
 
 fn renamed(lines: [Str], kind: NameKind, picked: Text, typed: Text) -> List<Series> {
@@ -81,4 +81,12 @@ test "a name that's already in a clash can be renamed, unless that joins its spe
   expect answer(at_once("Owls Foxes bo1 W", "Owls Elk bo1 W"), :team, "Owls", "Nova") == "renamed"
   expect answer(at_once("Owls Foxes bo1 W", "owls Elk bo1 W"), :team, "Owls", "Nova")
     .contains("at the same moment")
+}
+
+test "a rename notes whether only the sample league had the name" {
+  log = log_of(["Owls Foxes bo1 W", "Owls Elk bo1 W"])
+  (picked, was_made_up) = each(("foxes", true), ("Owls", false), ("Elk", false))
+  (request, sample_ids) = (Request { kind: :team, picked, typed: "Nova" }, Set<Text>.of(["s1"]))
+  expect propose(request, log, sample_ids, FormerNames([]), [], "r", 1).rename.was_made_up
+    == was_made_up
 }

@@ -106,7 +106,7 @@ test "a rename that joins no histories changes no count, makes no used fact fres
     + if later is some(fixture) { lines_for([Fixture { ..fixture, repeats: 1 }]) } else { [] }
   (league, typed) = (league_of(lines), if goes_first { "Aaa" } else { "Zzz" })
   request = Request { kind: name.kind, picked: name.spelling, typed }
-  renames = Renames([propose(request, Logbook(league), FormerNames([]), [], "r", 1).rename])
+  renames = Renames([propose(request, Logbook(league), Set(), FormerNames([]), [], "r", 1).rename])
   always = league_of(lines.map(line => line.replace(name.spelling, typed)))
   expect league.map(series => renames.series_now(series)) == always
 

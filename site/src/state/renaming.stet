@@ -20,6 +20,7 @@ fn proposed(request: Request) -> Proposal {
   propose(
     request,
     results.log,
+    results.sample_ids,
     names.former,
     prepared,
     page.uuid(),
@@ -41,7 +42,6 @@ pub fn carry_out(request: Request) -> Bool {
     proposal = proposed(request)
   }
 
-  proposal.rename.was_made_up = results.is_made_up(request.kind, proposal.rename.from)
   before = all_saved()
   if not await names.add(proposal.rename) { fail Refusal.not_saved }
   offer_undo(proposal, Saved { ..before, renames: before.renames + [proposal.rename] })

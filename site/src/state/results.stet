@@ -26,7 +26,7 @@ pub live teams = @log.teams()
 pub live arenas = @log.arenas()
 pub live players = @log.players()
 
-live sample_ids =
+pub live sample_ids =
   Set.of(@saved.keys().filter(id => is_sample(Series { ..@saved[id], id }, renames: names.renames)))
 
 live splits = NameKind.all.flat_map(kind => splits_among(kind, names_of(kind), names.former))
@@ -110,10 +110,4 @@ action offer_to_restore(series: Series, log_then: Logbook, renames_seen: Int) {
 
 pub fn remove_sample() {
   for id in copy @sample_ids { @stored.remove(id) }
-}
-
-// Whether the sample league has this name, and none of her own series does.
-pub fn is_made_up(kind: NameKind, name: Text) -> Bool {
-  bearers = @log.series.filter(series => series.has_name(kind, name))
-  not bearers.is_empty() and bearers.all(series => @sample_ids.has(series.id))
 }

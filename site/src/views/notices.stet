@@ -2,10 +2,9 @@
 import icons { Icon }
 import widgets/dialog
 import ../rules/doubts { Doubt }
-import ../state/desk
 import ../state/editor
-import ../state/names
 import ../state/on_air
+import ../state/own_log
 import ../state/results
 import ../wording/warning
 
@@ -73,14 +72,7 @@ view SampleNotice() {
       accept: "Remove",
       is_destructive: true,
     ) {
-      known = results.teams + results.players
-      theirs =
-        names.former.all().filter(it => it.was_made_up or results.is_made_up(it.kind, it.current))
-      results.remove_sample()
-      names.forget(theirs)
-      desk.drop_unlogged_picks()
-      left = results.teams + results.players
-      on_air.forget_about(known.filter(name => not left.has(name)))
+      own_log.start()
     }
   }
 
