@@ -6,7 +6,7 @@ import ./series { BestOf, Game, NameKind, Series, Side, are_apart, can_be_played
 import ./spellings { Names, Spellings, key_of, tidy }
 
 // An earlier date can only be a slip in the year, which would bury the result at the log's start.
-const first_year = 1970
+pub const first_year = 1970
 
 // These part the players in a file, as they do in the form, so they can't be in a player's name.
 pub fn is_player_separator(letter: Char) -> Bool { letter is ';' | ',' | '\n' }
@@ -44,27 +44,6 @@ pub type Problem =
   | no_players(game: Int)
   | on_both_sides(game: Int)
   | separator_in_name(game: Int)
-
-pub fn Problem.message(self) -> Text {
-  match self {
-    :no_date => "Give the date and the time that the series began."
-    :too_early => "Check the year, which is before {first_year}."
-    :in_future => "That date hasn't come yet."
-    :no_team => "Name both teams."
-    :same_team => "A team can't play itself."
-    :double_booked(team) => "{team} already have a series at that date and time."
-    :id_taken => "The log already has this series."
-    :changed_elsewhere => "Another tab has changed this series. Cancel, and open it again."
-    :no_games => "Add at least one game."
-    :played_on => "The series was won before its last game. Check the format, or remove a game."
-    :no_arena(game) => "Game {game} needs an arena."
-    :no_winner(game) => "Game {game} needs a winner."
-    :no_players(game) => "Game {game} needs the players on both sides."
-    :on_both_sides(game) => "Game {game} has a player on both sides."
-    :separator_in_name(game) =>
-      "Game {game} has a player with a comma or a semicolon in their name."
-  }
-}
 
 // Checks entries against the log, and against those that it has already accepted.
 pub type Checker {

@@ -1,6 +1,6 @@
 import ./fixtures { all_series, log_of, series_on }
 import ./series { Series }
-import ../wording/refusal { reason }
+import ../wording/refusal { rename_reason }
 
 fn proposed(league: [Series], kind: NameKind, picked: Text, typed: Text) -> Proposal {
   propose(Request { kind, picked, typed }, Logbook(league), Set(), FormerNames([]), [], "r", 1)
@@ -12,7 +12,7 @@ fn renamed(lines: [Str], kind: NameKind, picked: Text, typed: Text) -> List<Seri
 }
 
 fn answer(league: [Series], kind: NameKind, picked: Text, typed: Text) -> Text {
-  proposal = proposed(league, kind, picked, typed) catch refusal { return reason(refusal) }
+  proposal = proposed(league, kind, picked, typed) catch refusal { return rename_reason(refusal) }
   if proposal.is_merge { "merged" } else { "renamed" }
 }
 

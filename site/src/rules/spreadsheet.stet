@@ -3,7 +3,7 @@ import csv
 import time
 import unicode
 import ./admission { may_join }
-import ./entry { Checker, Entry, GameEntry, is_player_separator, vouches_for_one_more }
+import ./entry { Checker, Entry, GameEntry, Problem, is_player_separator, vouches_for_one_more }
 import ./former_names { FormerName, FormerNames }
 import ./logbook { Logbook }
 import ./series { BestOf, Series, Side }
@@ -48,7 +48,18 @@ pub fn write(log: Logbook) -> Text {
   "\u{feff}{out.take_text()}"
 }
 
-pub data Unreadable { message: Text }
+// Why a file was refused. `detail` is the CSV reader's own message.
+pub type Unreadable = not_a_table(detail: Text) | flawed(Heading, Flaw)
+
+// Enough of a series to find it in the file.
+pub data Heading { blue: Text, red: Text, day: time.Date }
+
+pub type Flaw =
+  | bad_format
+  | misnumbered
+  | unknown_winner(game: Int)
+  | refused(Problem)
+  | retimed(in_file: Text, in_log: Text)
 
 // The series that are new to the log, the number that it already had, and the former names in the
 // file.
@@ -78,7 +89,7 @@ pub fn read(
       already_logged += 1
     } else {
       spec before = checker
-      series = checker.accept(entry) catch problem { fail about(rows[0], problem.message()) }
+      series = checker.accept(entry) catch problem { fail about(rows[0], :refused(problem)) }
       proof vouches_for_one_more(before, checker, series, added, log)
       new_times[untimed(signed)] = series.clock()
       added.push(series)
@@ -101,7 +112,7 @@ fn rows_by_series(text: Str, former: FormerNames, edit met: Set<FormerName>) -> 
 
   // The lineups have separators of their own, which can mislead a guess from the rows.
   separator = csv.guess_separator(text.trim().cut('\n').0)
-  rows = csv.decode<Row>(text, separator, options) catch e { fail Unreadable { message: "{e}" } }
+  rows = csv.decode<Row>(text, separator, options) catch e { fail Unreadable.not_a_table("{e}") }
 
   var groups = Map<(time.Date, Text, Text, Text), List<Row>>()
   for written in rows {
@@ -130,13 +141,11 @@ fn under_current_names(row: Row, former: FormerNames, edit met: Set<FormerName>)
 fn entry_from(rows: [Row], id: Str) -> Entry {
   first = rows[0]
   best_of = BestOf.all.first_where(format => rows.all(row => row.best_of == format.games))
-    else fail about(first, "Its best_of has to be 1, 3, 5 or 7, and the same for every game.")
+    else fail about(first, :bad_format)
 
   var games = List<GameEntry>()
   for at, row in rows {
-    if row.game != at + 1 {
-      fail about(row, "Its games have to be numbered from 1, with none missing or repeated.")
-    }
+    if row.game != at + 1 { fail about(row, :misnumbered) }
 
     games.push(game_from(row))
   }
@@ -164,7 +173,7 @@ fn game_from(row: Row) -> GameEntry {
   } else if key_of(row.winner) == key_of(row.red_team) {
     :red
   } else {
-    fail about(row, "The winner of game {row.game} isn't one of its teams.")
+    fail about(row, :unknown_winner(row.game))
   }
 
   GameEntry {
@@ -179,14 +188,13 @@ fn names(cell: Str) -> List<Text> {
   unicode.split_where(cell, letter => is_player_separator(letter)).map(name => "{name}")
 }
 
-fn about(row: Row, message: Str) -> Unreadable {
-  Unreadable { message: "{row.blue_team} vs {row.red_team} on {row.date}: {message}" }
+fn about(row: Row, flaw: Flaw) -> Unreadable {
+  :flawed(Heading { blue: row.blue_team, red: row.red_team, day: row.date }, flaw)
 }
 
 fn about_twin(logged: Series, new_time: Str) -> Unreadable {
-  Unreadable {
-    message: "{logged.blue} vs {logged.red} on {logged.day}: The file has this series at {new_time}, and the log has it at {logged.clock()}. If it's a true rematch, the form accepts it.",
-  }
+  heading = Heading { blue: logged.blue, red: logged.red, day: logged.day }
+  :flawed(heading, :retimed(new_time, logged.clock()))
 }
 
 fn untimed(entry: Entry) -> Entry { Entry { ..entry, starts_at: none } }

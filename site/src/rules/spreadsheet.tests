@@ -2,13 +2,14 @@ import ./entry { checked }
 import ./fixtures { csv_file, csv_header, date, log_of, series_on }
 import ./sample_league { sample_league }
 import ./spellings { split_names }
+import ../wording/refusal { file_reason }
 
 fn read_rows(rows: [Str], log: Logbook) -> Import {
   read(csv_file(rows), log, date("2026-06-01"), "file")
 }
 
-fn refusal(rows: [Str]) -> Text {
-  _ = read_rows(rows, log_of(["Owls Foxes bo1 W:Ann/Bo"])) catch e { return e.message }
+fn answer(rows: [Str], log: Logbook = log_of(["Owls Foxes bo1 W:Ann/Bo"])) -> Text {
+  _ = read_rows(rows, log) catch refusal { return file_reason(refusal) }
   "accepted"
 }
 
@@ -29,9 +30,8 @@ test "the sample league, which is saved unchecked, has no clash and no split nam
 
 test "an import can't take the id of a series that's in the log" {
   log = Logbook(read_rows(["2026-01-01,17:00,Owls,Foxes,1,1,Dune,Owls,Ann,Bo"], log_of([])).added)
-  expect read_rows(["2026-01-02,17:00,Owls,Foxes,1,1,Dune,Owls,Ann,Bo"], log) fails Unreadable {
-    message: "Owls vs Foxes on 2026-01-02: The log already has this series.",
-  }
+  expect answer(["2026-01-02,17:00,Owls,Foxes,1,1,Dune,Owls,Ann,Bo"], log: log)
+    == "Owls vs Foxes on 2026-01-02: The log already has this series."
 }
 
 test "awkward names survive the trip" {
@@ -127,23 +127,23 @@ test "whatever the form saves comes back the same from a backup" (
 
 test "a series that's wrong is named, with the reason" {
   start = "Owls vs Foxes on 2026-01-01: "
-  expect refusal(["2026-01-01,20:00,Owls,Foxes,3,1,Dune,Owls,Ann,Bo"]) == "accepted"
-  expect refusal(["2026-01-01,20:00,Owls,Foxes,3,1,Dune,Elk,Ann,Bo"])
+  expect answer(["2026-01-01,20:00,Owls,Foxes,3,1,Dune,Owls,Ann,Bo"]) == "accepted"
+  expect answer(["2026-01-01,20:00,Owls,Foxes,3,1,Dune,Elk,Ann,Bo"])
     == "{start}The winner of game 1 isn't one of its teams."
-  expect refusal(["2026-01-01,20:00,Owls,Foxes,3,2,Dune,Owls,Ann,Bo"])
+  expect answer(["2026-01-01,20:00,Owls,Foxes,3,2,Dune,Owls,Ann,Bo"])
     == "{start}Its games have to be numbered from 1, with none missing or repeated."
-  expect refusal(["2026-01-01,20:00,Owls,Foxes,2,1,Dune,Owls,Ann,Bo"])
+  expect answer(["2026-01-01,20:00,Owls,Foxes,2,1,Dune,Owls,Ann,Bo"])
     == "{start}Its best_of has to be 1, 3, 5 or 7, and the same for every game."
-  expect refusal(["2026-01-01,20:00,Owls,Foxes,3,1,Dune,Owls,,Bo"])
+  expect answer(["2026-01-01,20:00,Owls,Foxes,3,1,Dune,Owls,,Bo"])
     == "{start}Game 1 needs the players on both sides."
-  expect refusal(["2026-01-01,soon,Owls,Foxes,3,1,Dune,Owls,Ann,Bo"])
+  expect answer(["2026-01-01,soon,Owls,Foxes,3,1,Dune,Owls,Ann,Bo"])
     == "{start}Give the date and the time that the series began."
 }
 
 test "a file can't overwrite a series, or have a team in two places" {
-  expect refusal(["2026-01-01,17:00,Owls,Foxes,1,1,Dune,Foxes,Ann,Bo"])
+  expect answer(["2026-01-01,17:00,Owls,Foxes,1,1,Dune,Foxes,Ann,Bo"])
     .ends_with("Owls already have a series at that date and time.")
-  expect refusal([
+  expect answer([
     "2026-01-02,17:00,Owls,Foxes,1,1,Dune,Owls,Ann,Bo",
     "2026-01-02,17:00,Elk,Foxes,1,1,Dune,Elk,Cy,Bo",
   ]).ends_with("Foxes already have a series at that date and time.")
@@ -216,7 +216,7 @@ test "a file is refused just when it adds a series in place of a twin that's log
   }
 
   found = read(file, log_with(logged), date("2026-06-01"), "file") catch refused {
-    expect has_twin and refused.message.contains("rematch")
+    expect has_twin and file_reason(refused).contains("rematch")
     return
   }
 

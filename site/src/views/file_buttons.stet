@@ -8,6 +8,7 @@ import ../rules/spreadsheet
 import ../state/editor
 import ../state/names
 import ../state/results
+import ../wording/refusal { file_reason }
 
 pub view FileButtons(edit problem: Text?) {
   action import_file(file: File) {
@@ -26,7 +27,7 @@ pub view FileButtons(edit problem: Text?) {
       page.uuid(),
       former: names.former,
     ) catch refusal {
-      @problem = refusal.message
+      @problem = file_reason(refusal)
       return
     }
 

@@ -6,7 +6,7 @@ import ../state/names
 import ../state/renaming
 import ../state/results
 import ../wording/english
-import ../wording/refusal { reason }
+import ../wording/refusal { rename_reason }
 import ./name_fields { NameField }
 
 pub view RenameForm(on.close) {
@@ -25,7 +25,7 @@ pub view RenameForm(on.close) {
     skip if running
 
     is_done = await renaming.carry_out(Request { ..@request, picked: @picked }) catch refusal {
-      @problem = reason(refusal)
+      @problem = rename_reason(refusal)
       return
     }
 

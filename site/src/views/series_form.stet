@@ -9,6 +9,7 @@ import ../rules/series { Side }
 import ../state/editor
 import ../state/names
 import ../state/results
+import ../wording/refusal { entry_reason }
 import ./match_settings { FormatPicker }
 import ./name_fields { NameField, NamesField }
 
@@ -44,7 +45,7 @@ pub view SeriesForm(opened: Entry) {
   }
 
   <dialog.AlertDialog class="series-form" aria-label={@title} on.close={leave()}>
-    <form on.submit={editor.save(@entry) catch refusal { @problem = refusal.message() }}>
+    <form on.submit={editor.save(@entry) catch refusal { @problem = entry_reason(refusal) }}>
       <h2>{@title}</h2>
       <Particulars entry={edit @entry}/>
       for at, _ in @entry.games key at {
