@@ -1,8 +1,8 @@
 // A series as it's typed or imported, and the checks that it has to pass to join the log.
 import time
-import ./admission { adds_no_spelling, can_stand_beside, may_join }
 import ./logbook { Logbook }
 import ./series { BestOf, Game, NameKind, Series, Side, are_apart, can_be_played }
+import ./specs/admission { adds_no_spelling, can_stand_beside, may_join }
 import ./spellings { Names, Spellings, key_of, tidy }
 
 // An earlier date can only be a slip in the year, which would bury the result at the log's start.

@@ -2,8 +2,8 @@
 import ./milestone { Milestone, Tally, is_round, near_milestone }
 import ./outing { GameId, Outing, ids_of }
 import ./record { Record, record_at_stake }
-import ./record_book { has_the_right_record }
 import ./scope { Scope }
+import ./specs/record_book { has_the_right_record }
 import ./streak { Streak, current_streak }
 
 pub type Finding = streak(Streak, Record?) | milestone(Milestone) | first

@@ -1,9 +1,9 @@
 // The match that's coming up, and the scopes that are worth searching before it.
-import ./agenda { asks, furthest, has_live_conditions, is_raised_by, is_raised_for }
 import ./milestone { Tally }
 import ./outing { Unit }
 import ./scope { Condition, Scope, Subject }
 import ./series { BestOf, Side }
+import ./specs/agenda { asks, furthest, has_live_conditions, is_raised_by, is_raised_for }
 
 pub data Entrant { team: Text, players: List<Text> = [] }
 

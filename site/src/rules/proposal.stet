@@ -1,11 +1,11 @@
 // A rename as it's typed, and the checks that it has to pass.
 import ./entry { is_player_separator }
 import ./former_names { FormerName, FormerNames }
-import ./joining { is_clear }
 import ./logbook { Logbook }
 import ./made_up { is_made_up }
 import ./rename { Obstacle, Rename }
 import ./series { NameKind }
+import ./specs/joining { is_clear }
 import ./spellings { key_of, spellings_of, tidy }
 
 pub data Request { kind: NameKind, picked: Text, typed: Text }

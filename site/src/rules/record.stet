@@ -1,9 +1,9 @@
 // The record that a streak is closing in on, has equaled or has just passed.
 import ./outing { Outing }
-import ./record_book {
+import ./scope { Scope, Subject }
+import ./specs/record_book {
   is_right_record, is_the_longest, longest_settles_it, other_results, stayed_within,
 }
-import ./scope { Scope, Subject }
 import ./streak { Streak }
 
 // A shorter run isn't much of a record.

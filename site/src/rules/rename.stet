@@ -1,8 +1,8 @@
 // A new name for a team, a player or an arena, and what it makes of a series.
 import json { Json }
 import ./clashes { is_by_start }
-import ./joining { has_same_results, is_clear, is_renamed, joins_across, joins_within }
 import ./series { Game, NameKind, Series, Side }
+import ./specs/joining { has_same_results, is_clear, is_renamed, joins_across, joins_within }
 
 // `from` is the name that was picked, and all of `spellings` become `to`. For a merge, those
 // include the spellings of the name that's kept. They always have `to` itself, which another tab

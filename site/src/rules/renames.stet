@@ -4,10 +4,10 @@
 // came after.
 import ./airing { Airing }
 import ./cues { CueSheets }
-import ./joining { has_same_results }
 import ./rename { Rename }
 import ./series { NameKind, Series }
 import ./setup { Setup }
+import ./specs/joining { has_same_results }
 import ./spellings { spellings_of }
 
 // The oldest comes first.

@@ -1,22 +1,24 @@
 // Searches the log for all that there is to say before a match.
-import ./agenda { is_notable, is_raised_by, is_told, is_worth_telling, turned }
 import ./fact { Fact, facts_under }
 import ./firsts { first_meetings }
-import ./harms {
+import ./logbook { Logbook }
+import ./matchup { Matchup }
+import ./outing { Outing, all_outings }
+import ./scope { Scope, narrowing_loses_nothing }
+import ./simplest { complexity, has_no_twins, rest_on_same_games, simplest }
+import ./specs/agenda { is_notable, is_raised_by, is_told, is_worth_telling, turned }
+import ./specs/harms {
   cannot_be_contradicted, could_be_reached, counts_one_unit, owes_nothing_to_best_of_ones,
   true_facts_stand,
 }
-import ./logbook { Logbook }
-import ./matchup { Matchup }
-import ./order {
+import ./specs/order {
   counts_in_order, draws_on, skips_nothing, support_is_in_order, true_facts_keep_order,
 }
-import ./outing { Outing, all_outings }
-import ./record_book { has_the_right_record }
-import ./repeats { is_drawn_from }
-import ./same_games { ids_tell_the_same_games, no_twins_means_no_repeats, tells_no_games_twice }
-import ./scope { Scope, narrowing_loses_nothing }
-import ./simplest { complexity, has_no_twins, rest_on_same_games, simplest }
+import ./specs/record_book { has_the_right_record }
+import ./specs/repeats { is_drawn_from }
+import ./specs/same_games {
+  ids_tell_the_same_games, no_twins_means_no_repeats, tells_no_games_twice,
+}
 
 pub fn search(log: Logbook, matchup: Matchup) -> List<Fact> {
   claim every fact in result { fact.is_true(all_outings(log)) }

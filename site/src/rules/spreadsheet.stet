@@ -2,11 +2,11 @@
 import csv
 import time
 import unicode
-import ./admission { may_join }
 import ./entry { Checker, Entry, GameEntry, Problem, is_player_separator, vouches_for_one_more }
 import ./former_names { FormerName, FormerNames }
 import ./logbook { Logbook }
 import ./series { BestOf, Series, Side }
+import ./specs/admission { may_join }
 import ./spellings { key_of }
 
 data Row {

@@ -2,7 +2,6 @@
 // here.
 import storage
 import widgets/toasts
-import ../rules/admission { may_join }
 import ../rules/doubts { all_doubts, splits_among }
 import ../rules/entry { restored, share_a_booking }
 import ../rules/logbook { Logbook }
@@ -10,6 +9,7 @@ import ../rules/made_up { is_sample }
 import ../rules/outing { all_outings }
 import ../rules/sample_league { sample_league }
 import ../rules/series { NameKind, Series }
+import ../rules/specs/admission { may_join }
 import ./names
 
 live stored = storage.records<Series>("series")

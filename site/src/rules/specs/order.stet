@@ -1,9 +1,9 @@
 // The order in which results were played, as a viewer would see it, and what a count owes to it.
-import ./clashes { Clash }
-import ./fact { Fact }
-import ./logbook { Logbook }
-import ./outing { Outing, all_outings, is_in_log_order }
-import ./scope { Scope }
+import ../clashes { Clash }
+import ../fact { Fact }
+import ../logbook { Logbook }
+import ../outing { Outing, all_outings, is_in_log_order }
+import ../scope { Scope }
 
 // The first was in a series that began sooner, or was an earlier game of the same series. Where the
 // page warns that the two series clash, nobody can say.

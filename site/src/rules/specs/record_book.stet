@@ -1,10 +1,10 @@
 // What someone with the record book in hand could hold against a streak's record, or its lack of
 // one.
-import ./fact { Fact }
-import ./outing { Outing }
-import ./record { Record, all_went, has_none_longer, is_run_in }
-import ./scope { Scope, Subject }
-import ./streak { Streak }
+import ../fact { Fact }
+import ../outing { Outing }
+import ../record { Record, all_went, has_none_longer, is_run_in }
+import ../scope { Scope, Subject }
+import ../streak { Streak }
 
 pub spec fn has_the_right_record(fact: Fact, outings: [Outing]) -> Bool {
   if fact.finding is :streak(streak, record) {

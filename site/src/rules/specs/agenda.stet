@@ -1,14 +1,14 @@
 // All that the search owes the researcher before a match, as README.md gives it. It's written apart
 // from the search, which is proved to cover it and to stay within it.
-import ./fact { Fact }
-import ./logbook { Logbook }
-import ./matchup { Entrant, Matchup }
-import ./milestone { Tally, is_round }
-import ./outing { Outing, Unit }
+import ../fact { Fact }
+import ../logbook { Logbook }
+import ../matchup { Entrant, Matchup }
+import ../milestone { Tally, is_round }
+import ../outing { Outing, Unit }
+import ../scope { Condition, Scope, Subject }
+import ../series { BestOf }
+import ../simplest { complexity }
 import ./same_games { share_all_games }
-import ./scope { Condition, Scope, Subject }
-import ./series { BestOf }
-import ./simplest { complexity }
 
 // A streak that's long enough, or a milestone that's near enough, on a question that the match
 // raises.

@@ -1,13 +1,13 @@
 // What's riding on the match, as a viewer would check it afterwards: by playing the sweep, and
 // counting the streak again.
+import ../fact { Fact }
+import ../matchup { Matchup }
+import ../outing { Outing, outings_in }
+import ../scope { Scope }
+import ../series { Series, Side }
+import ../streak { Streak }
+import ../sweep { sweep_of }
 import ./agenda { is_raised_for }
-import ./fact { Fact }
-import ./matchup { Matchup }
-import ./outing { Outing, outings_in }
-import ./scope { Scope }
-import ./series { Series, Side }
-import ./streak { Streak }
-import ./sweep { sweep_of }
 
 // The series is the match on the desk, with its picked players in every game, and with the team
 // that's `picked` on `side`. That team won every game, or else lost every game.

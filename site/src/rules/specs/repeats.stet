@@ -1,14 +1,14 @@
 // When a viewer would hear a fact as a repeat. The ranking takes just those facts to be used,
 // unless a correction has since overturned what was said.
-import ./airing { Airing }
-import ./contradiction { stands }
-import ./fact { Fact }
-import ./logbook { Logbook }
+import ../airing { Airing }
+import ../contradiction { stands }
+import ../fact { Fact }
+import ../logbook { Logbook }
+import ../outing { GameId, Outing, all_outings, ids_of }
+import ../ranking { was_used }
+import ../scope { Scope, Subject }
 import ./order { draws_on }
-import ./outing { GameId, Outing, all_outings, ids_of }
-import ./ranking { was_used }
 import ./same_games { lists_its_games }
-import ./scope { Scope, Subject }
 
 // It's the same first meeting, or it counts the same games.
 spec fn is_repeat(fact: Fact, aired: Fact) -> Bool {

@@ -1,8 +1,8 @@
 // What a rename may join, and the harm that it must never do.
-import ./clashes { do_clash, name_in_both }
-import ./logbook { Logbook }
-import ./rename { Rename }
-import ./series { Game, NameKind, Series, Side }
+import ../clashes { do_clash, name_in_both }
+import ../logbook { Logbook }
+import ../rename { Rename }
+import ../series { Game, NameKind, Series, Side }
 
 // It would make one name of these two.
 pub spec fn are_joined(rename: Rename, kind: NameKind, a: Text, b: Text) -> Bool {

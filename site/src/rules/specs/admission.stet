@@ -1,8 +1,8 @@
 // What has to be true of series before they're saved, whether they were typed, imported or
 // restored.
-import ./logbook { Logbook }
-import ./series { NameKind, Series, Side }
-import ./spellings { key_of }
+import ../logbook { Logbook }
+import ../series { NameKind, Series, Side }
+import ../spellings { key_of }
 
 pub spec fn may_join(added: [Series], log: Logbook) -> Bool {
   adds_no_spelling(added, log)

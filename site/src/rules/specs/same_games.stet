@@ -1,12 +1,12 @@
 // The search compares facts by lists of ids. This shows that two such lists are equal just when the
 // facts rest on the same games of the log.
-import ./fact { Fact }
-import ./logbook { Logbook }
+import ../fact { Fact }
+import ../logbook { Logbook }
+import ../outing { GameId, Outing, ids_of }
+import ../scope { Scope }
+import ../series { Series }
+import ../simplest { has_no_twins, rest_on_same_games }
 import ./order { draws_on, is_part_of_history }
-import ./outing { GameId, Outing, ids_of }
-import ./scope { Scope }
-import ./series { Series }
-import ./simplest { has_no_twins, rest_on_same_games }
 
 // The fact counts this game, or the whole of its series.
 pub spec fn rests_on(fact: Fact, series: Frozen<Series>, position: Int) -> Bool {

@@ -1,10 +1,10 @@
 // What must never happen on air, stated from the viewer's side and without the search's own terms.
-import ./fact { Fact }
-import ./logbook { Logbook }
-import ./matchup { Entrant, Matchup }
-import ./milestone { is_round }
-import ./outing { Outing, all_outings, is_oldest_first }
-import ./scope { Scope }
+import ../fact { Fact }
+import ../logbook { Logbook }
+import ../matchup { Entrant, Matchup }
+import ../milestone { is_round }
+import ../outing { Outing, all_outings, is_oldest_first }
+import ../scope { Scope }
 
 // A fact counts single games or whole series, as its scope says, and never some of each.
 pub spec fn counts_one_unit(fact: Fact) -> Bool {
