@@ -1,5 +1,6 @@
 // However names are spaced or capitalized, and however they come in, the counts are the same.
-import ./entry { Checker, Entry, GameEntry }
+import ./checker { Checker }
+import ./entry { Entry, GameEntry }
 import ./fixtures { Style, date, series_on }
 import ./search { search }
 import ./series { Series }

@@ -2,7 +2,8 @@
 import csv
 import time
 import unicode
-import ./entry { Checker, Entry, GameEntry, Problem, is_player_separator, vouches_for_one_more }
+import ./checker { Checker, Problem, vouches_for_one_more }
+import ./entry { Entry, GameEntry, is_player_separator }
 import ./former_names { FormerName, FormerNames }
 import ./logbook { Logbook }
 import ./series { BestOf, Series, Side }

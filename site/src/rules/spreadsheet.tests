@@ -1,4 +1,4 @@
-import ./entry { checked }
+import ./checker { checked }
 import ./fixtures { csv_file, csv_header, date, log_of, series_on }
 import ./sample_league { sample_league }
 import ./spellings { split_names }

@@ -3,8 +3,9 @@ import locale
 import page
 import time
 import widgets/toasts
+import ../rules/checker { Problem, checked }
 import ../rules/drafting { add_game, in_progress, set_team }
-import ../rules/entry { Entry, GameEntry, Problem, checked }
+import ../rules/entry { Entry, GameEntry }
 import ../rules/matchup { Matchup }
 import ../rules/series { Series, Side }
 import ./names

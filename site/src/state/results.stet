@@ -3,10 +3,10 @@
 import storage
 import widgets/toasts
 import ../rules/doubts { all_doubts, splits_among }
-import ../rules/entry { restored, share_a_booking }
 import ../rules/logbook { Logbook }
 import ../rules/made_up { is_sample }
 import ../rules/outing { all_outings }
+import ../rules/restoring { restored, share_a_booking }
 import ../rules/sample_league { sample_league }
 import ../rules/series { NameKind, Series }
 import ../rules/specs/admission { may_join }

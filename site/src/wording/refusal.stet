@@ -1,5 +1,5 @@
 // Puts into words why a series, a file or a rename was refused.
-import ../rules/entry { Problem, first_year }
+import ../rules/checker { Problem, first_year }
 import ../rules/proposal { Refusal }
 import ../rules/rename { Obstacle }
 import ../rules/series { Series }

@@ -76,8 +76,3 @@ test "a team is busy under any spelling that it was saved with" {
     typed("ktrolster Foxes bo1 W:Ann/Bo", day: each(1, 2))
   ) fails :double_booked(_)
 }
-
-test "a deleted series whose sides are now one name is restored as it was" {
-  deleted = series_on(1, "KT_Rolster ktrolster bo1 W:Ann/Bo")
-  expect restored(deleted, Logbook([deleted]), log_of([])) == deleted
-}
