@@ -1,5 +1,6 @@
 // A series as it's typed or imported, which may be incomplete or wrong until it has been checked.
 import time
+import unicode
 import ./series { BestOf, Series, Side }
 
 pub data GameEntry {
@@ -40,3 +41,7 @@ pub fn Entry.of(series: Series) -> Entry {
 
 // These part the players in a file, as they do in the form, so they can't be in a player's name.
 pub fn is_player_separator(letter: Char) -> Bool { letter is ';' | ',' | '\n' }
+
+pub fn players_in(cell: Str) -> List<Text> {
+  unicode.split_where(cell, letter => is_player_separator(letter)).map(name => "{name}")
+}

@@ -1,6 +1,6 @@
 // The names that renames have left behind. Each means its bearer's current name until it's
 // forgotten.
-import ./entry { Entry }
+import ./entry { Entry, GameEntry }
 import ./rename { Rename }
 import ./series { NameKind }
 import ./spellings { key_of }
@@ -83,13 +83,15 @@ pub fn FormerNames.read_entry(self, typed: Entry) -> (Entry, List<FormerName>) {
   var entry = typed, met = Set<FormerName>()
   entry.blue = @read(:team, typed.blue, edit met)
   entry.red = @read(:team, typed.red, edit met)
-  for edit game in entry.games {
-    game.arena = @read(:arena, game.arena, edit met)
-    for edit player in game.blue_players { player = @read(:player, player, edit met) }
-    for edit player in game.red_players { player = @read(:player, player, edit met) }
-  }
-
+  for edit game in entry.games { @read_game(edit game, edit met) }
   (entry, met.into_list())
+}
+
+// Gives one game its current names, whether it's from the form or from a row of a file.
+pub fn FormerNames.read_game(self, edit game: GameEntry, edit met: Set<FormerName>) {
+  game.arena = @read(:arena, game.arena, edit met)
+  for edit player in game.blue_players { player = @read(:player, player, edit met) }
+  for edit player in game.red_players { player = @read(:player, player, edit met) }
 }
 
 // Such as "Owls for Apex, and Ann for Zoe".

@@ -40,3 +40,13 @@ test "a file may mix former names with current ones, even within a series" {
   again = spreadsheet.read(file, log_of([line]), today, "again", former: three_renames())
   expect again.added.is_empty() and again.already_logged == 1
 }
+
+test "a file's former names are given in the order that its cells have them" {
+  file = csv_file([
+    "2026-01-01,17:00,Nova,Elk,3,2,Cove,Owls,Ann,Cy",
+    "2026-01-01,17:00,Nova,Elk,3,1,Dune,Nova,Zoe,Cy",
+  ])
+
+  found = spreadsheet.read(file, log_of([]), date("2026-06-01"), "file", former: three_renames())
+  expect taken_for(found.former_names) == "Owls for Nova, and Ann for Zoe, and Dune for Cove"
+}

@@ -1,11 +1,11 @@
 // The log as a CSV file with a row for each game, to back it up or to bring in old seasons.
 import csv
 import time
-import unicode
 import ./checker { Checker, Problem, vouches_for_one_more }
-import ./entry { Entry, GameEntry, is_player_separator }
+import ./entry { Entry, GameEntry, players_in }
 import ./former_names { FormerName, FormerNames }
 import ./logbook { Logbook }
+import ./overlap { Overlap, Retimed }
 import ./series { BestOf, Series, Side }
 import ./specs/admission { may_join }
 import ./spellings { key_of }
@@ -77,88 +77,88 @@ pub fn read(
 ) -> Import {
   claim if succeeds { may_join(result.added, log) }
 
-  logged = Map.of(log.series, series => (signature(Entry.of(series.value)), series))
-  var checker = Checker(log, today), added = List<Series>(), already_logged = 0
-  var met = Set<FormerName>(), in_both = Set<Entry>(), new_times = Map<Entry, Text>()
-  for at, rows in rows_by_series(text, former, edit met) {
+  (all_filed, former_names) = games_by_series(text, former)
+  var overlap = Overlap(log), checker = Checker(log, today), added = List<Series>()
+  for at, games in all_filed {
     invariant checker.vouches_for(added, log)
 
-    entry = entry_from(rows, "{batch}-{at}")
-    signed = signature(entry)
-    if logged.has(signed) {
-      in_both.add(signed)
-      already_logged += 1
-    } else {
-      spec before = checker
-      series = checker.accept(entry) catch problem { fail about(rows[0], :refused(problem)) }
-      proof vouches_for_one_more(before, checker, series, added, log)
-      new_times[untimed(signed)] = series.clock()
-      added.push(series)
-    }
+    entry = entry_from(games, "{batch}-{at}")
+    is_new = overlap.note(entry)
+    if not is_new { continue }
+
+    spec before = checker
+    series = checker.accept(entry) catch problem { fail about(games[0], :refused(problem)) }
+    proof vouches_for_one_more(before, checker, series, added, log)
+    added.push(series)
   }
 
-  // A new series that differs from a logged one only in its time may be that one, from before the
-  // time was corrected. It can't be if the file has both.
-  for signed, series in logged {
-    if not in_both.has(signed) and new_times.get(untimed(signed)) is some(new_time) {
-      fail about_twin(series.value, new_time)
-    }
-  }
-
-  Import { added, already_logged, former_names: met.into_list() }
+  if overlap.first_retimed() is some(retimed) { fail about_retimed(retimed) }
+  Import { added, already_logged: all_filed.size - added.size, former_names }
 }
 
-fn rows_by_series(text: Str, former: FormerNames, edit met: Set<FormerName>) -> List<List<Row>> {
+// A row once it has been read, under current names. Its game has no winner if neither team is.
+data FiledGame { series: Heading, time: Text, best_of: Int, number: Int, game: GameEntry }
+
+// Each series' games in the order of their numbers, and the former names that the file has.
+fn games_by_series(text: Str, former: FormerNames) -> (List<List<FiledGame>>, List<FormerName>) {
+  var groups = Map<(time.Date, Text, Text, Text), List<FiledGame>>(), met = Set<FormerName>()
+  for row in rows_in(text) {
+    filed = read_row(row, former, edit met)
+    (blue, red) = (key_of(filed.series.blue), key_of(filed.series.red))
+    groups.get_or_insert((row.date, row.time, blue, red), []).push(filed)
+  }
+
+  for _, edit games in groups { games.sort_by(filed => filed.number) }
+  (groups.values(), met.into_list())
+}
+
+fn rows_in(text: Str) -> List<Row> {
   options = csv.RecordOptions { trim_cells: true, unescape_formulas: true }
 
   // The lineups have separators of their own, which can mislead a guess from the rows.
   separator = csv.guess_separator(text.trim().cut('\n').0)
-  rows = csv.decode<Row>(text, separator, options) catch e { fail Unreadable.not_a_table("{e}") }
-
-  var groups = Map<(time.Date, Text, Text, Text), List<Row>>()
-  for written in rows {
-    row = under_current_names(written, former, edit met)
-    groups.get_or_insert((row.date, row.time, key_of(row.blue_team), key_of(row.red_team)), [])
-      .push(row)
-  }
-
-  groups.values().map(group => group.sorted_by(row => row.game))
+  csv.decode<Row>(text, separator, options) catch e { fail Unreadable.not_a_table("{e}") }
 }
 
-fn under_current_names(row: Row, former: FormerNames, edit met: Set<FormerName>) -> Row {
-  Row {
-    ..row,
-    blue_team: former.read(:team, row.blue_team, edit met),
-    red_team: former.read(:team, row.red_team, edit met),
-    winner: former.read(:team, row.winner, edit met),
-    arena: former.read(:arena, row.arena, edit met),
-    blue_players: names(row.blue_players)
-      .map(name => former.read(:player, name, edit met))
-      .join(";"),
-    red_players: names(row.red_players).map(name => former.read(:player, name, edit met)).join(";"),
+// The teams' current names are needed first, to tell who won and which series the row is of.
+fn read_row(row: Row, former: FormerNames, edit met: Set<FormerName>) -> FiledGame {
+  blue = former.read(:team, row.blue_team, edit met)
+  red = former.read(:team, row.red_team, edit met)
+  var game = GameEntry {
+    arena: row.arena,
+    winner: side_named(former.read(:team, row.winner, edit met), blue, red),
+    blue_players: players_in(row.blue_players),
+    red_players: players_in(row.red_players),
   }
+
+  former.read_game(edit game, edit met)
+  series = Heading { blue, red, day: row.date }
+  FiledGame { series, time: row.time, best_of: row.best_of, number: row.game, game }
 }
 
-fn entry_from(rows: [Row], id: Str) -> Entry {
-  first = rows[0]
-  best_of = BestOf.all.first_where(format => rows.all(row => row.best_of == format.games))
+fn side_named(team: Str, blue: Str, red: Str) -> Side? {
+  sought = key_of(team)
+  Side.all.first_where(side => key_of(if side == :blue { blue } else { red }) == sought)
+}
+
+fn entry_from(games: [FiledGame], id: Str) -> Entry {
+  first = games[0]
+  best_of = BestOf.all.first_where(format => games.all(filed => filed.best_of == format.games))
     else fail about(first, :bad_format)
 
-  var games = List<GameEntry>()
-  for at, row in rows {
-    if row.game != at + 1 { fail about(row, :misnumbered) }
-
-    games.push(game_from(row))
+  for at, filed in games {
+    if filed.number != at + 1 { fail about(filed, :misnumbered) }
+    if filed.game.winner is none { fail about(filed, :unknown_winner(filed.number)) }
   }
 
   Entry {
     id,
-    day: first.date,
+    day: first.series.day,
     starts_at: read_time(first.time),
-    blue: first.blue_team,
-    red: first.red_team,
+    blue: first.series.blue,
+    red: first.series.red,
     best_of,
-    games,
+    games: games.map(filed => filed.game),
   }
 }
 
@@ -168,53 +168,10 @@ fn read_time(cell: Str) -> time.TimeOfDay? {
   time.TimeOfDay.of(exact.hour, exact.minute, 0)
 }
 
-fn game_from(row: Row) -> GameEntry {
-  winner: Side = if key_of(row.winner) == key_of(row.blue_team) {
-    :blue
-  } else if key_of(row.winner) == key_of(row.red_team) {
-    :red
-  } else {
-    fail about(row, :unknown_winner(row.game))
-  }
+fn about(filed: FiledGame, flaw: Flaw) -> Unreadable { :flawed(filed.series, flaw) }
 
-  GameEntry {
-    arena: row.arena,
-    winner,
-    blue_players: names(row.blue_players),
-    red_players: names(row.red_players),
-  }
-}
-
-fn names(cell: Str) -> List<Text> {
-  unicode.split_where(cell, letter => is_player_separator(letter)).map(name => "{name}")
-}
-
-fn about(row: Row, flaw: Flaw) -> Unreadable {
-  :flawed(Heading { blue: row.blue_team, red: row.red_team, day: row.date }, flaw)
-}
-
-fn about_twin(logged: Series, new_time: Str) -> Unreadable {
+fn about_retimed(retimed: Retimed) -> Unreadable {
+  logged = retimed.in_log
   heading = Heading { blue: logged.blue, red: logged.red, day: logged.day }
-  :flawed(heading, :retimed(new_time, logged.clock()))
-}
-
-fn untimed(entry: Entry) -> Entry { Entry { ..entry, starts_at: none } }
-
-// The entry without its id or its way of spelling, by which a series is known to be logged already.
-fn signature(entry: Entry) -> Entry {
-  games = entry.games.map(game => GameEntry {
-    arena: key_of(game.arena),
-    winner: game.winner,
-    blue_players: lineup_keys(game.blue_players),
-    red_players: lineup_keys(game.red_players),
-  })
-
-  Entry { ..entry, id: "", blue: key_of(entry.blue), red: key_of(entry.red), games }
-}
-
-// A player who's listed under two spellings is logged once, and a blank isn't logged. An older log
-// may have several players as one name, which its own backup has to match.
-fn lineup_keys(players: [Text]) -> List<Text> {
-  keys = names(players.join(";")).map(name => key_of(name))
-  Set.of(keys.filter(it => not it.is_empty())).into_list().sorted()
+  :flawed(heading, :retimed(retimed.in_file.clock(), logged.clock()))
 }

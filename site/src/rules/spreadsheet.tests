@@ -140,6 +140,13 @@ test "a series that's wrong is named, with the reason" {
     == "{start}Give the date and the time that the series began."
 }
 
+test "of two series that are wrong, the first in the file is named" {
+  no_arena = "2026-01-03,17:00,Owls,Elk,1,1,,Owls,Ann,Cy"
+  misnumbered = "2026-01-02,17:00,Owls,Yaks,1,2,Dune,Owls,Ann,Di"
+  expect answer([no_arena, misnumbered]).starts_with("Owls vs Elk")
+  expect answer([misnumbered, no_arena]).starts_with("Owls vs Yaks")
+}
+
 test "a file can't overwrite a series, or have a team in two places" {
   expect answer(["2026-01-01,17:00,Owls,Foxes,1,1,Dune,Foxes,Ann,Bo"])
     .ends_with("Owls already have a series at that date and time.")
@@ -198,7 +205,7 @@ test "a backup restores in full, and adds nothing to its own log however the tim
 // What the log and the file have at one hour.
 type Slot = logged(Meeting) | filed(Meeting) | both(Meeting)
 
-test "a file is refused just when it adds a series in place of a twin that's logged" (
+test "a file is refused just when it adds a series that's logged at another time of day" (
   slots: Map<Hour, Slot>,
   is_shouted: Bool,
 ) {
@@ -209,16 +216,16 @@ test "a file is refused just when it adds a series in place of a twin that's log
   }
 
   added = filed.filter(it => not logged.has(it))
-  has_twin = added.any(new => logged.any(it => it.1 == new.1 and not filed.has(it)))
+  is_retimed = added.any(new => logged.any(it => it.1 == new.1 and not filed.has(it)))
   var file = write(log_with(filed))
   if is_shouted {
     file = file.replace("Owls", "O WLS").replace("Ann; Al", "AL; ANN")
   }
 
   found = read(file, log_with(logged), date("2026-06-01"), "file") catch refused {
-    expect has_twin and file_reason(refused).contains("rematch")
+    expect is_retimed and file_reason(refused).contains("rematch")
     return
   }
 
-  expect not has_twin and found.added.size == added.size
+  expect not is_retimed and found.added.size == added.size
 }
