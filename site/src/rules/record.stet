@@ -13,10 +13,15 @@ const shortest_record = 5
 // longest by any team, and otherwise it's the subject's own.
 pub data Record { holder: Subject, is_league_wide: Bool, outings: List<Outing> }
 
-// Whether the streak is now the league's longest. This run is then only the next longest, since it
-// may have come later, and never have been the record.
-pub fn Record.is_runner_up_to(self, streak: Streak) -> Bool {
-  @is_league_wide and @outings.size < streak.outings.size
+// How far a streak has come toward its record. Once it's the league's longest, the other run is
+// only the next longest, since that may have come later, and never have been the record.
+pub type Progress = one_short | level | past_own_record | longest_in_league
+
+// The record is at stake, so a streak that's shorter is just one short.
+pub fn Record.progress_of(self, streak: Streak) -> Progress {
+  if streak.outings.size < @outings.size { return :one_short }
+  if streak.outings.size == @outings.size { return :level }
+  if @is_league_wide { :longest_in_league } else { :past_own_record }
 }
 
 // The record was itself an unbroken run, under the streak's conditions and in the same direction.

@@ -17,9 +17,10 @@ pub view Evidence(ranked: Ranked) {
       />
     }
     if fact.finding is :streak(streak, some(record)) {
-      standing = if record.is_runner_up_to(streak) { "The next longest" } else { "The record" }
+      is_runner_up = record.progress_of(streak) == :longest_in_league
+      title = if is_runner_up { "The next longest" } else { "The record" }
       <Results
-        label="{standing}, by {record.holder.name()}"
+        label="{title}, by {record.holder.name()}"
         unit={fact.scope.unit}
         outings={record.outings}
       />

@@ -89,21 +89,20 @@ fn about_start(streak: Streak) -> Text {
 
 fn about_record(streak: Streak, record: Record) -> Text {
   run = if streak.is_winning { "streak" } else { "drought" }
-  length = record.outings.size
-  if record.is_runner_up_to(streak) {
-    return "That's the league's longest {run}. The next longest is {length}, by {record.holder.name()}."
-  }
-
-  previous = if streak.outings.size > length { "previous " } else { "" }
+  (length, holder) = (record.outings.size, record.holder.name())
   mark = if record.is_league_wide {
-    "the league's longest {run}: {length}, by {record.holder.name()}"
+    "the league's longest {run}: {length}, by {holder}"
   } else {
-    "their {previous}longest such {run}: {length}"
+    "their longest such {run}: {length}"
   }
 
-  if streak.outings.size < length { return "One more would equal {mark}." }
-  if streak.outings.size == length { return "One more would pass {mark}." }
-  "That has passed {mark}."
+  match record.progress_of(streak) {
+    :one_short => "One more would equal {mark}."
+    :level => "One more would pass {mark}."
+    :past_own_record => "That has passed their previous longest such {run}: {length}."
+    :longest_in_league =>
+      "That's the league's longest {run}. The next longest is {length}, by {holder}."
+  }
 }
 
 pub fn about_sweep(sweep: Sweep) -> Text {

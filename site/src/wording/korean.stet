@@ -91,23 +91,21 @@ fn about_start(streak: Streak) -> Text {
 }
 
 fn about_record(streak: Streak, record: Record) -> Text {
-  length = record.outings.size
-  held = run(length, streak.is_winning)
-  if record.is_runner_up_to(streak) {
-    longest = if streak.is_winning { "최다 연승" } else { "최다 연패" }
-    return "리그 {longest} 기록입니다. 그다음으로 긴 기록은 {held}({name(record.holder)})입니다."
-  }
-
+  (held, holder) = (run(record.outings.size, streak.is_winning), name(record.holder))
+  one_more = if streak.is_winning { "한 번 더 이기면" } else { "한 번 더 지면" }
+  longest = if streak.is_winning { "최다 연승" } else { "최다 연패" }
   mark = if record.is_league_wide {
-    "리그 최다 기록({name(record.holder)}, {held})"
+    "리그 최다 기록({holder}, {held})"
   } else {
     "같은 조건 자체 최다 기록({held})"
   }
 
-  one_more = if streak.is_winning { "한 번 더 이기면" } else { "한 번 더 지면" }
-  if streak.outings.size < length { return "{one_more} {mark}과 타이입니다." }
-  if streak.outings.size == length { return "{one_more} {mark}을 넘어섭니다." }
-  "종전 {mark}을 이미 넘어섰습니다."
+  match record.progress_of(streak) {
+    :one_short => "{one_more} {mark}과 타이입니다."
+    :level => "{one_more} {mark}을 넘어섭니다."
+    :past_own_record => "종전 {mark}을 이미 넘어섰습니다."
+    :longest_in_league => "리그 {longest} 기록입니다. 그다음으로 긴 기록은 {held}({holder})입니다."
+  }
 }
 
 pub fn about_sweep(sweep: Sweep) -> Text {
