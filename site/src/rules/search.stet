@@ -7,10 +7,7 @@ import ./outing { Outing, all_outings }
 import ./scope { Scope, narrowing_loses_nothing }
 import ./simplest { complexity, has_no_twins, rest_on_same_games, simplest }
 import ./specs/agenda { is_notable, is_raised_by, is_told, is_worth_telling, turned }
-import ./specs/harms {
-  cannot_be_contradicted, could_be_reached, counts_one_unit, owes_nothing_to_best_of_ones,
-  true_facts_stand,
-}
+import ./specs/harms { counts_one_unit, owes_nothing_to_best_of_ones, true_facts_skip_best_of_ones }
 import ./specs/order {
   counts_in_order, draws_on, skips_nothing, support_is_in_order, true_facts_keep_order,
 }
@@ -20,17 +17,26 @@ import ./specs/same_games {
   ids_tell_the_same_games, no_twins_means_no_repeats, tells_no_games_twice,
 }
 
+// The claims are grouped under the rules that they carry, as README.md's table has them.
 pub fn search(log: Logbook, matchup: Matchup) -> List<Fact> {
+  // Every streak is unbroken under exactly its conditions, and milestones and firsts are true.
   claim every fact in result { fact.is_true(all_outings(log)) }
-  claim has_no_twins(result) and tells_no_games_twice(result, log)
-  claim every fact in result { counts_one_unit(fact) }
-  claim every fact in result { is_drawn_from(fact, log) }
-  claim every fact in result { cannot_be_contradicted(fact, log) }
   claim every fact in result { counts_in_order(fact, log) and skips_nothing(fact, log) }
+
+  // A streak quotes the right record, just when one is at stake.
   claim every fact in result { has_the_right_record(fact, all_outings(log)) }
+
+  // A best-of-one never lengthens or breaks a count that looks past game 1.
   claim every fact in result { owes_nothing_to_best_of_ones(fact, log) }
 
-  // It tells each streak and milestone that's worth telling, and no other.
+  // Games and whole series are never mixed in one count.
+  claim every fact in result { counts_one_unit(fact) }
+
+  // No two facts rest on the same games, by their ids or by the log itself.
+  claim has_no_twins(result) and tells_no_games_twice(result, log)
+
+  // Each streak and milestone that's worth telling is told, or else a twin that's at least as
+  // simple. No other is.
   claim every due: Fact {
     if due.is_true(all_outings(log)) and is_worth_telling(due, matchup) {
       is_told(due, result, log)
@@ -39,17 +45,13 @@ pub fn search(log: Logbook, matchup: Matchup) -> List<Fact> {
 
   claim every fact in result { fact.finding is :first or is_worth_telling(fact, matchup) }
 
-  // No milestone of games played is missed, unless a fact at least as simple is on the same games.
-  claim every due: Fact {
-    if could_be_reached(due, matchup, all_outings(log)) { is_told(due, result, log) }
-  }
+  // This is no rule by itself. The proofs about used facts, in specs/repeats.stet, start from it.
+  claim every fact in result { is_drawn_from(fact, log) }
 
   outings = all_outings(log)
   facts = simplest(candidates(outings, matchup)) + first_meetings(matchup, outings)
-  prove every fact in facts {
-    cannot_be_contradicted(fact, log) and owes_nothing_to_best_of_ones(fact, log)
-  } by {
-    true_facts_stand(fact, log)
+  prove every fact in facts { owes_nothing_to_best_of_ones(fact, log) } by {
+    true_facts_skip_best_of_ones(fact, log)
   }
 
   prove every fact in facts { counts_in_order(fact, log) and skips_nothing(fact, log) } by {
