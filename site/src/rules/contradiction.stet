@@ -19,7 +19,7 @@ fn contradicts(outing: Outing, airing: Airing, id: GameId) -> Bool {
     and airing.story.scope.subject.has_result(outing)
 }
 
-pub fn standing(airings: [Airing], outings: [Outing]) -> List<Airing> {
+pub fn uncontradicted(airings: [Airing], outings: [Outing]) -> List<Airing> {
   claim result == airings.filter(airing => stands(airing, outings))
 
   by_series = grouped(outings)

@@ -1,6 +1,6 @@
 // Puts the most unusual facts first, and sinks those that have been used on air.
 import ./airing { Airing, Story, story_of }
-import ./contradiction { standing, stands }
+import ./contradiction { stands, uncontradicted }
 import ./fact { Fact }
 import ./outing { Outing, ids_of }
 import ./rarity { Form, Reason, form_in, reasons }
@@ -28,12 +28,12 @@ pub spec fn was_used(fact: Fact, outings: [Outing], airings: [Airing]) -> Bool {
     .any(airing => airing.was_about(fact.scope, ids_of(fact.support())))
 }
 
-// `stand_ins` has the story that's now offered for each one that a rename has had reworded.
+// `rewordings` has the story that's now offered for each one that a rename has had reworded.
 pub fn rank(
   facts: [Fact],
   outings: [Outing],
   airings: [Airing],
-  stand_ins: Map<Story, Story> = Map(),
+  rewordings: Map<Story, Story> = Map(),
 ) -> List<Ranked> {
   // Ranking neither drops a fact nor adds one.
   claim is_permutation(result.map(ranked => ranked.fact), facts)
@@ -57,8 +57,8 @@ pub fn rank(
   }
 
   forms = forms_of(facts, outings)
-  heard = standing(airings, outings)
-  var all = facts.map(fact => rate(fact, forms[fact.scope.overall()], heard, stand_ins))
+  heard = uncontradicted(airings, outings)
+  var all = facts.map(fact => rate(fact, forms[fact.scope.overall()], heard, rewordings))
   spec unsorted = all
   all.sort_by(ranked => (ranked.is_used(), -ranked.score))
   prove unsorted.map(ranked => ranked.fact) == facts
@@ -70,7 +70,7 @@ spec fn may_be_above(upper: Ranked, lower: Ranked) -> Bool {
   if upper.is_used() == lower.is_used() { upper.score >= lower.score } else { lower.is_used() }
 }
 
-fn rate(fact: Fact, form: Form, airings: [Airing], stand_ins: Map<Story, Story>) -> Ranked {
+fn rate(fact: Fact, form: Form, airings: [Airing], rewordings: Map<Story, Story>) -> Ranked {
   claim result.fact == fact and result.story == story_of(fact)
   claim result.uses
     == airings.filter(airing => airing.was_about(fact.scope, ids_of(fact.support())))
@@ -79,7 +79,7 @@ fn rate(fact: Fact, form: Form, airings: [Airing], stand_ins: Map<Story, Story>)
   games = fact.games()
   uses = airings.filter(airing => airing.used(fact.scope, games))
   story = story_of(fact)
-  reworded = stand_ins.keys().filter(told => stand_ins[told] == story)
+  reworded = rewordings.keys().filter(told => rewordings[told] == story)
   earlier_uses = airings.filter(airing => {
     (airing.story.goes_on_in(fact) or reworded.has(airing.story))
       and not airing.used(fact.scope, games)

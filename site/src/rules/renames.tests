@@ -10,7 +10,7 @@ import ./proposal { Request, propose }
 import ./ranking { Ranked, rank }
 import ./search { search }
 import ./series { BestOf }
-import ./ties { stand_ins }
+import ./ties { rewordings }
 
 // Teammates often play together, and arenas and rivals overlap, so that there are many ties.
 type Pairing = owls_foxes | foxes_owls | owls_elk | elk_foxes
@@ -70,8 +70,8 @@ fn desk_for(
   (found, outings) = (search(log, matchup), all_outings(log))
   aired = airings.map(airing => renames.airing_now(airing))
   chosen: List<Story> = renames.sheets_now(sheets).by_teams.get(sheet_name(matchup)) else []
-  reworded = stand_ins(chosen + aired.map(it => it.story), found, matchup, outings, renames)
-  facts = rank(found, outings, aired, stand_ins: reworded)
+  reworded = rewordings(chosen + aired.map(it => it.story), found, matchup, outings, renames)
+  facts = rank(found, outings, aired, rewordings: reworded)
   stories = up_to_date(chosen.map(story => reworded.get(story) else story), facts)
   Desk { facts, cues: still_offered(stories, facts) }
 }

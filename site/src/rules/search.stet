@@ -66,25 +66,26 @@ pub fn search(log: Logbook, matchup: Matchup) -> List<Fact> {
     if due.is_true(outings) and is_worth_telling(due, matchup) { is_told(due, facts, log) }
   } by {
     support_is_in_order(due, log)
-    prove any fact in facts { stands_in_for(fact, due) }
-    stand_in_tells_it(due, facts, log)
+    prove any fact in facts { is_twin_as_simple(fact, due) }
+    twin_tells_it(due, facts, log)
   }
 
   facts
 }
 
-spec fn stands_in_for(fact: Fact, due: Fact) -> Bool {
+// The fact is on the same games as the one that's due, and is at least as simple.
+spec fn is_twin_as_simple(fact: Fact, due: Fact) -> Bool {
   fact.finding is not :first
     and rest_on_same_games(fact, due)
     and complexity(fact) <= complexity(due)
 }
 
-proof fn stand_in_tells_it(due: Fact, facts: [Fact], log: Logbook) {
+proof fn twin_tells_it(due: Fact, facts: [Fact], log: Logbook) {
   require draws_on(due, log) and every fact in facts { draws_on(fact, log) }
-  require any fact in facts { stands_in_for(fact, due) }
+  require any fact in facts { is_twin_as_simple(fact, due) }
   claim is_told(due, facts, log)
 
-  if facts.first_where(fact => stands_in_for(fact, due)) is some(fact) {
+  if facts.first_where(fact => is_twin_as_simple(fact, due)) is some(fact) {
     ids_tell_the_same_games(fact, due, log)
   }
 }

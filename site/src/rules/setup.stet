@@ -36,8 +36,8 @@ pub fn Setup.matchup(self, log: Logbook) -> Matchup? {
 fn Setup.teams(self, log: Logbook) -> (Text, Text)? {
   latest = try log.series.last()
   teams = log.teams()
-  blue = if teams.has(@blue) { @blue } else { stand_in(latest, :blue, @red) }
-  red = if teams.has(@red) and @red != blue { @red } else { stand_in(latest, :red, blue) }
+  blue = if teams.has(@blue) { @blue } else { team_from(latest, :blue, @red) }
+  red = if teams.has(@red) and @red != blue { @red } else { team_from(latest, :red, blue) }
   (blue, red)
 }
 
@@ -71,7 +71,8 @@ fn Setup.entrant(self, team: Str, opponent: Str, log: Logbook) -> Entrant {
 // The picked names that the log still has, in the log's own order.
 fn still_in(known: [Text], picked: [Text]) -> List<Text> { known.filter(name => picked.has(name)) }
 
-fn stand_in(latest: Series, side: Side, opponent: Str) -> Text {
+// That side's team in the series, unless it's the opponent, and then the other.
+fn team_from(latest: Series, side: Side, opponent: Str) -> Text {
   latest.team(if latest.team(side) == opponent { side.other() } else { side })
 }
 

@@ -9,7 +9,7 @@ import ./scope { Scope, Subject }
 import ./simplest { complexity, rest_on_same_games }
 
 // The story that's offered in place of each of these that has lost such a tie.
-pub fn stand_ins(
+pub fn rewordings(
   stories: [Story],
   offered: [Fact],
   matchup: Matchup,

@@ -15,8 +15,8 @@ live name = desk.matchup.map(matchup => sheet_name(matchup))
 
 live stories: List<Story> = if @name is some(name) {
   chosen = @sheets.by_teams.get(name) else []
-  stand_ins = desk.stand_ins(chosen)
-  up_to_date(chosen.map(story => stand_ins.get(story) else story), desk.facts)
+  rewordings = desk.rewordings(chosen)
+  up_to_date(chosen.map(story => rewordings.get(story) else story), desk.facts)
 } else {
   []
 }

@@ -28,11 +28,11 @@ pub live unplayed: Matchup? = if @matchup is some(matchup)
 
 live found = if @matchup is some(matchup) { search(results.log, matchup) } else { [] }
 live aired = on_air.airings.map(airing => airing.story)
-pub live facts = rank(@found, results.outings, on_air.airings, stand_ins: stand_ins(@aired))
+pub live facts = rank(@found, results.outings, on_air.airings, rewordings: rewordings(@aired))
 
-pub fn stand_ins(stories: [Story]) -> Map<Story, Story> {
+pub fn rewordings(stories: [Story]) -> Map<Story, Story> {
   shown = @matchup else return Map()
-  ties.stand_ins(stories, @found, shown, results.outings, names.renames)
+  ties.rewordings(stories, @found, shown, results.outings, names.renames)
 }
 
 pub fn saved() -> Setup {

@@ -2,8 +2,8 @@
 import icons { Icon }
 import ../rules/matchup { Matchup }
 import ../rules/outing { Unit }
+import ../rules/scoreboard { recent_series, wins_against }
 import ../rules/series { Side }
-import ../rules/standing { recent_series, wins_against }
 import ../state/desk
 import ../state/results
 import ./pips { Pip }

@@ -47,7 +47,7 @@ const league: List<Str> = [
   "Foxes Owls bo1 W:Bo/Al",
 ]
 
-table stand_in(kind: NameKind) -> Str {
+table name_in_league(kind: NameKind) -> Str {
   :team   => "Owls"
   :player => "Ann"
   :arena  => "Reef"
@@ -65,7 +65,7 @@ test "every search finds a name however it was logged and however it's typed" (
   typed = if is_decomposed { unicode.nfd(as_typed.write(name)) } else { as_typed.write(name) }
   tab = open_with([])
   for series in all_series(league) {
-    saved = json.encode(series).replace(json.quote(stand_in(kind)), json.quote(logged))
+    saved = json.encode(series).replace(json.quote(name_in_league(kind)), json.quote(logged))
     tab.store_file("series/{series.id}", saved.bytes)
   }
 
@@ -92,13 +92,13 @@ test "every search finds a renamed name by its current name and by each former o
   set_time_limit(120s)
   kind = each(NameKind.team, :player, :arena)
   tab = open_with(league)
-  tab.type("Find a fact", stand_in(kind))
+  tab.type("Find a fact", name_in_league(kind))
   cue_and_use(tab, sentences(tab)[0])
-  rename(tab, kind, stand_in(kind), "한화 생명")
+  rename(tab, kind, name_in_league(kind), "한화 생명")
   rename(tab, kind, "한화 생명", "Nova")
   about_it = facts_found(tab, "Nova")
   expect not about_it.is_empty()
-  for typed in ["Nova", stand_in(kind), "한화생명"] {
+  for typed in ["Nova", name_in_league(kind), "한화생명"] {
     expect facts_found(tab, typed) == about_it
     expect rows_found(tab, "Results", typed) == if kind == :team { 2 } else { 1 }
     expect rows_found(tab, "On air", typed) == 1
