@@ -121,9 +121,9 @@ read the Korean sentences or warnings.
   form's date after midnight.
 - **Log this match's result** starts with those who played last, and not with the desk's players.
 - Undoing a deletion brings the series back under current names. It's refused if another series has
-  taken its place, as can happen by a merge. A series that the form wouldn't accept, or that would
-  have stopped a merge, comes back as it was. So Undo can bring back a clash, a second spelling or a
-  former name, and the page then warns of it.
+  taken its place, or if a merge has since made it double-book a team. A series that the form
+  wouldn't accept, or that would have stopped a merge, comes back as it was. So Undo can bring back
+  a clash, a second spelling or a former name, and the page then warns of it.
 
 ### Importing and exporting
 
